@@ -1,0 +1,158 @@
+// What the bytes and frames of a stream mean. FORMAT.md describes them in words.
+must not panic
+
+pub const frames_per_second = 30
+pub const max_rows = 4
+
+pub const padding: u8 = 0x80
+
+// No character has this code, so it can stand for damage among the codes of a line.
+pub const damage_mark: u8 = 0x7f
+
+const repeat_bit: u8 = 0x10
+const check_bit: u8 = 0x80
+
+pub type Code = u8 where it < 0x80
+pub type Rows = u8 where 1 <= it <= max_rows
+pub type Speaker = u8 where 1 <= it <= 31
+pub type EraseCount = u8 where 1 <= it <= 31
+
+pub type Command =
+  | roll(Rows)
+  | load
+  | show
+  | clear
+  | new_line
+  | speaker(Speaker)
+  | erase(EraseCount)
+  | revisit(Rows)
+
+pub data Frame { first: u8, second: u8 }
+
+pub type Role =
+  | command(Command)
+  | spare_copy  // The frame beside it carries out the command.
+  | characters  // Each byte is padding, a character or damage.
+
+pub inline fn code_of(byte: u8) -> Code { byte & 0x7f }
+
+// Folds the bits together, because most vector units can't count them.
+pub inline fn passes_check(byte: u8) -> Bool {
+  claim result == (byte.count_ones() % 2 == 1)
+
+  fours = byte ^ (byte >> 4)
+  twos = fours ^ (fours >> 2)
+  ((twos ^ (twos >> 1)) & 1) == 1
+}
+
+pub fn with_check_bit(code: Code) -> u8 {
+  claim passes_check(result) and code_of(result) == code
+
+  if passes_check(code) { code } else { code | check_bit }
+}
+
+fn Frame.is_repeat(self) -> Bool { (@first & repeat_bit) != 0 }
+
+// Turns either copy of a command into the other.
+pub fn Frame.twin(self) -> Frame { Frame { ..self, first: @first ^ repeat_bit ^ check_bit } }
+
+// Returns the command that this frame is a whole copy of.
+fn Frame.command(self) -> Command? {
+  if not passes_check(@first) or not passes_check(@second) { return none }
+  argument = code_of(@second)
+  match code_of(@first) & ~repeat_bit {
+    1 => :roll(try Rows.of(argument))
+    2 if argument == 1 => :load
+    3 if argument == 1 => :show
+    4 if argument == 1 => :clear
+    5 if argument == 1 => :new_line
+    6 => :speaker(try Speaker.of(argument))
+    7 => :erase(try EraseCount.of(argument))
+    8 => :revisit(try Rows.of(argument))
+    else => none
+  }
+}
+
+// Returns the first of the two frames that carry the command.
+pub fn Command.frame(self) -> Frame {
+  claim result.command() == self and not result.is_repeat()
+  claim result.twin().command() == self and result.twin().is_repeat()
+
+  codes: (Code, Code) = match self {
+    :roll(rows) => (1, rows)
+    :load => (2, 1)
+    :show => (3, 1)
+    :clear => (4, 1)
+    :new_line => (5, 1)
+    :speaker(speaker) => (6, speaker)
+    :erase(count) => (7, count)
+    :revisit(row) => (8, row)
+  }
+
+  Frame { first: with_check_bit(codes.0), second: with_check_bit(codes.1) }
+}
+
+fn Frame.is_half_of(self, whole: Frame) -> Bool {
+  (@first == whole.first and not passes_check(@second))
+    or (@second == whole.second and not passes_check(@first))
+}
+
+// A frame's role depends only on its neighbors, so damage can't put later commands out of step.
+pub fn role(before: Frame, frame: Frame, after: Frame) -> Role {
+  if frame.command() is some(command) {
+    return if frame.is_repeat() and before == frame.twin() {
+      :spare_copy
+    } else {
+      :command(command)
+    }
+  }
+
+  follows_first_copy = before.command() is not none and not before.is_repeat()
+  if follows_first_copy and frame.is_half_of(before.twin()) { return :spare_copy }
+
+  precedes_repeat = after.command() is not none and after.is_repeat()
+  if precedes_repeat and frame.is_half_of(after.twin()) { return :spare_copy }
+
+  :characters
+}
+
+spec fn is_damaged(byte: u8) -> Bool { byte.count_ones() % 2 == 0 }
+spec fn has_damage(frame: Frame) -> Bool { is_damaged(frame.first) or is_damaged(frame.second) }
+
+pub proof fn a_flipped_bit_fails_the_check(code: Code, bit: u8) {
+  require bit.is_power_of_two()
+
+  claim not passes_check(with_check_bit(code) ^ bit)
+}
+
+// If either copy arrives whole, exactly one of the two frames acts, whatever is around them.
+pub proof fn a_doubled_command_acts_once(
+  command: Command,
+  before: Frame,
+  first: Frame,
+  second: Frame,
+  after: Frame,
+) {
+  require first == command.frame() or has_damage(first)
+  require second == command.frame().twin() or has_damage(second)
+
+  claim if not has_damage(first) {
+    role(before, first, second) == :command(command)
+      and role(first, second, after) is not :command(_)
+  }
+
+  claim if has_damage(first) and not has_damage(second) {
+    role(before, first, second) is not :command(_)
+      and role(first, second, after) == :command(command)
+  }
+}
+
+spec fn could_be_text(byte: u8) -> Bool { is_damaged(byte) or byte == 0x80 or byte % 128 >= 0x20 }
+
+// A frame of text never acts as a command or is skipped as a copy of one, however many of its
+// bytes fail their checks.
+pub proof fn damaged_text_is_never_skipped(before: Frame, frame: Frame, after: Frame) {
+  require could_be_text(frame.first) and could_be_text(frame.second)
+
+  claim role(before, frame, after) == :characters
+}
