@@ -1,0 +1,62 @@
+// One row of a caption.
+import ./wire { Speaker, damage_mark }
+
+pub const columns = 32
+
+pub type Width = Int where 0 <= it <= columns
+
+pub type Origin =
+  | live
+  | prepared
+  | stayed  // It's prepared, and was already on screen in the caption before.
+
+pub type Line {
+  cells: [u8; columns] = [0; columns],
+  pub readonly size: Width = 0,
+  pub readonly speaker: Speaker?,
+  pub origin: Origin,
+  pub first_frame: Size,
+  pub last_frame: Size,
+}
+
+pub fn Line.new(origin: Origin, speaker: Speaker?, frame: Size) -> Line {
+  Line { origin, speaker, first_frame: frame, last_frame: frame }
+}
+
+// ASCII characters and damage marks.
+pub fn Line.codes(self) -> [u8] { @cells[..@size] }
+
+pub fn Line.room(self) -> Width { columns - @size }
+
+pub fn Line.is_damaged(self) -> Bool { @codes().has(damage_mark) }
+
+pub fn Line.extend(edit self, codes: [u8]) {
+  require codes.size <= @room()
+  claim @codes() == (old self).codes() + codes
+
+  end = @size + codes.size
+  @cells[@size..end].copy_from(codes)
+  @size = end
+}
+
+pub fn Line.erase(edit self, count: u8) {
+  claim @codes() == (old self).codes()[..@size]
+
+  // No damage mark is erased, and only a mark or the start of the line stops it short.
+  claim every column in @size..old @size { (old @cells)[column] != damage_mark }
+  claim @size >= old @size - count
+  claim @size == old @size - count or @size == 0 or @cells[@size - 1] == damage_mark
+
+  target = max(@size - Int(count), 0)
+  while @size > target and @cells[@size - 1] != damage_mark { @size -= 1 }
+}
+
+// Moves whatever follows the last space to the empty line below.
+pub fn Line.move_last_word(edit self, edit below: Line) {
+  require below.size == 0
+  claim @codes() + below.codes() == (old self).codes()
+
+  space = @codes().find_last(' ') else return
+  below.extend(@cells[space + 1..@size])
+  @size = space + 1
+}

@@ -1,0 +1,47 @@
+fn said(text: Str, first_frame: Size, last_frame: Size, speaker: Speaker? = none) -> Line {
+  var line = Line(:live, speaker, first_frame)
+  line.extend(text.bytes.replace("#", [damage_mark]))
+  line.last_frame = last_frame
+  line
+}
+
+fn paragraphs(lines: [Line], label: Text? = none) -> List<Text> {
+  var transcript = Transcript(label)
+  for line in lines { transcript.add(line) }
+  transcript.end_paragraph()
+  transcript.output.lines().map(row => row.utf8_lossy().replace("\t", "|"))
+}
+
+test "words are joined by single spaces, and blank lines are left out" {
+  expect paragraphs([said("  ", 0, 1), said(" Good   evening ", 30, 40), said("all.", 50, 60)])
+    == ["00:00:01|30-60|-|ok|Good evening all."]
+  expect paragraphs([said("", 0, 1)]).is_empty()
+}
+
+test "a pause of over three seconds ends a paragraph" {
+  expect paragraphs([said("a", 0, 10), said("b", 100, 110), said("c", 201, 210)])
+    == ["00:00:00|0-110|-|ok|a b", "00:00:06|201-210|-|ok|c"]
+}
+
+test "only a change of speaker gets arrows" {
+  expect paragraphs([said("a", 0, 1, 1), said("b", 2, 3, 12), said("c", 300, 301, 12)])
+    == ["00:00:00|0-1|>> S1|ok|a", "00:00:00|2-3|>> S12|ok|b", "00:00:10|300-301|S12|ok|c"]
+}
+
+test "a long speech is divided at a sentence after 30 seconds, or else at 60" {
+  expect paragraphs([said("a.", 0, 898), said("b?", 899, 899), said("c", 900, 901)])
+    == ["00:00:00|0-899|-|ok|a. b?", "00:00:30|900-901|-|ok|c"]
+  expect paragraphs([said("a", 0, 1798), said("b", 1799, 1799), said("c", 1800, 1801)])
+    == ["00:00:00|0-1799|-|ok|a b", "00:01:00|1800-1801|-|ok|c"]
+}
+
+test "each damaged character is marked, and so is its paragraph alone" {
+  expect paragraphs([said("r##n", 0, 1), said("stops", 2, 3), said("play", 300, 301)])
+    == ["00:00:00|0-3|-|damaged|r��n stops", "00:00:10|300-301|-|ok|play"]
+}
+
+test "a label comes first, and times go on for decades" {
+  thirty_years = 30 * 365 * 86_400 * 30
+  expect paragraphs([said("a", thirty_years - 1, thirty_years)], "news.cap")
+    == ["news.cap|262799:59:59|28382399999-28382400000|-|ok|a"]
+}
