@@ -30,6 +30,11 @@ pub fn Line.room(self) -> Width { columns - @size }
 
 pub fn Line.is_damaged(self) -> Bool { @codes().has(damage_mark) }
 
+// Two marks needn't stand for the same character, so a damaged line repeats nothing.
+pub fn Line.repeats(self, earlier: Line) -> Bool {
+  @codes() == earlier.codes() and @speaker == earlier.speaker and not @is_damaged()
+}
+
 pub fn Line.extend(edit self, codes: [u8]) {
   require codes.size <= @room()
   claim @codes() == (old self).codes() + codes

@@ -17,7 +17,7 @@ fn paragraphs(steps: [Step]) -> List<Text> {
     frame += 1
   }
 
-  screen.finish()
+  screen.finish(frame - 1)
   screen.transcript.output.lines().map(row => row.utf8_lossy().replace("\t", "|"))
 }
 
@@ -77,4 +77,58 @@ test "noise in a silence doesn't make the next words early" {
 test "lines that share the screen keep their own speakers" {
   expect paragraphs([:do(:speaker(1)), :text("Why?"), :do(:speaker(2)), :text("Rain.")])
     == ["00:00:00|1-1|>> S1|ok|Why?", "00:00:00|3-3|>> S2|ok|Rain."]
+}
+
+fn loaded(lines: Str) -> List<Step> {
+  var steps: List<Step> = [:do(:load)]
+  for text in lines.split('/') { steps.append([:text(text), :do(:new_line)]) }
+  steps
+}
+
+fn shown(lines: Str) -> List<Step> { loaded(lines) + [:do(:show)] }
+
+test "a prepared caption is timed by when it was on screen" {
+  expect paragraphs(loaded("a/b") + [:wait(295), :do(:show), :wait(59), :do(:clear), :wait(99)])
+    == ["00:00:10|300-360|-|ok|a b"]
+}
+
+test "a line that stays from one prepared caption to the next appears once" {
+  expect words(shown("a") + shown("a/b") + shown("b/c") + shown("b/c") + shown("c/d")) == "a b c d"
+  expect words(shown("title/a/b") + shown("title/b/c")) == "title a b c"
+}
+
+test "noise between two captions doesn't bring a line back" {
+  expect words(shown("a/b/c/d") + [:text("#")] + shown("b/c/d/e")) == "a b c d � e"
+}
+
+test "a line that left the screen and came back was said again" {
+  expect words(shown("a") + [:do(:clear)] + shown("a")) == "a a"
+  expect words(shown("a/b") + shown("b/a")) == "a b a"
+  expect words(shown("a/b") + shown("b/b")) == "a b b"
+  expect words(shown("No.") + [:do(:speaker(2))] + shown("No.")) == "No. / No."
+}
+
+test "a damaged line is never taken for a repeat" {
+  expect words(shown("#at") + shown("#at")) == "�at �at"
+}
+
+test "a caption that was never shown is dropped, unless it's damaged" {
+  next = each(shown("b"), [:do(:roll(2)), :text("b")])
+  expect words(loaded("a") + next) == "b"
+  expect words(loaded("a/##") + next) == "a �� b"
+  expect words(loaded("a")) == ""
+  expect words(loaded("a#")) == "a�"
+}
+
+test "a caption with too many lines loses none" {
+  expect words(shown("a/b/c/d/e/f")) == "a b c d e f"
+}
+
+test "a clear or a pause doesn't split a word that's being loaded" {
+  expect words([:do(:load), :text("sun"), :do(:clear), :wait(200), :text("ny"), :do(:show)])
+    == "sunny"
+}
+
+test "a stray show changes nothing" {
+  expect words([:text("sun"), :do(:show), :text("ny")]) == "sunny"
 }
