@@ -1,4 +1,7 @@
+import random { Rng }
+import ./plain
 import ./tape { Tape }
+import ./wire { Command }
 
 fn decode(stream: [u8], piece_size: Int = 1 << 16) -> Text {
   var decoder = Decoder(none)
@@ -62,4 +65,112 @@ test "half a frame at the end is marked" {
   silence = each(0, batch_size / 2 - 1, batch_size / 2, batch_size / 2 + 1)
   stream = List.filled(2 * silence, padding) + [u8('a')]
   expect decode(stream, each(1, 5000)).ends_with("\t{silence}-{silence}\t-\tdamaged\ta�\n")
+}
+
+// There are few of these, so that one caption often repeats a line of another.
+const phrases: List<Text> = ["No.", "rain", " ", "a  b ", "the weather in the northern hills?"]
+
+fn any_phrase(edit rng: Rng) -> Text { phrases[rng.below(phrases.size)] }
+
+fn any_command(edit rng: Rng) -> Command {
+  small = u8(rng.between(1, 4))
+  match rng.below(10) {
+    0 => :roll(small)
+    1 => :load
+    2 => :show
+    3 => :clear
+    4 => :speaker(small)
+    5 => :erase(small * small)
+    6 => :revisit(small)
+    else => :new_line
+  }
+}
+
+// Sends text, commands and noise in no sensible order, and then damages them.
+fn any_stream(edit rng: Rng) -> List<u8> {
+  var tape = Tape {}
+  is_monologue = rng.below(3) == 0  // Only then does a paragraph grow long.
+  for _ in 0..rng.below(600) {
+    match rng.below(12) {
+      0..=3 => tape.say(any_phrase(edit rng))
+      4..=6 => {
+        command = any_command(edit rng)
+        if not (is_monologue and command is :speaker(_)) { tape.send(command) }
+      }
+      7 => {
+        tape.send(:load)
+        for _ in 0..rng.below(6) {
+          tape.say(any_phrase(edit rng))
+          tape.send(:new_line)
+        }
+
+        tape.send(:show)
+      }
+      8 => if rng.below(4) == 0 { tape.bytes.extend(rng.bytes(2 * rng.below(30))) }
+      9 => if not is_monologue { tape.wait(rng.between(80, 100)) }
+      else => tape.wait(rng.below(30))
+    }
+  }
+
+  for _ in 0..rng.below(1 + tape.bytes.size / 50) {
+    tape.flip(rng.below(tape.bytes.size), rng.below(8))
+  }
+
+  if rng.below(4) == 0 { tape.bytes.pop() }
+  tape.bytes
+}
+
+test "the text and frame numbers match the plain decoder's" (seed: u64, piece_size: u16) {
+  var rng = random.new(seed)
+  stream = any_stream(edit rng)
+  expect decode(stream, Int(piece_size) + 1) == plain.decode(stream)
+}
+
+test "they match on any bytes at all" (stream: List<u8>) {
+  expect decode(stream) == plain.decode(stream)
+}
+
+test "they match on every possible frame" {
+  for first in 0..256 {
+    var stream = List<u8>()
+    for second in 0..256 { stream.extend([u8(first), u8(second), 'a', 'b']) }
+    expect decode(stream) == plain.decode(stream)
+  }
+}
+
+// Sends numbered lines in each style, and returns the bytes that text or padding was sent in.
+fn send_numbered_lines(edit tape: Tape, count: Int, edit rng: Rng) -> List<Int> {
+  for number in 0..count {
+    if rng.below(5) == 0 { tape.wait(rng.below(200)) }
+    if rng.below(2) == 0 {
+      tape.send(:roll(u8(rng.between(1, 4))))
+      tape.say("line wrong")
+      tape.send(:erase(5))
+      tape.say("{number}")
+    } else {
+      tape.send(:load)
+      if number > 0 and rng.below(2) == 0 { tape.say("line {number - 1}") }
+      tape.send(:new_line)
+      tape.say("line {number}")
+      tape.send(:show)
+    }
+  }
+
+  List.filled_by(tape.bytes.size, at => at).filter(at => tape.bytes[at] % 128 is not 1..=31)
+}
+
+// The next two tests know what was sent, so they'd catch a mistake that both decoders share.
+test "every line that was sent appears once, in order" (seed: u64, count: u8) {
+  var rng = random.new(seed), tape = Tape {}
+  _ = send_numbered_lines(edit tape, count, edit rng)
+  texts = decode(tape.bytes).lines().map(row => "{row.split('\t').list()[4]}")
+  expect texts.join(" ") == List.filled_by(count, number => "line {number}").join(" ")
+}
+
+test "each damaged byte outside a command leaves exactly one mark" (seed: u64, count: u8) {
+  var rng = random.new(seed), tape = Tape {}
+  places = send_numbered_lines(edit tape, count, edit rng)
+  hits = rng.sample(places, rng.below(1 + places.size / 4))
+  for at in hits { tape.flip(at, rng.below(8)) }
+  expect decode(tape.bytes).count("�") == hits.size
 }

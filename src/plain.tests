@@ -1,0 +1,196 @@
+// The plain decoder, which takes one byte at a time and keeps everything until the end. It's
+// written from FORMAT.md and README.md, and must share no code with the real one.
+
+data Row { text: List<u8>, speaker: Int, from: Int, to: Int, is_live: Bool, stayed: Bool = false }
+
+data Viewer {
+  screen: List<Row> = [],
+  prepared: List<Row> = [],
+  gone: List<Row> = [],
+  is_loading: Bool = false,
+  window: Int = 4,
+  cursor: Int? = none,
+  speaker: Int = 0,
+  last_active: Int = 0,
+  now: Int = 0,
+}
+
+const mark: u8 = 0xff
+
+fn is_good(byte: u8) -> Bool { byte.count_ones() % 2 == 1 }
+
+// The largest argument of each operation.
+const largest_argument: [u8] = [0, 4, 1, 1, 1, 1, 31, 31, 4, 0, 0, 0, 0, 0, 0, 0]
+
+fn is_whole_command(stream: [u8], frame: Int) -> Bool {
+  some([a, b]) = stream.slice(2 * frame, 2 * frame + 2) else return false
+  is_good(a) and is_good(b) and a % 128 < 32 and 1 <= b % 128 <= largest_argument[a % 16]
+}
+
+// Whether `other` is a whole command, and `frame` is what's left of its other copy.
+fn is_copy_of(stream: [u8], frame: Int, other: Int) -> Bool {
+  if not is_whole_command(stream, other) { return false }
+  wanted = [Int(stream[2 * other] % 128) + 16 * (frame - other), Int(stream[2 * other + 1] % 128)]
+  survivors = [0, 1].filter(half => is_good(stream[2 * frame + half]))
+  0 <= wanted[0] < 32
+    and not survivors.is_empty()
+    and survivors.all(half => Int(stream[2 * frame + half] % 128) == wanted[half])
+}
+
+fn Viewer.remove_top(edit self) {
+  var row = @screen.remove(0)
+  if not row.is_live { row.to = @now }
+  @gone.push(row)
+}
+
+fn Viewer.show(edit self) {
+  var rows = @prepared.take(), last_match = -1
+  for index in 0..rows.size {
+    edit row = rows[index]
+    row.from = @now
+    for old_index, old_row in @screen {
+      is_same = row.text == old_row.text and row.speaker == old_row.speaker
+      is_in_place = old_index >= index and old_index > last_match
+      if is_same and is_in_place and not row.stayed and not row.text.has(mark) {
+        (row.stayed, last_match) = (true, old_index)
+      }
+    }
+  }
+
+  while not @screen.is_empty() { @remove_top() }
+  (@screen, @window) = (rows, 4)
+}
+
+fn Viewer.put(edit self, character: u8) {
+  if not @is_loading and @now - @last_active > 90 { @cursor = none }
+  @last_active = @now
+
+  edit rows = if @is_loading { @prepared } else { @screen }
+  fresh = Row { text: [], speaker: @speaker, from: @now, to: @now, is_live: not @is_loading }
+  var at = @cursor else rows.size
+  if at == rows.size { rows.push(fresh) }
+  if rows[at].text.size == 32 {
+    space = if character == ' ' { 31 } else { rows[at].text.find_last(' ') else 31 }
+    text = rows[at].text.split_off(space + 1)
+    rows.insert(at + 1, Row { ..fresh, text, speaker: rows[at].speaker })
+    at += 1
+  }
+
+  rows[at].text.push(character)
+  rows[at].to = @now
+  if @screen.size > @window {
+    @remove_top()
+    at -= 1
+  }
+
+  if @prepared.size == 5 {
+    extra = @prepared.split_off(4)
+    @show()
+    (@prepared, at) = (extra, 0)
+  }
+
+  @cursor = at
+}
+
+fn Viewer.erase_one(edit self) {
+  at = @cursor else return
+  edit row = if @is_loading { @prepared[at] } else { @screen[at] }
+  if row.text.last() != mark { row.text.pop() }
+  row.to = @now
+  @last_active = @now
+}
+
+fn Viewer.abandon(edit self) {
+  if @prepared.any(row => row.text.has(mark)) { @show() }
+  (@prepared, @cursor) = ([], none)
+}
+
+fn Viewer.obey(edit self, operation: u8, argument: Int) {
+  match operation {
+    1 => {
+      @abandon()
+      (@is_loading, @window) = (false, argument)
+      while @screen.size > argument or @screen.any(row => not row.is_live) { @remove_top() }
+    }
+    2 => {
+      @abandon()
+      @is_loading = true
+    }
+    3 => if @is_loading {
+      @show()
+      (@is_loading, @cursor) = (false, none)
+    }
+    4 => {
+      while not @screen.is_empty() { @remove_top() }
+      if not @is_loading { @cursor = none }
+    }
+    5 => @cursor = none
+    6 => (@speaker, @cursor) = (argument, none)
+    7 => for _ in 0..argument { @erase_one() }
+    else => {
+      at = @screen.size - argument
+      @cursor = if not @is_loading and at >= 0 and @screen[at].is_live { at } else { none }
+      @last_active = @now
+    }
+  }
+}
+
+fn watch(stream: [u8]) -> List<Row> {
+  var viewer = Viewer {}
+  for frame in 0..stream.size / 2 {
+    viewer.now = frame
+    pair = stream[2 * frame..2 * frame + 2]
+    if is_copy_of(stream, frame, frame - 1) { continue }
+    if is_whole_command(stream, frame) {
+      viewer.obey(pair[0] % 16, pair[1] % 128)
+    } else if not is_copy_of(stream, frame, frame + 1) {
+      for byte in pair {
+        is_character = is_good(byte) and 0x20 <= byte % 128 <= 0x7e
+        if byte != 0x80 {
+          viewer.put(if is_character { byte % 128 } else { mark })
+        }
+      }
+    }
+  }
+
+  viewer.abandon()
+  while not viewer.screen.is_empty() { viewer.remove_top() }
+  viewer.gone
+}
+
+fn continues(paragraph: Row, row: Row) -> Bool {
+  ends_sentence = [".", "?", "!"].any(stop => paragraph.text.trim().ends_with(stop))
+  row.speaker == paragraph.speaker
+    and row.from <= paragraph.to + 90
+    and row.from < paragraph.from + if ends_sentence { 900 } else { 1800 }
+}
+
+fn paragraphs_of(rows: [Row]) -> List<Row> {
+  var paragraphs = List<Row>()
+  for row in rows.filter(row => row.text.any(character => character != ' ')) {
+    if edit paragraphs.last() is some(open) and (row.stayed or continues(open, row)) {
+      if not row.stayed { open.text = concat([open.text, " ", row.text]) }
+      (open.from, open.to) = (min(open.from, row.from), max(open.to, row.to))
+    } else {
+      paragraphs.push(row)
+    }
+  }
+
+  paragraphs
+}
+
+pub fn decode(stream: [u8]) -> Text {
+  var transcript = "", previous_speaker = 0
+  for paragraph in paragraphs_of(watch(stream + List.filled(stream.size % 2, u8(0)))) {
+    Row { text, speaker, from, to, .. } = paragraph
+    time = [from / 108_000, from / 1800 % 60, from / 30 % 60].map(n => n.zero_pad(2)).join(":")
+    arrows = if speaker == previous_speaker { "" } else { ">> " }
+    name = if speaker == 0 { "-" } else { "{arrows}S{speaker}" }
+    state = if text.has(mark) { "damaged" } else { "ok" }
+    words = text.utf8_lossy().words().list().join(" ")
+    transcript.add("{time}\t{from}-{to}\t{name}\t{state}\t{words}\n")
+    previous_speaker = speaker
+  }
+
+  transcript
+}
