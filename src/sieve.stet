@@ -13,9 +13,9 @@ pub type Sieve {
   // How many bytes weren't padding. The arrays describe those, in order.
   pub readonly count: Size = 0,
   // Each byte's character, or a damage mark if it isn't one.
-  pub readonly codes: [u8; batch_size + block_size] = [0; batch_size + block_size],
+  pub readonly codes: [u8; batch_size] = [0; batch_size],
   // Where each byte was in the batch.
-  pub readonly offsets: [u16; batch_size + block_size] = [0; batch_size + block_size],
+  pub readonly offsets: [u16; batch_size] = [0; batch_size],
   // A bit for each byte that passed its check and is half of a command.
   pub readonly command_masks: [u64; batch_size / block_size] = [0; batch_size / block_size],
 }
@@ -29,19 +29,46 @@ pub fn Sieve.sift(edit self, batch: [u8]) {
   classify(edit @codes[..end], edit @command_masks)
 }
 
+// For each mask of eight lanes, the lanes whose bits are set, in order.
+const set_lanes: [[u8; 8]; 256] = list_set_lanes()
+
+fn list_set_lanes() -> [[u8; 8]; 256] {
+  var lanes = [[u8(0); 8]; 256]
+  for mask in 0..256 {
+    var rest = u64(mask)
+    for place in 0..rest.count_ones() {
+      lanes[mask][place] = u8(masks.first_set_bit(rest))
+      rest = masks.clear_first_set_bit(rest)
+    }
+  }
+
+  lanes
+}
+
+// Words come too irregularly for a branch to predict, so this shuffles eight bytes at a time into
+// place. It always stores all eight, and the next store covers those that weren't wanted.
 simd fn drop_padding(batch: [u8], edit kept: [u8], edit offsets: [u16]) -> Size {
   require batch.size <= batch_size and batch.size % block_size == 0
+  require kept.size >= batch_size and offsets.size >= batch_size
 
   var count: Size = 0
   for start in 0..batch.size by block_size {
-    block = batch[start..start + block_size]
-    var wanted = masks.bitmask_x64(lane => block[lane] != padding)
-    while wanted != 0 {
-      lane = masks.first_set_bit(wanted)
-      kept[count] = block[lane]
-      offsets[count] = u16(start + lane)
-      count += 1
-      wanted = masks.clear_first_set_bit(wanted)
+    invariant count <= start
+
+    wanted = masks.bitmask_x64(lane => batch[start + lane] != padding)
+    if wanted == 0 { continue }
+    for part in 0..block_size / 8 {
+      invariant count <= start + 8 * part
+
+      at = start + 8 * part
+      mask = u8.wrap(wanted >> (8 * part))
+      lanes = set_lanes[mask]
+      var bytes = [u8(0); 8], packed = [u8(0); 8]
+      for k in 0..8 { bytes[k] = batch[at + k] }
+      for k in 0..8 { packed[k] = bytes[lanes[k] & 7] }
+      for k in 0..8 { kept[count + k] = packed[k] }
+      for k in 0..8 { offsets[count + k] = u16(at) + u16(lanes[k]) }
+      count += mask.count_ones()
     }
   }
 
