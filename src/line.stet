@@ -1,4 +1,5 @@
 // One row of a caption.
+import masks
 import ./wire { Speaker, damage_mark }
 
 pub const columns = 32
@@ -28,7 +29,18 @@ pub fn Line.codes(self) -> [u8] { @cells[..@size] }
 
 pub fn Line.room(self) -> Width { columns - @size }
 
-pub fn Line.is_damaged(self) -> Bool { @codes().has(damage_mark) }
+// Has a bit for each column that holds this code.
+inline fn Line.mask_of(self, code: u8) -> u64 {
+  u64(masks.bitmask_x32(column => @cells[column] == code)) & ((u64(1) << @size) - 1)
+}
+
+pub simd fn Line.is_damaged(self) -> Bool { @mask_of(damage_mark) != 0 }
+
+// A line with no marks and no double spaces can be copied into a transcript as it is.
+pub simd fn Line.is_tidy(self) -> Bool {
+  spaces = @mask_of(' ')
+  (@mask_of(damage_mark) | (spaces & (spaces >> 1))) == 0
+}
 
 // Two marks needn't stand for the same character, so a damaged line repeats nothing.
 pub fn Line.repeats(self, earlier: Line) -> Bool {

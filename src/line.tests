@@ -31,3 +31,15 @@ test wrapped {
   "rain "           => "rain |"
   "rain"            => "rain|"
 }
+
+test "a mark or a double space is found in any column" {
+  start = "a".repeat(each(0..columns - 1))
+  expect line_of("{start}a#").is_damaged() and not line_of("{start}#").is_tidy()
+  expect line_of("{start} a").is_tidy() and not line_of("{start}  ").is_tidy()
+}
+
+test "a mark that has moved to the next line no longer counts" {
+  var line = line_of("a #"), below = line_of("")
+  line.move_last_word(edit below)
+  expect line.is_tidy() and not line.is_damaged() and below.is_damaged()
+}

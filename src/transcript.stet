@@ -45,7 +45,12 @@ pub fn Transcript.add(edit self, line: Line) {
   edit paragraph = @paragraph else panic("a line that stayed was written before")
   paragraph.first_frame = min(paragraph.first_frame, line.first_frame)
   paragraph.last_frame = max(paragraph.last_frame, line.last_frame)
-  if line.origin is not :stayed { paragraph.marks += spell_out(codes, edit @words) }
+  if line.origin is :stayed { return }
+  if line.is_tidy() {
+    @words.extend(codes)
+  } else {
+    paragraph.marks += spell_out(codes, edit @words)
+  }
 }
 
 // Leaves a paragraph open, ready for the line's words.
