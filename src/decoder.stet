@@ -1,5 +1,4 @@
 // Turns a stream into a transcript a batch at a time, however the stream is cut into pieces.
-import masks
 import ./run { Run }
 import ./screen { Screen }
 import ./sieve { Sieve, batch_size, block_size }
@@ -58,14 +57,10 @@ pub fn Decoder.finish(edit self) {
 // Visits only the commands, and passes on the text between them in whole runs.
 fn Decoder.decode_batch(edit self, size: Size) {
   @sieve.sift(@window[frame_size..frame_size + size])
-  var run_start: Size = 0
-  for block in 0..@sieve.count.ceil_div(block_size) {
-    var commands = @sieve.command_masks[block]
-    while commands != 0 {
-      index = block * block_size + masks.first_set_bit(commands)
-      commands = masks.clear_first_set_bit(commands)
-      if index >= run_start { @visit_command(index, edit run_start) }
-    }
+  var run_start: Size = 0, searched: Size = 0
+  while @sieve.next_command_byte(searched) is some(index) {
+    @visit_command(index, edit run_start)
+    searched = max(index + 1, run_start)
   }
 
   @type_in(run_start, @sieve.count)
@@ -77,19 +72,24 @@ fn Decoder.decode_batch(edit self, size: Size) {
 // If the byte turns out to belong to no command, it stays in the run, where it's a damage mark.
 fn Decoder.visit_command(edit self, index: Size, edit run_start: Size) {
   offset = Int(@sieve.offsets[index])
-  frame = offset / frame_size
-  role = wire.role(@frame_at(frame - 1), @frame_at(frame), @frame_at(frame + 1))
+  number = offset / frame_size
+  (frame, after) = (@frame_at(number), @frame_at(number + 1))
+  role = wire.role(@frame_at(number - 1), frame, after)
   if role is :characters { return }
 
   // Neither byte of such a frame is padding, so the sieve kept both.
   frame_start = index - offset % frame_size
-  @type_in(run_start, frame_start)
+  if run_start < frame_start { @type_in(run_start, frame_start) }
   run_start = frame_start + frame_size
-  if role is :command(command) { @screen.obey(command, @base_frame + frame) }
+  :command(command) = role else return
+  @screen.obey(command, @base_frame + number)
+
+  // A whole repeat in this batch needs no visit of its own.
+  if after.repeats(frame) and run_start < @sieve.count { run_start += frame_size }
 }
 
-fn Decoder.frame_at(self, frame: Int) -> Frame {
-  at = frame_size + frame * frame_size
+fn Decoder.frame_at(self, number: Int) -> Frame {
+  at = frame_size + number * frame_size
   Frame { first: @window[at], second: @window[at + 1] }
 }
 

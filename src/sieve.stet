@@ -17,7 +17,7 @@ pub type Sieve {
   // Where each byte was in the batch.
   pub readonly offsets: [u16; batch_size] = [0; batch_size],
   // A bit for each byte that passed its check and is half of a command.
-  pub readonly command_masks: [u64; batch_size / block_size] = [0; batch_size / block_size],
+  command_masks: [u64; batch_size / block_size] = [0; batch_size / block_size],
 }
 
 pub fn Sieve.new() -> Sieve { Sieve {} }
@@ -27,6 +27,18 @@ pub fn Sieve.sift(edit self, batch: [u8]) {
   end = @count.round_up(block_size)
   @codes[@count..end].fill(padding)
   classify(edit @codes[..end], edit @command_masks)
+}
+
+// Returns the first index, from this one on, that holds half of a command.
+pub fn Sieve.next_command_byte(self, from: Size) -> Size? {
+  var at = from
+  while at < @count {
+    ahead = @command_masks[at / block_size] >> (at % block_size)
+    if ahead != 0 { return at + masks.first_set_bit(ahead) }
+    at = at.round_down(block_size) + block_size
+  }
+
+  none
 }
 
 // For each mask of eight lanes, the lanes whose bits are set, in order.

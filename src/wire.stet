@@ -56,6 +56,8 @@ fn Frame.is_repeat(self) -> Bool { (@first & repeat_bit) != 0 }
 // Turns either copy of a command into the other.
 pub fn Frame.twin(self) -> Frame { Frame { ..self, first: @first ^ repeat_bit ^ check_bit } }
 
+pub fn Frame.repeats(self, before: Frame) -> Bool { @is_repeat() and before == @twin() }
+
 // Returns the command that this frame is a whole copy of.
 fn Frame.command(self) -> Command? {
   if not passes_check(@first) or not passes_check(@second) { return none }
@@ -100,11 +102,7 @@ fn Frame.is_half_of(self, whole: Frame) -> Bool {
 // A frame's role depends only on its neighbors, so damage can't put later commands out of step.
 pub fn role(before: Frame, frame: Frame, after: Frame) -> Role {
   if frame.command() is some(command) {
-    return if frame.is_repeat() and before == frame.twin() {
-      :spare_copy
-    } else {
-      :command(command)
-    }
+    return if frame.repeats(before) { :spare_copy } else { :command(command) }
   }
 
   follows_first_copy = before.command() is not none and not before.is_repeat()
