@@ -138,7 +138,7 @@ test "they match on every possible frame" {
   }
 }
 
-// Sends numbered lines in each style, and returns the bytes that text or padding was sent in.
+// Sends numbered lines in each style, and returns where the text and padding bytes are.
 fn send_numbered_lines(edit tape: Tape, count: Int, edit rng: Rng) -> List<Int> {
   for number in 0..count {
     if rng.below(5) == 0 { tape.wait(rng.below(200)) }

@@ -23,6 +23,8 @@ pub type Sieve {
 pub fn Sieve.new() -> Sieve { Sieve {} }
 
 pub fn Sieve.sift(edit self, batch: [u8]) {
+  require batch.size <= batch_size and batch.size % block_size == 0
+
   @count = drop_padding(batch, edit @codes, edit @offsets)
   end = @count.round_up(block_size)
   @codes[@count..end].fill(padding)
