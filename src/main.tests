@@ -67,3 +67,56 @@ test "a reader that goes away ends the tool with 141" with scenarios {
     expect process.wait_for_exit(1m) == 141
   })
 }
+
+// These captions have one copy of each command. A / ends a line, and a ? fails its check.
+fn shown(captions: [Str]) -> Text {
+  captions.map(lines => "\u{2}\u{1}{lines.replace("/", "\u{15}\u{1}")}\u{13}\u{1}").join("")
+}
+
+fn expect_marked(stream: Str, frames: Str, words: Str) {
+  expect run_command("", input: stream) == CommandResult {
+    exit_code: 1,
+    stdout: "00:00:00\t{frames}\t-\tdamaged\t{words}\n",
+    stderr: "captions: -: damaged bytes marked: {words.count("�")}\n",
+  }
+}
+
+test "a rolling line with a bad byte appears once, and its damage is marked" with scenarios {
+  scenarios.run(main, autostart: false, () => {
+    expect_marked(
+      shown([
+        "dusk/hazy sky/sunny days",
+        "hazy sky/sun?y days/muddy vans",
+        "sunny days/muddy vans/a busy pub",
+      ]),
+      "14-51",
+      "dusk hazy sky sunny days � muddy vans a busy pub",
+    )
+    expect_marked(
+      shown(["hazy sky/sunny days", "sun?y days/muddy vans", "muddy vans/a busy pub"]),
+      "11-37",
+      "hazy sky sunny days � muddy vans a busy pub",
+    )
+    expect_marked(
+      shown(["hazy sky/s?nny days", "sunny d?ys/muddy vans"]),
+      "11-24",
+      "hazy sky sunny days � � muddy vans",
+    )
+    expect_marked(shown(["bus 21", "bus 2?", "bus 24"]), "4-14", "bus 21 � bus 24")
+    expect_marked(shown(["hazy sky", "h?zy s?y", "h??y s?y"]), "5-17", "hazy sky �� h��y s�y")
+  })
+}
+
+test "a damaged copy that isn't matched is written in full" with scenarios {
+  scenarios.run(main, autostart: false, () => {
+    expect_marked(shown(["sun?y days", "sun?y days"]), "6-13", "sun�y days sun�y days")
+    expect_marked(shown(["bus 2?/bus 24", "bus 24/bus 27"]), "8-17", "bus 2� bus 24 bus 27")
+
+    clear = "\u{4}\u{1}"
+    expect_marked(
+      shown(["sunny days"]) + clear + shown(["sun?y days", "sunny days??"]),
+      "6-22",
+      "sunny days sun�y days sunny days��",
+    )
+  })
+}
