@@ -138,6 +138,35 @@ test "they match on every possible frame" {
   }
 }
 
+fn Tape.say_damaged(edit self, text: Str, columns: [Int], edit rng: Rng) {
+  start = @bytes.size
+  @say(text)
+  for column in columns { @flip(start + column, rng.below(8)) }
+}
+
+// A mark or two can hide the difference between these.
+const lookalikes: List<Text> = [
+  "bus 21 a", "bus 24 a", "bus 24 .", "bus 24", "       .", "        ",
+]
+
+test "they match on damaged lines that look alike" (seed: u64) {
+  var rng = random.new(seed), tape = Tape {}
+  for _ in 0..100 {
+    tape.send(if rng.below(6) == 0 { any_command(edit rng) } else { :load })
+    for _ in 0..rng.below(6) {
+      line = lookalikes[rng.below(lookalikes.size)]
+      hits = rng.sample(List.filled_by(line.size, column => column), rng.below(1 + rng.below(4)))
+      tape.say_damaged(line, hits, edit rng)
+      tape.send(if rng.below(10) == 0 { any_command(edit rng) } else { :new_line })
+    }
+
+    tape.send(:show)
+    tape.wait(rng.below(120))
+  }
+
+  expect decode(tape.bytes) == plain.decode(tape.bytes)
+}
+
 // Sends numbered lines in each style, and returns where the text and padding bytes are.
 fn send_numbered_lines(edit tape: Tape, count: Int, edit rng: Rng) -> List<Int> {
   for number in 0..count {
@@ -159,12 +188,15 @@ fn send_numbered_lines(edit tape: Tape, count: Int, edit rng: Rng) -> List<Int> 
   List.filled_by(tape.bytes.size, at => at).filter(at => tape.bytes[at] % 128 is not 1..=31)
 }
 
-// The next two tests know what was sent, so they'd catch a mistake that both decoders share.
+fn words_of(tape: Tape) -> Text {
+  decode(tape.bytes).lines().map(row => "{row.split('\t').list()[4]}").join(" ")
+}
+
+// The remaining tests know what was sent, so they'd catch a mistake that both decoders share.
 test "every line that was sent appears once, in order" (seed: u64, count: u8) {
   var rng = random.new(seed), tape = Tape {}
   _ = send_numbered_lines(edit tape, count, edit rng)
-  texts = decode(tape.bytes).lines().map(row => "{row.split('\t').list()[4]}")
-  expect texts.join(" ") == List.filled_by(count, number => "line {number}").join(" ")
+  expect words_of(tape) == List.filled_by(count, number => "line {number}").join(" ")
 }
 
 test "each damaged byte outside a command leaves exactly one mark" (seed: u64, count: u8) {
@@ -173,4 +205,42 @@ test "each damaged byte outside a command leaves exactly one mark" (seed: u64, c
   hits = rng.sample(places, rng.below(1 + places.size / 4))
   for at in hits { tape.flip(at, rng.below(8)) }
   expect decode(tape.bytes).count("�") == hits.size
+}
+
+// Lines whose numbers are close differ in every column.
+fn distinct_line(number: Int, size: Int) -> Text {
+  List.filled_by(size, column => u8('a') + u8((number + column) % 26)).utf8_lossy()
+}
+
+// Returns the damaged columns of each copy of a line. The first two copies lose at most a quarter
+// of it between them, and each later one at most a quarter by itself.
+fn light_damage(size: Int, copies: Int, edit rng: Rng) -> List<List<Int>> {
+  columns = List.filled_by(size, column => column)
+  var damage = List.filled_by(copies - 1, _ => rng.sample(columns, rng.between(0, size / 4)))
+  second = damage[0].split_off(rng.between(0, damage[0].size))
+  damage.insert(1, second)
+  damage
+}
+
+test "a line with lightly damaged copies appears once, with all their marks" (seed: u64) {
+  var rng = random.new(seed), tape = Tape {}, expected = List<Text>()
+  rows = rng.between(2, 4)
+  lines = List.filled_by(rng.between(1, 20), number => distinct_line(number, rng.between(1, 32)))
+  damage = lines.map(line => light_damage(line.size, rows, edit rng))
+  for caption in 0..lines.size + rows - 1 {
+    is_live = caption == 0 and rng.below(2) == 0
+    tape.send(if is_live { :roll(4) } else { :load })
+    for number in max(caption - rows + 1, 0)..min(caption + 1, lines.size) {
+      hits = damage[number][caption - number]
+      tape.send(:speaker(u8(1 + number / 3)))
+      tape.say_damaged(lines[number], hits, edit rng)
+      if number == caption { expected.push(lines[number]) }
+      if not hits.is_empty() { expected.push("�".repeat(hits.size)) }
+    }
+
+    if not is_live { tape.send(:show) }
+    tape.wait(rng.below(400))
+  }
+
+  expect words_of(tape) == expected.join(" ")
 }

@@ -1,7 +1,15 @@
 // The plain decoder, which takes one byte at a time and keeps everything until the end. It's
 // written from FORMAT.md and README.md, and must share no code with the real one.
 
-data Row { text: List<u8>, speaker: Int, from: Int, to: Int, is_live: Bool, stayed: Bool = false }
+data Row {
+  text: List<u8>,
+  speaker: Int,
+  from: Int,
+  to: Int,
+  is_live: Bool,
+  stayed: Bool = false,
+  marks: List<u8> = [],  // Those that matching took out of the text.
+}
 
 data Viewer {
   screen: List<Row> = [],
@@ -43,18 +51,38 @@ fn Viewer.remove_top(edit self) {
   @gone.push(row)
 }
 
+fn is_same_line(a: Row, b: Row) -> Bool {
+  if a.speaker != b.speaker or a.text.size != b.text.size { return false }
+  for column in 0..a.text.size {
+    good = [a.text[column], b.text[column]].filter(character => character != mark)
+    if good.is_empty() or good.first() != good.last() { return false }
+  }
+
+  4 * (a.text + b.text).count(character => character == mark) <= a.text.size
+}
+
+fn Row.make_whole(edit self, whole: [u8]) {
+  @marks += @text.filter(character => character == mark)
+  @text = whole
+}
+
 fn Viewer.show(edit self) {
   var rows = @prepared.take(), last_match = -1
   for index in 0..rows.size {
     edit row = rows[index]
     row.from = @now
-    for old_index, old_row in @screen {
-      is_same = row.text == old_row.text and row.speaker == old_row.speaker
-      is_in_place = old_index >= index and old_index > last_match
-      if is_same and is_in_place and not row.stayed and not row.text.has(mark) {
-        (row.stayed, last_match) = (true, old_index)
-      }
-    }
+    matches = List
+      .filled_by(@screen.size, at => at)
+      .filter(at => at >= index and at > last_match and is_same_line(row, @screen[at]))
+    exact = matches.filter(at => not (row.text + @screen[at].text).has(mark))
+    last_match = (exact + matches).first() else continue
+    edit old_row = @screen[last_match]
+
+    // A mark's code is above every character's.
+    whole = List.filled_by(row.text.size, column => min(row.text[column], old_row.text[column]))
+    old_row.make_whole(whole)
+    row.make_whole(whole)
+    row.stayed = true
   }
 
   while not @screen.is_empty() { @remove_top() }
@@ -165,9 +193,19 @@ fn continues(paragraph: Row, row: Row) -> Bool {
     and row.from < paragraph.from + if ends_sentence { 900 } else { 1800 }
 }
 
+// A first copy's marks follow its text, and a later copy's are a line of their own.
+fn with_marks(row: Row) -> Row {
+  if row.marks.is_empty() { return row }
+  Row {
+    ..row,
+    text: if row.stayed { row.marks } else { concat([row.text, " ", row.marks]) },
+    stayed: false,
+  }
+}
+
 fn paragraphs_of(rows: [Row]) -> List<Row> {
   var paragraphs = List<Row>()
-  for row in rows.filter(row => row.text.any(character => character != ' ')) {
+  for row in rows.map(with_marks).filter(row => row.text.any(character => character != ' ')) {
     if edit paragraphs.last() is some(open) and (row.stayed or continues(open, row)) {
       if not row.stayed { open.text = concat([open.text, " ", row.text]) }
       (open.from, open.to) = (min(open.from, row.from), max(open.to, row.to))
