@@ -1,17 +1,19 @@
 # Notes
 
 ## Open questions
-- SPEC.md calls the stream invented and gives no layout or sample. FORMAT.md defines one. Does the archive already have a layout of its own?
-- A prepared caption that repeats a line of the one it replaces is taken to have left that line on screen. So if one speaker says the same line in two such captions, with no clear between them, it's written once. Is that what the librarians want?
-- Where "appears once" and "always marked" conflict, the mark wins: a line that's sent again is written again if either copy is damaged, since nobody can tell that they were the same.
+- After 30 seconds, a speech is divided where a line ends a sentence. Does a line still end one when its first copy's marks follow it, as in `It rained. �`? It's taken not to, just as when those marks are a later copy's.
 
 ## Rules that must always hold
-1. A line that stays on screen while others roll appears once in the transcript.
+1. A line that stays on screen while others roll appears once in the transcript, even with a little damage in its copies.
 2. A damaged character is always marked.
 3. A doubled command acts once.
 4. The text and frame numbers match a plain decoder's exactly.
 5. Nothing that viewers were left to read is missing, and it's in the order that they read it.
+6. Matching the copies of a line loses no mark and no good character.
+7. Allowing for damage never changes the transcript of a stream that has none: undamaged copies match only if they're the same.
 
 ## Other rules
 - A byte that fails its check may have been a character, so it's marked even in the middle of padding.
 - A file that can't be read to its end still gets the transcript of the part that was read.
+- If one speaker says the same line in two prepared captions, with no clear between them, it's taken to have stayed, and is written once.
+- If matching shows that a line was all spaces, only its marks are written.

@@ -14,6 +14,7 @@ pub type Origin =
 pub type Line {
   cells: [u8; columns] = [0; columns],
   pub readonly size: Width = 0,
+  pub readonly mended_marks: Size = 0,  // The marks that another copy's characters have replaced.
   pub readonly speaker: Speaker?,
   pub origin: Origin,
   pub first_frame: Size,
@@ -42,9 +43,35 @@ pub simd fn Line.is_tidy(self) -> Bool {
   (@mask_of(damage_mark) | (spaces & (spaces >> 1))) == 0
 }
 
-// Two marks needn't stand for the same character, so a damaged line repeats nothing.
+// Whether this is an exact, undamaged copy.
 pub fn Line.repeats(self, earlier: Line) -> Bool {
   @codes() == earlier.codes() and @speaker == earlier.speaker and not @is_damaged()
+}
+
+// Whether these are copies of one line, allowing for a little damage.
+pub fn Line.matches(self, other: Line) -> Bool {
+  if @size != other.size or @speaker != other.speaker { return false }
+  var marks = 0
+  for column in 0..@size {
+    (ours, theirs) = (@cells[column], other.cells[column])
+    match (ours == damage_mark, theirs == damage_mark) {
+      (true, true) => return false  // Two marks needn't stand for the same character.
+      (false, false) => if ours != theirs { return false }
+      else => marks += 1
+    }
+  }
+
+  marks <= @size / 4
+}
+
+// Replaces each mark with the character that a matching copy has in its column.
+pub fn Line.mend(edit self, other: Line) {
+  for column in 0..@size {
+    if @cells[column] == damage_mark {
+      @cells[column] = other.cells[column]
+      @mended_marks += 1
+    }
+  }
 }
 
 pub fn Line.extend(edit self, codes: [u8]) {

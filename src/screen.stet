@@ -78,22 +78,36 @@ fn Screen.roll_up_to(edit self, rows_left: Size, frame: Size) {
 }
 
 // Prepared captions roll by sending their lower lines again, higher up. This finds those lines.
-fn mark_stayed_lines(before: [Line], edit after: [Line]) {
+fn mark_stayed_lines(edit before: [Line], edit after: [Line]) {
   var unmatched = 0
   for row in 0..after.size {
     edit line = after[row]
-    for candidate in max(unmatched, row)..before.size {
-      if line.repeats(before[candidate]) {
-        line.origin = :stayed
-        unmatched = candidate + 1
-        break
-      }
-    }
+    found = match_with_copy(edit line, edit before, max(unmatched, row)) else continue
+    line.origin = :stayed
+    unmatched = found + 1
   }
 }
 
+// Returns the highest row from `top` down that the line repeats exactly, or else that it matches.
+// Both copies are left whole: the row to be written, and the line for later copies to match.
+fn match_with_copy(edit line: Line, edit rows: [Line], top: Size) -> Size? {
+  for row in top..rows.size {
+    if line.repeats(rows[row]) { return row }
+  }
+
+  for row in top..rows.size {
+    if line.matches(rows[row]) {
+      rows[row].mend(line)
+      line.mend(rows[row])
+      return row
+    }
+  }
+
+  none
+}
+
 fn Screen.show(edit self, frame: Size) {
-  mark_stayed_lines(@visible, edit @hidden)
+  mark_stayed_lines(edit @visible, edit @hidden)
   @roll_up_to(0, frame)
   for edit line in @hidden { (line.first_frame, line.last_frame) = (frame, frame) }
   swap(edit @visible, edit @hidden)

@@ -108,8 +108,48 @@ test "a line that left the screen and came back was said again" {
   expect words(shown("No.") + [:do(:speaker(2))] + shown("No.")) == "No. / No."
 }
 
-test "a damaged line is never taken for a repeat" {
+test "copies don't match if too little is known of them, or they disagree" {
   expect words(shown("#at") + shown("#at")) == "�at �at"
+  expect words(shown("#eather") + shown("weathe#")) == "�eather weathe�"
+  expect words(shown("#ain") + shown("rail")) == "�ain rail"
+  expect words(shown("rain ") + shown("r#in")) == "rain r�in"
+  expect words(shown("rain") + [:do(:speaker(2))] + shown("r#in")) == "rain / r�in"
+  expect words(shown("rain") + shown("a/r#in")) == "rain a r�in"
+}
+
+test "a first copy is made whole, even if it's live or fills its row" {
+  expect words([:text("r#in"), :do(:new_line), :text("a")] + shown("rain/b")) == "rain � a b"
+  (start, end) = ("a".repeat(24), "b".repeat(8))
+  expect words(shown("{start}########") + shown(start + end)) == "{start}{end} ��������"
+}
+
+test "later copies are compared with the whole line" {
+  expect words(shown("bus 2#") + shown("bus 21") + shown("bus 24")) == "bus 21 � bus 24"
+  expect words(shown("rain") + shown("r#in") + shown("r#in")) == "rain � �"
+}
+
+test "the highest exact match wins, or else the highest match" {
+  expect words(shown("bus 2#/bus 24") + shown("bus 24")) == "bus 2� bus 24"
+  expect words(shown("bus 2#/bus #4") + shown("bus 24")) == "bus 24 � bus �4"
+}
+
+test "a line that turns out to be blank keeps its marks" {
+  expect paragraphs(shown(" #  ") + shown("    ")) == ["00:00:00|3-7|-|damaged|�"]
+  expect paragraphs(shown("    ") + shown(" #  ")) == ["00:00:00|7-7|-|damaged|�"]
+}
+
+test "a later copy's marks have that copy's speaker and frames" {
+  var steps = List<Step>()
+  for question in ["Why?", "W#y?"] {
+    steps.append([:do(:load), :do(:speaker(1)), :text(question)])
+    steps.append([:do(:speaker(2)), :text("Rain."), :do(:show), :wait(4)])
+  }
+
+  expect paragraphs(steps) == [
+    "00:00:00|5-15|>> S1|ok|Why?",
+    "00:00:00|5-15|>> S2|ok|Rain.",
+    "00:00:00|15-19|>> S1|damaged|�",
+  ]
 }
 
 test "a caption that was never shown is dropped, unless it's damaged" {

@@ -39,18 +39,26 @@ fn Paragraph.ends_before(self, words: [u8], line: Line) -> Bool {
 
 pub fn Transcript.add(edit self, line: Line) {
   codes = line.codes().trim()
-  if codes.is_empty() { return }
-  if line.origin is not :stayed { @make_room_for(line) }
+  has_mended_marks = line.mended_marks > 0
+  if codes.is_empty() and not has_mended_marks { return }
+  has_new_text = not codes.is_empty() and line.origin is not :stayed
+  if has_new_text or has_mended_marks { @make_room_for(line) }
 
   edit paragraph = @paragraph else panic("a line that stayed was written before")
   paragraph.first_frame = min(paragraph.first_frame, line.first_frame)
   paragraph.last_frame = max(paragraph.last_frame, line.last_frame)
-  if line.origin is :stayed { return }
-  if line.is_tidy() {
-    @words.extend(codes)
-  } else {
-    paragraph.marks += spell_out(codes, edit @words)
+  if has_new_text {
+    if line.is_tidy() {
+      @words.extend(codes)
+    } else {
+      paragraph.marks += spell_out(codes, edit @words)
+    }
+
+    if has_mended_marks { @words.push(' ') }
   }
+
+  for _ in 0..line.mended_marks { @words.extend(replacement_character) }
+  paragraph.marks += line.mended_marks
 }
 
 // Leaves a paragraph open, ready for the line's words.
