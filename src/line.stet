@@ -48,11 +48,44 @@ pub fn Line.repeats(self, earlier: Line) -> Bool {
   @codes() == earlier.codes() and @speaker == earlier.speaker and not @is_damaged()
 }
 
+spec fn marks_in(codes: [u8]) -> Int { codes.count(code => code == damage_mark) }
+spec fn Line.marks(self) -> Int { marks_in(@codes()) }
+
+// Between them, the two cells give exactly one good character.
+spec fn agree(a: u8, b: u8) -> Bool {
+  if a == b { a != damage_mark } else { a == damage_mark or b == damage_mark }
+}
+
+spec fn Line.agrees_with(self, other: Line) -> Bool {
+  @speaker == other.speaker
+    and @size == other.size
+    and every column in 0..@size { agree(@cells[column], other.cells[column]) }
+}
+
+// Every good character is still in its column, and every mark is still there or has been counted.
+pub spec fn Line.keeps_all_of(self, sent: Line) -> Bool {
+  @size == sent.size
+    and @marks() + @mended_marks == sent.marks() + sent.mended_marks
+    and every column in 0..@size {
+      sent.cells[column] == damage_mark or @cells[column] == sent.cells[column]
+    }
+}
+
 // Whether these are copies of one line, allowing for a little damage.
 pub fn Line.matches(self, other: Line) -> Bool {
+  claim result == (@agrees_with(other) and 4 * (@marks() + other.marks()) <= @size)
+
+  // Without damage, only an exact copy matches.
+  claim if @marks() + other.marks() == 0 {
+    result == (@codes() == other.codes() and @speaker == other.speaker)
+  }
+
   if @size != other.size or @speaker != other.speaker { return false }
   var marks = 0
   for column in 0..@size {
+    invariant marks == marks_in(@cells[..column]) + marks_in(other.cells[..column])
+    invariant every done in 0..column { agree(@cells[done], other.cells[done]) }
+
     (ours, theirs) = (@cells[column], other.cells[column])
     match (ours == damage_mark, theirs == damage_mark) {
       (true, true) => return false  // Two marks needn't stand for the same character.
@@ -66,6 +99,9 @@ pub fn Line.matches(self, other: Line) -> Bool {
 
 // Replaces each mark with the character that a matching copy has in its column.
 pub fn Line.mend(edit self, other: Line) {
+  proved require @agrees_with(other)
+  claim @keeps_all_of(old self) and @marks() == 0 and @agrees_with(other)
+
   for column in 0..@size {
     if @cells[column] == damage_mark {
       @cells[column] = other.cells[column]

@@ -79,6 +79,9 @@ fn Screen.roll_up_to(edit self, rows_left: Size, frame: Size) {
 
 // Prepared captions roll by sending their lower lines again, higher up. This finds those lines.
 fn mark_stayed_lines(edit before: [Line], edit after: [Line]) {
+  claim every row in 0..before.size { before[row].keeps_all_of((old before)[row]) }
+  claim every row in 0..after.size { after[row].keeps_all_of((old after)[row]) }
+
   var unmatched = 0
   for row in 0..after.size {
     edit line = after[row]
@@ -91,6 +94,13 @@ fn mark_stayed_lines(edit before: [Line], edit after: [Line]) {
 // Returns the highest row from `top` down that the line repeats exactly, or else that it matches.
 // Both copies are left whole: the row to be written, and the line for later copies to match.
 fn match_with_copy(edit line: Line, edit rows: [Line], top: Size) -> Size? {
+  claim (result is none) == every row in top..rows.size { not (old line).matches((old rows)[row]) }
+  claim line.keeps_all_of(old line)
+  claim every row in 0..rows.size { rows[row].keeps_all_of((old rows)[row]) }
+
+  // The line's text won't be written, so the row that it matched has to have all of it.
+  claim if result is some(row) { top <= row < rows.size and rows[row].codes() == line.codes() }
+
   for row in top..rows.size {
     if line.repeats(rows[row]) { return row }
   }
