@@ -37,16 +37,23 @@ def send_live(tape, lines, rng):
 
 
 def send_prepared(tape, lines, rng):
-    """Sends each line under the one before it, and returns the words to expect."""
-    for index in range(len(lines)):
+    """Sends each line under the one before, with some damage, and returns the words to expect."""
+    words = []
+    for before, line in zip([""] + lines, lines):
         tape.send(LOAD)
-        for line in lines[max(index - 1, 0) : index + 1]:
-            tape.say(line)
+        if before:
+            tape.say(before)
+            if len(before) >= 4 and rng.random() < 0.01:
+                tape.damage(rng.randint(2, len(before)), rng.randrange(8))
+                words.append("\ufffd")
             tape.send(NEW_LINE)
+        tape.say(line)
+        words += line.split()
+        tape.send(NEW_LINE)
         tape.send(SHOW)
         tape.wait(rng.randint(30, 70))
     tape.send(CLEAR)
-    return " ".join(lines).split()
+    return words
 
 
 def day():
