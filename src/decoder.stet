@@ -39,7 +39,7 @@ pub fn Decoder.add(edit self, piece: [u8]) {
     @window[@filled..@filled + size].copy_from(piece[at..at + size])
     @filled += size
     at += size
-    if @filled == window_size { @decode_batch(batch_size) }
+    if @filled == window_size { @decode_batch() }
   }
 }
 
@@ -50,13 +50,13 @@ pub fn Decoder.finish(edit self) {
   if frame_count == 0 { return }
 
   @window[@filled..].fill(padding)
-  @decode_batch(size.round_up(block_size))
+  @decode_batch()
   @screen.finish(frame_count - 1)
 }
 
 // Visits only the commands, and passes on the text between them in whole runs.
-fn Decoder.decode_batch(edit self, size: Size) {
-  @sieve.sift(@window[frame_size..frame_size + size])
+fn Decoder.decode_batch(edit self) {
+  @sieve.sift(@window[frame_size..frame_size + batch_size])
   var run_start: Size = 0, searched: Size = 0
   while @sieve.next_command_byte(searched) is some(index) {
     @visit_command(index, edit run_start)
@@ -64,9 +64,9 @@ fn Decoder.decode_batch(edit self, size: Size) {
   }
 
   @type_in(run_start, @sieve.count)
-  @window.copy_items(size, 0, 2 * frame_size)
+  @window.copy_items(batch_size, 0, 2 * frame_size)
   @filled = 2 * frame_size
-  @base_frame += size / frame_size
+  @base_frame += batch_size / frame_size
 }
 
 // If the byte turns out to belong to no command, it stays in the run, where it's a damage mark.
