@@ -1,9 +1,11 @@
 // Turns a stream into a transcript a batch at a time, however the stream is cut into pieces.
+import hint
+import cpu/simd512
 import ./run { Run }
 import ./screen { Screen }
-import ./sieve { Sieve, batch_size, block_size }
+import ./sieve { Count, Sieve, batch_size }
 import ./transcript { Transcript }
-import ./wire { Frame, padding }
+import ./wire { Frame, Role, damage_mark, padding }
 
 const frame_size = 2
 
@@ -54,46 +56,71 @@ pub fn Decoder.finish(edit self) {
   @screen.finish(frame_count - 1)
 }
 
-// Visits only the commands, and passes on the text between them in whole runs.
-fn Decoder.decode_batch(edit self) {
+// Takes a command or a run of text at each step.
+simd fn Decoder.decode_batch(edit self) {
+  simd512.enable()
   @sieve.sift(@window[frame_size..frame_size + batch_size])
-  var run_start: Size = 0, searched: Size = 0
-  while @sieve.next_command_byte(searched) is some(index) {
-    @visit_command(index, edit run_start)
-    searched = max(index + 1, run_start)
+  count = @sieve.count
+  var at: Size = 0
+  while at < count {
+    at += if @sieve.codes[at] < ' ' { @read_command(at) } else { @read_text(at) }
   }
 
-  @type_in(run_start, @sieve.count)
   @window.copy_items(batch_size, 0, 2 * frame_size)
   @filled = 2 * frame_size
   @base_frame += batch_size / frame_size
 }
 
-// If the byte turns out to belong to no command, it stays in the run, where it's a damage mark.
-fn Decoder.visit_command(edit self, index: Size, edit run_start: Size) {
-  offset = Int(@sieve.offsets[index])
-  number = offset / frame_size
-  (frame, after) = (@frame_at(number), @frame_at(number + 1))
-  role = wire.role(@frame_at(number - 1), frame, after)
-  if role is :characters { return }
+// This and the other steps return how many of the sieve's bytes they've used.
+inline fn Decoder.read_text(edit self, at: Count) -> Count {
+  var run = Run(@sieve.codes[at..], @sieve.offsets[at..], @base_frame)
+
+  // A failed check just before half of a command may be the other half.
+  last = run.size - 1
+  if run.codes[last] == damage_mark and @role_at(at + last) is :spare_copy {
+    if last == 0 { return frame_size }
+    run.size = last
+  }
+
+  @screen.type_in(run)
+}
+
+// Nearly every command has two whole copies, and then its neighbors don't matter.
+inline fn Decoder.read_command(edit self, at: Count) -> Count {
+  offset = Int(@sieve.offsets[at])
+  fills_two_frames = offset % frame_size == 0 and @sieve.offsets[at + 3] == offset + 3
+  if fills_two_frames and wire.doubled_command(@sieve.codes.load_le32(at)) is some(command) {
+    @screen.obey(command, @base_frame + offset / frame_size)
+    return 2 * frame_size
+  }
+
+  @read_lone_frame(at)
+}
+
+// If the byte turns out to belong to no command, it's left as a damage mark for the next step.
+fn Decoder.read_lone_frame(edit self, at: Count) -> Count {
+  hint.no_inline()
+  match @role_at(at) {
+    :command(command) => @screen.obey(command, @base_frame + @sieve.offsets[at] / frame_size)
+    :spare_copy => {}
+    :characters => {
+      @sieve.mark(at)
+      return 0
+    }
+  }
 
   // Neither byte of such a frame is padding, so the sieve kept both.
-  frame_start = index - offset % frame_size
-  if run_start < frame_start { @type_in(run_start, frame_start) }
-  run_start = frame_start + frame_size
-  :command(command) = role else return
-  @screen.obey(command, @base_frame + number)
+  frame_size
+}
 
-  // A whole repeat in this batch needs no visit of its own.
-  if after.repeats(frame) and run_start < @sieve.count { run_start += frame_size }
+// The role of the frame that one of the sieve's bytes came from.
+fn Decoder.role_at(self, at: Count) -> Role {
+  hint.no_inline()
+  number = Int(@sieve.offsets[at]) / frame_size
+  wire.role(@frame_at(number - 1), @frame_at(number), @frame_at(number + 1))
 }
 
 fn Decoder.frame_at(self, number: Int) -> Frame {
   at = frame_size + number * frame_size
   Frame { first: @window[at], second: @window[at + 1] }
-}
-
-fn Decoder.type_in(edit self, from: Size, to: Size) {
-  (codes, offsets) = (@sieve.codes[from..to], @sieve.offsets[from..to])
-  @screen.type_in(Run { codes, offsets, base_frame: @base_frame })
 }

@@ -1,5 +1,6 @@
 import random { Rng }
 import ./plain
+import ./sieve { block_size }
 import ./tape { Tape }
 import ./wire { Command }
 

@@ -1,21 +1,24 @@
-// Characters and damage marks that arrived with only padding between them.
+import masks
+import ./line { Width, columns }
+import ./transcript { longest_pause }
+
+// Up to a row of characters and damage marks, with no command or long pause between them. Its
+// slices go on for at least a row, so that they can be read as vectors.
 pub data Run {
+  size: Width,
   codes: [u8],
   offsets: [u16],  // Where each one was, in bytes from the start of `base_frame`.
   base_frame: Size,
 }
 
-pub fn Run.frame_of(self, index: Int) -> Size { @base_frame + @offsets[index] / 2 }
+// Returns the run that the codes begin with.
+pub inline fn Run.new(codes: [u8], offsets: [u16], base_frame: Size) -> Run {
+  require codes.size >= columns and offsets.size > columns
 
-// Returns the first index between `from` and `limit` that comes more than `gap` frames after the
-// one before it, or else `limit`.
-pub fn Run.next_pause(self, from: Int, limit: Int, gap: Int) -> Int {
-  require from < limit
-
-  if @frame_of(limit - 1) - @frame_of(from) <= gap { return limit }
-  for index in from + 1..limit {
-    if @frame_of(index) - @frame_of(index - 1) > gap { return index }
-  }
-
-  limit
+  commands = masks.bitmask_x32(k => codes[k] < ' ')
+  pauses = masks.bitmask_x32(k => offsets[k + 1] / 2 > offsets[k] / 2 + longest_pause)
+  ends = u64(commands) | (u64(pauses) << 1) | (u64(1) << columns)
+  Run { size: masks.first_set_bit(ends), codes, offsets, base_frame }
 }
+
+pub inline fn Run.frame_of(self, index: Int) -> Size { @base_frame + @offsets[index] / 2 }

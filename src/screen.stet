@@ -1,6 +1,6 @@
 // Follows what viewers see. A line goes to the transcript only as it leaves the screen, so it's
 // written once, with all of its corrections.
-import ./line { Line }
+import ./line { Line, Width }
 import ./run { Run }
 import ./transcript { Transcript, longest_pause }
 import ./wire { Command, Rows, Speaker, max_rows }
@@ -22,17 +22,16 @@ fn Screen.line_at(self, row: Size) -> edit Line {
   if @is_loading { @hidden[row] } else { @visible[row] }
 }
 
-pub fn Screen.type_in(edit self, run: Run) {
-  var at = 0
-  while at < run.codes.size {
-    row = @row_for(run.codes[at], run.frame_of(at))
-    edit line = @line_at(row)
-    end = run.next_pause(at, min(at + line.room(), run.codes.size), longest_pause)
-    last_frame = run.frame_of(end - 1)
-    line.extend(run.codes[at..end])
-    line.last_frame = last_frame
-    (@cursor, @last_active, at) = (row, last_frame, end)
-  }
+// Types as much of the run as fits on one line, and returns how much that was.
+pub inline fn Screen.type_in(edit self, run: Run) -> Width {
+  row = @row_for(run.codes[0], run.frame_of(0))
+  edit line = @line_at(row)
+  count = min(line.room(), run.size)
+  last_frame = run.frame_of(count - 1)
+  line.extend(run.codes[..count])
+  line.last_frame = last_frame
+  (@cursor, @last_active) = (row, last_frame)
+  count
 }
 
 // Returns the row that this character goes in, after opening a line for it if it needs one.
@@ -131,7 +130,7 @@ fn Screen.stop_loading(edit self, frame: Size) {
   (@is_loading, @cursor) = (false, none)
 }
 
-pub fn Screen.obey(edit self, command: Command, frame: Size) {
+pub inline fn Screen.obey(edit self, command: Command, frame: Size) {
   match command {
     :roll(rows) => {
       @stop_loading(frame)

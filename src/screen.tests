@@ -6,9 +6,9 @@ fn paragraphs(steps: [Step]) -> List<Text> {
   for step in steps {
     match step {
       :text(text) => {
-        codes = text.bytes.replace("#", [0x7f])
-        offsets = List.filled(codes.size, u16(0))
-        screen.type_in(Run { codes, offsets, base_frame: frame })
+        codes = text.bytes.replace("#", [0x7f]) + List.filled(32, u8(0))
+        var at = 0
+        while at < text.size { at += screen.type_in(Run(codes[at..], [0; 33], frame)) }
       }
       :do(command) => screen.obey(command, frame)
       :wait(frames) => frame += frames - 1

@@ -1,5 +1,4 @@
-// The vector code. It drops the padding from a batch of frames, and then sorts what's left into
-// text, commands and failed checks.
+// Drops the padding from a batch of frames, and marks the bytes that fail their checks.
 import arrays
 import masks
 import cpu/simd512
@@ -11,22 +10,24 @@ pub const block_size = 64
 // A batch and all that's made from it fit in the first-level cache.
 pub const batch_size = 4096
 
+// A whole vector can be read from any byte that's kept.
+const capacity = batch_size + block_size
+
 // One shuffle drops the padding from a group of bytes.
 const group_size = 8
 const group_count = batch_size / group_size
 
+pub type Count = Int where 0 <= it <= batch_size
 type Group = u16 where it < group_count
 type GroupCount = Int where 0 <= it <= group_count
 
 pub type Sieve {
   // How many bytes weren't padding. The arrays describe those, in order.
-  pub readonly count: Size = 0,
-  // Each byte's character, or a damage mark if it isn't one.
-  pub readonly codes: [u8; batch_size] = [0; batch_size],
+  pub readonly count: Count = 0,
+  // Each byte's code, or a damage mark if it failed its check. A zero follows the last.
+  pub readonly codes: [u8; capacity] = [0; capacity],
   // Where each byte was in the batch.
-  pub readonly offsets: [u16; batch_size] = [0; batch_size],
-  // A bit for each byte that passed its check and is half of a command.
-  command_masks: [u64; batch_size / block_size] = [0; batch_size / block_size],
+  pub readonly offsets: [u16; capacity] = [0; capacity],
   // A bit for each byte of the batch that isn't padding.
   group_masks: [u8; group_count] = [0; group_count],
   // The groups that aren't all padding.
@@ -42,21 +43,7 @@ pub simd fn Sieve.sift(edit self, batch: [u8]) {
   @find_padding(batch)
   busy_count = @list_busy_groups()
   @drop_padding(batch, busy_count)
-  end = @count.round_up(block_size)
-  @codes[@count..end].fill(padding)
-  classify(edit @codes[..end], edit @command_masks)
-}
-
-// Returns the first index, from this one on, that holds half of a command.
-pub fn Sieve.next_command_byte(self, from: Size) -> Size? {
-  var at = from
-  while at < @count {
-    ahead = @command_masks[at / block_size] >> (at % block_size)
-    if ahead != 0 { return at + masks.first_set_bit(ahead) }
-    at = at.round_down(block_size) + block_size
-  }
-
-  none
+  @mark_failed_checks()
 }
 
 // For each mask of eight lanes, the lanes whose bits are set, in order.
@@ -124,24 +111,22 @@ inline fn Sieve.drop_padding(edit self, batch: [u8], busy_count: GroupCount) {
   @count = count
 }
 
-inline fn character_or_mark(byte: u8) -> u8 {
+inline fn code_or_mark(byte: u8) -> u8 {
   // A byte that fails its check is always marked, and a good character never is.
-  claim if byte.count_ones() % 2 == 1 and 0x20 <= byte % 128 <= 0x7e {
-    result == byte % 128 and result != damage_mark
-  } else {
-    result == damage_mark
-  }
+  claim result == if byte.count_ones() % 2 == 1 { byte % 128 } else { damage_mark }
+  claim if byte.count_ones() % 2 == 1 and byte % 128 <= 0x7e { result != damage_mark }
 
-  if passes_check(byte) & (code_of(byte) >= ' ') { code_of(byte) } else { damage_mark }
+  if passes_check(byte) { code_of(byte) } else { damage_mark }
 }
 
-// Replaces each byte by its code, after noting which were halves of commands.
-simd fn classify(edit bytes: [u8], edit command_masks: [u64]) {
-  for index in 0..bytes.size / block_size {
-    edit block = bytes[index * block_size..(index + 1) * block_size]
-    failed = masks.bitmask_x64(lane => not passes_check(block[lane]))
-    control = masks.bitmask_x64(lane => (code_of(block[lane]) != 0) & (code_of(block[lane]) < ' '))
-    command_masks[index] = control & ~failed
-    for lane in 0..block_size { block[lane] = character_or_mark(block[lane]) }
+inline fn Sieve.mark_failed_checks(edit self) {
+  count = @count
+  for start in 0..count by block_size {
+    for lane in 0..block_size { @codes[start + lane] = code_or_mark(@codes[start + lane]) }
   }
+
+  @codes[count] = 0
 }
+
+// Marks a byte that looked like half of a command, but belongs to none.
+pub fn Sieve.mark(edit self, index: Count) { @codes[index] = damage_mark }

@@ -6,15 +6,13 @@ fn expect_sifted(edit sieve: Sieve, batch: [u8]) {
   for offset, byte in batch {
     if byte == 0x80 { continue }
     (is_good, code) = (byte.count_ones() % 2 == 1, byte % 128)
-    is_command = ((sieve.command_masks[index / 64] >> (index % 64)) & 1) == 1
     expect Int(sieve.offsets[index]) == offset
-    expect sieve.codes[index] == if is_good and code >= 0x20 { code } else { damage_mark }
-    expect is_command == (is_good and code < 0x20)
+    expect sieve.codes[index] == if is_good { code } else { damage_mark }
     index += 1
   }
 
   expect sieve.count == index
-  if index % 64 != 0 { expect sieve.command_masks[index / 64] >> (index % 64) == 0 }
+  expect sieve.codes[index] == 0
 }
 
 test "every byte in every lane" {

@@ -61,8 +61,17 @@ pub fn Frame.repeats(self, before: Frame) -> Bool { @is_repeat() and before == @
 // Returns the command that this frame is a whole copy of.
 fn Frame.command(self) -> Command? {
   if not passes_check(@first) or not passes_check(@second) { return none }
-  argument = code_of(@second)
-  match code_of(@first) & ~repeat_bit {
+  command_of(code_of(@first) & ~repeat_bit, code_of(@second))
+}
+
+// Returns the command that two frames hold both copies of. Their first code is the lowest byte.
+pub inline fn doubled_command(codes: u32) -> Command? {
+  if codes >> 16 != (codes & 0xffff) + u32(repeat_bit) { return none }
+  command_of(u8.wrap(codes), u8.wrap(codes >> 8))
+}
+
+inline fn command_of(operation: u8, argument: u8) -> Command? {
+  match operation {
     1 => :roll(try Rows.of(argument))
     2 if argument == 1 => :load
     3 if argument == 1 => :show
