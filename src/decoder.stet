@@ -43,6 +43,8 @@ pub fn Decoder.add(edit self, piece: [u8]) {
     at += size
     if @filled == window_size { @decode_batch() }
   }
+
+  @screen.write_gone_lines()
 }
 
 pub fn Decoder.finish(edit self) {

@@ -5,6 +5,7 @@ import ./wire { Speaker, damage_mark }
 pub const columns = 32
 
 pub type Width = Int where 0 <= it <= columns
+pub type Row = [u8; columns]
 
 pub type Origin =
   | live
@@ -12,7 +13,7 @@ pub type Origin =
   | stayed  // It's prepared, and was already on screen in the caption before.
 
 pub type Line {
-  cells: [u8; columns] = [0; columns],
+  cells: Row = [0; columns],  // Those from `size` on may hold anything.
   pub readonly size: Width = 0,
   pub readonly mended_marks: Size = 0,  // The marks that another copy's characters have replaced.
   pub readonly speaker: Speaker?,
@@ -44,8 +45,9 @@ pub simd fn Line.is_tidy(self) -> Bool {
 }
 
 // Whether this is an exact, undamaged copy.
-pub fn Line.repeats(self, earlier: Line) -> Bool {
-  @codes() == earlier.codes() and @speaker == earlier.speaker and not @is_damaged()
+pub inline fn Line.repeats(self, earlier: Line) -> Bool {
+  unlike = masks.bitmask_x32(k => (@cells[k] != earlier.cells[k]) | (@cells[k] == damage_mark))
+  masks.first_set_bit(unlike) >= @size and @size == earlier.size and @speaker == earlier.speaker
 }
 
 spec fn marks_in(codes: [u8]) -> Int { codes.count(code => code == damage_mark) }
@@ -110,13 +112,30 @@ pub fn Line.mend(edit self, other: Line) {
   }
 }
 
-pub fn Line.extend(edit self, codes: [u8]) {
-  require codes.size <= @room()
-  claim @codes() == (old self).codes() + codes
+// Adds the first `count` codes of the row.
+pub inline fn Line.extend(edit self, row: Row, count: Width) {
+  require count <= @room()
+  tested claim @codes() == (old self).codes() + row[..count]
 
-  end = @size + codes.size
-  @cells[@size..end].copy_from(codes)
-  @size = end
+  size = @size
+  if size == 0 {
+    for k in 0..columns { @cells[k] = row[k] }
+  } else {
+    moved = rotated(row, columns - size)
+    for k in 0..columns {
+      @cells[k] = if u8(k) < u8(size) { @cells[k] } else { moved[k] }
+    }
+  }
+
+  @size = size + count
+}
+
+// Returns the row with this column first.
+inline fn rotated(row: Row, first: Width) -> Row {
+  var from: Row = [0; columns], moved: Row = [0; columns]
+  for k in 0..columns { from[k] = u8(k) + u8(first) }
+  for k in 0..columns { moved[k] = row[from[k] % columns] }
+  moved
 }
 
 pub fn Line.erase(edit self, count: u8) {
@@ -134,9 +153,10 @@ pub fn Line.erase(edit self, count: u8) {
 // Moves whatever follows the last space to the empty line below.
 pub fn Line.move_last_word(edit self, edit below: Line) {
   require below.size == 0
-  claim @codes() + below.codes() == (old self).codes()
+  tested claim @codes() + below.codes() == (old self).codes()
 
-  space = @codes().find_last(' ') else return
-  below.extend(@cells[space + 1..@size])
-  @size = space + 1
+  start = @mask_of(' ').bit_width()
+  if start == 0 { return }
+  below.extend(rotated(@cells, start), @size - start)
+  @size = start
 }

@@ -1,6 +1,6 @@
 fn line_of(text: Str) -> Line {
   var line = Line(:live, none, 0)
-  line.extend(text.bytes.replace("#", [damage_mark]))
+  for code in text.bytes.replace("#", [damage_mark]) { line.extend([code; 32], 1) }
   line
 }
 

@@ -1,5 +1,5 @@
 import masks
-import ./line { Width, columns }
+import ./line { Row, Width, columns }
 import ./transcript { longest_pause }
 
 // Up to a row of characters and damage marks, with no command or long pause between them. Its
@@ -22,3 +22,9 @@ pub inline fn Run.new(codes: [u8], offsets: [u16], base_frame: Size) -> Run {
 }
 
 pub inline fn Run.frame_of(self, index: Int) -> Size { @base_frame + @offsets[index] / 2 }
+
+pub inline fn Run.row(self) -> Row {
+  var row: Row = [0; columns]
+  for column in 0..columns { row[column] = @codes[column] }
+  row
+}

@@ -5,75 +5,91 @@ import ./run { Run }
 import ./transcript { Transcript, longest_pause }
 import ./wire { Command, Rows, Speaker, max_rows }
 
+// The transcript takes many lines at a time, so this is far more than two captions need.
+const max_lines = 64
+
+type Place = Int where 0 <= it <= max_lines
+
+// Lines are kept in the order that they'll be written, so rolling and showing move no text. Those
+// before `top` have left the screen, those from there to `bottom` are on it, and those from there
+// to `end` are being loaded.
 pub type Screen {
-  pub transcript: Transcript,
-  visible: List<Line> = [],  // From the top down.
-  hidden: List<Line> = [],
+  lines: [Line; max_lines + 1] = [Line(:live, none, 0); max_lines + 1],
+  top: Place = 0,
+  live_top: Place = 0,  // Live lines are always below any prepared ones, and begin here.
+  bottom: Place = 0,
+  end: Place = 0,
   is_loading: Bool = false,  // Text goes to the hidden caption, and the cursor is there.
   rows: Rows = max_rows,
-  cursor: Size? = none,   // The row that's being typed in, or none once that line has ended.
+  cursor: Place? = none,  // The line that's being typed in, or none once it has ended.
   last_active: Size = 0,  // The frame of the latest character, erase or revisit.
   speaker: Speaker? = none,
+  pub transcript: Transcript,
 }
 
 pub fn Screen.new(take transcript: Transcript) -> Screen { Screen { transcript } }
 
-fn Screen.line_at(self, row: Size) -> edit Line {
-  if @is_loading { @hidden[row] } else { @visible[row] }
-}
-
 // Types as much of the run as fits on one line, and returns how much that was.
 pub inline fn Screen.type_in(edit self, run: Run) -> Width {
-  row = @row_for(run.codes[0], run.frame_of(0))
-  edit line = @line_at(row)
+  frame = run.frame_of(0)
+  if @cursor is some(place) and (@is_loading or frame - @last_active <= longest_pause) {
+    has_room = @lines[place].room() > 0
+    return @type_at(if has_room { place } else { @wrap(place, run.codes[0], frame) }, run)
+  }
+
+  @type_at(@open_bottom_line(frame), run)
+}
+
+inline fn Screen.type_at(edit self, place: Place, run: Run) -> Width {
+  edit line = @lines[place]
   count = min(line.room(), run.size)
   last_frame = run.frame_of(count - 1)
-  line.extend(run.codes[..count])
+  line.extend(run.row(), count)
   line.last_frame = last_frame
-  (@cursor, @last_active) = (row, last_frame)
+  (@cursor, @last_active) = (place, last_frame)
   count
 }
 
-// Returns the row that this character goes in, after opening a line for it if it needs one.
-fn Screen.row_for(edit self, code: u8, frame: Size) -> Size {
-  if not @is_loading and frame - @last_active > longest_pause { @cursor = none }
-  row = @cursor else return @open_bottom_line(frame)
-  edit line = @line_at(row)
-  if line.room() > 0 { return row }
-
-  var below = Line(line.origin, line.speaker, frame)
-  if code != ' ' { line.move_last_word(edit below) }
-  @insert(row + 1, below, frame)
-}
-
-fn Screen.open_bottom_line(edit self, frame: Size) -> Size {
+inline fn Screen.open_bottom_line(edit self, frame: Size) -> Place {
+  if @end == max_lines { @write_gone_lines() }
+  place = @end
   if @is_loading {
-    return @insert(@hidden.size, Line(:prepared, @speaker, frame), frame)
+    if place - @bottom == max_rows { @show(frame) }
+  } else {
+    @bottom = place + 1
+    @roll_up_to(@rows, frame)
   }
 
-  @insert(@visible.size, Line(:live, @speaker, frame), frame)
+  @end = place + 1
+  @lines[place] = Line(if @is_loading { :prepared } else { :live }, @speaker, frame)
+  place
 }
 
-// Returns the row that the line is in once the others have made way.
-fn Screen.insert(edit self, row: Size, line: Line, frame: Size) -> Size {
-  if @is_loading {
-    if @hidden.size == max_rows { @show(frame) }
-    @hidden.push(line)
-    return @hidden.size - 1
-  }
+// Opens a line just below a full one, for a character that didn't fit there.
+fn Screen.wrap(edit self, full: Place, code: u8, frame: Size) -> Place {
+  var below = Line(@lines[full].origin, @lines[full].speaker, frame)
+  if code != ' ' { @lines[full].move_last_word(edit below) }
 
-  @visible.insert(row, line)
-  if @visible.size <= @rows { return row }
-  @roll_up_to(@rows, frame)
-  row - 1
+  lower_lines = @end - full - 1
+  place = @open_bottom_line(frame) - lower_lines
+  for from in reverse place..place + lower_lines { @lines[from + 1] = @lines[from] }
+  @lines[place] = below
+  place
 }
 
-fn Screen.roll_up_to(edit self, rows_left: Size, frame: Size) {
-  while @visible.size > rows_left {
-    var line = @visible.remove(0)
-    if line.origin is not :live { line.last_frame = frame }
-    @transcript.add(line)
-  }
+inline fn Screen.roll_up_to(edit self, rows_left: Size, frame: Size) {
+  top = max(@top, @bottom - rows_left)
+  for place in @top..min(top, @live_top) { @lines[place].last_frame = frame }
+  (@top, @live_top) = (top, max(top, @live_top))
+}
+
+// Passes the lines that have left the screen to the transcript, and moves the rest to the front.
+pub fn Screen.write_gone_lines(edit self) {
+  gone = @top
+  for line in @lines[..gone] { @transcript.add(line) }
+  @lines.copy_items(gone, 0, @end - gone)
+  (@top, @live_top, @bottom, @end) = (0, @live_top - gone, @bottom - gone, @end - gone)
+  if @cursor is some(place) { @cursor = place - gone }
 }
 
 // Prepared captions roll by sending their lower lines again, higher up. This finds those lines.
@@ -116,18 +132,17 @@ fn match_with_copy(edit line: Line, edit rows: [Line], top: Size) -> Size? {
 }
 
 fn Screen.show(edit self, frame: Size) {
-  mark_stayed_lines(edit @visible, edit @hidden)
+  (top, bottom, end) = (@top, @bottom, @end)
+  mark_stayed_lines(edit @lines[top..bottom], edit @lines[bottom..end])
   @roll_up_to(0, frame)
-  for edit line in @hidden { (line.first_frame, line.last_frame) = (frame, frame) }
-  swap(edit @visible, edit @hidden)
-  @rows = max_rows
+  for edit line in @lines[bottom..end] { line.first_frame = frame }
+  (@live_top, @bottom, @rows) = (end, end, max_rows)
 }
 
 // A caption that was never shown is dropped, unless its damage may be a lost command to show it.
-fn Screen.stop_loading(edit self, frame: Size) {
-  if @hidden.any(line => line.is_damaged()) { @show(frame) }
-  @hidden.clear()
-  (@is_loading, @cursor) = (false, none)
+inline fn Screen.stop_loading(edit self, frame: Size) {
+  if @bottom < @end and @lines[@bottom..@end].any(line => line.is_damaged()) { @show(frame) }
+  (@end, @is_loading, @cursor) = (@bottom, false, none)
 }
 
 pub inline fn Screen.obey(edit self, command: Command, frame: Size) {
@@ -151,25 +166,25 @@ pub inline fn Screen.obey(edit self, command: Command, frame: Size) {
     }
     :new_line => @cursor = none
     :speaker(speaker) => (@speaker, @cursor) = (speaker, none)
-    :erase(count) => if @cursor is some(row) {
-      edit line = @line_at(row)
+    :erase(count) => if @cursor is some(place) {
+      edit line = @lines[place]
       line.erase(count)
       line.last_frame = frame
       @last_active = frame
     }
     :revisit(from_bottom) => {
       is_there = not @is_loading and from_bottom <= @live_rows()
-      @cursor = if is_there { @visible.size - from_bottom } else { none }
+      @cursor = if is_there { @bottom - from_bottom } else { none }
       @last_active = frame
     }
   }
 }
 
-// Live lines are always below any prepared ones.
-fn Screen.live_rows(self) -> Size { @visible.count(line => line.origin is :live) }
+fn Screen.live_rows(self) -> Size { @bottom - @live_top }
 
 pub fn Screen.finish(edit self, last_frame: Size) {
   @stop_loading(last_frame)
   @roll_up_to(0, last_frame)
+  @write_gone_lines()
   @transcript.end_paragraph()
 }

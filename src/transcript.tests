@@ -1,6 +1,6 @@
 fn said(text: Str, first_frame: Size, last_frame: Size, speaker: Speaker? = none) -> Line {
   var line = Line(:live, speaker, first_frame)
-  line.extend(text.bytes.replace("#", [damage_mark]))
+  for code in text.bytes.replace("#", [damage_mark]) { line.extend([code; 32], 1) }
   line.last_frame = last_frame
   line
 }
