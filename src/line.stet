@@ -13,7 +13,7 @@ pub type Origin =
   | stayed  // It's prepared, and was already on screen in the caption before.
 
 pub type Line {
-  cells: Row = [0; columns],  // Those from `size` on may hold anything.
+  pub readonly cells: Row = [0; columns],  // Those from `size` on may hold anything.
   pub readonly size: Width = 0,
   pub readonly mended_marks: Size = 0,  // The marks that another copy's characters have replaced.
   pub readonly speaker: Speaker?,
@@ -31,17 +31,24 @@ pub fn Line.codes(self) -> [u8] { @cells[..@size] }
 
 pub fn Line.room(self) -> Width { columns - @size }
 
+// Has a bit for each column that's been typed in.
+inline fn Line.used(self) -> u64 { (u64(1) << @size) - 1 }
+
 // Has a bit for each column that holds this code.
 inline fn Line.mask_of(self, code: u8) -> u64 {
-  u64(masks.bitmask_x32(column => @cells[column] == code)) & ((u64(1) << @size) - 1)
+  u64(masks.bitmask_x32(column => @cells[column] == code)) & @used()
 }
 
 pub simd fn Line.is_damaged(self) -> Bool { @mask_of(damage_mark) != 0 }
 
-// A line with no marks and no double spaces can be copied into a transcript as it is.
-pub simd fn Line.is_tidy(self) -> Bool {
+// The line's size without the spaces at its end.
+pub inline fn Line.trimmed_size(self) -> Width { (@used() & ~@mask_of(' ')).bit_width() }
+
+// Has a bit for each column that can't be copied into a transcript as it is: a mark, or a space
+// that follows no word.
+pub inline fn Line.untidy_columns(self) -> u64 {
   spaces = @mask_of(' ')
-  (@mask_of(damage_mark) | (spaces & (spaces >> 1))) == 0
+  @mask_of(damage_mark) | (spaces & ((spaces << 1) | 1))
 }
 
 // Whether this is an exact, undamaged copy.
@@ -131,7 +138,7 @@ pub inline fn Line.extend(edit self, row: Row, count: Width) {
 }
 
 // Returns the row with this column first.
-inline fn rotated(row: Row, first: Width) -> Row {
+pub inline fn rotated(row: Row, first: Width) -> Row {
   var from: Row = [0; columns], moved: Row = [0; columns]
   for k in 0..columns { from[k] = u8(k) + u8(first) }
   for k in 0..columns { moved[k] = row[from[k] % columns] }

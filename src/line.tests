@@ -34,12 +34,14 @@ test wrapped {
 
 test "a mark or a double space is found in any column" {
   start = "a".repeat(each(0..columns - 1))
-  expect line_of("{start}a#").is_damaged() and not line_of("{start}#").is_tidy()
-  expect line_of("{start} a").is_tidy() and not line_of("{start}  ").is_tidy()
+  (bit, leading_space) = (u64(1) << start.size, u64(Int(start.is_empty())))
+  expect line_of("{start}a#").is_damaged() and line_of("{start}#").untidy_columns() == bit
+  expect line_of("{start} a").untidy_columns() == leading_space
+  expect line_of("{start}  ").untidy_columns() == 2 * bit + leading_space
 }
 
 test "a mark that has moved to the next line no longer counts" {
   var line = line_of("a #"), below = line_of("")
   line.move_last_word(edit below)
-  expect line.is_tidy() and not line.is_damaged() and below.is_damaged()
+  expect line.untidy_columns() == 0 and not line.is_damaged() and below.is_damaged()
 }

@@ -86,7 +86,7 @@ inline fn Screen.roll_up_to(edit self, rows_left: Size, frame: Size) {
 // Passes the lines that have left the screen to the transcript, and moves the rest to the front.
 pub fn Screen.write_gone_lines(edit self) {
   gone = @top
-  for line in @lines[..gone] { @transcript.add(line) }
+  @transcript.add(@lines[..gone])
   @lines.copy_items(gone, 0, @end - gone)
   (@top, @live_top, @bottom, @end) = (0, @live_top - gone, @bottom - gone, @end - gone)
   if @cursor is some(place) { @cursor = place - gone }

@@ -1,5 +1,7 @@
 // Joins the lines that have left the screen into timed paragraphs.
-import ./line { Line }
+import hint
+import masks
+import ./line { Line, Width, rotated }
 import ./wire { Speaker, damage_mark, frames_per_second }
 
 pub const longest_pause = 3 * frames_per_second
@@ -21,7 +23,7 @@ type Paragraph {
 pub type Transcript {
   label: Text?,
   paragraph: Paragraph? = none,
-  words: List<u8> = [],  // The open paragraph's text. It's kept here to reuse its memory.
+  words: List<u8> = [],  // The open paragraph's text, with a space after each word.
   pub readonly output: List<u8> = [],
   pub readonly marks: Size = 0,
 }
@@ -29,45 +31,57 @@ pub type Transcript {
 // A label becomes the first column of every paragraph.
 pub fn Transcript.new(take label: Text?) -> Transcript { Transcript { label } }
 
-fn Paragraph.ends_before(self, words: [u8], line: Line) -> Bool {
+inline fn Paragraph.ends_before(self, words: [u8], line: Line) -> Bool {
   age = line.first_frame - @first_frame
   line.speaker != @speaker
     or line.first_frame - @last_frame > longest_pause
     or age >= divide_at_line_after
-    or (age >= divide_at_sentence_after and words.last() is some('.' | '?' | '!'))
+    or (age >= divide_at_sentence_after and words[words.size - 2] is '.' | '?' | '!')
 }
 
-pub fn Transcript.add(edit self, line: Line) {
-  codes = line.codes().trim()
+pub simd fn Transcript.add(edit self, lines: [Line]) {
+  for line in lines { @add_line(line) }
+}
+
+inline fn Transcript.add_line(edit self, line: Line) {
+  (size, is_tidy) = (line.trimmed_size(), line.untidy_columns() == 0)
   has_mended_marks = line.mended_marks > 0
-  if codes.is_empty() and not has_mended_marks { return }
-  has_new_text = not codes.is_empty() and line.origin is not :stayed
-  if has_new_text or has_mended_marks { @make_room_for(line) }
+  if size == 0 and not has_mended_marks { return }
+  has_new_text = size > 0 and line.origin is not :stayed
+  if has_new_text or has_mended_marks {
+    continues = @paragraph is some(open) and not open.ends_before(@words, line)
+    if not continues { @begin_paragraph(line) }
+  }
 
   edit paragraph = @paragraph else panic("a line that stayed was written before")
   paragraph.first_frame = min(paragraph.first_frame, line.first_frame)
   paragraph.last_frame = max(paragraph.last_frame, line.last_frame)
   if has_new_text {
-    if line.is_tidy() {
-      @words.extend(codes)
+    if is_tidy {
+      add_first(line.cells, size, edit @words)
     } else {
-      paragraph.marks += spell_out(codes, edit @words)
+      paragraph.marks += spell_out(line, edit @words)
     }
 
-    if has_mended_marks { @words.push(' ') }
+    @words.push(' ')
   }
 
-  for _ in 0..line.mended_marks { @words.extend(replacement_character) }
-  paragraph.marks += line.mended_marks
+  if has_mended_marks {
+    for _ in 0..line.mended_marks { @words.extend(replacement_character) }
+    @words.push(' ')
+    paragraph.marks += line.mended_marks
+  }
 }
 
-// Leaves a paragraph open, ready for the line's words.
-fn Transcript.make_room_for(edit self, line: Line) {
-  if @paragraph is some(open) and not open.ends_before(@words, line) {
-    @words.push(' ')
-    return
-  }
+// Copying a whole array and dropping the rest takes no loop or branch.
+inline fn add_first<n>(bytes: [u8; n], count: Size, edit list: List<u8>) {
+  size = list.size + count
+  list.extend(bytes)
+  list.truncate(size)
+}
 
+fn Transcript.begin_paragraph(edit self, line: Line) {
+  hint.no_inline()
   is_speaker_change = line.speaker != @paragraph?.speaker
   @end_paragraph()
   @paragraph = Paragraph {
@@ -78,19 +92,22 @@ fn Transcript.make_room_for(edit self, line: Line) {
   }
 }
 
-// Adds the codes as UTF-8, with one space for each run of them, and returns the number of marks.
-fn spell_out(codes: [u8], edit words: List<u8>) -> Size {
-  var marks: Size = 0
-  for code in codes {
-    if code == damage_mark {
+// Adds the line as UTF-8, with single spaces between its words, and returns the number of marks.
+simd fn spell_out(line: Line, edit words: List<u8>) -> Size {
+  hint.no_inline()
+  size = line.trimmed_size()
+  var untidy = line.untidy_columns(), start: Width = 0, marks: Size = 0
+  loop {
+    end = min(masks.first_set_bit(untidy), size)
+    add_first(rotated(line.cells, start), end - start, edit words)
+    if end == size { return marks }
+    if line.cells[end] == damage_mark {
       words.extend(replacement_character)
       marks += 1
-    } else if code != ' ' or words.last() != ' ' {
-      words.push(code)
     }
-  }
 
-  marks
+    (untidy, start) = (masks.clear_first_set_bit(untidy), end + 1)
+  }
 }
 
 pub fn Transcript.end_paragraph(edit self) {
@@ -101,7 +118,7 @@ pub fn Transcript.end_paragraph(edit self) {
   }
 
   paragraph.write_heading(edit @output)
-  @output.extend(@words)
+  @output.extend(@words[..@words.size - 1])
   @output.push('\n')
   @words.clear()
   @marks += paragraph.marks
@@ -112,23 +129,39 @@ pub fn Transcript.clear_output(edit self) { @output.clear() }
 fn Paragraph.write_heading(self, edit output: List<u8>) {
   write_time(@first_frame / frames_per_second, edit output)
   output.push('\t')
-  output.extend_number(@first_frame, 10)
+  write_number(@first_frame, edit output)
   output.push('-')
-  output.extend_number(@last_frame, 10)
+  write_number(@last_frame, edit output)
   if @speaker is some(speaker) {
-    output.extend(if @is_speaker_change { "\t>> S" } else { "\tS" })
-    output.extend_number(speaker, 10)
+    add_first(['\t', '>', '>', ' '], 1 + 3 * Int(@is_speaker_change), edit output)
+    output.push('S')
+    write_number(speaker, edit output)
   } else {
     output.extend("\t-")
   }
 
-  output.extend(if @marks > 0 { "\tdamaged\t" } else { "\tok\t" })
+  if @marks > 0 { output.extend("\tdamaged\t") } else { output.extend("\tok\t") }
 }
 
-fn write_time(seconds: Size, edit output: List<u8>) {
-  for place, count in [seconds / 3600, seconds / 60 % 60, seconds % 60] {
-    if place > 0 { output.push(':') }
-    if count < 10 { output.push('0') }
-    output.extend_number(count, 10)
+inline fn write_time(seconds: Size, edit output: List<u8>) {
+  write_number(seconds / 3600, edit output, min_digits: 2)
+  output.push(':')
+  output.put_le16(digit_pairs[seconds / 60 % 60])
+  output.push(':')
+  output.put_le16(digit_pairs[seconds % 60])
+}
+
+// The two digits of each number below 100, with the first in the low byte.
+const digit_pairs = List.filled_by(100, n => 0x3030 + u16(n / 10) + (u16(n % 10) << 8))
+
+inline fn write_number(number: Size, edit output: List<u8>, min_digits: Int = 1) {
+  if number >= 100_000_000 { return output.extend_number(number, 10) }
+
+  var digits: u64 = 0
+  for place, pair in [number / 1_000_000, number / 10_000 % 100, number / 100 % 100, number % 100] {
+    digits |= u64(digit_pairs[pair]) << (16 * place)
   }
+
+  zeros = min((digits ^ 0x3030_3030_3030_3030).trailing_zeros() / 8, 8 - min_digits)
+  add_first((digits >> (8 * zeros)).le_bytes(), 8 - zeros, edit output)
 }

@@ -7,7 +7,7 @@ fn said(text: Str, first_frame: Size, last_frame: Size, speaker: Speaker? = none
 
 fn paragraphs(lines: [Line], label: Text? = none) -> List<Text> {
   var transcript = Transcript(label)
-  for line in lines { transcript.add(line) }
+  transcript.add(lines)
   transcript.end_paragraph()
   transcript.output.lines().map(row => row.utf8_lossy().replace("\t", "|"))
 }
