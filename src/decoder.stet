@@ -1,7 +1,6 @@
 // Turns a stream into a transcript a batch at a time, however the stream is cut into pieces.
 import hint
 import cpu/simd512
-import ./run { Run }
 import ./screen { Screen }
 import ./sieve { Count, Sieve, batch_size }
 import ./transcript { Transcript }
@@ -18,7 +17,7 @@ const window_size = frame_size + batch_size + frame_size
 pub type Decoder {
   window: [u8; window_size] = [padding; window_size],
   filled: Size = frame_size,
-  base_frame: Size = 0,  // The number of the batch's first frame.
+  batch_start: Size = 0,  // How many bytes of the stream came before the batch.
   sieve: Sieve,
   screen: Screen,
 }
@@ -50,7 +49,7 @@ pub fn Decoder.add(edit self, piece: [u8]) {
 pub fn Decoder.finish(edit self) {
   if @filled % frame_size != 0 { @add([missing_byte]) }
   size = @filled - frame_size
-  frame_count = @base_frame + size / frame_size
+  frame_count = (@batch_start + size) / frame_size
   if frame_count == 0 { return }
 
   @window[@filled..].fill(padding)
@@ -70,12 +69,12 @@ simd fn Decoder.decode_batch(edit self) {
 
   @window.copy_items(batch_size, 0, 2 * frame_size)
   @filled = 2 * frame_size
-  @base_frame += batch_size / frame_size
+  @batch_start += batch_size
 }
 
 // This and the other steps return how many of the sieve's bytes they've used.
 inline fn Decoder.read_text(edit self, at: Count) -> Count {
-  var run = Run(@sieve.codes[at..], @sieve.offsets[at..], @base_frame)
+  var run = @sieve.run_at(at, @batch_start)
 
   // A failed check just before half of a command may be the other half.
   last = run.size - 1
@@ -89,11 +88,18 @@ inline fn Decoder.read_text(edit self, at: Count) -> Count {
 
 // Nearly every command has two whole copies, and then its neighbors don't matter.
 inline fn Decoder.read_command(edit self, at: Count) -> Count {
-  offset = Int(@sieve.offsets[at])
-  fills_two_frames = offset % frame_size == 0 and @sieve.offsets[at + 3] == offset + 3
-  if fills_two_frames and wire.doubled_command(@sieve.codes.load_le32(at)) is some(command) {
-    @screen.obey(command, @base_frame + offset / frame_size)
-    return 2 * frame_size
+  (offset, codes) = (Int(@sieve.offsets[at]), @sieve.codes.load_le32(at))
+  if offset % frame_size == 0 and @sieve.offsets[at + 3] == offset + 3 {
+    // Most commands are this one, which is worth a test of its own.
+    if codes == wire.doubled_new_line {
+      @screen.obey(:new_line, @frame_of(at))
+      return 2 * frame_size
+    }
+
+    if wire.doubled_command(codes) is some(command) {
+      @screen.obey(command, @frame_of(at))
+      return 2 * frame_size
+    }
   }
 
   @read_lone_frame(at)
@@ -103,7 +109,7 @@ inline fn Decoder.read_command(edit self, at: Count) -> Count {
 fn Decoder.read_lone_frame(edit self, at: Count) -> Count {
   hint.no_inline()
   match @role_at(at) {
-    :command(command) => @screen.obey(command, @base_frame + @sieve.offsets[at] / frame_size)
+    :command(command) => @screen.obey(command, @frame_of(at))
     :spare_copy => {}
     :characters => {
       @sieve.mark(at)
@@ -113,6 +119,10 @@ fn Decoder.read_lone_frame(edit self, at: Count) -> Count {
 
   // Neither byte of such a frame is padding, so the sieve kept both.
   frame_size
+}
+
+inline fn Decoder.frame_of(self, at: Count) -> Size {
+  (@batch_start + @sieve.offsets[at]) / frame_size
 }
 
 // The role of the frame that one of the sieve's bytes came from.

@@ -145,16 +145,15 @@ pub inline fn rotated(row: Row, first: Width) -> Row {
   moved
 }
 
-pub fn Line.erase(edit self, count: u8) {
-  claim @codes() == (old self).codes()[..@size]
+pub inline fn Line.erase(edit self, count: u8) {
+  tested claim @codes() == (old self).codes()[..@size]
 
   // No damage mark is erased, and only a mark or the start of the line stops it short.
-  claim every column in @size..old @size { (old @cells)[column] != damage_mark }
-  claim @size >= old @size - count
-  claim @size == old @size - count or @size == 0 or @cells[@size - 1] == damage_mark
+  tested claim every column in @size..old @size { (old @cells)[column] != damage_mark }
+  tested claim @size >= old @size - count
+  tested claim @size == old @size - count or @size == 0 or @cells[@size - 1] == damage_mark
 
-  target = max(@size - Int(count), 0)
-  while @size > target and @cells[@size - 1] != damage_mark { @size -= 1 }
+  @size = max(@size - Int(count), @mask_of(damage_mark).bit_width())
 }
 
 // Moves whatever follows the last space to the empty line below.

@@ -1,5 +1,6 @@
 // Follows what viewers see. A line goes to the transcript only as it leaves the screen, so it's
 // written once, with all of its corrections.
+import hint
 import ./line { Line, Width }
 import ./run { Run }
 import ./transcript { Transcript, longest_pause }
@@ -16,7 +17,7 @@ type Place = Int where 0 <= it <= max_lines
 pub type Screen {
   lines: [Line; max_lines + 1] = [Line(:live, none, 0); max_lines + 1],
   top: Place = 0,
-  live_top: Place = 0,  // Live lines are always below any prepared ones, and begin here.
+  live_top: Place = 0,  // Live lines are always below any prepared ones, which end here.
   bottom: Place = 0,
   end: Place = 0,
   is_loading: Bool = false,  // Text goes to the hidden caption, and the cursor is there.
@@ -37,7 +38,9 @@ pub inline fn Screen.type_in(edit self, run: Run) -> Width {
     return @type_at(if has_room { place } else { @wrap(place, run.codes[0], frame) }, run)
   }
 
-  @type_at(@open_bottom_line(frame), run)
+  place = @open_bottom_line(frame)
+  @lines[place] = Line(if @is_loading { :prepared } else { :live }, @speaker, frame)
+  @type_at(place, run)
 }
 
 inline fn Screen.type_at(edit self, place: Place, run: Run) -> Width {
@@ -50,8 +53,13 @@ inline fn Screen.type_at(edit self, place: Place, run: Run) -> Width {
   count
 }
 
+// Makes way for a line at the bottom, and returns its place.
 inline fn Screen.open_bottom_line(edit self, frame: Size) -> Place {
-  if @end == max_lines { @write_gone_lines() }
+  if @end == max_lines {
+    hint.cold_path()
+    @write_gone_lines()
+  }
+
   place = @end
   if @is_loading {
     if place - @bottom == max_rows { @show(frame) }
@@ -61,7 +69,6 @@ inline fn Screen.open_bottom_line(edit self, frame: Size) -> Place {
   }
 
   @end = place + 1
-  @lines[place] = Line(if @is_loading { :prepared } else { :live }, @speaker, frame)
   place
 }
 
@@ -79,8 +86,13 @@ fn Screen.wrap(edit self, full: Place, code: u8, frame: Size) -> Place {
 
 inline fn Screen.roll_up_to(edit self, rows_left: Size, frame: Size) {
   top = max(@top, @bottom - rows_left)
-  for place in @top..min(top, @live_top) { @lines[place].last_frame = frame }
-  (@top, @live_top) = (top, max(top, @live_top))
+  var place = @top
+  while place < @live_top and place < top {
+    @lines[place].last_frame = frame
+    place += 1
+  }
+
+  @top = top
 }
 
 // Passes the lines that have left the screen to the transcript, and moves the rest to the front.
@@ -88,7 +100,7 @@ pub fn Screen.write_gone_lines(edit self) {
   gone = @top
   @transcript.add(@lines[..gone])
   @lines.copy_items(gone, 0, @end - gone)
-  (@top, @live_top, @bottom, @end) = (0, @live_top - gone, @bottom - gone, @end - gone)
+  (@top, @live_top, @bottom, @end) = (0, max(@live_top, gone) - gone, @bottom - gone, @end - gone)
   if @cursor is some(place) { @cursor = place - gone }
 }
 
@@ -180,7 +192,7 @@ pub inline fn Screen.obey(edit self, command: Command, frame: Size) {
   }
 }
 
-fn Screen.live_rows(self) -> Size { @bottom - @live_top }
+fn Screen.live_rows(self) -> Size { @bottom - max(@top, @live_top) }
 
 pub fn Screen.finish(edit self, last_frame: Size) {
   @stop_loading(last_frame)

@@ -1,3 +1,5 @@
+import ./sieve { Offset }
+
 // A text or a command takes one frame. In a text, # is a damage mark.
 type Step = text(Text) | do(Command) | wait(Size)
 
@@ -7,8 +9,12 @@ fn paragraphs(steps: [Step]) -> List<Text> {
     match step {
       :text(text) => {
         codes = text.bytes.replace("#", [0x7f]) + List.filled(32, u8(0))
+        offsets: [Offset; 32] = [0; 32]
         var at = 0
-        while at < text.size { at += screen.type_in(Run(codes[at..], [0; 33], frame)) }
+        while at < text.size {
+          size = min(text.size - at, 32)
+          at += screen.type_in(Run { size, codes: codes[at..], offsets, batch_start: 2 * frame })
+        }
       }
       :do(command) => screen.obey(command, frame)
       :wait(frames) => frame += frames - 1

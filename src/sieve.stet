@@ -1,7 +1,11 @@
-// Drops the padding from a batch of frames, and marks the bytes that fail their checks.
+// Drops the padding from a batch of frames, and then sorts what's left into text, commands and
+// failed checks.
 import arrays
 import masks
 import cpu/simd512
+import ./line { columns }
+import ./run { Run }
+import ./transcript { longest_pause }
 import ./wire { code_of, damage_mark, padding, passes_check }
 
 // A mask has a bit for each byte of a block.
@@ -10,15 +14,20 @@ pub const block_size = 64
 // A batch and all that's made from it fit in the first-level cache.
 pub const batch_size = 4096
 
-// A whole vector can be read from any byte that's kept.
-const capacity = batch_size + block_size
+// Whole vectors are read from just past the last byte that's kept.
+const capacity = batch_size + 2 * block_size
+
+// Bytes that are further apart may have a pause between them that opens a line.
+const longest_gap = 2 * longest_pause
 
 // One shuffle drops the padding from a group of bytes.
 const group_size = 8
 const group_count = batch_size / group_size
 
 pub type Count = Int where 0 <= it <= batch_size
+pub type Offset = u16 where it < batch_size
 type Group = u16 where it < group_count
+type WideLane = u16 where it < group_size
 type GroupCount = Int where 0 <= it <= group_count
 
 pub type Sieve {
@@ -27,7 +36,9 @@ pub type Sieve {
   // Each byte's code, or a damage mark if it failed its check. A zero follows the last.
   pub readonly codes: [u8; capacity] = [0; capacity],
   // Where each byte was in the batch.
-  pub readonly offsets: [u16; capacity] = [0; capacity],
+  pub readonly offsets: [Offset; capacity] = [0; capacity],
+  // A bit for each code that isn't text, or that follows a long gap.
+  stops: [u8; capacity / 8] = [0; capacity / 8],
   // A bit for each byte of the batch that isn't padding.
   group_masks: [u8; group_count] = [0; group_count],
   // The groups that aren't all padding.
@@ -43,12 +54,14 @@ pub simd fn Sieve.sift(edit self, batch: [u8]) {
   @find_padding(batch)
   busy_count = @list_busy_groups()
   @drop_padding(batch, busy_count)
-  @mark_failed_checks()
+  @classify()
 }
 
 // For each mask of eight lanes, the lanes whose bits are set, in order.
 const set_lanes = list_set_lanes()
-const wide_set_lanes = arrays.map(set_lanes, lanes => arrays.map(lanes, lane => u16(lane)))
+
+const wide_set_lanes: [[WideLane; 8]; 256] =
+  arrays.map(set_lanes, lanes => arrays.map(lanes, lane => WideLane(lane)))
 
 fn list_set_lanes() -> [[u8; 8]; 256] {
   var lanes = [[u8(0); 8]; 256]
@@ -82,9 +95,7 @@ inline fn Sieve.list_busy_groups(edit self) -> GroupCount {
       invariant count <= block * block_size + 8 * part
 
       (first, mask) = (u16(block * block_size + 8 * part), u8.wrap(busy >> (8 * part)))
-      for k in 0..8 {
-        @busy_groups[count + k] = first + wide_set_lanes[mask][k] % 8
-      }
+      for k in 0..8 { @busy_groups[count + k] = first + wide_set_lanes[mask][k] }
 
       count += mask.count_ones()
     }
@@ -104,7 +115,7 @@ inline fn Sieve.drop_padding(edit self, batch: [u8], busy_count: GroupCount) {
     for k in 0..8 { bytes[k] = batch[at + k] }
     for k in 0..8 { packed[k] = bytes[set_lanes[mask][k] % 8] }
     for k in 0..8 { @codes[count + k] = packed[k] }
-    for k in 0..8 { @offsets[count + k] = u16(at) | wide_set_lanes[mask][k] }
+    for k in 0..8 { @offsets[count + k] = u16(at) + wide_set_lanes[mask][k] }
     count += mask.count_ones()
   }
 
@@ -119,13 +130,28 @@ inline fn code_or_mark(byte: u8) -> u8 {
   if passes_check(byte) { code_of(byte) } else { damage_mark }
 }
 
-inline fn Sieve.mark_failed_checks(edit self) {
+// Replaces each byte by its code, and notes where runs of text have to stop.
+inline fn Sieve.classify(edit self) {
   count = @count
-  for start in 0..count by block_size {
+  @codes[count] = padding
+  var earlier_pauses: u64 = 0
+  for block in 0..=count / block_size {
+    start = block * block_size
     for lane in 0..block_size { @codes[start + lane] = code_or_mark(@codes[start + lane]) }
+    commands = masks.bitmask_x64(lane => @codes[start + lane] < ' ')
+    pauses =
+      masks.bitmask_x64(lane => @offsets[start + lane + 1] > @offsets[start + lane] + longest_gap)
+    @stops.store_le64(8 * block, commands | (pauses <<% 1) | (earlier_pauses >> 63))
+    earlier_pauses = pauses
   }
+}
 
-  @codes[count] = 0
+// Returns the text from here to the next command or long pause, up to a row of it.
+pub inline fn Sieve.run_at(self, index: Count, batch_start: Size) -> Run {
+  (next, end) = (index + 1, index + columns)
+  stops = @stops.load_le64(next / 8) >> (next % 8)
+  size = min(1 + masks.first_set_bit(stops), columns)
+  Run { size, codes: @codes[index..end], offsets: @offsets[index..end], batch_start }
 }
 
 // Marks a byte that looked like half of a command, but belongs to none.

@@ -64,13 +64,30 @@ fn Frame.command(self) -> Command? {
   command_of(code_of(@first) & ~repeat_bit, code_of(@second))
 }
 
+pub const doubled_new_line: u32 = 0x0115_0105
+
 // Returns the command that two frames hold both copies of. Their first code is the lowest byte.
 pub inline fn doubled_command(codes: u32) -> Command? {
-  if codes >> 16 != (codes & 0xffff) + u32(repeat_bit) { return none }
-  command_of(u8.wrap(codes), u8.wrap(codes >> 8))
+  first_copy = codes & 0x1f0f
+  if codes != first_copy * 0x1_0001 + (u32(repeat_bit) << 16) { return none }
+  commands[first_copy >> 8][first_copy & 0xf]
 }
 
-inline fn command_of(operation: u8, argument: u8) -> Command? {
+// For each argument, what each operation means with it.
+const commands = list_commands()
+
+fn list_commands() -> [[Command?; 16]; 32] {
+  var found: [[Command?; 16]; 32] = [[none; 16]; 32]
+  for argument in 0..32 {
+    for operation in 0..16 {
+      found[argument][operation] = command_of(u8(operation), u8(argument))
+    }
+  }
+
+  found
+}
+
+fn command_of(operation: u8, argument: u8) -> Command? {
   match operation {
     1 => :roll(try Rows.of(argument))
     2 if argument == 1 => :load
