@@ -22,14 +22,17 @@ pub type Decoder {
   screen: Screen,
 }
 
-pub fn Decoder.new(take label: Text?) -> Decoder {
-  Decoder { sieve: Sieve(), screen: Screen(Transcript(label)) }
+// The transcript is added to `output`, so that a caller can reuse its memory.
+pub fn Decoder.new(take label: Text?, take output: List<u8> = []) -> Decoder {
+  Decoder { sieve: Sieve(), screen: Screen(Transcript(label, output)) }
 }
 
 // The paragraphs that have ended since the output was last cleared.
 pub fn Decoder.output(self) -> [u8] { @screen.transcript.output }
 
 pub fn Decoder.clear_output(edit self) { @screen.transcript.clear_output() }
+
+pub fn Decoder.take_output(edit self) -> List<u8> { @screen.transcript.take_output() }
 
 pub fn Decoder.marks(self) -> Size { @screen.transcript.marks }
 

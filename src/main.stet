@@ -1,8 +1,10 @@
 // captions [-H] [FILE...]
 import cli
+import cores
 import io
 import printf
 import ./decoder { Decoder }
+import ./turns { Order, Outcome, Turns }
 
 // Turns archived caption streams into timed transcripts. With no FILE, it reads standard input.
 // Each paragraph is a line of tab-separated columns: time, frames, speaker, ok or damaged, text.
@@ -22,56 +24,91 @@ const exit_output_lost: u8 = 3
 // What a shell reports for a program that's ended by a closed pipe.
 const exit_reader_left: u8 = 141
 
+// A file's transcript is kept until it's this long. Then the file waits for its turn to print.
+const max_held_bytes = 1 << 20
+
+// This much finished text may wait for a slower file, which keeps the other cores busy for a few
+// milliseconds.
+const max_waiting_bytes = 4 << 20
+
 // This ends the whole run, where a failed read ends only its file.
 type OutputLost { cause: io.Error }
 
-fn flush(edit decoder: Decoder) {
-  if decoder.output().is_empty() { return }
-  io.write_stdout(decoder.output()) catch cause { fail OutputLost { cause } }
+fn Options.path(self, number: Size) -> Path? { @files.get(number)?.path() }
+
+fn Options.name(self, number: Size) -> Str { @files.get(number)?.text() else "-" }
+
+fn Options.label(self, number: Size) -> Text? {
+  if @with_filename or @files.size > 1 { printf.replace_control_chars(@name(number)) } else { none }
+}
+
+fn print(paragraphs: [u8]) {
+  if paragraphs.is_empty() { return }
+  io.write_stdout(paragraphs) catch cause { fail OutputLost { cause } }
+}
+
+fn flush(edit decoder: Decoder, number: Size) {
+  turns.wait_for_turn(number)
+  print(decoder.output())
   decoder.clear_output()
 }
 
-fn feed(edit decoder: Decoder, path: Path?) {
-  var reader = io.reader_or_stdin(path)
+// A pipe or a device isn't read ahead of its turn, and its paragraphs are printed as they come.
+fn feed_live(edit decoder: Decoder, take reader: io.Reader, number: Size) {
+  turns.wait_for_turn(number)
   while reader.fill(1) > 0 {
     decoder.add(reader.buffered())
     reader.skip(reader.buffered().size)
-    flush(edit decoder)
+    flush(edit decoder, number)
   }
 }
 
-// Prints one stream's transcript, and returns its exit code.
-fn transcribe(path: Path?, name: Str, is_labeled: Bool) -> u8 {
-  label = printf.replace_control_chars(name)
-  var decoder = Decoder(if is_labeled { label } else { none }), exit_code = exit_clean
-  feed(edit decoder, path) catch io.Error(e) {
-    exit_code = io.report(exit_unreadable, "captions: {e}")
-  }
+fn feed(edit decoder: Decoder, path: Path?, number: Size) {
+  file = io.open(path else return feed_live(edit decoder, io.stdin(), number))
+  if file.stat().kind is not :file { return feed_live(edit decoder, file.into_reader(), number) }
+  file.read_with(piece => {
+    decoder.add(piece)
+    if decoder.output().size > max_held_bytes { flush(edit decoder, number) }
+  })
+}
 
+fn transcribe(options: Options, number: Size, take buffer: List<u8>) -> Outcome {
+  var decoder = Decoder(options.label(number), buffer), failure: io.Error? = none
+  feed(edit decoder, options.path(number), number) catch io.Error(e) { failure = e }
   decoder.finish()
-  flush(edit decoder)
-  if decoder.marks() == 0 { return exit_code }
-  io.report(
-    max(exit_code, exit_damaged),
-    "captions: {name}: damaged bytes marked: {decoder.marks()}",
-  )
+  Outcome { number, marks: decoder.marks(), paragraphs: decoder.take_output(), failure }
 }
 
-fn transcribe_all(options: Options) -> u8 {
-  if options.files.is_empty() { return transcribe(none, "-", options.with_filename) }
-  is_labeled = options.with_filename or options.files.size > 1
+// Returns the file's exit code.
+fn print_outcome(outcome: Outcome, name: Str) -> u8 {
+  print(outcome.paragraphs)
   var exit_code = exit_clean
-  for file in options.files {
-    exit_code = max(exit_code, transcribe(file.path(), file.text(), is_labeled))
-  }
+  if outcome.failure is some(e) { exit_code = io.report(exit_unreadable, "captions: {e}") }
+  if outcome.marks == 0 { return exit_code }
+  io.report(max(exit_code, exit_damaged), "captions: {name}: damaged bytes marked: {outcome.marks}")
+}
 
-  exit_code
+// Each core does this.
+fn transcribe_files(options: Options) {
+  while turns.next_file() is some((number, buffer)) {
+    turns.finish_file(
+      transcribe(options, number, buffer),
+      outcome => print_outcome(outcome, options.name(outcome.number)),
+    )
+  }
 }
 
 fn main() -> u8 {
   options = cli.read<Options>("captions") catch e { return cli.report(e) }
-  transcribe_all(options) catch lost {
-    if lost.cause.reason is :closed { return exit_reader_left }
-    io.report(exit_output_lost, "captions: the transcript is incomplete: {lost.cause}")
+  file_count = max(options.files.size, 1)
+  with Turns = Order(file_count, max_waiting_bytes) {
+    cores.each(min(file_count, cores.count()), _ => {
+      transcribe_files(options) catch turns.Canceled(_) {}
+    }) catch lost {
+      if lost.cause.reason is :closed { return exit_reader_left }
+      return io.report(exit_output_lost, "captions: the transcript is incomplete: {lost.cause}")
+    }
+
+    Turns.exit_code()
   }
 }

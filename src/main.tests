@@ -53,6 +53,22 @@ test "a missing file doesn't stop the others" with scenarios {
   })
 }
 
+test "many files and standard input are printed in the order given" with scenarios {
+  with_archive(() => {
+    round = "worn clean lost clean "
+    (stdout, stderr) = (
+      "worn\t{worn}clean\t{clean}clean\t{clean}",
+      "captions: worn: damaged bytes marked: 1\ncaptions: \"lost\": no such file or folder\n",
+    )
+
+    expect run_command("{round.repeat(3)}- {round}-", input: greeting().bytes) == CommandResult {
+      exit_code: 2,
+      stdout: "{stdout.repeat(3)}-\t{clean}{stdout}",
+      stderr: stderr.repeat(4),
+    }
+  })
+}
+
 test "a file's name can't add a column or a line" with scenarios {
   with_archive(() => {
     scenarios.write_file("a\tb\nc", greeting().bytes)

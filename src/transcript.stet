@@ -24,12 +24,14 @@ pub type Transcript {
   label: Text?,
   paragraph: Paragraph? = none,
   words: List<u8> = [],  // The open paragraph's text, with a space after each word.
-  pub readonly output: List<u8> = [],
+  pub readonly output: List<u8>,
   pub readonly marks: Size = 0,
 }
 
 // A label becomes the first column of every paragraph.
-pub fn Transcript.new(take label: Text?) -> Transcript { Transcript { label } }
+pub fn Transcript.new(take label: Text?, take output: List<u8> = []) -> Transcript {
+  Transcript { label, output }
+}
 
 inline fn Paragraph.ends_before(self, words: [u8], line: Line) -> Bool {
   age = line.first_frame - @first_frame
@@ -125,6 +127,8 @@ pub fn Transcript.end_paragraph(edit self) {
 }
 
 pub fn Transcript.clear_output(edit self) { @output.clear() }
+
+pub fn Transcript.take_output(edit self) -> List<u8> { @output.take() }
 
 fn Paragraph.write_heading(self, edit output: List<u8>) {
   write_time(@first_frame / frames_per_second, edit output)

@@ -1,0 +1,91 @@
+// Deals out numbered files to the cores, and has their outcomes printed in order.
+//
+// A core that finishes early leaves its outcome here and takes another file. Whoever prints the
+// outcome before it prints that one too. cores.fold works that way, but lets only a few items wait,
+// so every core stops whenever one is held up for a millisecond.
+import io
+import tasks
+
+// What's left to print once a file has been read.
+pub data Outcome { number: Size, paragraphs: List<u8>, marks: Size, failure: io.Error? }
+
+// Even a short outcome ties up a buffer.
+fn Outcome.weight(self) -> Size { max(@paragraphs.size, 16 << 10) }
+
+pub port type Order {
+  file_count: Size,
+  max_waiting_bytes: Size,  // Beyond this, no more files are begun.
+  dealt: Size = 0,
+  turn: Size = 0,  // Every file before this one has been printed.
+  waiting: Map<Size, Outcome> = Map(),
+  waiting_bytes: Size = 0,
+  spare_buffers: List<List<u8>> = [],  // If these were freed, each core's heap would keep its own.
+  highest_exit_code: u8 = 0,
+}
+
+pub locked port Turns = Order
+
+const turn_ended = tasks.Notify.new()
+
+pub fn Order.new(file_count: Size, max_waiting_bytes: Size) -> Order {
+  Order { file_count, max_waiting_bytes }
+}
+
+pub fn Order.exit_code(self) -> u8 { @highest_exit_code }
+
+internal fn Order.has_room(self) -> Bool { @waiting_bytes <= @max_waiting_bytes }
+
+internal fn Order.is_turn_of(self, number: Size) -> Bool { @turn == number }
+
+internal fn Order.deal(edit self) -> (Size, List<u8>)? {
+  if @dealt == @file_count { return none }
+  @dealt += 1
+  (@dealt - 1, @spare_buffers.pop() else [])
+}
+
+// Returns the outcome if it's to be printed now, and otherwise keeps it.
+internal fn Order.hand_in(edit self, take outcome: Outcome) -> Outcome? {
+  number = outcome.number
+  if number == @turn { return outcome }
+  @waiting_bytes += outcome.weight()
+  @waiting[number] = outcome
+  none
+}
+
+// Returns the next outcome, if it's waiting.
+internal fn Order.end_turn(edit self, exit_code: u8, take buffer: List<u8>) -> Outcome? {
+  buffer.clear()
+  @spare_buffers.push(buffer)
+  @highest_exit_code = max(@highest_exit_code, exit_code)
+  @turn += 1
+  turn_ended.wake_all()
+
+  outcome = try @waiting.swap_remove(@turn)
+  @waiting_bytes -= outcome.weight()
+  outcome
+}
+
+// A core is only canceled when another has failed.
+pub data Canceled {}
+
+fn wait_until(is_ready: nonblocking fn() -> Bool) {
+  if tasks.is_canceled() or not turn_ended.wait_until(is_ready) { fail Canceled {} }
+}
+
+// Returns a file's number, and an empty buffer for its paragraphs.
+pub fn next_file() -> (Size, List<u8>)? {
+  wait_until(() => Turns.has_room())
+  Turns.deal()
+}
+
+// After this, nobody else prints until the file is finished.
+pub fn wait_for_turn(number: Size) { wait_until(() => Turns.is_turn_of(number)) }
+
+// `print` is called for each outcome whose turn has now come, and returns its exit code.
+pub fn finish_file<E>(take outcome: Outcome, print: fn(Outcome) -> u8 fails E) {
+  var next = Turns.hand_in(outcome)
+  while next.take() is some(ready) {
+    exit_code = print(ready)
+    next = Turns.end_turn(exit_code, take ready.paragraphs)
+  }
+}
