@@ -2,7 +2,7 @@
 import hint
 import cpu/simd512
 import ./screen { Screen }
-import ./sieve { Count, Sieve, batch_size }
+import ./sieve { Count, Sieve, batch_size, margin }
 import ./transcript { Transcript }
 import ./wire { Frame, Role, damage_mark, padding }
 
@@ -11,11 +11,15 @@ const frame_size = 2
 // This fails its check, so the missing half of a last frame is marked.
 const missing_byte: u8 = 0
 
-// A frame's role depends on its neighbors, so a batch has one more frame on each side.
-const window_size = frame_size + batch_size + frame_size
+// A frame's role depends on its neighbors, so a batch is read in a window that has a frame before
+// it, and the sieve's margin after it.
+const overlap = frame_size + margin
+const window_size = batch_size + overlap
+
+const silence = [padding; window_size]
 
 pub type Decoder {
-  window: [u8; window_size] = [padding; window_size],
+  carried: [u8; window_size] = silence,  // The next window, as far as it has come.
   filled: Size = frame_size,
   batch_start: Size = 0,  // How many bytes of the stream came before the batch.
   sieve: Sieve,
@@ -37,51 +41,54 @@ pub fn Decoder.take_output(edit self) -> List<u8> { @screen.transcript.take_outp
 pub fn Decoder.marks(self) -> Size { @screen.transcript.marks }
 
 pub fn Decoder.add(edit self, piece: [u8]) {
-  var at = 0
-  while at < piece.size {
-    size = min(piece.size - at, window_size - @filled)
-    @window[@filled..@filled + size].copy_from(piece[at..at + size])
-    @filled += size
-    at += size
-    if @filled == window_size { @decode_batch() }
+  // Only a window that began in an earlier piece has to be copied.
+  var start = -@filled
+  while start + window_size <= piece.size {
+    if start >= 0 {
+      @decode_batch(piece[start..start + window_size])
+    } else {
+      @carried[-start..].copy_from(piece[..start + window_size])
+      @decode_batch(@carried)
+      @carried.copy_items(batch_size, 0, overlap)
+    }
+
+    start += batch_size
   }
 
+  @filled = piece.size - start
+  @carried[max(-start, 0)..@filled].copy_from(piece[max(start, 0)..])
   @screen.write_gone_lines()
 }
 
 pub fn Decoder.finish(edit self) {
   if @filled % frame_size != 0 { @add([missing_byte]) }
-  size = @filled - frame_size
-  frame_count = (@batch_start + size) / frame_size
-  if frame_count == 0 { return }
+  stream_size = @batch_start + @filled - frame_size
+  if stream_size == 0 { return }
 
-  @window[@filled..].fill(padding)
-  @decode_batch()
-  @screen.finish(frame_count - 1)
+  while @batch_start < stream_size { @add(silence[@filled..]) }
+  @screen.finish(stream_size / frame_size - 1)
 }
 
 // Takes a command or a run of text at each step.
-simd fn Decoder.decode_batch(edit self) {
+simd fn Decoder.decode_batch(edit self, window: [u8]) {
   simd512.enable()
-  @sieve.sift(@window[frame_size..frame_size + batch_size])
+  @sieve.sift(window[frame_size..])
   count = @sieve.count
   var at: Size = 0
   while at < count {
-    at += if @sieve.codes[at] < ' ' { @read_command(at) } else { @read_text(at) }
+    at += if @sieve.codes[at] < ' ' { @read_command(window, at) } else { @read_text(window, at) }
   }
 
-  @window.copy_items(batch_size, 0, 2 * frame_size)
-  @filled = 2 * frame_size
   @batch_start += batch_size
 }
 
 // This and the other steps return how many of the sieve's bytes they've used.
-inline fn Decoder.read_text(edit self, at: Count) -> Count {
+inline fn Decoder.read_text(edit self, window: [u8], at: Count) -> Count {
   var run = @sieve.run_at(at, @batch_start)
 
   // A failed check just before half of a command may be the other half.
   last = run.size - 1
-  if run.codes[last] == damage_mark and @role_at(at + last) is :spare_copy {
+  if run.codes[last] == damage_mark and @role_at(window, at + last) is :spare_copy {
     if last == 0 { return frame_size }
     run.size = last
   }
@@ -90,7 +97,7 @@ inline fn Decoder.read_text(edit self, at: Count) -> Count {
 }
 
 // Nearly every command has two whole copies, and then its neighbors don't matter.
-inline fn Decoder.read_command(edit self, at: Count) -> Count {
+inline fn Decoder.read_command(edit self, window: [u8], at: Count) -> Count {
   (offset, codes) = (Int(@sieve.offsets[at]), @sieve.codes.load_le32(at))
   if offset % frame_size == 0 and @sieve.offsets[at + 3] == offset + 3 {
     // Most commands are this one, which is worth a test of its own.
@@ -105,13 +112,13 @@ inline fn Decoder.read_command(edit self, at: Count) -> Count {
     }
   }
 
-  @read_lone_frame(at)
+  @read_lone_frame(window, at)
 }
 
 // If the byte turns out to belong to no command, it's left as a damage mark for the next step.
-fn Decoder.read_lone_frame(edit self, at: Count) -> Count {
+fn Decoder.read_lone_frame(edit self, window: [u8], at: Count) -> Count {
   hint.no_inline()
-  match @role_at(at) {
+  match @role_at(window, at) {
     :command(command) => @screen.obey(command, @frame_of(at))
     :spare_copy => {}
     :characters => {
@@ -129,13 +136,13 @@ inline fn Decoder.frame_of(self, at: Count) -> Size {
 }
 
 // The role of the frame that one of the sieve's bytes came from.
-fn Decoder.role_at(self, at: Count) -> Role {
+fn Decoder.role_at(self, window: [u8], at: Count) -> Role {
   hint.no_inline()
   number = Int(@sieve.offsets[at]) / frame_size
-  wire.role(@frame_at(number - 1), @frame_at(number), @frame_at(number + 1))
+  wire.role(frame_at(window, number - 1), frame_at(window, number), frame_at(window, number + 1))
 }
 
-fn Decoder.frame_at(self, number: Int) -> Frame {
+fn frame_at(window: [u8], number: Int) -> Frame {
   at = frame_size + number * frame_size
-  Frame { first: @window[at], second: @window[at + 1] }
+  Frame { first: window[at], second: window[at + 1] }
 }

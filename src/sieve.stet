@@ -6,13 +6,16 @@ import cpu/simd512
 import ./line { columns }
 import ./run { Run }
 import ./transcript { longest_pause }
-import ./wire { code_of, damage_mark, padding, passes_check }
+import ./wire { code_of, damage_mark, padding }
 
 // A mask has a bit for each byte of a block.
 pub const block_size = 64
 
 // A batch and all that's made from it fit in the first-level cache.
 pub const batch_size = 4096
+
+// The last group is loaded as a whole vector, which takes this much from after the batch.
+pub const margin = 8
 
 // Whole vectors are read from just past the last byte that's kept.
 const capacity = batch_size + 2 * block_size
@@ -48,7 +51,7 @@ pub type Sieve {
 pub fn Sieve.new() -> Sieve { Sieve {} }
 
 pub simd fn Sieve.sift(edit self, batch: [u8]) {
-  require batch.size == batch_size
+  require batch.size == batch_size + margin
 
   simd512.enable()
   @find_padding(batch)
@@ -60,11 +63,10 @@ pub simd fn Sieve.sift(edit self, batch: [u8]) {
 // For each mask of eight lanes, the lanes whose bits are set, in order.
 const set_lanes = list_set_lanes()
 
-const wide_set_lanes: [[WideLane; 8]; 256] =
-  arrays.map(set_lanes, lanes => arrays.map(lanes, lane => WideLane(lane)))
+const wide_set_lanes = arrays.map(set_lanes, widen)
 
-fn list_set_lanes() -> [[u8; 8]; 256] {
-  var lanes = [[u8(0); 8]; 256]
+fn list_set_lanes() -> [[u8; 16]; 256] {
+  var lanes = [[u8(0); 16]; 256]
   for mask in 0..256 {
     var rest = u64(mask)
     for place in 0..rest.count_ones() {
@@ -74,6 +76,12 @@ fn list_set_lanes() -> [[u8; 8]; 256] {
   }
 
   lanes
+}
+
+fn widen(lanes: [u8; 16]) -> [WideLane; 8] {
+  var wide: [WideLane; 8] = [0; 8]
+  for k in 0..8 { wide[k] = lanes[k] }
+  wide
 }
 
 inline fn Sieve.find_padding(edit self, batch: [u8]) {
@@ -111,9 +119,9 @@ inline fn Sieve.drop_padding(edit self, batch: [u8], busy_count: GroupCount) {
 
     group = Int(@busy_groups[index])
     (at, mask) = (group * group_size, @group_masks[group])
-    var bytes = [u8(0); 8], packed = [u8(0); 8]
-    for k in 0..8 { bytes[k] = batch[at + k] }
-    for k in 0..8 { packed[k] = bytes[set_lanes[mask][k] % 8] }
+    var bytes = [u8(0); 16], packed = [u8(0); 16]
+    for k in 0..16 { bytes[k] = batch[at + k] }
+    for k in 0..16 { packed[k] = bytes[set_lanes[mask][k] % 16] }
     for k in 0..8 { @codes[count + k] = packed[k] }
     for k in 0..8 { @offsets[count + k] = u16(at) + wide_set_lanes[mask][k] }
     count += mask.count_ones()
@@ -122,12 +130,18 @@ inline fn Sieve.drop_padding(edit self, batch: [u8], busy_count: GroupCount) {
   @count = count
 }
 
+// For each four bits, a damage mark if an even number of them are set.
+const mark_if_even: [u8; 16] = [
+  0x7f, 0, 0, 0x7f, 0, 0x7f, 0x7f, 0, 0, 0x7f, 0x7f, 0, 0x7f, 0, 0, 0x7f,
+]
+
 inline fn code_or_mark(byte: u8) -> u8 {
   // A byte that fails its check is always marked, and a good character never is.
   claim result == if byte.count_ones() % 2 == 1 { byte % 128 } else { damage_mark }
   claim if byte.count_ones() % 2 == 1 and byte % 128 <= 0x7e { result != damage_mark }
 
-  if passes_check(byte) { code_of(byte) } else { damage_mark }
+  // A mark has all of a code's bits set, so it covers any character.
+  code_of(byte) | mark_if_even[(byte ^ (byte >> 4)) % 16]
 }
 
 // Replaces each byte by its code, and notes where runs of text have to stop.

@@ -1,7 +1,7 @@
 import random
 
 fn expect_sifted(edit sieve: Sieve, batch: [u8]) {
-  sieve.sift(batch + List.filled(batch_size - batch.size, padding))
+  sieve.sift(batch + List.filled(batch_size + margin - batch.size, padding))
   var index = 0
   for offset, byte in batch {
     if byte == 0x80 { continue }
