@@ -15,7 +15,7 @@ pub type Origin =
 pub type Line {
   pub readonly cells: Row = [0; columns],  // Those from `size` on may hold anything.
   pub readonly size: Width = 0,
-  pub readonly mended_marks: Size = 0,  // The marks that another copy's characters have replaced.
+  pub readonly mended_marks: u8 = 0,  // The marks that another copy's characters have replaced.
   pub readonly speaker: Speaker?,
   pub origin: Origin,
   pub first_frame: Size,
