@@ -1,6 +1,6 @@
 // One row of a caption.
 import masks
-import ./wire { Speaker, damage_mark }
+import ./wire { Voice, damage_mark }
 
 pub const columns = 32
 
@@ -16,14 +16,20 @@ pub type Line {
   pub readonly cells: Row = [0; columns],  // Those from `size` on may hold anything.
   pub readonly size: Width = 0,
   pub readonly mended_marks: u8 = 0,  // The marks that another copy's characters have replaced.
-  pub readonly speaker: Speaker?,
+  pub readonly speaker: Voice,
   pub origin: Origin,
   pub first_frame: Size,
   pub last_frame: Size,
 }
 
-pub fn Line.new(origin: Origin, speaker: Speaker?, frame: Size) -> Line {
+pub fn Line.new(origin: Origin, speaker: Voice, frame: Size) -> Line {
   Line { origin, speaker, first_frame: frame, last_frame: frame }
+}
+
+// Makes this a new line, which holds the first `size` codes of the row.
+pub inline fn Line.begin(edit self, origin: Origin, speaker: Voice, row: Row, size: Width) {
+  for k in 0..columns { @cells[k] = row[k] }
+  (@size, @mended_marks, @speaker, @origin) = (size, 0, speaker, origin)
 }
 
 // ASCII characters and damage marks.

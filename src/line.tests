@@ -1,5 +1,7 @@
+import ./wire { no_speaker }
+
 fn line_of(text: Str) -> Line {
-  var line = Line(:live, none, 0)
+  var line = Line(:live, no_speaker, 0)
   for code in text.bytes.replace("#", [damage_mark]) { line.extend([code; 32], 1) }
   line
 }

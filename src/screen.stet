@@ -4,7 +4,7 @@ import hint
 import ./line { Line, Width }
 import ./run { Run }
 import ./transcript { Transcript, longest_pause }
-import ./wire { Command, Rows, Speaker, max_rows }
+import ./wire { Command, Rows, Voice, max_rows, no_speaker }
 
 // The transcript takes many lines at a time, so this is far more than two captions need.
 const max_lines = 64
@@ -15,7 +15,7 @@ type Place = Int where 0 <= it <= max_lines
 // before `top` have left the screen, those from there to `bottom` are on it, and those from there
 // to `end` are being loaded.
 pub type Screen {
-  lines: [Line; max_lines + 1] = [Line(:live, none, 0); max_lines + 1],
+  lines: [Line; max_lines + max_rows] = [Line(:live, no_speaker, 0); max_lines + max_rows],
   top: Place = 0,
   live_top: Place = 0,  // Live lines are always below any prepared ones, which end here.
   bottom: Place = 0,
@@ -24,7 +24,7 @@ pub type Screen {
   rows: Rows = max_rows,
   cursor: Place? = none,  // The line that's being typed in, or none once it has ended.
   last_active: Size = 0,  // The frame of the latest character, erase or revisit.
-  speaker: Speaker? = none,
+  speaker: Voice = no_speaker,
   pub transcript: Transcript,
 }
 
@@ -39,8 +39,12 @@ pub inline fn Screen.type_in(edit self, run: Run) -> Width {
   }
 
   place = @open_bottom_line(frame)
-  @lines[place] = Line(if @is_loading { :prepared } else { :live }, @speaker, frame)
-  @type_at(place, run)
+  last_frame = run.frame_of(run.size - 1)
+  edit line = @lines[place]
+  line.begin(if @is_loading { :prepared } else { :live }, @speaker, run.row(), run.size)
+  (line.first_frame, line.last_frame) = (frame, last_frame)
+  (@cursor, @last_active) = (place, last_frame)
+  run.size
 }
 
 inline fn Screen.type_at(edit self, place: Place, run: Run) -> Width {
@@ -61,14 +65,15 @@ inline fn Screen.open_bottom_line(edit self, frame: Size) -> Place {
   }
 
   place = @end
+  end = Place(place + 1)
   if @is_loading {
     if place - @bottom == max_rows { @show(frame) }
   } else {
-    @bottom = place + 1
+    @bottom = end
     @roll_up_to(@rows, frame)
   }
 
-  @end = place + 1
+  @end = end
   place
 }
 
@@ -146,9 +151,17 @@ fn match_with_copy(edit line: Line, edit rows: [Line], top: Size) -> Size? {
 fn Screen.show(edit self, frame: Size) {
   (top, bottom, end) = (@top, @bottom, @end)
   mark_stayed_lines(edit @lines[top..bottom], edit @lines[bottom..end])
-  @roll_up_to(0, frame)
-  for edit line in @lines[bottom..end] { line.first_frame = frame }
-  (@live_top, @bottom, @rows) = (end, end, max_rows)
+
+  // A branch couldn't predict a caption's size, so these loops go past its end. That only reaches
+  // frames that are yet to be set.
+  if @live_top == bottom {
+    for row in 0..max_rows { @lines[top + row].last_frame = frame }
+  } else {
+    @roll_up_to(0, frame)
+  }
+
+  for row in 0..max_rows { @lines[bottom + row].first_frame = frame }
+  (@top, @live_top, @bottom, @rows) = (bottom, end, end, max_rows)
 }
 
 // A caption that was never shown is dropped, unless its damage may be a lost command to show it.

@@ -162,8 +162,8 @@ inline fn Sieve.classify(edit self) {
 
 // Returns the text from here to the next command or long pause, up to a row of it.
 pub inline fn Sieve.run_at(self, index: Count, batch_start: Size) -> Run {
-  (next, end) = (index + 1, index + columns)
-  stops = @stops.load_le64(next / 8) >> (next % 8)
+  end = index + columns
+  stops = @stops.load_le64(index / 8) >> (index % 8) >> 1
   size = min(1 + masks.first_set_bit(stops), columns)
   Run { size, codes: @codes[index..end], offsets: @offsets[index..end], batch_start }
 }

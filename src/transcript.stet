@@ -2,7 +2,7 @@
 import masks
 import ./digits
 import ./line { Line, Width, rotated }
-import ./wire { Speaker, damage_mark, frames_per_second }
+import ./wire { Voice, damage_mark, frames_per_second, no_speaker }
 
 pub const longest_pause = 3 * frames_per_second
 
@@ -16,7 +16,7 @@ const replacement_character = "\u{fffd}"
 const max_line_bytes = 256
 
 type Paragraph {
-  speaker: Speaker?,
+  speaker: Voice,
   is_speaker_change: Bool,
   first_frame: Size,
   last_frame: Size,
@@ -107,7 +107,7 @@ inline fn Transcript.add_line(edit self, line: Line) {
 inline fn Transcript.make_room_for(edit self, line: Line) {
   if @paragraph is some(open) and not open.ends_before(@words, line) { return }
 
-  is_speaker_change = line.speaker != @paragraph?.speaker
+  is_speaker_change = line.speaker != (@paragraph?.speaker else no_speaker)
   @end_paragraph()
   @paragraph = Paragraph {
     speaker: line.speaker,
@@ -172,7 +172,7 @@ inline fn Paragraph.write_heading(self, edit output: List<u8>) {
   text[at] = '-'
   at = digits.write(@last_frame, edit text, at + 1)
 
-  columns = last_columns[@speaker else 0][Int(@is_speaker_change)][Int(@marks > 0)]
+  columns = last_columns[@speaker][Int(@is_speaker_change)][Int(@marks > 0)]
   text[at..at + columns.text.size].copy_from(columns.text)
   output.truncate(start + at + columns.size)
 }
@@ -187,7 +187,7 @@ fn list_last_columns() -> [[[Columns; 2]; 2]; 32] {
   for speaker in 0..32 {
     for change, arrows in ["", ">> "] {
       for damage, state in ["ok", "damaged"] {
-        name = if speaker == 0 { "-" } else { "{arrows}S{speaker}" }
+        name = if speaker == no_speaker { "-" } else { "{arrows}S{speaker}" }
         text = "\t{name}\t{state}\t"
         edit columns = all[speaker][change][damage]
         columns.text[..text.size].copy_from(text)

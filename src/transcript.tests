@@ -1,4 +1,4 @@
-fn said(text: Str, first_frame: Size, last_frame: Size, speaker: Speaker? = none) -> Line {
+fn said(text: Str, first_frame: Size, last_frame: Size, speaker: Voice = no_speaker) -> Line {
   var line = Line(:live, speaker, first_frame)
   for code in text.bytes.replace("#", [damage_mark]) { line.extend([code; 32], 1) }
   line.last_frame = last_frame

@@ -17,6 +17,10 @@ pub type Rows = u8 where 1 <= it <= max_rows
 pub type Speaker = u8 where 1 <= it <= 31
 pub type EraseCount = u8 where 1 <= it <= 31
 
+// Who is speaking. This is quicker to compare than an optional Speaker.
+pub type Voice = u8 where it <= 31
+pub const no_speaker: Voice = 0
+
 pub type Command =
   | roll(Rows)
   | load
