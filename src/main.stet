@@ -24,6 +24,9 @@ const exit_output_lost: u8 = 3
 // What a shell reports for a program that's ended by a closed pipe.
 const exit_reader_left: u8 = 141
 
+// A file of up to this size, which is over an hour, is read in one call.
+const max_short_file_bytes = 256 << 10
+
 // A file's transcript is kept until it's this long. Then the file waits for its turn to print.
 const max_held_bytes = 1 << 20
 
@@ -63,18 +66,35 @@ fn feed_live(edit decoder: Decoder, take reader: io.Reader, number: Size) {
   }
 }
 
-fn feed(edit decoder: Decoder, path: Path?, number: Size) {
+// Returns false if the file is long, or isn't the size that it says it is. It does so after a
+// failure too, since reading in pieces then gives the part that can be read, and the reason.
+fn read_short_file(file: io.File, size: Int, edit contents: List<u8>) -> Bool {
+  if not (0 < size <= max_short_file_bytes) { return false }
+  contents.truncate(size)
+  contents.grow_to(size, 0)
+  (file.read_at(0, edit contents) == size) catch _ { false }
+}
+
+fn feed(edit decoder: Decoder, path: Path?, number: Size, edit scratch: List<u8>) {
   file = io.open(path else return feed_live(edit decoder, io.stdin(), number))
-  if file.stat().kind is not :file { return feed_live(edit decoder, file.into_reader(), number) }
+  stat = file.stat()
+  if stat.kind is not :file { return feed_live(edit decoder, file.into_reader(), number) }
+  if read_short_file(file, stat.size, edit scratch) { return decoder.add(scratch) }
+
   file.read_with(piece => {
     decoder.add(piece)
     if decoder.output().size > max_held_bytes { flush(edit decoder, number) }
   })
 }
 
-fn transcribe(options: Options, number: Size, take buffer: List<u8>) -> Outcome {
+fn transcribe(
+  options: Options,
+  number: Size,
+  take buffer: List<u8>,
+  edit scratch: List<u8>,
+) -> Outcome {
   var decoder = Decoder(options.label(number), buffer), failure: io.Error? = none
-  feed(edit decoder, options.path(number), number) catch io.Error(e) { failure = e }
+  feed(edit decoder, options.path(number), number, edit scratch) catch io.Error(e) { failure = e }
   decoder.finish()
   Outcome { number, marks: decoder.marks(), paragraphs: decoder.take_output(), failure }
 }
@@ -90,9 +110,10 @@ fn print_outcome(outcome: Outcome, name: Str) -> u8 {
 
 // Each core does this.
 fn transcribe_files(options: Options) {
+  var scratch = List<u8>()
   while turns.next_file() is some((number, buffer)) {
     turns.finish_file(
-      transcribe(options, number, buffer),
+      transcribe(options, number, buffer, edit scratch),
       outcome => print_outcome(outcome, options.name(outcome.number)),
     )
   }
