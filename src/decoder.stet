@@ -122,13 +122,27 @@ fn Decoder.read_lone_frame(edit self, window: [u8], at: Count) -> Count {
     :command(command) => @screen.obey(command, @frame_of(at))
     :spare_copy => {}
     :characters => {
-      @sieve.mark(at)
+      @mark_strays(window, at)
       return 0
     }
   }
 
   // Neither byte of such a frame is padding, so the sieve kept both.
   frame_size
+}
+
+// Noise is full of bytes that look like half of a command. Marking all of them, up to the next real
+// command, lets it be typed in whole rows.
+fn Decoder.mark_strays(edit self, window: [u8], from: Count) {
+  var at: Size = from
+  while at < @sieve.count {
+    if @sieve.codes[at] < ' ' {
+      if @role_at(window, at) is not :characters { return }
+      @sieve.mark(at)
+    }
+
+    at += @sieve.run_at(at, @batch_start).size
+  }
 }
 
 inline fn Decoder.frame_of(self, at: Count) -> Size {

@@ -127,6 +127,30 @@ test "the text and frame numbers match the plain decoder's" (seed: u64, piece_si
   expect decode(stream, Int(piece_size) + 1) == plain.decode(stream)
 }
 
+test "they match on a pause of any length near the limit, wherever it falls in a block" {
+  for next in [u8('b'), 0x01] {
+    var stream = List<u8>()
+    for gap in 178..184 {
+      // As 5 and 64 have no common factor, the pause comes after each lane in turn.
+      stream.extend(concat([[next], "a aa", List.filled(gap, padding)]).repeat(2 * block_size))
+    }
+
+    expect decode(stream) == plain.decode(stream)
+  }
+}
+
+test "they match when lines wrap and are revisited for many screens" (seed: u64) {
+  var rng = random.new(seed), tape = Tape {}
+  for _ in 0..400 {
+    tape.send(
+      if rng.below(4) == 0 { any_command(edit rng) } else { :revisit(u8(rng.between(1, 4))) }
+    )
+    tape.say(any_phrase(edit rng) + any_phrase(edit rng))
+  }
+
+  expect decode(tape.bytes) == plain.decode(tape.bytes)
+}
+
 test "they match on any bytes at all" (stream: List<u8>) {
   expect decode(stream) == plain.decode(stream)
 }

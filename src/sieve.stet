@@ -144,6 +144,10 @@ inline fn code_or_mark(byte: u8) -> u8 {
   code_of(byte) | mark_if_even[(byte ^ (byte >> 4)) % 16]
 }
 
+inline fn Sieve.is_gap_after(self, index: Int) -> Bool {
+  @offsets[index + 1] > @offsets[index] + longest_gap
+}
+
 // Replaces each byte by its code, and notes where runs of text have to stop.
 inline fn Sieve.classify(edit self) {
   count = @count
@@ -153,8 +157,7 @@ inline fn Sieve.classify(edit self) {
     start = block * block_size
     for lane in 0..block_size { @codes[start + lane] = code_or_mark(@codes[start + lane]) }
     commands = masks.bitmask_x64(lane => @codes[start + lane] < ' ')
-    pauses =
-      masks.bitmask_x64(lane => @offsets[start + lane + 1] > @offsets[start + lane] + longest_gap)
+    pauses = masks.bitmask_x64(lane => @is_gap_after(start + lane))
     @stops.store_le64(8 * block, commands | (pauses <<% 1) | (earlier_pauses >> 63))
     earlier_pauses = pauses
   }
@@ -169,4 +172,7 @@ pub inline fn Sieve.run_at(self, index: Count, batch_start: Size) -> Run {
 }
 
 // Marks a byte that looked like half of a command, but belongs to none.
-pub fn Sieve.mark(edit self, index: Count) { @codes[index] = damage_mark }
+pub fn Sieve.mark(edit self, index: Count) {
+  @codes[index] = damage_mark
+  if index > 0 and not @is_gap_after(index - 1) { @stops[index / 8] &= ~(u8(1) << (index % 8)) }
+}

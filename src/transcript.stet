@@ -128,8 +128,11 @@ inline fn Paragraph.spell_out(edit self, edit words: [u8], line: Line) {
   var untidy = line.untidy_columns(), start: Width = 0
   loop {
     end = min(masks.first_set_bit(untidy), size)
-    words[@size..@size + line.cells.size].copy_from(rotated(line.cells, start))
-    @size += end - start
+    if start < end {
+      words[@size..@size + line.cells.size].copy_from(rotated(line.cells, start))
+      @size += end - start
+    }
+
     if end == size { break }
     if line.cells[end] == damage_mark { @add_mark(edit words) }
     (untidy, start) = (masks.clear_first_set_bit(untidy), end + 1)

@@ -40,7 +40,6 @@ pub type Role =
 
 pub inline fn code_of(byte: u8) -> Code { byte & 0x7f }
 
-// Folds the bits together, because most vector units can't count them.
 pub inline fn passes_check(byte: u8) -> Bool {
   claim result == (byte.count_ones() % 2 == 1)
 
@@ -64,6 +63,7 @@ pub fn Frame.repeats(self, before: Frame) -> Bool { @is_repeat() and before == @
 
 // Returns the command that this frame is a whole copy of.
 fn Frame.command(self) -> Command? {
+  if code_of(@first | @second) >= ' ' { return none }
   if not passes_check(@first) or not passes_check(@second) { return none }
   command_of(code_of(@first) & ~repeat_bit, code_of(@second))
 }
