@@ -28,6 +28,8 @@ pub fn Line.new(origin: Origin, speaker: Voice, frame: Size) -> Line {
 
 // Makes this a new line, which holds the first `size` codes of the row.
 pub inline fn Line.begin(edit self, origin: Origin, speaker: Voice, row: Row, size: Width) {
+  claim @codes() == row[..size] and @mended_marks == 0
+
   for k in 0..columns { @cells[k] = row[k] }
   (@size, @mended_marks, @speaker, @origin) = (size, 0, speaker, origin)
 }
@@ -128,7 +130,7 @@ pub fn Line.mend(edit self, other: Line) {
 // Adds the first `count` codes of the row.
 pub inline fn Line.extend(edit self, row: Row, count: Width) {
   require count <= @room()
-  tested claim @codes() == (old self).codes() + row[..count]
+  claim @codes() == (old self).codes() + row[..count]
 
   size = @size
   if size == 0 {
@@ -152,12 +154,12 @@ pub inline fn rotated(row: Row, first: Width) -> Row {
 }
 
 pub inline fn Line.erase(edit self, count: u8) {
-  tested claim @codes() == (old self).codes()[..@size]
+  claim @codes() == (old self).codes()[..@size]
 
   // No damage mark is erased, and only a mark or the start of the line stops it short.
-  tested claim every column in @size..old @size { (old @cells)[column] != damage_mark }
-  tested claim @size >= old @size - count
-  tested claim @size == old @size - count or @size == 0 or @cells[@size - 1] == damage_mark
+  claim every column in @size..old @size { (old @cells)[column] != damage_mark }
+  claim @size >= old @size - count
+  claim @size == old @size - count or @size == 0 or @cells[@size - 1] == damage_mark
 
   @size = max(@size - Int(count), @mask_of(damage_mark).bit_width())
 }
@@ -165,7 +167,7 @@ pub inline fn Line.erase(edit self, count: u8) {
 // Moves whatever follows the last space to the empty line below.
 pub fn Line.move_last_word(edit self, edit below: Line) {
   require below.size == 0
-  tested claim @codes() + below.codes() == (old self).codes()
+  claim @codes() + below.codes() == (old self).codes()
 
   start = @mask_of(' ').bit_width()
   if start == 0 { return }

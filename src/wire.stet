@@ -63,15 +63,27 @@ pub fn Frame.repeats(self, before: Frame) -> Bool { @is_repeat() and before == @
 
 // Returns the command that this frame is a whole copy of.
 fn Frame.command(self) -> Command? {
-  if code_of(@first | @second) >= ' ' { return none }
+  if code_of(@first) >= ' ' or code_of(@second) >= ' ' { return none }
   if not passes_check(@first) or not passes_check(@second) { return none }
   command_of(code_of(@first) & ~repeat_bit, code_of(@second))
 }
 
 pub const doubled_new_line: u32 = 0x0115_0105
 
+claim doubled_command(doubled_new_line) == :new_line
+
+spec fn byte_of(word: u32, place: Int) -> u8 { u8.wrap(word >> (8 * place)) }
+
 // Returns the command that two frames hold both copies of. Their first code is the lowest byte.
 pub inline fn doubled_command(codes: u32) -> Command? {
+  claim if result is not none {
+    result == command_of(byte_of(codes, 0), byte_of(codes, 1))
+      and byte_of(codes, 0) < 16
+      and byte_of(codes, 1) < 32
+      and byte_of(codes, 2) == byte_of(codes, 0) + 16
+      and byte_of(codes, 3) == byte_of(codes, 1)
+  }
+
   first_copy = codes & 0x1f0f
   if codes != first_copy * 0x1_0001 + (u32(repeat_bit) << 16) { return none }
   commands[first_copy >> 8][first_copy & 0xf]
@@ -79,6 +91,12 @@ pub inline fn doubled_command(codes: u32) -> Command? {
 
 // For each argument, what each operation means with it.
 const commands = list_commands()
+
+claim every argument in 0..32 {
+  every operation in 0..16 {
+    commands[argument][operation] == command_of(u8(operation), u8(argument))
+  }
+}
 
 fn list_commands() -> [[Command?; 16]; 32] {
   var found: [[Command?; 16]; 32] = [[none; 16]; 32]
@@ -183,4 +201,33 @@ pub proof fn damaged_text_is_never_skipped(before: Frame, frame: Frame, after: F
   require could_be_text(frame.first) and could_be_text(frame.second)
 
   claim role(before, frame, after) == :characters
+}
+
+proof fn a_repeat_is_the_twin(first: Frame, second: Frame) {
+  require not has_damage(first) and not has_damage(second) and first.first % 128 < 16
+  require second.first % 128 == first.first % 128 + 16 and second.second % 128 == first.second % 128
+
+  claim first == second.twin() by bits
+  claim second.is_repeat() and not first.is_repeat() by bits
+  claim (code_of(first.first) & ~repeat_bit) == first.first % 128 by bits
+  claim (code_of(second.first) & ~repeat_bit) == first.first % 128 by bits
+}
+
+// The decoder's shortcut reads two frames just as `role` would, whatever is around them.
+pub proof fn a_whole_pair_needs_no_neighbors(
+  codes: u32,
+  before: Frame,
+  first: Frame,
+  second: Frame,
+  after: Frame,
+) {
+  require not has_damage(first) and not has_damage(second)
+  require byte_of(codes, 0) == first.first % 128 and byte_of(codes, 1) == first.second % 128
+  require byte_of(codes, 2) == second.first % 128 and byte_of(codes, 3) == second.second % 128
+
+  claim if doubled_command(codes) is some(command) {
+    role(before, first, second) == :command(command) and role(first, second, after) == :spare_copy
+  } by {
+    a_repeat_is_the_twin(first, second)
+  }
 }
