@@ -1,6 +1,4 @@
 // Turns a stream into a transcript a batch at a time, however the stream is cut into pieces.
-import hint
-import cpu/simd512
 import ./screen { Screen }
 import ./sieve { Count, Sieve, batch_size, margin }
 import ./transcript { Transcript }
@@ -71,7 +69,6 @@ pub fn Decoder.finish(edit self) {
 
 // Takes a command or a run of text at each step.
 simd fn Decoder.decode_batch(edit self, window: [u8]) {
-  simd512.enable()
   @sieve.sift(window[frame_size..])
   count = @sieve.count
   var at: Size = 0
@@ -117,7 +114,6 @@ inline fn Decoder.read_command(edit self, window: [u8], at: Count) -> Count {
 
 // If the byte turns out to belong to no command, it's left as a damage mark for the next step.
 fn Decoder.read_lone_frame(edit self, window: [u8], at: Count) -> Count {
-  hint.no_inline()
   match @role_at(window, at) {
     :command(command) => @screen.obey(command, @frame_of(at))
     :spare_copy => {}
@@ -151,7 +147,6 @@ inline fn Decoder.frame_of(self, at: Count) -> Size {
 
 // The role of the frame that one of the sieve's bytes came from.
 fn Decoder.role_at(self, window: [u8], at: Count) -> Role {
-  hint.no_inline()
   number = Int(@sieve.offsets[at]) / frame_size
   wire.role(frame_at(window, number - 1), frame_at(window, number), frame_at(window, number + 1))
 }

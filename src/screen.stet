@@ -1,6 +1,5 @@
 // Follows what viewers see. A line goes to the transcript only as it leaves the screen, so it's
 // written once, with all of its corrections.
-import hint
 import ./line { Line, Width }
 import ./run { Run }
 import ./transcript { Transcript, longest_pause }
@@ -59,11 +58,7 @@ inline fn Screen.type_at(edit self, place: Place, run: Run) -> Width {
 
 // Makes way for a line at the bottom, and returns its place.
 inline fn Screen.open_bottom_line(edit self, frame: Size) -> Place {
-  if @end == max_lines {
-    hint.cold_path()
-    @write_gone_lines()
-  }
-
+  if @end == max_lines { @write_gone_lines() }
   place = @end
   end = Place(place + 1)
   if @is_loading {

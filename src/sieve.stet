@@ -1,8 +1,6 @@
 // Drops the padding from a batch of frames, and then sorts what's left into text, commands and
 // failed checks.
-import arrays
 import masks
-import cpu/simd512
 import ./line { columns }
 import ./run { Run }
 import ./transcript { longest_pause }
@@ -53,7 +51,6 @@ pub fn Sieve.new() -> Sieve { Sieve {} }
 pub simd fn Sieve.sift(edit self, batch: [u8]) {
   require batch.size == batch_size + margin
 
-  simd512.enable()
   @find_padding(batch)
   busy_count = @list_busy_groups()
   @drop_padding(batch, busy_count)
@@ -62,8 +59,7 @@ pub simd fn Sieve.sift(edit self, batch: [u8]) {
 
 // For each mask of eight lanes, the lanes whose bits are set, in order.
 const set_lanes = list_set_lanes()
-
-const wide_set_lanes = arrays.map(set_lanes, widen)
+const wide_set_lanes = widen_set_lanes()
 
 fn list_set_lanes() -> [[u8; 16]; 256] {
   var lanes = [[u8(0); 16]; 256]
@@ -78,9 +74,12 @@ fn list_set_lanes() -> [[u8; 16]; 256] {
   lanes
 }
 
-fn widen(lanes: [u8; 16]) -> [WideLane; 8] {
-  var wide: [WideLane; 8] = [0; 8]
-  for k in 0..8 { wide[k] = lanes[k] }
+fn widen_set_lanes() -> [[WideLane; 8]; 256] {
+  var wide: [[WideLane; 8]; 256] = [[0; 8]; 256]
+  for mask in 0..256 {
+    for k in 0..8 { wide[mask][k] = set_lanes[mask][k] }
+  }
+
   wide
 }
 
@@ -96,11 +95,11 @@ inline fn Sieve.find_padding(edit self, batch: [u8]) {
 inline fn Sieve.list_busy_groups(edit self) -> GroupCount {
   var count: Size = 0
   for block in 0..group_count / block_size {
-    invariant count <= block * block_size
+    invariant count <= block * block_size  // These show that the stores need no guards.
 
     busy = masks.bitmask_x64(lane => @group_masks[block * block_size + lane] != 0)
     for part in 0..8 {
-      invariant count <= block * block_size + 8 * part
+      invariant count <= block * block_size + 8 * part  // So eight more fit.
 
       (first, mask) = (u16(block * block_size + 8 * part), u8.wrap(busy >> (8 * part)))
       for k in 0..8 { @busy_groups[count + k] = first + wide_set_lanes[mask][k] }
@@ -115,7 +114,7 @@ inline fn Sieve.list_busy_groups(edit self) -> GroupCount {
 inline fn Sieve.drop_padding(edit self, batch: [u8], busy_count: GroupCount) {
   var count: Size = 0
   for index in 0..busy_count {
-    invariant count <= index * group_size
+    invariant count <= index * group_size  // So eight more fit, with no guard.
 
     group = Int(@busy_groups[index])
     (at, mask) = (group * group_size, @group_masks[group])
