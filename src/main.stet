@@ -27,7 +27,7 @@ const exit_reader_left: u8 = 141
 // A file of up to this size, which is over an hour, is read in one call.
 const max_short_file_bytes = 256 << 10
 
-// A file's transcript is kept until it's this long. Then the file waits for its turn to print.
+// A file is read ahead of its turn until its transcript is this long.
 const max_held_bytes = 1 << 20
 
 // This much finished text may wait for a slower file, which keeps the other cores busy for a few
@@ -83,7 +83,9 @@ fn feed(edit decoder: Decoder, path: Path?, number: Size, edit scratch: List<u8>
 
   file.read_with(piece => {
     decoder.add(piece)
-    if decoder.output().size > max_held_bytes { flush(edit decoder, number) }
+    if Turns.is_turn_of(number) or decoder.output().size > max_held_bytes {
+      flush(edit decoder, number)
+    }
   })
 }
 

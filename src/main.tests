@@ -1,4 +1,5 @@
 // These tests run the real main on a simulated machine.
+import system { FakeDisk }
 import server/scenarios { CommandResult, run_command, start_command }
 import ./tape { Tape }
 
@@ -67,6 +68,15 @@ test "many files and standard input are printed in the order given" with scenari
       stderr: stderr.repeat(4),
     }
   })
+}
+
+test "a short file that has shrunk is left to be read in pieces"
+    with Fs, Disk, FileInfo, FileControl = FakeDisk.new() {
+  Fs.files["clean"] = greeting().bytes
+  file = io.open("clean")
+  var contents = List.filled(each(0, 1000), u8(1))
+  expect read_short_file(file, file.size(), edit contents) and contents == greeting().bytes
+  expect not read_short_file(file, file.size() + 2, edit contents)
 }
 
 test "a file's name can't add a column or a line" with scenarios {
