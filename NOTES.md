@@ -11,9 +11,11 @@
 5. Nothing that viewers were left to read is missing, and it's in the order that they read it.
 6. Matching the copies of a line loses no mark and no good character.
 7. Allowing for damage never changes the transcript of a stream that has none: undamaged copies match only if they're the same.
+8. Transcripts and messages come in the order that the files were given, on any number of cores.
 
 ## Other rules
 - A byte that fails its check may have been a character, so it's marked even in the middle of padding.
 - A file that can't be read to its end still gets the transcript of the part that was read.
+- A file may be opened and read before those ahead of it have been printed. Standard input, a pipe or a device is only read in its turn.
 - If one speaker says the same line in two prepared captions, with no clear between them, it's taken to have stayed, and is written once.
 - If matching shows that a line was all spaces, only its marks are written.
