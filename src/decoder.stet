@@ -73,6 +73,8 @@ simd fn Decoder.decode_batch(edit self, window: [u8]) {
   count = @sieve.count
   var at: Size = 0
   while at < count {
+    invariant @sieve.has_right_stops() and @sieve.count == count
+
     at += if @sieve.codes[at] < ' ' { @read_command(window, at) } else { @read_text(window, at) }
   }
 
@@ -114,6 +116,8 @@ inline fn Decoder.read_command(edit self, window: [u8], at: Count) -> Count {
 
 // If the byte turns out to belong to no command, it's left as a damage mark for the next step.
 fn Decoder.read_lone_frame(edit self, window: [u8], at: Count) -> Count {
+  proved require @sieve.has_right_stops()
+
   match @role_at(window, at) {
     :command(command) => @screen.obey(command, @frame_of(at))
     :spare_copy => {}
@@ -130,8 +134,13 @@ fn Decoder.read_lone_frame(edit self, window: [u8], at: Count) -> Count {
 // Noise is full of bytes that look like half of a command. Marking all of them, up to the next real
 // command, lets it be typed in whole rows.
 fn Decoder.mark_strays(edit self, window: [u8], from: Count) {
+  proved require @sieve.has_right_stops()
+  claim @sieve.has_right_stops() and @sieve.count == old @sieve.count
+
   var at: Size = from
   while at < @sieve.count {
+    invariant @sieve.has_right_stops() and @sieve.count == old @sieve.count
+
     if @sieve.codes[at] < ' ' {
       if @role_at(window, at) is not :characters { return }
       @sieve.mark(at)
