@@ -1,5 +1,6 @@
 // One row of a caption.
 import masks
+import ./model/lines { PlainLine, marks_in }
 import ./wire { Voice, damage_mark }
 
 pub const columns = 32
@@ -37,6 +38,19 @@ pub inline fn Line.begin(edit self, origin: Origin, speaker: Voice, row: Row, si
 // ASCII characters and damage marks.
 pub fn Line.codes(self) -> [u8] { @cells[..@size] }
 
+pub spec fn Line.plain(self) -> PlainLine {
+  PlainLine {
+    codes: @cells[..@size],
+    mended_marks: @mended_marks,
+    speaker: @speaker,
+    origin: @origin,
+    first_frame: @first_frame,
+    last_frame: @last_frame,
+  }
+}
+
+pub spec fn plain_lines(lines: [Line]) -> [PlainLine] { lines.map(line => line.plain()) }
+
 pub fn Line.room(self) -> Width { columns - @size }
 
 // Has a bit for each column that's been typed in.
@@ -44,17 +58,41 @@ inline fn Line.used(self) -> u64 { (u64(1) << @size) - 1 }
 
 // Has a bit for each column that holds this code.
 inline fn Line.mask_of(self, code: u8) -> u64 {
+  claim every k in 0..64 { has_bit(result, k) == (k < @size and @cells[k] == code) }
+
   u64(masks.bitmask_x32(column => @cells[column] == code)) & @used()
 }
 
-pub simd fn Line.is_damaged(self) -> Bool { @mask_of(damage_mark) != 0 }
+pub simd fn Line.is_damaged(self) -> Bool {
+  claim result == @codes().has(damage_mark)
+
+  @mask_of(damage_mark) != 0
+}
+
+pub spec fn is_trimmed_size(codes: [u8], size: Int) -> Bool {
+  0 <= size <= codes.size
+    and (size == 0 or codes[size - 1] != ' ')
+    and every column in size..codes.size { codes[column] == ' ' }
+}
 
 // The line's size without the spaces at its end.
-pub inline fn Line.trimmed_size(self) -> Width { (@used() & ~@mask_of(' ')).bit_width() }
+pub inline fn Line.trimmed_size(self) -> Width {
+  claim is_trimmed_size(@codes(), result)
+
+  (@used() & ~@mask_of(' ')).bit_width()
+}
+
+pub spec fn is_untidy(codes: [u8], column: Int) -> Bool {
+  0 <= column < codes.size
+    and (codes[column] == damage_mark
+      or (codes[column] == ' ' and (column == 0 or codes[column - 1] == ' ')))
+}
 
 // Has a bit for each column that can't be copied into a transcript as it is: a mark, or a space
 // that follows no word.
 pub inline fn Line.untidy_columns(self) -> u64 {
+  claim every column in 0..64 { has_bit(result, column) == is_untidy(@codes(), column) }
+
   spaces = @mask_of(' ')
   @mask_of(damage_mark) | (spaces & ((spaces << 1) | 1))
 }
@@ -65,7 +103,6 @@ pub inline fn Line.repeats(self, earlier: Line) -> Bool {
   masks.first_set_bit(unlike) >= @size and @size == earlier.size and @speaker == earlier.speaker
 }
 
-spec fn marks_in(codes: [u8]) -> Int { codes.count(code => code == damage_mark) }
 spec fn Line.marks(self) -> Int { marks_in(@codes()) }
 
 // Between them, the two cells give exactly one good character.
@@ -147,6 +184,8 @@ pub inline fn Line.extend(edit self, row: Row, count: Width) {
 
 // Returns the row with this column first.
 pub inline fn rotated(row: Row, first: Width) -> Row {
+  claim every k in 0..columns { result[k] == row[(k + first) % columns] }
+
   var from: Row = [0; columns], moved: Row = [0; columns]
   for k in 0..columns { from[k] = u8(k) + u8(first) }
   for k in 0..columns { moved[k] = row[from[k] % columns] }
