@@ -1,6 +1,6 @@
 // One row of a caption.
 import masks
-import ./model/lines { PlainLine, marks_in }
+import ./model/lines { PlainLine, Wording, agree, marks_in }
 import ./wire { Voice, damage_mark }
 
 pub const columns = 32
@@ -38,16 +38,20 @@ pub inline fn Line.begin(edit self, origin: Origin, speaker: Voice, row: Row, si
 // ASCII characters and damage marks.
 pub fn Line.codes(self) -> [u8] { @cells[..@size] }
 
-pub spec fn Line.plain(self) -> PlainLine {
-  PlainLine {
+pub spec fn Line.wording(self) -> Wording {
+  Wording {
     codes: @cells[..@size],
     mended_marks: @mended_marks,
     speaker: @speaker,
     origin: @origin,
-    first_frame: @first_frame,
-    last_frame: @last_frame,
   }
 }
+
+pub spec fn Line.plain(self) -> PlainLine {
+  PlainLine { wording: @wording(), first_frame: @first_frame, last_frame: @last_frame }
+}
+
+pub spec fn wordings(lines: [Line]) -> [Wording] { lines.map(line => line.wording()) }
 
 pub spec fn plain_lines(lines: [Line]) -> [PlainLine] { lines.map(line => line.plain()) }
 
@@ -99,22 +103,15 @@ pub inline fn Line.untidy_columns(self) -> u64 {
 
 // Whether this is an exact, undamaged copy.
 pub inline fn Line.repeats(self, earlier: Line) -> Bool {
+  claim result == @wording().repeats(earlier.wording())
+
   unlike = masks.bitmask_x32(k => (@cells[k] != earlier.cells[k]) | (@cells[k] == damage_mark))
   masks.first_set_bit(unlike) >= @size and @size == earlier.size and @speaker == earlier.speaker
 }
 
 spec fn Line.marks(self) -> Int { marks_in(@codes()) }
 
-// Between them, the two cells give exactly one good character.
-spec fn agree(a: u8, b: u8) -> Bool {
-  if a == b { a != damage_mark } else { a == damage_mark or b == damage_mark }
-}
-
-spec fn Line.agrees_with(self, other: Line) -> Bool {
-  @speaker == other.speaker
-    and @size == other.size
-    and every column in 0..@size { agree(@cells[column], other.cells[column]) }
-}
+spec fn Line.agrees_with(self, other: Line) -> Bool { @wording().agrees_with(other.wording()) }
 
 // Every good character is still in its column, and every mark is still there or has been counted.
 pub spec fn Line.keeps_all_of(self, sent: Line) -> Bool {
@@ -127,7 +124,7 @@ pub spec fn Line.keeps_all_of(self, sent: Line) -> Bool {
 
 // Whether these are copies of one line, allowing for a little damage.
 pub fn Line.matches(self, other: Line) -> Bool {
-  claim result == (@agrees_with(other) and 4 * (@marks() + other.marks()) <= @size)
+  claim result == @wording().matches(other.wording())
 
   // Without damage, only an exact copy matches.
   claim if @marks() + other.marks() == 0 {
@@ -155,6 +152,7 @@ pub fn Line.matches(self, other: Line) -> Bool {
 pub fn Line.mend(edit self, other: Line) {
   proved require @agrees_with(other)
   claim @keeps_all_of(old self) and @marks() == 0 and @agrees_with(other)
+  claim @wording() == (old self).wording().mended_by(other.wording())
 
   for column in 0..@size {
     if @cells[column] == damage_mark {

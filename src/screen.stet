@@ -1,6 +1,7 @@
 // Follows what viewers see. A line goes to the transcript only as it leaves the screen, so it's
 // written once, with all of its corrections.
-import ./line { Line, Width }
+import ./line { Line, Width, wordings }
+import ./model/lines { Captions, earlier_copy }
 import ./run { Run }
 import ./transcript { Transcript, longest_pause }
 import ./wire { Command, Rows, Voice, max_rows, no_speaker }
@@ -104,13 +105,28 @@ pub fn Screen.write_gone_lines(edit self) {
   if @cursor is some(place) { @cursor = place - gone }
 }
 
+spec fn have_same_frames(a: [Line], b: [Line]) -> Bool {
+  a.size == b.size and every row in 0..a.size {
+    a[row].first_frame == b[row].first_frame and a[row].last_frame == b[row].last_frame
+  }
+}
+
 // Prepared captions roll by sending their lower lines again, higher up. This finds those lines.
 fn mark_stayed_lines(edit before: [Line], edit after: [Line]) {
+  spec sent = Captions { before: wordings(old before), after: wordings(old after) }
   claim every row in 0..before.size { before[row].keeps_all_of((old before)[row]) }
   claim every row in 0..after.size { after[row].keeps_all_of((old after)[row]) }
 
+  // Which rows are searched, and which match wins, are just as the model has them.
+  claim wordings(before) == sent.match_rows(after.size).before
+  claim wordings(after) == sent.match_rows(after.size).after
+  claim have_same_frames(before, old before) and have_same_frames(after, old after)
+
   var unmatched = 0
   for row in 0..after.size {
+    invariant sent.match_rows(row)
+      == Captions { before: wordings(before), after: wordings(after), unmatched }
+
     edit line = after[row]
     found = match_with_copy(edit line, edit before, max(unmatched, row)) else continue
     line.origin = :stayed
@@ -127,6 +143,15 @@ fn match_with_copy(edit line: Line, edit rows: [Line], top: Size) -> Size? {
 
   // The line's text won't be written, so the row that it matched has to have all of it.
   claim if result is some(row) { top <= row < rows.size and rows[row].codes() == line.codes() }
+
+  claim result == earlier_copy((old line).wording(), wordings(old rows), top)
+  claim if result is some(row) {
+    line.wording() == (old line).wording().mended_by((old rows)[row].wording())
+      and wordings(rows) == wordings(old rows)
+        .with_item_at(row, (old rows)[row].wording().mended_by((old line).wording()))
+  } else {
+    line.wording() == (old line).wording() and wordings(rows) == wordings(old rows)
+  }
 
   for row in top..rows.size {
     if line.repeats(rows[row]) { return row }

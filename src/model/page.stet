@@ -27,9 +27,13 @@ pub spec fn words_in(codes: [u8]) -> [u8] { squeezed(codes + [' '], codes.size +
 // The text of a line that stayed has been written already. Marks that matching took out of a line
 // are written together, as one word.
 pub spec fn words_to_write(line: PlainLine) -> [u8] {
-  text: [u8] = if line.origin is :stayed { [] } else { words_in(line.codes) }
+  text: [u8] = if line.wording.origin is :stayed { [] } else { words_in(line.wording.codes) }
   text
-    + if line.mended_marks > 0 { repeated_byte(damage_mark, line.mended_marks) + [' '] } else { [] }
+    + if line.wording.mended_marks > 0 {
+      repeated_byte(damage_mark, line.wording.mended_marks) + [' ']
+    } else {
+      []
+    }
 }
 
 // In UTF-8, where a mark is U+FFFD.
@@ -40,7 +44,7 @@ pub spec fn as_text(codes: [u8]) -> [u8] {
 pub spec fn Passage.ends_before(self, line: PlainLine) -> Bool {
   text = as_text(@words)
   ends_sentence = text.size >= 2 and text[text.size - 2] is '.' | '?' | '!'
-  line.speaker != @speaker
+  line.wording.speaker != @speaker
     or line.first_frame > @last_frame + 90
     or line.first_frame >= @first_frame + if ends_sentence { 900 } else { 1800 }
 }
@@ -63,8 +67,8 @@ pub spec fn Page.open_for(self, line: PlainLine) -> Page {
   Page {
     ended: @passages(),
     open: Passage {
-      speaker: line.speaker,
-      is_speaker_change: line.speaker != (@open?.speaker else 0),
+      speaker: line.wording.speaker,
+      is_speaker_change: line.wording.speaker != (@open?.speaker else 0),
       first_frame: line.first_frame,
       last_frame: line.last_frame,
     },
@@ -73,7 +77,7 @@ pub spec fn Page.open_for(self, line: PlainLine) -> Page {
 
 // A line that stayed, and has no marks, only makes the open paragraph last longer.
 pub spec fn Page.add(self, line: PlainLine) -> Page {
-  if words_in(line.codes).is_empty() and line.mended_marks <= 0 { return self }
+  if words_in(line.wording.codes).is_empty() and line.wording.mended_marks <= 0 { return self }
   page = if words_to_write(line).is_empty() { self } else { @open_for(line) }
   if page.open is some(open) { Page { ..page, open: open.add(line) } } else { page }
 }
