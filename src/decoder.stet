@@ -32,11 +32,7 @@ pub fn Decoder.new(take label: Text?, take output: List<u8> = []) -> Decoder {
 // The paragraphs that have ended since the output was last cleared.
 pub fn Decoder.output(self) -> [u8] { @screen.transcript.output }
 
-pub fn Decoder.clear_output(edit self) { @screen.transcript.clear_output() }
-
-pub fn Decoder.take_output(edit self) -> List<u8> { @screen.transcript.take_output() }
-
-pub fn Decoder.marks(self) -> Size { @screen.transcript.marks }
+pub fn Decoder.clear_output(edit self) { @screen.clear_output() }
 
 pub fn Decoder.add(edit self, piece: [u8]) {
   // Only a window that began in an earlier piece has to be copied.
@@ -58,13 +54,11 @@ pub fn Decoder.add(edit self, piece: [u8]) {
   @screen.write_gone_lines()
 }
 
-pub fn Decoder.finish(edit self) {
+pub fn Decoder.finish(take self) -> Transcript {
   if @filled % frame_size != 0 { @add([missing_byte]) }
   stream_size = @batch_start + @filled - frame_size
-  if stream_size == 0 { return }
-
   while @batch_start < stream_size { @add(silence[@filled..]) }
-  @screen.finish(stream_size / frame_size - 1)
+  (take @screen).finish(max(stream_size / frame_size - 1, 0))
 }
 
 // Takes a command or a run of text at each step.

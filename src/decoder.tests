@@ -7,8 +7,8 @@ import ./wire { Command }
 fn decode(stream: [u8], piece_size: Int = 1 << 16) -> Text {
   var decoder = Decoder(none)
   for piece in stream.chunks(piece_size) { decoder.add(piece) }
-  decoder.finish()
-  decoder.output().utf8() else panic("a transcript is UTF-8")
+  transcript = decoder.finish()
+  transcript.output.utf8() else panic("a transcript is UTF-8")
 }
 
 // Its erase fills bytes 4 to 7 after the silence.

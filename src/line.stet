@@ -1,6 +1,7 @@
 // One row of a caption.
 import masks
 import ./model/lines { PlainLine, Wording, agree, marks_in }
+import ./model/viewer { after_last, wrap_column }
 import ./wire { Voice, damage_mark }
 
 pub const columns = 32
@@ -197,6 +198,7 @@ pub inline fn Line.erase(edit self, count: u8) {
   claim every column in @size..old @size { (old @cells)[column] != damage_mark }
   claim @size >= old @size - count
   claim @size == old @size - count or @size == 0 or @cells[@size - 1] == damage_mark
+  claim @size == max(old @size - count, after_last((old self).codes(), damage_mark))
 
   @size = max(@size - Int(count), @mask_of(damage_mark).bit_width())
 }
@@ -205,6 +207,7 @@ pub inline fn Line.erase(edit self, count: u8) {
 pub fn Line.move_last_word(edit self, edit below: Line) {
   require below.size == 0
   claim @codes() + below.codes() == (old self).codes()
+  claim @size == wrap_column((old self).codes(), 0)
 
   start = @mask_of(' ').bit_width()
   if start == 0 { return }

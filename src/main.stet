@@ -97,8 +97,8 @@ fn transcribe(
 ) -> Outcome {
   var decoder = Decoder(options.label(number), buffer), failure: io.Error? = none
   feed(edit decoder, options.path(number), number, edit scratch) catch io.Error(e) { failure = e }
-  decoder.finish()
-  Outcome { number, marks: decoder.marks(), paragraphs: decoder.take_output(), failure }
+  var transcript = decoder.finish()
+  Outcome { number, marks: transcript.marks, paragraphs: transcript.take_output(), failure }
 }
 
 // Returns the file's exit code.

@@ -1,9 +1,13 @@
 // Follows what viewers see. A line goes to the transcript only as it leaves the screen, so it's
 // written once, with all of its corrections.
-import ./line { Line, Width, wordings }
-import ./model/lines { Captions, earlier_copy }
+part proofs/screen
+
+import ./line { Line, Width, plain_lines, wordings }
+import ./model/lines { Captions, PlainLine, earlier_copy }
+import ./model/page { Page }
+import ./model/viewer { Viewer, wrap_column }
 import ./run { Run }
-import ./transcript { Transcript, longest_pause }
+import ./transcript { Transcript, lines_can_come_in_parts, longest_pause }
 import ./wire { Command, Rows, Voice, max_rows, no_speaker }
 
 // The transcript takes many lines at a time, so this is far more than two captions need.
@@ -25,80 +29,208 @@ pub type Screen {
   cursor: Place? = none,  // The line that's being typed in, or none once it has ended.
   last_active: Size = 0,  // The frame of the latest character, erase or revisit.
   speaker: Voice = no_speaker,
-  pub transcript: Transcript,
+  pub readonly transcript: Transcript,
+  history: ProofOnly<List<PlainLine>> = proof_only([]),  // The model's lines, up to `end`.
+}
+  claim @top <= @bottom <= @end <= @history.size and @live_top <= @bottom
+  claim @bottom - @top <= @rows and @end - @bottom <= if @is_loading { max_rows } else { 0 }
+  claim if @cursor is some(place) {
+    if @is_loading {
+      @bottom <= place and place == @end - 1
+    } else {
+      max(@top, @live_top) <= place < @bottom
+    }
+  }
+  claim every place in @top..@end {
+    (@lines[place].origin is :live) == (@live_top <= place < @bottom)
+  }
+
+  // The lines are the model's, except in frames that are yet to be set.
+  claim every place in 0..@end {
+    agrees(@lines[place], @history[@history.size - @end + place], place < @bottom, place < @top)
+  }
+
+  // Each earlier line has gone to the transcript once, in order.
+  claim @transcript.page() == Page {}.add_all(@history[..@history.size - @end])
+
+spec fn agrees(line: Line, plain: PlainLine, was_shown: Bool, is_gone: Bool) -> Bool {
+  line.wording() == plain.wording
+    and (not was_shown or line.first_frame == plain.first_frame)
+    and (not (is_gone or line.origin is :live) or line.last_frame == plain.last_frame)
 }
 
-pub fn Screen.new(take transcript: Transcript) -> Screen { Screen { transcript } }
+// The state of the model that this screen stands for.
+pub spec fn Screen.viewer(self) -> Viewer {
+  written = @history.size - @end
+  Viewer {
+    lines: @history,
+    top: written + @top,
+    bottom: written + @bottom,
+    is_loading: @is_loading,
+    rows: @rows,
+    cursor: if @cursor is some(place) { written + place } else { none },
+    last_active: @last_active,
+    speaker: @speaker,
+  }
+}
+
+pub fn Screen.new(take transcript: Transcript) -> Screen {
+  proved require transcript.page() == Page {}
+  claim result.viewer() == Viewer {}
+
+  Screen { transcript }
+}
+
+pub fn Screen.clear_output(edit self) { @transcript.clear_output() }
 
 // Types as much of the run as fits on one line, and returns how much that was.
 pub inline fn Screen.type_in(edit self, run: Run) -> Width {
+  proved require run.has_no_pause()
+  claim 1 <= result <= run.size and @viewer() == run.typed_into((old self).viewer(), result)
+
   frame = run.frame_of(0)
+  spec before = @viewer()
   if @cursor is some(place) and (@is_loading or frame - @last_active <= longest_pause) {
     has_room = @lines[place].room() > 0
-    return @type_at(if has_room { place } else { @wrap(place, run.codes[0], frame) }, run)
+    ready = if has_room { place } else { @wrap(place, run.codes[0], frame) }
+    prove @viewer() == before.ready_for(run.codes[0], frame)
+    count = @type_at(ready, run)
+    proof a_run_is_typed_at_once(before, run, count)
+    return count
   }
 
-  place = @open_bottom_line(frame)
+  @type_new_line(run)
+  proof a_run_is_typed_at_once(before, run, run.size)
+  run.size
+}
+
+inline fn Screen.type_new_line(edit self, run: Run) {
+  proved require run.has_no_pause()
+  claim @viewer() == (old self).viewer()
+    .open_line(run.frame_at(0))
+    .retype(run.codes[..run.size], run.frame_at(run.size - 1))
+
+  frame = run.frame_of(0)
+  @make_room(frame)
+  spec ready = @viewer()
+  place = @end
   last_frame = run.frame_of(run.size - 1)
   edit line = @lines[place]
   line.begin(if @is_loading { :prepared } else { :live }, @speaker, run.row(), run.size)
   (line.first_frame, line.last_frame) = (frame, last_frame)
-  (@cursor, @last_active) = (place, last_frame)
-  run.size
+  (@cursor, @last_active, @end) = (place, last_frame, place + 1)
+  if not @is_loading { @bottom = @end }
+  @history = proof_only(@history + [@lines[place].plain()])
 }
 
 inline fn Screen.type_at(edit self, place: Place, run: Run) -> Width {
+  proved require run.has_no_pause(), @cursor == place, @lines[place].room() > 0
+  spec before = (old self).viewer()
+  claim 1 <= result <= run.size and before.typed().size + result <= 32
+  claim @viewer() == before.retype(before.typed() + run.codes[..result], run.frame_at(result - 1))
+
   edit line = @lines[place]
   count = min(line.room(), run.size)
   last_frame = run.frame_of(count - 1)
   line.extend(run.row(), count)
   line.last_frame = last_frame
-  (@cursor, @last_active) = (place, last_frame)
+  @last_active = last_frame
+  @history = proof_only(before.retype(before.typed() + run.codes[..count], last_frame).lines)
   count
 }
 
-// Makes way for a line at the bottom, and returns its place.
-inline fn Screen.open_bottom_line(edit self, frame: Size) -> Place {
-  if @end == max_lines { @write_gone_lines() }
-  place = @end
-  end = Place(place + 1)
-  if @is_loading {
-    if place - @bottom == max_rows { @show(frame) }
-  } else {
-    @bottom = end
-    @roll_up_to(@rows, frame)
-  }
+// Makes way for one more line at the bottom.
+inline fn Screen.make_room(edit self, frame: Size) {
+  claim @viewer() == (old self).viewer().make_room(frame) and @end < max_lines
+  claim if @is_loading { @end - @bottom < max_rows } else { @bottom - @top < @rows }
 
-  @end = end
-  place
+  @cursor = none
+  if @end == max_lines { @write_gone_lines() }
+  if not @is_loading {
+    @roll_up_to(@rows - 1, frame)
+  } else if @end - @bottom == max_rows {
+    @show(frame)
+  }
 }
 
 // Opens a line just below a full one, for a character that didn't fit there.
 fn Screen.wrap(edit self, full: Place, code: u8, frame: Size) -> Place {
+  proved require @cursor == full, @lines[full].size == 32
+  claim @cursor == result and @lines[result].room() > 0
+  claim @viewer() == (old self).viewer().wrap(old @history.size - old @end + full, code, frame)
+
+  spec (before, at) = (@viewer(), @history.size - @end + full)
+  spec codes = before.lines[at].wording.codes
   var below = Line(@lines[full].origin, @lines[full].speaker, frame)
   if code != ' ' { @lines[full].move_last_word(edit below) }
+  prove @lines[full].codes() == codes[..wrap_column(codes, code)]
+  prove below.codes() == codes[wrap_column(codes, code)..]
+  @history = proof_only(before.with_codes(at, codes[..wrap_column(codes, code)]).lines)
+  prove @viewer() == before.with_codes(at, codes[..wrap_column(codes, code)])
 
   lower_lines = @end - full - 1
-  place = @open_bottom_line(frame) - lower_lines
-  for from in reverse place..place + lower_lines { @lines[from + 1] = @lines[from] }
-  @lines[place] = below
+  @make_room(frame)
+  place = @end - lower_lines
+  @insert(place, below)
   place
 }
 
+inline fn Screen.insert(edit self, place: Place, line: Line) {
+  proved require @end < max_lines, line.first_frame == line.last_frame
+  proved require if @is_loading {
+    @end - @bottom < max_rows and place == @end and line.origin is not :live
+  } else {
+    @bottom - @top < @rows and max(@top, @live_top) <= place <= @end and line.origin is :live
+  }
+
+  spec at = old @history.size - old @end + place
+  claim @viewer() == (old self).viewer().insert(at, line.wording(), line.first_frame)
+  claim @cursor == place and @lines[place].size == line.size
+
+  for from in reverse place..@end {
+    invariant every k in 0..from + 1 { @lines[k] == (old @lines)[k] }
+    invariant every k in from + 1..@end + 1 { @lines[k] == (old @lines)[k - 1] }
+
+    @lines[from + 1] = @lines[from]
+  }
+
+  @lines[place] = line
+  (@cursor, @end) = (place, @end + 1)
+  if not @is_loading { @bottom = @end }
+  @history = proof_only(@history[..at] + [line.plain()] + @history[at..])
+}
+
 inline fn Screen.roll_up_to(edit self, rows_left: Size, frame: Size) {
+  proved require @cursor is none or @is_loading
+  claim @viewer() == (old self).viewer().roll_up_to(rows_left, frame)
+
   top = max(@top, @bottom - rows_left)
   var place = @top
   while place < @live_top and place < top {
+    invariant @top <= place <= max(@top, min(@live_top, top))
+    invariant every k in 0..@end {
+      @lines[k].plain() == PlainLine {
+        ..(old @lines)[k].plain(),
+        last_frame: if @top <= k < place { frame } else { (old @lines)[k].last_frame },
+      }
+    }
+
     @lines[place].last_frame = frame
     place += 1
   }
 
   @top = top
+  @history = proof_only((old self).viewer().roll_up_to(rows_left, frame).lines)
 }
 
 // Passes the lines that have left the screen to the transcript, and moves the rest to the front.
 pub fn Screen.write_gone_lines(edit self) {
+  claim @viewer() == (old self).viewer() and @top == 0
+
   gone = @top
+  spec written = @history.size - @end
+  prove @history[..written + gone] == @history[..written] + plain_lines(@lines[..gone])
+  proof lines_can_come_in_parts(Page {}, @history[..written], plain_lines(@lines[..gone]))
   @transcript.add(@lines[..gone])
   @lines.copy_items(gone, 0, @end - gone)
   (@top, @live_top, @bottom, @end) = (0, max(@live_top, gone) - gone, @bottom - gone, @end - gone)
@@ -121,6 +253,9 @@ fn mark_stayed_lines(edit before: [Line], edit after: [Line]) {
   claim wordings(before) == sent.match_rows(after.size).before
   claim wordings(after) == sent.match_rows(after.size).after
   claim have_same_frames(before, old before) and have_same_frames(after, old after)
+  claim every row in 0..after.size {
+    after[row].origin is :stayed or after[row].origin == (old after)[row].origin
+  }
 
   var unmatched = 0
   for row in 0..after.size {
@@ -169,33 +304,71 @@ fn match_with_copy(edit line: Line, edit rows: [Line], top: Size) -> Size? {
 }
 
 fn Screen.show(edit self, frame: Size) {
+  claim @viewer() == (old self).viewer().show(frame)
+
   (top, bottom, end) = (@top, @bottom, @end)
+  spec (before, written) = (@viewer(), @history.size - @end)
+  prove wordings(@lines[top..bottom]) == before.wordings()[before.top..before.bottom]
+  prove wordings(@lines[bottom..end]) == before.wordings()[before.bottom..]
   mark_stayed_lines(edit @lines[top..bottom], edit @lines[bottom..end])
+  prove wordings(@lines[top..bottom]) == before.matched().before
+  prove wordings(@lines[bottom..end]) == before.matched().after
+  prove every place in bottom..end { @lines[place].origin is not :live }
+  stamp_change(edit @lines, top, @live_top, bottom, frame)
+  (@top, @live_top, @bottom, @rows, @cursor) = (bottom, end, end, max_rows, none)
+  @history = proof_only(before.show(frame).lines)
+}
+
+// Ends the prepared lines on screen at this frame, and begins those below it.
+inline fn stamp_change(
+  edit lines: [Line],
+  top: Place,
+  live_top: Place,
+  bottom: Place,
+  frame: Size,
+) {
+  proved require top <= bottom <= top + max_rows,
+    live_top <= bottom,
+    bottom + max_rows <= lines.size
+  claim every place in 0..lines.size { lines[place].wording() == (old lines)[place].wording() }
+  claim every place in 0..bottom + max_rows {
+    lines[place].first_frame == if place < bottom { (old lines)[place].first_frame } else { frame }
+  }
+
+  claim every place in 0..bottom {
+    lines[place].last_frame
+      == if top <= place < live_top { frame } else { (old lines)[place].last_frame }
+  }
 
   // A branch couldn't predict a caption's size, so these loops go past its end. That only reaches
   // frames that are yet to be set.
-  if @live_top == bottom {
-    for row in 0..max_rows { @lines[top + row].last_frame = frame }
+  if live_top == bottom {
+    for row in 0..max_rows { lines[top + row].last_frame = frame }
   } else {
-    @roll_up_to(0, frame)
+    for place in top..live_top { lines[place].last_frame = frame }
   }
 
-  for row in 0..max_rows { @lines[bottom + row].first_frame = frame }
-  (@top, @live_top, @bottom, @rows) = (bottom, end, end, max_rows)
+  for row in 0..max_rows { lines[bottom + row].first_frame = frame }
 }
 
 // A caption that was never shown is dropped, unless its damage may be a lost command to show it.
 inline fn Screen.stop_loading(edit self, frame: Size) {
+  claim @viewer() == (old self).viewer().stop_loading(frame)
+
+  prove @viewer().is_loading_damage() == @lines[@bottom..@end].any(line => line.is_damaged())
   if @bottom < @end and @lines[@bottom..@end].any(line => line.is_damaged()) { @show(frame) }
+  @history = proof_only(@history[..@history.size - @end + @bottom])
   (@end, @is_loading, @cursor) = (@bottom, false, none)
 }
 
 pub inline fn Screen.obey(edit self, command: Command, frame: Size) {
+  claim @viewer() == (old self).viewer().obey(command, frame)
+
   match command {
     :roll(rows) => {
       @stop_loading(frame)
-      @rows = rows
       @roll_up_to(min(Int(rows), @live_rows()), frame)
+      @rows = rows
     }
     :load => {
       @stop_loading(frame)
@@ -203,7 +376,7 @@ pub inline fn Screen.obey(edit self, command: Command, frame: Size) {
     }
     :show => if @is_loading {
       @show(frame)
-      @stop_loading(frame)
+      @is_loading = false
     }
     :clear => {
       if not @is_loading { @cursor = none }
@@ -211,12 +384,7 @@ pub inline fn Screen.obey(edit self, command: Command, frame: Size) {
     }
     :new_line => @cursor = none
     :speaker(speaker) => (@speaker, @cursor) = (speaker, none)
-    :erase(count) => if @cursor is some(place) {
-      edit line = @lines[place]
-      line.erase(count)
-      line.last_frame = frame
-      @last_active = frame
-    }
+    :erase(count) => @erase(count, frame)
     :revisit(from_bottom) => {
       is_there = not @is_loading and from_bottom <= @live_rows()
       @cursor = if is_there { @bottom - from_bottom } else { none }
@@ -225,11 +393,34 @@ pub inline fn Screen.obey(edit self, command: Command, frame: Size) {
   }
 }
 
-fn Screen.live_rows(self) -> Size { @bottom - max(@top, @live_top) }
+inline fn Screen.erase(edit self, count: u8, frame: Size) {
+  claim @viewer() == (old self).viewer().erase(count, frame)
 
-pub fn Screen.finish(edit self, last_frame: Size) {
+  place = @cursor else return
+  edit line = @lines[place]
+  line.erase(count)
+  line.last_frame = frame
+  @last_active = frame
+  @history = proof_only((old self).viewer().erase(count, frame).lines)
+}
+
+fn Screen.live_rows(self) -> Size {
+  claim result == @viewer().live_rows()
+
+  spec viewer = @viewer()
+  proof live_lines_are_counted(viewer.lines[viewer.top..viewer.bottom], max(@live_top - @top, 0))
+  @bottom - max(@top, @live_top)
+}
+
+pub fn Screen.finish(take self, last_frame: Size) -> Transcript {
+  claim result.page()
+    == Page { ended: Page {}.add_all(@viewer().finish(last_frame).lines).passages() }
+  claim result.label == @transcript.label and result.cleared == @transcript.cleared
+
   @stop_loading(last_frame)
   @roll_up_to(0, last_frame)
   @write_gone_lines()
-  @transcript.end_paragraph()
+  var transcript = take @transcript
+  transcript.end_paragraph()
+  transcript
 }

@@ -23,8 +23,8 @@ fn paragraphs(steps: [Step]) -> List<Text> {
     frame += 1
   }
 
-  screen.finish(frame - 1)
-  screen.transcript.output.lines().map(row => row.utf8_lossy().replace("\t", "|"))
+  transcript = screen.finish(frame - 1)
+  transcript.output.lines().map(row => row.utf8_lossy().replace("\t", "|"))
 }
 
 fn words(steps: [Step]) -> Text {

@@ -1,0 +1,27 @@
+part of screen
+
+// Typing codes one at a time is the same as adding them all at once, if they fit.
+proof fn a_run_is_typed_at_once(viewer: Viewer, run: Run, count: Int) {
+  require run.has_no_pause(), 1 <= count <= run.size
+
+  spec ready = viewer.ready_for(run.codes[0], run.frame_at(0))
+
+  require ready.cursor is not none, ready.typed().size + count <= 32
+  decreases count
+
+  claim run.typed_into(viewer, count)
+    == ready.retype(ready.typed() + run.codes[..count], run.frame_at(count - 1))
+
+  if count > 1 {
+    a_run_is_typed_at_once(viewer, run, count - 1)
+    spec before = run.typed_into(viewer, count - 1)
+    prove before.ready_for(run.codes[count - 1], run.frame_at(count - 1)) == before
+    prove before.typed() + [run.codes[count - 1]] == ready.typed() + run.codes[..count]
+  }
+}
+
+proof fn live_lines_are_counted(lines: [PlainLine], first: Int) {
+  require 0 <= first <= lines.size
+  require every at in 0..lines.size { (lines[at].wording.origin is :live) == (at >= first) }
+  claim lines.count(line => line.wording.origin is :live) == lines.size - first
+}
