@@ -1,8 +1,16 @@
 // Turns a stream into a transcript a batch at a time, however the stream is cut into pieces.
+part proofs/decoder
+
+import ./model/page { marks_of, printed }
+import ./model/stream {
+  byte_at, event_at, frame_in, in_whole_frames, role_at, transcript_of, watch,
+}
+import ./model/viewer { Viewer }
+import ./run { Run }
 import ./screen { Screen }
-import ./sieve { Count, Sieve, batch_size, margin }
+import ./sieve { Count, Sieve, batch_size, checked_code, margin, rank, rank_rises }
 import ./transcript { Transcript }
-import ./wire { Frame, Role, damage_mark, padding }
+import ./wire { Command, Frame, Role, damage_mark, padding }
 
 const frame_size = 2
 
@@ -19,30 +27,68 @@ const silence = [padding; window_size]
 pub type Decoder {
   carried: [u8; window_size] = silence,  // The next window, as far as it has come.
   filled: Size = frame_size,
+  reader: Reader,
+}
+  // The screen has had every byte before the batch, and no other, however the stream was cut up.
+  claim @reader.screen.viewer() == watch(@reader.stream, @reader.batch_start)
+
+  // The rest of the stream is carried, along with the frame before it.
+  claim @reader.stream.size == @reader.batch_start + @filled - frame_size
+  claim (if @reader.batch_start == 0 { frame_size } else { overlap }) <= @filled < window_size
+  claim @reader.batch_start % 2 == 0
+  claim every k in 0..@filled {
+    @carried[k] == byte_at(@reader.stream, @reader.batch_start - frame_size + k)
+  }
+
+// Reads whole batches.
+type Reader {
   batch_start: Size = 0,  // How many bytes of the stream came before the batch.
   sieve: Sieve,
   screen: Screen,
+  stream: ProofOnly<List<u8>> = proof_only([]),
 }
+
+// All the pieces that have been added.
+pub spec fn Decoder.stream(self) -> [u8] { @reader.stream }
+
+pub spec fn Decoder.transcript(self) -> Transcript { @reader.screen.transcript }
 
 // The transcript is added to `output`, so that a caller can reuse its memory.
 pub fn Decoder.new(take label: Text?, take output: List<u8> = []) -> Decoder {
-  Decoder { sieve: Sieve(), screen: Screen(Transcript(label, output)) }
+  claim result.stream().is_empty()
+  claim result.transcript().label == label and result.transcript().cleared.is_empty()
+
+  Decoder { reader: Reader { sieve: Sieve(), screen: Screen(Transcript(label, output)) } }
 }
 
 // The paragraphs that have ended since the output was last cleared.
-pub fn Decoder.output(self) -> [u8] { @screen.transcript.output }
+pub fn Decoder.output(self) -> [u8] { @reader.screen.transcript.output }
 
-pub fn Decoder.clear_output(edit self) { @screen.clear_output() }
+pub fn Decoder.clear_output(edit self) { @reader.screen.clear_output() }
 
 pub fn Decoder.add(edit self, piece: [u8]) {
+  claim @stream() == (old self).stream() + piece
+
+  spec earlier = @reader.stream
+  @reader.stream = proof_only(earlier + piece)
+  proof later_bytes_change_nothing(earlier, @reader.stream, @reader.batch_start)
+
   // Only a window that began in an earlier piece has to be copied.
   var start = -@filled
   while start + window_size <= piece.size {
+    invariant @reader.screen.viewer() == watch(@reader.stream, @reader.batch_start)
+    invariant @reader.batch_start % 2 == 0
+      and @reader.batch_start - frame_size == earlier.size + start
+    invariant start == -@filled or (start >= batch_size - @filled and start + overlap <= piece.size)
+    invariant every k in 0..-start {
+      @carried[k] == byte_at(@reader.stream, @reader.batch_start - frame_size + k)
+    }
+
     if start >= 0 {
-      @decode_batch(piece[start..start + window_size])
+      @reader.decode_batch(piece[start..start + window_size])
     } else {
       @carried[-start..].copy_from(piece[..start + window_size])
-      @decode_batch(@carried)
+      @reader.decode_batch(@carried)
       @carried.copy_items(batch_size, 0, overlap)
     }
 
@@ -51,23 +97,55 @@ pub fn Decoder.add(edit self, piece: [u8]) {
 
   @filled = piece.size - start
   @carried[max(-start, 0)..@filled].copy_from(piece[max(start, 0)..])
-  @screen.write_gone_lines()
+  @reader.screen.write_gone_lines()
 }
 
 pub fn Decoder.finish(take self) -> Transcript {
+  // From first to last, the output is the model's transcript of the whole stream.
+  claim result.cleared + result.output == printed(transcript_of(@stream()), @transcript().label)
+  claim result.marks == marks_of(transcript_of(@stream()))
+  claim result.cleared == @transcript().cleared
+
+  spec whole = in_whole_frames(@stream())
   if @filled % frame_size != 0 { @add([missing_byte]) }
-  stream_size = @batch_start + @filled - frame_size
-  while @batch_start < stream_size { @add(silence[@filled..]) }
-  (take @screen).finish(max(stream_size / frame_size - 1, 0))
+  stream_size = @reader.batch_start + @filled - frame_size
+  while @reader.batch_start < stream_size {
+    invariant every at: Int { byte_at(@stream(), at) == byte_at(whole, at) }
+    invariant @stream().size >= whole.size
+
+    @add(silence[@filled..])
+  }
+
+  proof later_bytes_change_nothing(@stream(), whole, @reader.batch_start)
+  proof padding_changes_nothing(whole, stream_size, @reader.batch_start)
+  (take @reader.screen).finish(max(stream_size / frame_size - 1, 0))
 }
 
+spec fn Reader.batch(self) -> Batch {
+  Batch { sieve: @sieve, stream: @stream, start: @batch_start }
+}
+
+spec fn Reader.has_sifted(self, window: [u8]) -> Bool {
+  is_window_of(window, @stream, @batch_start) and @batch().is_sifted() and @sieve.has_right_stops()
+}
+
+// The screen has had all that comes before this one of the sieve's bytes.
+spec fn Reader.has_read(self, at: Int) -> Bool { @batch().is_read_to(at, @screen.viewer()) }
+
 // Takes a command or a run of text at each step.
-simd fn Decoder.decode_batch(edit self, window: [u8]) {
+simd fn Reader.decode_batch(edit self, window: [u8]) {
+  proved require is_window_of(window, @stream, @batch_start)
+  proved require @screen.viewer() == watch(@stream, @batch_start)
+  claim @batch_start == old @batch_start + batch_size
+  claim @screen.viewer() == watch(@stream, @batch_start)
+
   @sieve.sift(window[frame_size..])
+  proof a_batch_is_sifted(@batch(), window)
+  proof the_next_byte_is_reached(@batch(), 0)
   count = @sieve.count
   var at: Size = 0
   while at < count {
-    invariant @sieve.has_right_stops() and @sieve.count == count
+    invariant @has_sifted(window) and @has_read(at) and @sieve.count == count
 
     at += if @sieve.codes[at] < ' ' { @read_command(window, at) } else { @read_text(window, at) }
   }
@@ -76,30 +154,47 @@ simd fn Decoder.decode_batch(edit self, window: [u8]) {
 }
 
 // This and the other steps return how many of the sieve's bytes they've used.
-inline fn Decoder.read_text(edit self, window: [u8], at: Count) -> Count {
+inline fn Reader.read_text(edit self, window: [u8], at: Count) -> Count {
+  proved require @has_sifted(window), @has_read(at), at < @sieve.count, @sieve.codes[at] >= ' '
+  claim @has_read(at + result)
+
+  spec viewer = @screen.viewer()
   var run = @sieve.run_at(at, @batch_start)
+  prove every k in 0..run.size { run.frame_at(k) == @batch().place(at + k) / 2 }
 
   // A failed check just before half of a command may be the other half.
   last = run.size - 1
   if run.codes[last] == damage_mark and @role_at(window, at + last) is :spare_copy {
-    if last == 0 { return frame_size }
+    if last == 0 {
+      proof a_frame_is_read(@batch(), at, viewer)
+      return frame_size
+    }
+
     run.size = last
   }
 
-  @screen.type_in(run)
+  prove every k in 0..run.size { @batch().is_text(at + k) }
+  count = @screen.type_in(run)
+  proof a_run_is_read(@batch(), at, viewer, run, count)
+  count
 }
 
 // Nearly every command has two whole copies, and then its neighbors don't matter.
-inline fn Decoder.read_command(edit self, window: [u8], at: Count) -> Count {
+inline fn Reader.read_command(edit self, window: [u8], at: Count) -> Count {
+  proved require @has_sifted(window), @has_read(at), at < @sieve.count
+  claim @has_sifted(window) and @has_read(at + result)
+
   (offset, codes) = (Int(@sieve.offsets[at]), @sieve.codes.load_le32(at))
   if offset % frame_size == 0 and @sieve.offsets[at + 3] == offset + 3 {
     // Most commands are this one, which is worth a test of its own.
     if codes == wire.doubled_new_line {
+      proof a_doubled_command_is_read(@batch(), at, @screen.viewer(), :new_line)
       @screen.obey(:new_line, @frame_of(at))
       return 2 * frame_size
     }
 
     if wire.doubled_command(codes) is some(command) {
+      proof a_doubled_command_is_read(@batch(), at, @screen.viewer(), command)
       @screen.obey(command, @frame_of(at))
       return 2 * frame_size
     }
@@ -109,9 +204,11 @@ inline fn Decoder.read_command(edit self, window: [u8], at: Count) -> Count {
 }
 
 // If the byte turns out to belong to no command, it's left as a damage mark for the next step.
-fn Decoder.read_lone_frame(edit self, window: [u8], at: Count) -> Count {
-  proved require @sieve.has_right_stops()
+fn Reader.read_lone_frame(edit self, window: [u8], at: Count) -> Count {
+  proved require @has_sifted(window), @has_read(at), at < @sieve.count
+  claim @has_sifted(window) and @has_read(at + result)
 
+  proof if @batch().role(at) is not :characters { a_frame_is_read(@batch(), at, @screen.viewer()) }
   match @role_at(window, at) {
     :command(command) => @screen.obey(command, @frame_of(at))
     :spare_copy => {}
@@ -127,29 +224,34 @@ fn Decoder.read_lone_frame(edit self, window: [u8], at: Count) -> Count {
 
 // Noise is full of bytes that look like half of a command. Marking all of them, up to the next real
 // command, lets it be typed in whole rows.
-fn Decoder.mark_strays(edit self, window: [u8], from: Count) {
-  proved require @sieve.has_right_stops()
-  claim @sieve.has_right_stops() and @sieve.count == old @sieve.count
+fn Reader.mark_strays(edit self, window: [u8], from: Count) {
+  proved require @has_sifted(window)
+  claim @has_sifted(window)
 
   var at: Size = from
   while at < @sieve.count {
-    invariant @sieve.has_right_stops() and @sieve.count == old @sieve.count
+    invariant @has_sifted(window)
 
     if @sieve.codes[at] < ' ' {
       if @role_at(window, at) is not :characters { return }
+      spec before = @batch()
       @sieve.mark(at)
+      proof a_stray_can_be_marked(before, @batch(), at)
     }
 
     at += @sieve.run_at(at, @batch_start).size
   }
 }
 
-inline fn Decoder.frame_of(self, at: Count) -> Size {
+inline fn Reader.frame_of(self, at: Count) -> Size {
   (@batch_start + @sieve.offsets[at]) / frame_size
 }
 
 // The role of the frame that one of the sieve's bytes came from.
-fn Decoder.role_at(self, window: [u8], at: Count) -> Role {
+fn Reader.role_at(self, window: [u8], at: Count) -> Role {
+  proved require is_window_of(window, @stream, @batch_start), at < @sieve.count
+  claim result == @batch().role(at)
+
   number = Int(@sieve.offsets[at]) / frame_size
   wire.role(frame_at(window, number - 1), frame_at(window, number), frame_at(window, number + 1))
 }

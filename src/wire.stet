@@ -72,16 +72,16 @@ pub const doubled_new_line: u32 = 0x0115_0105
 
 claim doubled_command(doubled_new_line) == :new_line
 
-spec fn byte_of(word: u32, place: Int) -> u8 { u8.wrap(word >> (8 * place)) }
+pub spec fn code_in(word: u32, place: Int) -> u8 { u8.wrap(word >> (8 * place)) }
 
 // Returns the command that two frames hold both copies of. Their first code is the lowest byte.
 pub inline fn doubled_command(codes: u32) -> Command? {
   claim if result is not none {
-    result == command_of(byte_of(codes, 0), byte_of(codes, 1))
-      and byte_of(codes, 0) < 16
-      and byte_of(codes, 1) < 32
-      and byte_of(codes, 2) == byte_of(codes, 0) + 16
-      and byte_of(codes, 3) == byte_of(codes, 1)
+    result == command_of(code_in(codes, 0), code_in(codes, 1))
+      and 0 < code_in(codes, 0) < 16
+      and 0 < code_in(codes, 1) < 32
+      and code_in(codes, 2) == code_in(codes, 0) + 16
+      and code_in(codes, 3) == code_in(codes, 1)
   }
 
   first_copy = codes & 0x1f0f
@@ -203,6 +203,19 @@ pub proof fn damaged_text_is_never_skipped(before: Frame, frame: Frame, after: F
   claim role(before, frame, after) == :characters
 }
 
+spec fn is_command_code(byte: u8) -> Bool { not is_damaged(byte) and 0 < byte % 128 < 0x20 }
+
+pub proof fn only_a_command_or_half_of_one_is_not_text(before: Frame, frame: Frame, after: Frame) {
+  claim if role(before, frame, after) is :command(_) {
+    is_command_code(frame.first) and is_command_code(frame.second)
+  }
+
+  claim if role(before, frame, after) is :spare_copy {
+    (is_command_code(frame.first) and (is_command_code(frame.second) or is_damaged(frame.second)))
+      or (is_damaged(frame.first) and is_command_code(frame.second))
+  }
+}
+
 proof fn a_repeat_is_the_twin(first: Frame, second: Frame) {
   require not has_damage(first) and not has_damage(second) and first.first % 128 < 16
   require second.first % 128 == first.first % 128 + 16 and second.second % 128 == first.second % 128
@@ -222,8 +235,8 @@ pub proof fn a_whole_pair_needs_no_neighbors(
   after: Frame,
 ) {
   require not has_damage(first) and not has_damage(second)
-  require byte_of(codes, 0) == first.first % 128 and byte_of(codes, 1) == first.second % 128
-  require byte_of(codes, 2) == second.first % 128 and byte_of(codes, 3) == second.second % 128
+  require code_in(codes, 0) == first.first % 128 and code_in(codes, 1) == first.second % 128
+  require code_in(codes, 2) == second.first % 128 and code_in(codes, 3) == second.second % 128
 
   claim if doubled_command(codes) is some(command) {
     role(before, first, second) == :command(command) and role(first, second, after) == :spare_copy
