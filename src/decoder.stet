@@ -6,6 +6,7 @@ import ./model/stream {
   byte_at, event_at, frame_in, in_whole_frames, role_at, transcript_of, watch,
 }
 import ./model/viewer { Viewer }
+import ./rules { marks_typed }
 import ./run { Run }
 import ./screen { Screen }
 import ./sieve { Count, Sieve, batch_size, checked_code, margin, rank, rank_rises }
@@ -101,12 +102,18 @@ pub fn Decoder.add(edit self, piece: [u8]) {
 }
 
 pub fn Decoder.finish(take self) -> Transcript {
+  spec sent = old @stream()
+  spec whole = in_whole_frames(sent)
+
   // From first to last, the output is the model's transcript of the whole stream.
-  claim result.cleared + result.output == printed(transcript_of(@stream()), @transcript().label)
-  claim result.marks == marks_of(transcript_of(@stream()))
+  claim result.cleared + result.output == printed(transcript_of(sent), @transcript().label)
+  claim result.marks == marks_of(transcript_of(sent))
   claim result.cleared == @transcript().cleared
 
-  spec whole = in_whole_frames(@stream())
+  // No mark is lost on the way, and none is made up.
+  claim result.marks == marks_typed(whole, whole.size)
+
+  proof rules.every_mark_is_written(sent)
   if @filled % frame_size != 0 { @add([missing_byte]) }
   stream_size = @reader.batch_start + @filled - frame_size
   while @reader.batch_start < stream_size {

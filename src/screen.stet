@@ -407,8 +407,6 @@ inline fn Screen.erase(edit self, count: u8, frame: Size) {
 fn Screen.live_rows(self) -> Size {
   claim result == @viewer().live_rows()
 
-  spec viewer = @viewer()
-  proof live_lines_are_counted(viewer.lines[viewer.top..viewer.bottom], max(@live_top - @top, 0))
   @bottom - max(@top, @live_top)
 }
 

@@ -216,6 +216,46 @@ pub proof fn only_a_command_or_half_of_one_is_not_text(before: Frame, frame: Fra
   }
 }
 
+spec fn shares_a_byte(a: Frame, b: Frame) -> Bool { a.first == b.first or a.second == b.second }
+
+// The frame is a whole copy of the command, or one byte of a copy beside the whole other copy.
+pub spec fn belongs_to(command: Command, before: Frame, frame: Frame, after: Frame) -> Bool {
+  (first, second) = (command.frame(), command.frame().twin())
+  frame == first
+    or frame == second
+    or (before == first and shares_a_byte(frame, second))
+    or (after == second and shares_a_byte(frame, first))
+}
+
+proof fn a_command_has_just_two_frames(frame: Frame) {
+  claim if frame.command() is some(command) {
+    if frame.is_repeat() {
+      frame == command.frame().twin() and frame.twin() == command.frame()
+    } else {
+      frame == command.frame()
+    }
+  }
+}
+
+pub proof fn only_a_copy_of_a_command_is_not_typed(before: Frame, frame: Frame, after: Frame) {
+  claim role(before, frame, after) == :characters
+    or any command: Command { belongs_to(command, before, frame, after) }
+
+  a_command_has_just_two_frames(before)
+  a_command_has_just_two_frames(frame)
+  a_command_has_just_two_frames(after)
+  if frame.command() is some(command) { prove belongs_to(command, before, frame, after) }
+  if before.command() is some(command)
+      and not before.is_repeat()
+      and frame.is_half_of(before.twin()) {
+    prove belongs_to(command, before, frame, after)
+  }
+
+  if after.command() is some(command) and after.is_repeat() and frame.is_half_of(after.twin()) {
+    prove belongs_to(command, before, frame, after)
+  }
+}
+
 proof fn a_repeat_is_the_twin(first: Frame, second: Frame) {
   require not has_damage(first) and not has_damage(second) and first.first % 128 < 16
   require second.first % 128 == first.first % 128 + 16 and second.second % 128 == first.second % 128

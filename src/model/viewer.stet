@@ -161,11 +161,17 @@ pub spec fn Viewer.erase(self, count: Int, frame: Int) -> Viewer {
   @retype(codes[..max(codes.size - count, after_last(codes, damage_mark))], frame)
 }
 
-pub spec fn Viewer.live_rows(self) -> Int {
-  claim 0 <= result <= @bottom - @top
+// Where the live lines that end at `end` begin, or the top of the screen.
+pub spec fn Viewer.live_top(self, end: Int) -> Int {
+  require @top <= end <= @lines.size
+  decreases end
+  claim @top <= result <= end and (result == @top or @lines[result - 1].wording.origin is not :live)
+  claim every at in result..end { @lines[at].wording.origin is :live }
 
-  @lines[@top..@bottom].count(line => line.wording.origin is :live)
+  if end == @top or @lines[end - 1].wording.origin is not :live { end } else { @live_top(end - 1) }
 }
+
+pub spec fn Viewer.live_rows(self) -> Int { @bottom - @live_top(@bottom) }
 
 pub spec fn Viewer.obey(self, command: Command, frame: Int) -> Viewer {
   match command {

@@ -19,9 +19,3 @@ proof fn a_run_is_typed_at_once(viewer: Viewer, run: Run, count: Int) {
     prove before.typed() + [run.codes[count - 1]] == ready.typed() + run.codes[..count]
   }
 }
-
-proof fn live_lines_are_counted(lines: [PlainLine], first: Int) {
-  require 0 <= first <= lines.size
-  require every at in 0..lines.size { (lines[at].wording.origin is :live) == (at >= first) }
-  claim lines.count(line => line.wording.origin is :live) == lines.size - first
-}
