@@ -1,6 +1,6 @@
 // What's true of the model's transcript of every stream, and so of the decoder's. The numbers are
 // those of the rules in NOTES.md.
-part proofs/marks
+part proofs/copies, proofs/marks
 
 import ./model/lines { Captions, PlainLine, Wording, marks_in }
 import ./model/page { Page, Passage, as_text, marks_of, squeezed, words_in, words_to_write }
@@ -10,6 +10,84 @@ import ./model/stream {
 }
 import ./model/viewer { Viewer, after_last, wrap_column }
 import ./wire { Command, damage_mark, padding }
+
+pub spec fn words_of(passages: [Passage]) -> [u8] { passages.flat_map(passage => passage.words) }
+
+// Rules 1 and 5. The transcript has the words of each line once, in the screen's order, except that
+// it has only the marks of a line that stayed.
+pub proof fn each_line_is_written_once(stream: [u8]) {
+  claim words_of(transcript_of(stream))
+    == watch_all(stream).lines.flat_map(line => words_to_write(line))
+
+  a_page_has_each_line(watch_all(stream).lines)
+}
+
+// The caption's first `count` lines are copies of those on screen, `shift` rows higher. A copy may
+// be damaged, unless a row further down has just the same text.
+spec fn has_rolled(sent: Captions, shift: Int, count: Int) -> Bool {
+  0 <= shift
+    and 0 <= count <= min(sent.after.size, sent.before.size - shift)
+    and every row in 0..count {
+      line = sent.after[row]
+      line.repeats(sent.before[row + shift])
+        or (line.matches(sent.before[row + shift])
+          and every lower in row + shift + 1..sent.before.size {
+            not line.repeats(sent.before[lower])
+          })
+    }
+}
+
+// Rule 1. When a prepared caption rolls, every line that it sends again is found to have stayed.
+pub proof fn lines_that_roll_have_stayed(viewer: Viewer, frame: Int, shift: Int, count: Int) {
+  require has_rolled(viewer.captions(), shift, count)
+  claim every row in 0..count {
+    viewer.show(frame).lines[viewer.bottom + row].wording.origin is :stayed
+  }
+
+  rolled_rows_are_matched(viewer.captions(), shift, count, viewer.captions().after.size)
+}
+
+// Some line whose words are written has this speaker and this very text, without damage.
+spec fn is_written_in(all: [PlainLine], wording: Wording) -> Bool {
+  any line in all {
+    line.wording.origin is not :stayed and line.wording.repeats(wording)
+  }
+}
+
+// Rules 5 and 7. A line's words are only left out if the same words are in the transcript anyway.
+pub proof fn a_line_that_stayed_is_not_missing(stream: [u8]) {
+  spec all = watch_all(stream).lines
+  claim every line in all {
+    line.wording.origin is not :stayed or is_written_in(all, line.wording)
+  }
+
+  the_last_viewer_has_first_copies(stream)
+}
+
+// Rule 3. If one copy of a command is whole, and the other is whole or fails a check, the command
+// is obeyed once in these four bytes, at the first whole copy, and no other command is.
+pub proof fn a_doubled_command_is_obeyed_once(stream: [u8], number: Int, command: Command) {
+  spec (first, second) = (frame_in(stream, number), frame_in(stream, number + 1))
+
+  require number >= 0
+  require (first == command.frame()
+      and (second == command.frame().twin() or wire.has_damage(second)))
+    or (wire.has_damage(first) and second == command.frame().twin())
+
+  spec place = 2 * number + if first == command.frame() { 0 } else { 2 }
+  claim event_at(stream, place) == :obeyed(command)
+  claim every at in 2 * number..2 * number + 4 {
+    at == place or event_at(stream, at) is not :obeyed(_)
+  }
+
+  wire.a_doubled_command_acts_once(
+    command,
+    frame_in(stream, number - 1),
+    first,
+    second,
+    frame_in(stream, number + 2),
+  )
+}
 
 // The frame is a whole copy of a command, or what's left of one beside its whole twin.
 spec fn belongs_to_a_command(stream: [u8], number: Int) -> Bool {

@@ -163,7 +163,7 @@ pub fn role(before: Frame, frame: Frame, after: Frame) -> Role {
 }
 
 spec fn is_damaged(byte: u8) -> Bool { byte.count_ones() % 2 == 0 }
-spec fn has_damage(frame: Frame) -> Bool { is_damaged(frame.first) or is_damaged(frame.second) }
+pub spec fn has_damage(frame: Frame) -> Bool { is_damaged(frame.first) or is_damaged(frame.second) }
 
 pub proof fn a_flipped_bit_fails_the_check(code: Code, bit: u8) {
   require bit.is_power_of_two()

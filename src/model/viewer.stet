@@ -34,12 +34,15 @@ pub spec fn Viewer.roll_up_to(self, rows_left: Int, frame: Int) -> Viewer {
 
 pub spec fn Viewer.wordings(self) -> [Wording] { @lines.map(line => line.wording) }
 
+pub spec fn Viewer.captions(self) -> Captions {
+  Captions { before: @wordings()[@top..@bottom], after: @wordings()[@bottom..] }
+}
+
 // Matches the caption that's being loaded with the screen.
 pub spec fn Viewer.matched(self) -> Captions {
   claim result.before.size == @bottom - @top and result.after.size == @lines.size - @bottom
 
-  captions = Captions { before: @wordings()[@top..@bottom], after: @wordings()[@bottom..] }
-  captions.match_rows(captions.after.size)
+  @captions().match_rows(@lines.size - @bottom)
 }
 
 pub spec fn Viewer.show(self, frame: Int) -> Viewer {

@@ -80,10 +80,7 @@ proof fn showing_keeps_marks(viewer: Viewer, frame: Int) {
   require is_sound(viewer)
   claim adds_marks(viewer, viewer.show(frame), 0)
 
-  spec sent = Captions {
-    before: viewer.wordings()[viewer.top..viewer.bottom],
-    after: viewer.wordings()[viewer.bottom..],
-  }
+  spec sent = viewer.captions()
 
   spec shown = viewer.show(frame).lines
   matching_keeps_marks(sent, sent.after.size)

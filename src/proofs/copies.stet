@@ -1,0 +1,296 @@
+part of rules
+
+proof fn a_page_has_each_line(all: [PlainLine]) {
+  decreases all.size
+  claim words_of(Page {}.add_all(all).passages()) == all.flat_map(line => words_to_write(line))
+
+  if all.last() is some(line) {
+    a_page_has_each_line(all[..all.size - 1])
+    a_page_gains_its_words(Page {}.add_all(all[..all.size - 1]), line)
+    prove all == all[..all.size - 1] + [line]
+  }
+}
+
+proof fn a_page_gains_its_words(before: Page, line: PlainLine) {
+  claim words_of(before.add(line).passages()) == words_of(before.passages()) + words_to_write(line)
+}
+
+proof fn rolled_rows_are_matched(sent: Captions, shift: Int, count: Int, done: Int) {
+  require has_rolled(sent, shift, count), sent.unmatched == 0, 0 <= done <= sent.after.size
+  decreases done
+
+  spec matched = sent.match_rows(done)
+  claim every row in 0..min(count, done) { matched.after[row].origin is :stayed }
+  claim every row in done..sent.after.size { matched.after[row] == sent.after[row] }
+  claim every row in matched.unmatched..sent.before.size { matched.before[row] == sent.before[row] }
+  claim done > count or matched.unmatched <= done + shift
+
+  if done > 0 {
+    rolled_rows_are_matched(sent, shift, count, done - 1)
+    spec (so_far, row) = (sent.match_rows(done - 1), done - 1)
+    if row < count {
+      a_copy_is_found_by(so_far.after[row], so_far.before, max(row, so_far.unmatched), row + shift)
+    }
+  }
+}
+
+proof fn a_copy_is_found_by(line: Wording, rows: [Wording], top: Int, row: Int) {
+  require 0 <= top <= row < rows.size
+  require line.repeats(rows[row])
+    or (line.matches(rows[row])
+      and every lower in row + 1..rows.size { not line.repeats(rows[lower]) })
+  claim lines.earlier_copy(line, rows, top) is some(found) and found <= row
+
+  prove rows[top..][row - top] == rows[row]
+}
+
+// Each line that stayed has its first copy among those that have left the screen, which never
+// change again.
+spec fn has_first_copies(viewer: Viewer) -> Bool {
+  (viewer.cursor is none or (viewer.cursor is some(at) and at >= viewer.top))
+    and every at in 0..viewer.lines.size {
+      viewer.lines[at].wording.origin is not :stayed or has_left(viewer, viewer.lines[at].wording)
+    }
+}
+
+spec fn has_left(viewer: Viewer, wording: Wording) -> Bool {
+  opaque
+
+  any at in 0..viewer.top {
+    viewer.lines[at].wording.origin is not :stayed and viewer.lines[at].wording.repeats(wording)
+  }
+}
+
+spec fn goes_on_from(before: Viewer, after: Viewer) -> Bool {
+  before.top <= after.top
+    and every at in 0..before.top { after.lines[at].wording == before.lines[at].wording }
+}
+
+proof fn first_copies_are_kept(before: Viewer, after: Viewer, wording: Wording, same: Wording) {
+  require goes_on_from(before, after), has_left(before, wording)
+  require same.codes == wording.codes, same.speaker == wording.speaker
+  claim has_left(after, same)
+
+  unfold has_left(before, wording)
+  unfold has_left(after, same)
+}
+
+// This covers every change that finds no new copies.
+proof fn no_line_has_newly_stayed(before: Viewer, after: Viewer) {
+  require has_first_copies(before), goes_on_from(before, after)
+  require after.cursor is none or (after.cursor is some(at) and at >= after.top)
+  require every at in 0..after.lines.size {
+    after.lines[at].wording.origin is not :stayed
+      or (at < before.lines.size and after.lines[at].wording == before.lines[at].wording)
+      or (0 < at <= before.lines.size and after.lines[at].wording == before.lines[at - 1].wording)
+  }
+
+  claim has_first_copies(after)
+
+  prove every at in 0..after.lines.size {
+    if after.lines[at].wording.origin is :stayed { has_left(after, after.lines[at].wording) }
+  } by {
+    first_copies_are_kept(before, after, after.lines[at].wording, after.lines[at].wording)
+  }
+}
+
+proof fn matching_finds_real_copies(sent: Captions, count: Int) {
+  require 0 <= count <= sent.after.size, sent.unmatched == 0
+  require every row in 0..sent.after.size { sent.after[row].origin is not :stayed }
+  decreases count
+
+  spec matched = sent.match_rows(count)
+  claim every row in 0..sent.before.size {
+    (was, now) = (sent.before[row], matched.before[row])
+    now.origin == was.origin
+      and now.speaker == was.speaker
+      and (marks_in(was.codes) > 0 or now.codes == was.codes)
+  }
+
+  claim matched.unmatched <= sent.before.size
+  claim every row in 0..sent.after.size {
+    matched.after[row].origin is not :stayed
+      or any found in 0..matched.unmatched { matched.before[found].repeats(matched.after[row]) }
+  }
+
+  if count > 0 {
+    matching_finds_real_copies(sent, count - 1)
+    spec so_far = sent.match_rows(count - 1)
+    spec line = so_far.after[count - 1]
+    if lines.earlier_copy(line, so_far.before, max(count - 1, so_far.unmatched)) is some(found) {
+      prove so_far.before[found].mended_by(line).repeats(line.mended_by(so_far.before[found]))
+      prove matched.before[found].repeats(matched.after[count - 1])
+      prove every row in 0..so_far.unmatched { matched.before[row] == so_far.before[row] }
+    }
+  }
+}
+
+proof fn a_copy_on_screen_leaves(viewer: Viewer, frame: Int, row: Int, wording: Wording) {
+  require is_sound(viewer), has_first_copies(viewer), 0 <= row < viewer.bottom - viewer.top
+  require viewer.matched().before[row].repeats(wording)
+  claim has_left(viewer.show(frame), wording)
+
+  spec (shown, was) = (viewer.show(frame), viewer.lines[viewer.top + row].wording)
+  matching_finds_real_copies(viewer.captions(), viewer.lines.size - viewer.bottom)
+  prove viewer.captions().before[row] == was
+  if was.origin is :stayed {
+    first_copies_are_kept(viewer, shown, was, wording)
+  } else {
+    prove shown.lines[viewer.top + row].wording == viewer.matched().before[row]
+    unfold has_left(shown, wording)
+  }
+}
+
+proof fn a_shown_line_has_its_first_copy(viewer: Viewer, frame: Int, at: Int) {
+  spec shown = viewer.show(frame)
+
+  require is_sound(viewer), has_first_copies(viewer), 0 <= at < viewer.lines.size
+  require shown.lines[at].wording.origin is :stayed
+
+  claim has_left(shown, shown.lines[at].wording)
+
+  spec (now, matched) = (shown.lines[at].wording, viewer.matched())
+  matching_finds_real_copies(viewer.captions(), viewer.lines.size - viewer.bottom)
+  if at < viewer.bottom {
+    if at >= viewer.top {
+      prove viewer.captions().before[at - viewer.top] == viewer.lines[at].wording
+    }
+
+    first_copies_are_kept(viewer, shown, viewer.lines[at].wording, now)
+  } else {
+    prove now == matched.after[at - viewer.bottom]
+    prove every row in 0..matched.unmatched {
+      if matched.before[row].repeats(now) { has_left(shown, now) }
+    } by {
+      a_copy_on_screen_leaves(viewer, frame, row, now)
+    }
+  }
+}
+
+proof fn showing_keeps_first_copies(viewer: Viewer, frame: Int) {
+  require is_sound(viewer), has_first_copies(viewer)
+  claim has_first_copies(viewer.show(frame))
+
+  spec shown = viewer.show(frame)
+  prove every at in 0..shown.lines.size {
+    if shown.lines[at].wording.origin is :stayed { has_left(shown, shown.lines[at].wording) }
+  } by {
+    a_shown_line_has_its_first_copy(viewer, frame, at)
+  }
+}
+
+proof fn abandoning_keeps_first_copies(viewer: Viewer, frame: Int) {
+  require is_sound(viewer), has_first_copies(viewer)
+  claim has_first_copies(viewer.stop_loading(frame))
+
+  showing_keeps_first_copies(viewer, frame)
+  no_line_has_newly_stayed(
+    if viewer.is_loading_damage() { viewer.show(frame) } else { viewer },
+    viewer.stop_loading(frame),
+  )
+}
+
+proof fn a_new_line_keeps_first_copies(viewer: Viewer, at: Int, wording: Wording, frame: Int) {
+  require is_sound(viewer), has_first_copies(viewer), wording.origin is not :stayed
+  require viewer.make_room(frame).top <= at <= viewer.lines.size
+  claim has_first_copies(viewer.make_room(frame).insert(at, wording, frame))
+
+  spec room = viewer.make_room(frame)
+  if viewer.is_loading and viewer.lines.size - viewer.bottom == 4 {
+    showing_keeps_first_copies(viewer, frame)
+  } else {
+    no_line_has_newly_stayed(viewer, room)
+  }
+
+  no_line_has_newly_stayed(room, room.insert(at, wording, frame))
+}
+
+proof fn typing_keeps_first_copies(viewer: Viewer, code: u8, frame: Int) {
+  require is_sound(viewer), has_first_copies(viewer), fits_window(viewer)
+  claim has_first_copies(viewer.put(code, frame)) and fits_window(viewer.put(code, frame))
+
+  spec ready = viewer.ready_for(code, frame)
+  opening_a_line_keeps_marks(viewer, code, frame)
+  if ready == viewer.open_line(frame) {
+    a_new_line_keeps_first_copies(
+      viewer,
+      viewer.lines.size,
+      Wording {
+        codes: [],
+        speaker: viewer.speaker,
+        origin: if viewer.is_loading { :prepared } else { :live },
+      },
+      frame,
+    )
+  } else if viewer.cursor is some(at) and ready != viewer {
+    spec full = viewer.lines[at].wording
+    spec column = wrap_column(full.codes, code)
+    spec cut = viewer.with_codes(at, full.codes[..column])
+    prove is_sound(cut)
+    no_line_has_newly_stayed(viewer, cut)
+    a_new_line_keeps_first_copies(
+      cut,
+      at + 1,
+      Wording { codes: full.codes[column..], speaker: full.speaker, origin: full.origin },
+      frame,
+    )
+  }
+
+  prove has_first_copies(ready) and fits_window(ready)
+  no_line_has_newly_stayed(ready, viewer.put(code, frame))
+}
+
+spec fn fits_window(viewer: Viewer) -> Bool {
+  viewer.bottom - viewer.top <= viewer.rows and viewer.lines.size - viewer.bottom <= 4
+}
+
+proof fn a_command_keeps_first_copies(viewer: Viewer, command: Command, frame: Int) {
+  require is_sound(viewer), has_first_copies(viewer), fits_window(viewer)
+
+  spec after = viewer.obey(command, frame)
+  claim has_first_copies(after) and fits_window(after)
+
+  if command is :roll(_) | :load {
+    abandoning_keeps_first_copies(viewer, frame)
+    no_line_has_newly_stayed(viewer.stop_loading(frame), after)
+  } else if command is :show and viewer.is_loading {
+    showing_keeps_first_copies(viewer, frame)
+    no_line_has_newly_stayed(viewer.show(frame), after)
+  } else {
+    no_line_has_newly_stayed(viewer, after)
+  }
+}
+
+proof fn a_viewer_has_first_copies(stream: [u8], end: Int) {
+  decreases end
+  claim has_first_copies(watch(stream, end)) and fits_window(watch(stream, end))
+
+  if end > 0 {
+    spec (viewer, frame) = (watch(stream, end - 1), (end - 1) / 2)
+    a_viewer_has_first_copies(stream, end - 1)
+    a_viewer_has_every_mark(stream, end - 1)
+    if event_at(stream, end - 1) is :typed(code) { typing_keeps_first_copies(viewer, code, frame) }
+    if event_at(stream, end - 1) is :obeyed(command) {
+      a_command_keeps_first_copies(viewer, command, frame)
+    }
+  }
+}
+
+proof fn the_last_viewer_has_first_copies(stream: [u8]) {
+  spec all = watch_all(stream).lines
+  claim every at in 0..all.size {
+    all[at].wording.origin is not :stayed or is_written_in(all, all[at].wording)
+  }
+
+  spec whole = in_whole_frames(stream)
+  spec (viewer, frame) = (watch(whole, whole.size), max(whole.size / 2 - 1, 0))
+  a_viewer_has_first_copies(whole, whole.size)
+  a_viewer_has_every_mark(whole, whole.size)
+  abandoning_keeps_first_copies(viewer, frame)
+  no_line_has_newly_stayed(viewer.stop_loading(frame), watch_all(stream))
+  prove every at in 0..all.size {
+    if all[at].wording.origin is :stayed { is_written_in(all, all[at].wording) }
+  } by {
+    unfold has_left(watch_all(stream), all[at].wording)
+  }
+}
