@@ -51,6 +51,8 @@ fn print(paragraphs: [u8]) {
 }
 
 fn flush(edit decoder: Decoder, number: Size) {
+  claim before print(_) { turns.wait_for_turn(number) returned _ }
+
   turns.wait_for_turn(number)
   print(decoder.output())
   decoder.clear_output()
@@ -58,6 +60,8 @@ fn flush(edit decoder: Decoder, number: Size) {
 
 // A pipe or a device isn't read ahead of its turn, and its paragraphs are printed as they come.
 fn feed_live(edit decoder: Decoder, take reader: io.Reader, number: Size) {
+  claim before io.Reader.fill(_, _) { turns.wait_for_turn(number) returned _ }
+
   turns.wait_for_turn(number)
   while reader.fill(1) > 0 {
     decoder.add(reader.buffered())
@@ -95,6 +99,13 @@ fn transcribe(
   take buffer: List<u8>,
   edit scratch: List<u8>,
 ) -> Outcome {
+  claim if succeeds {
+    result.number == number
+      and any Decoder.finish(_) returned transcript {
+        result.marks == transcript.marks and result.paragraphs == transcript.output
+      }
+  }
+
   var decoder = Decoder(options.label(number), buffer), failure: io.Error? = none
   feed(edit decoder, options.path(number), number, edit scratch) catch io.Error(e) { failure = e }
   var transcript = decoder.finish()
@@ -103,6 +114,10 @@ fn transcribe(
 
 // Returns the file's exit code.
 fn print_outcome(outcome: Outcome, name: Str) -> u8 {
+  claim if succeeds {
+    result == if outcome.failure is not none { 2 } else if outcome.marks > 0 { 1 } else { 0 }
+  }
+
   print(outcome.paragraphs)
   var exit_code = exit_clean
   if outcome.failure is some(e) { exit_code = io.report(exit_unreadable, "captions: {e}") }
@@ -112,6 +127,17 @@ fn print_outcome(outcome: Outcome, name: Str) -> u8 {
 
 // Each core does this.
 fn transcribe_files(options: Options) {
+  // Nothing is printed but an outcome that has been released, or a part of the file that has the
+  // turn.
+  claim never uses Stdout except [flush, print_outcome]
+  claim before print_outcome(outcome, _) {
+    (any Turns.hand_in(_) returned some(ready) { identical(ready, outcome) })
+      or any Turns.end_turn(_, _) returned some(ready) { identical(ready, outcome) }
+  }
+
+  // A turn only ends once its outcome has been printed.
+  claim before Turns.end_turn(exit_code, _) { last print_outcome returned exit_code }
+
   var scratch = List<u8>()
   while turns.next_file() is some((number, buffer)) {
     turns.finish_file(

@@ -35,3 +35,19 @@ test "files are printed in order, however long each takes" (delays: [u8; 8], has
     }
   })
 }
+
+type Finished = List<u8> where it.size <= 12
+
+test "outcomes are released in order, in whatever order they're handed in" (keys: Finished) {
+  var order = Order(keys.size, 0), printed = List<Int>()
+  for number in List.filled_by(keys.size, number => number).sorted_by(number => keys[number]) {
+    var next = order.hand_in(Outcome { number, paragraphs: [], marks: 0, failure: none })
+    while next.take() is some(ready) {
+      printed.push(ready.number)
+      next = order.end_turn(0, [])
+    }
+  }
+
+  expect printed == List.filled_by(keys.size, number => number)
+  expect order.has_room()
+}
