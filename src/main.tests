@@ -1,6 +1,7 @@
 // These tests run the real main on a simulated machine.
-import system { FakeDisk }
+import system { FakeDisk, FakeEnv }
 import server/scenarios { CommandResult, run_command, start_command }
+import ./plain
 import ./tape { Tape }
 
 fn greeting() -> Tape {
@@ -77,6 +78,59 @@ test "a short file that has shrunk is left to be read in pieces"
   var contents = List.filled(each(0, 1000), u8(1))
   expect read_short_file(file, file.size(), edit contents) and contents == greeting().bytes
   expect not read_short_file(file, file.size() + 2, edit contents)
+}
+
+// Transcribes the second of two files, ahead of its turn, so that nothing is printed.
+fn outcome_for(name: Str) -> Outcome {
+  with Env = FakeEnv { arguments: ["first", name], trusts_arguments: true }, Turns = Order(2, 0) {
+    var scratch = List<u8>()
+    transcribe(cli.read<Options>("captions"), 1, [], edit scratch)
+  }
+}
+
+// Each word takes 4,096 bytes with its pause, so one is on screen wherever reading stops.
+fn numbered_words(count: Int) -> Tape {
+  var tape = Tape {}
+  for number in 0..count {
+    tape.say("word {number.zero_pad(3)}")
+    tape.wait(2044)
+  }
+
+  tape
+}
+
+test "a read that fails partway leaves the transcript of just the part that was read"
+    with Fs, Disk, FileInfo, FileControl = FakeDisk.new() {
+  stream = numbered_words(70).bytes
+  Fs.files["long"] = stream
+  var partial_reads = 0
+  for good_calls in 0..8 {
+    earlier = Disk.read_at_yielding.calls.size
+    Fs.failing_calls = [good_calls]
+    outcome = outcome_for("long")
+    size = Disk.read_at_yielding.calls[earlier..].sum(call => if call.result is some(:ok(n)) {
+      n
+    } else {
+      0
+    })
+
+    expected = plain.decode(stream[..size]).lines().map(row => "long\t{row}\n").join("")
+    expect outcome.paragraphs == expected.bytes
+    expect (outcome.failure is not none) == Fs.failing_calls.is_empty()
+    expect outcome.failure is not none or size == stream.size
+    partial_reads += Int(0 < size < stream.size)
+  }
+
+  expect partial_reads > 0
+}
+
+test "a short file is read again after a failure, and nothing in it is repeated"
+    with Fs, Disk, FileInfo, FileControl = FakeDisk.new() {
+  Fs.files["clean"] = greeting().bytes
+  Disk.read_at_yielding.answer_next(:failed(:busy))
+  outcome = outcome_for("clean")
+  expect outcome.paragraphs == "clean\t{clean}".bytes and outcome.failure is none
+  expect Disk.read_at_yielding.calls.size > 1
 }
 
 test "a file's name can't add a column or a line" with scenarios {
