@@ -1,4 +1,5 @@
 import random { Rng }
+import ./broadcast { Broadcast }
 import ./plain
 import ./sieve { block_size }
 import ./tape { Tape }
@@ -222,6 +223,16 @@ test "every line that was sent appears once, in order" (seed: u64, count: u8) {
   var rng = random.new(seed), tape = Tape {}
   _ = send_numbered_lines(edit tape, count, edit rng)
   expect words_of(tape) == List.filled_by(count, number => "line {number}").join(" ")
+}
+
+test "a broadcast's words, speakers and frames are those that were sent" (
+  seed: u64,
+  damages_commands: Bool,
+  piece_size: u16,
+) {
+  sent = Broadcast(seed, damages_commands)
+  expect decode(sent.tape.bytes, Int(piece_size) + 1) == sent.transcript()
+  expect plain.decode(sent.tape.bytes) == sent.transcript()
 }
 
 test "each damaged byte outside a command leaves exactly one mark" (seed: u64, count: u8) {
