@@ -63,12 +63,24 @@ pub fn Decoder.new(take label: Text?, take output: List<u8> = []) -> Decoder {
 }
 
 // The paragraphs that have ended since the output was last cleared.
-pub fn Decoder.output(self) -> [u8] { @reader.screen.transcript.output }
+pub fn Decoder.output(self) -> [u8] {
+  claim result == @transcript().output
 
-pub fn Decoder.clear_output(edit self) { @reader.screen.clear_output() }
+  @reader.screen.transcript.output
+}
+
+pub fn Decoder.clear_output(edit self) {
+  claim @transcript().cleared == (old self).transcript().cleared + (old self).transcript().output
+  claim @stream() == (old self).stream() and @transcript().label == (old self).transcript().label
+
+  @reader.screen.clear_output()
+}
 
 pub fn Decoder.add(edit self, piece: [u8]) {
+  claim terminates
   claim @stream() == (old self).stream() + piece
+  claim @transcript().cleared == (old self).transcript().cleared
+  claim @transcript().label == (old self).transcript().label
 
   spec earlier = @reader.stream
   @reader.stream = proof_only(earlier + piece)
@@ -102,6 +114,7 @@ pub fn Decoder.add(edit self, piece: [u8]) {
 }
 
 pub fn Decoder.finish(take self) -> Transcript {
+  claim terminates
   spec sent = old @stream()
   spec whole = in_whole_frames(sent)
 
@@ -153,6 +166,7 @@ simd fn Reader.decode_batch(edit self, window: [u8]) {
   var at: Size = 0
   while at < count {
     invariant @has_sifted(window) and @has_read(at) and @sieve.count == count
+    decreases 2 * (count - at) + Int(@sieve.codes[at] < ' ')
 
     at += if @sieve.codes[at] < ' ' { @read_command(window, at) } else { @read_text(window, at) }
   }
@@ -163,7 +177,7 @@ simd fn Reader.decode_batch(edit self, window: [u8]) {
 // This and the other steps return how many of the sieve's bytes they've used.
 inline fn Reader.read_text(edit self, window: [u8], at: Count) -> Count {
   proved require @has_sifted(window), @has_read(at), at < @sieve.count, @sieve.codes[at] >= ' '
-  claim @has_read(at + result)
+  claim result > 0 and @has_read(at + result)
 
   spec viewer = @screen.viewer()
   var run = @sieve.run_at(at, @batch_start)
@@ -189,7 +203,7 @@ inline fn Reader.read_text(edit self, window: [u8], at: Count) -> Count {
 // Nearly every command has two whole copies, and then its neighbors don't matter.
 inline fn Reader.read_command(edit self, window: [u8], at: Count) -> Count {
   proved require @has_sifted(window), @has_read(at), at < @sieve.count
-  claim @has_sifted(window) and @has_read(at + result)
+  claim @has_sifted(window) and @has_read(at + result) and (result > 0 or @sieve.codes[at] >= ' ')
 
   (offset, codes) = (Int(@sieve.offsets[at]), @sieve.codes.load_le32(at))
   if offset % frame_size == 0 and @sieve.offsets[at + 3] == offset + 3 {
@@ -213,7 +227,7 @@ inline fn Reader.read_command(edit self, window: [u8], at: Count) -> Count {
 // If the byte turns out to belong to no command, it's left as a damage mark for the next step.
 fn Reader.read_lone_frame(edit self, window: [u8], at: Count) -> Count {
   proved require @has_sifted(window), @has_read(at), at < @sieve.count
-  claim @has_sifted(window) and @has_read(at + result)
+  claim @has_sifted(window) and @has_read(at + result) and (result > 0 or @sieve.codes[at] >= ' ')
 
   proof if @batch().role(at) is not :characters { a_frame_is_read(@batch(), at, @screen.viewer()) }
   match @role_at(window, at) {
@@ -232,12 +246,12 @@ fn Reader.read_lone_frame(edit self, window: [u8], at: Count) -> Count {
 // Noise is full of bytes that look like half of a command. Marking all of them, up to the next real
 // command, lets it be typed in whole rows.
 fn Reader.mark_strays(edit self, window: [u8], from: Count) {
-  proved require @has_sifted(window)
-  claim @has_sifted(window)
+  proved require @has_sifted(window), from < @sieve.count, @batch().role(from) is :characters
+  claim @has_sifted(window) and @sieve.codes[from] >= ' '
 
   var at: Size = from
   while at < @sieve.count {
-    invariant @has_sifted(window)
+    invariant @has_sifted(window) and at >= from and (at == from or @sieve.codes[from] >= ' ')
 
     if @sieve.codes[at] < ' ' {
       if @role_at(window, at) is not :characters { return }

@@ -52,6 +52,7 @@ fn print(paragraphs: [u8]) {
 
 fn flush(edit decoder: Decoder, number: Size) {
   claim before print(_) { turns.wait_for_turn(number) returned _ }
+  claim if succeeds { print((old decoder).output()) returned _ }
 
   turns.wait_for_turn(number)
   print(decoder.output())
@@ -114,6 +115,7 @@ fn transcribe(
 
 // Returns the file's exit code.
 fn print_outcome(outcome: Outcome, name: Str) -> u8 {
+  claim if succeeds { print(outcome.paragraphs) returned _ }
   claim if succeeds {
     result == if outcome.failure is not none { 2 } else if outcome.marks > 0 { 1 } else { 0 }
   }

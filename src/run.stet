@@ -1,3 +1,5 @@
+must only panic explicitly
+
 import ./line { Row, Width, columns }
 import ./model/viewer { Viewer }
 import ./sieve { Offset }

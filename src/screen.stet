@@ -2,6 +2,8 @@
 // written once, with all of its corrections.
 part proofs/screen
 
+must only panic explicitly
+
 import ./line { Line, Width, plain_lines, wordings }
 import ./model/lines { Captions, PlainLine, earlier_copy }
 import ./model/page { Page }

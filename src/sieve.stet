@@ -2,6 +2,8 @@
 // failed checks.
 part proofs/sieve
 
+must only panic explicitly
+
 import masks
 import ./line { columns }
 import ./run { Run }

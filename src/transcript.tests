@@ -45,3 +45,18 @@ test "a label comes first, and times go on for decades" {
   expect paragraphs([said("a", thirty_years - 1, thirty_years)], "news.cap")
     == ["news.cap|262799:59:59|28382399999-28382400000|-|ok|a"]
 }
+
+// The room for words and headings is checked at run time, so these try the most that can be needed.
+test "a line of nothing but marks fits, however full the paragraph is" {
+  for size in 0..1100 {
+    var lines = List.filled(size / 2, said("a", 0, 0))
+    lines.append([said("b".repeat(1 + size % 2), 0, 0), said("#".repeat(32), 0, 0)])
+    expect paragraphs(lines)[0].ends_with("b {"�".repeat(32)}")
+  }
+}
+
+test "the longest heading fits" {
+  frame = 1 << 55
+  expect paragraphs([said("#", frame, frame, 31)])
+    == ["333599972397:48:52|{frame}-{frame}|>> S31|damaged|�"]
+}
