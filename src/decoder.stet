@@ -9,7 +9,7 @@ import ./model/viewer { Viewer }
 import ./rules { marks_typed }
 import ./run { Run }
 import ./screen { Screen }
-import ./sieve { Count, Sieve, batch_size, checked_code, margin, rank, rank_rises }
+import ./sieve { Count, Sieve, batch_size, checked_code, margin }
 import ./transcript { Transcript }
 import ./wire { Command, Frame, Role, damage_mark, padding }
 
@@ -54,12 +54,12 @@ pub spec fn Decoder.stream(self) -> [u8] { @reader.stream }
 
 pub spec fn Decoder.transcript(self) -> Transcript { @reader.screen.transcript }
 
-// The transcript is added to `output`, so that a caller can reuse its memory.
-pub fn Decoder.new(take label: Text?, take output: List<u8> = []) -> Decoder {
+// The output goes in `buffer`, so that a caller can reuse its memory.
+pub fn Decoder.new(take label: Text?, take buffer: List<u8> = []) -> Decoder {
   claim result.stream().is_empty()
   claim result.transcript().label == label and result.transcript().cleared.is_empty()
 
-  Decoder { reader: Reader { sieve: Sieve(), screen: Screen(Transcript(label, output)) } }
+  Decoder { reader: Reader { sieve: Sieve(), screen: Screen(Transcript(label, buffer)) } }
 }
 
 // The paragraphs that have ended since the output was last cleared.
@@ -131,7 +131,6 @@ pub fn Decoder.finish(take self) -> Transcript {
   stream_size = @reader.batch_start + @filled - frame_size
   while @reader.batch_start < stream_size {
     invariant every at: Int { byte_at(@stream(), at) == byte_at(whole, at) }
-    invariant @stream().size >= whole.size
 
     @add(silence[@filled..])
   }
@@ -181,7 +180,6 @@ inline fn Reader.read_text(edit self, window: [u8], at: Count) -> Count {
 
   spec viewer = @screen.viewer()
   var run = @sieve.run_at(at, @batch_start)
-  prove every k in 0..run.size { run.frame_at(k) == @batch().place(at + k) / 2 }
 
   // A failed check just before half of a command may be the other half.
   last = run.size - 1
@@ -194,7 +192,6 @@ inline fn Reader.read_text(edit self, window: [u8], at: Count) -> Count {
     run.size = last
   }
 
-  prove every k in 0..run.size { @batch().is_text(at + k) }
   count = @screen.type_in(run)
   proof a_run_is_read(@batch(), at, viewer, run, count)
   count

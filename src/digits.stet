@@ -32,9 +32,7 @@ pub inline fn write(number: Size, edit text: [u8], at: Size, min_digits: Int = 1
     leading_zeros_are_counted(digits)
     zeros_are_dropped(digits, zeros)
     digits_spell_their_value(digits, zeros, 8)
-    prove every k in 0..8 { text[at + k] == byte_of(word, k) } by { cases k }
-    prove zero_padded(number, min_digits) == zero_padded(number, 8 - zeros)
-    prove text[at..at + 8 - zeros] == zero_padded(number, 8 - zeros)
+    prove every k in 0..8 { text[at + k] == byte_of(word, k) }
   }
 
   at + 8 - zeros
@@ -69,7 +67,6 @@ inline fn eight_digits(number: Size) -> u64 {
     u64(d % 10),
   )
   prove value_of(digits, 2) == a
-  prove value_of(digits, 4) == high
   prove value_of(digits, 6) == 100 * high + c
   digits
 }

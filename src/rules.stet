@@ -3,12 +3,11 @@
 part proofs/copies, proofs/marks
 
 import ./model/lines { Captions, PlainLine, Wording, marks_in }
-import ./model/page { Page, Passage, as_text, marks_of, squeezed, words_in, words_to_write }
+import ./model/page { Page, Passage, as_text, marks_of, squeezed, words_to_write }
 import ./model/stream {
-  byte_at, event_at, frame_in, in_whole_frames, is_good_character, role_at, transcript_of, watch,
-  watch_all,
+  event_at, frame_in, in_whole_frames, is_good_character, transcript_of, watch, watch_all,
 }
-import ./model/viewer { Viewer, after_last, wrap_column }
+import ./model/viewer { Viewer, wrap_column }
 import ./wire { Command, damage_mark, padding }
 
 pub spec fn words_of(passages: [Passage]) -> [u8] { passages.flat_map(passage => passage.words) }

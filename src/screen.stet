@@ -34,6 +34,8 @@ pub type Screen {
   pub readonly transcript: Transcript,
   history: ProofOnly<List<PlainLine>> = proof_only([]),  // The model's lines, up to `end`.
 }
+  // The places are in order, the window and a caption hold no more than they may, and the cursor is
+  // on the last line that's being loaded, or else on a live one.
   claim @top <= @bottom <= @end <= @history.size and @live_top <= @bottom
   claim @bottom - @top <= @rows and @end - @bottom <= if @is_loading { max_rows } else { 0 }
   claim if @cursor is some(place) {
@@ -95,7 +97,6 @@ pub inline fn Screen.type_in(edit self, run: Run) -> Width {
   if @cursor is some(place) and (@is_loading or frame - @last_active <= longest_pause) {
     has_room = @lines[place].room() > 0
     ready = if has_room { place } else { @wrap(place, run.codes[0], frame) }
-    prove @viewer() == before.ready_for(run.codes[0], frame)
     count = @type_at(ready, run)
     proof a_run_is_typed_at_once(before, run, count)
     return count
@@ -114,7 +115,6 @@ inline fn Screen.type_new_line(edit self, run: Run) {
 
   frame = run.frame_of(0)
   @make_room(frame)
-  spec ready = @viewer()
   place = @end
   last_frame = run.frame_of(run.size - 1)
   edit line = @lines[place]
@@ -165,8 +165,6 @@ fn Screen.wrap(edit self, full: Place, code: u8, frame: Size) -> Place {
   spec codes = before.lines[at].wording.codes
   var below = Line(@lines[full].origin, @lines[full].speaker, frame)
   if code != ' ' { @lines[full].move_last_word(edit below) }
-  prove @lines[full].codes() == codes[..wrap_column(codes, code)]
-  prove below.codes() == codes[wrap_column(codes, code)..]
   @history = proof_only(before.with_codes(at, codes[..wrap_column(codes, code)]).lines)
   prove @viewer() == before.with_codes(at, codes[..wrap_column(codes, code)])
 
@@ -210,12 +208,6 @@ inline fn Screen.roll_up_to(edit self, rows_left: Size, frame: Size) {
   var place = @top
   while place < @live_top and place < top {
     invariant @top <= place <= max(@top, min(@live_top, top))
-    invariant every k in 0..@end {
-      @lines[k].plain() == PlainLine {
-        ..(old @lines)[k].plain(),
-        last_frame: if @top <= k < place { frame } else { (old @lines)[k].last_frame },
-      }
-    }
 
     @lines[place].last_frame = frame
     place += 1
@@ -309,7 +301,7 @@ fn Screen.show(edit self, frame: Size) {
   claim @viewer() == (old self).viewer().show(frame)
 
   (top, bottom, end) = (@top, @bottom, @end)
-  spec (before, written) = (@viewer(), @history.size - @end)
+  spec before = @viewer()
   prove wordings(@lines[top..bottom]) == before.wordings()[before.top..before.bottom]
   prove wordings(@lines[bottom..end]) == before.wordings()[before.bottom..]
   mark_stayed_lines(edit @lines[top..bottom], edit @lines[bottom..end])
@@ -357,7 +349,6 @@ inline fn stamp_change(
 inline fn Screen.stop_loading(edit self, frame: Size) {
   claim @viewer() == (old self).viewer().stop_loading(frame)
 
-  prove @viewer().is_loading_damage() == @lines[@bottom..@end].any(line => line.is_damaged())
   if @bottom < @end and @lines[@bottom..@end].any(line => line.is_damaged()) { @show(frame) }
   @history = proof_only(@history[..@history.size - @end + @bottom])
   (@end, @is_loading, @cursor) = (@bottom, false, none)

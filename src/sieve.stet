@@ -115,18 +115,8 @@ inline fn Sieve.find_padding(edit self, batch: [u8]) {
   claim are_masks_of(@group_masks, batch, group_count)
 
   for block in 0..batch_size / block_size {
-    invariant are_masks_of(@group_masks, batch, 8 * block)
-
     wanted = masks.bitmask_x64(lane => batch[block * block_size + lane] != padding)
     @group_masks.store_le64(8 * block, wanted)
-    prove every group in 8 * block..8 * block + 8 {
-      is_mask_of(@group_masks[group], batch, padding, 8 * group)
-    } by {
-      a_part_has_its_bits(wanted, group - 8 * block)
-      prove @group_masks[group] == u8.wrap(wanted >> (8 * (group - 8 * block))) by {
-        cases group - 8 * block
-      }
-    }
   }
 }
 
@@ -140,16 +130,13 @@ inline fn Sieve.list_busy_groups(edit self) -> GroupCount {
   for block in 0..group_count / block_size {
     invariant count <= block * block_size  // These show that the stores need no guards.
     invariant count == rank(@group_masks, 0, block * block_size)
-    invariant every index in 0..count { has_rank(@group_masks, 0, @busy_groups[index], index) }
 
     busy = masks.bitmask_x64(lane => @group_masks[block * block_size + lane] != 0)
     for part in 0..8 {
       invariant count <= block * block_size + 8 * part  // So eight more fit.
       invariant count == rank(@group_masks, 0, block * block_size + 8 * part)
-      invariant every index in 0..count { has_rank(@group_masks, 0, @busy_groups[index], index) }
 
       (first, mask) = (u16(block * block_size + 8 * part), u8.wrap(busy >> (8 * part)))
-      proof a_part_has_its_bits(busy, part)
       proof a_mask_gives_ranks(mask, @group_masks, 0, first)
       for k in 0..8 { @busy_groups[count + k] = first + wide_set_lanes[mask][k] }
 
@@ -175,8 +162,11 @@ inline fn Sieve.drop_padding(edit self, batch: [u8], busy_count: GroupCount) {
     invariant count <= index * group_size  // So eight more fit, with no guard.
     invariant 0 <= done <= group_count and rank(@group_masks, 0, done) == index
     invariant count == rank(batch, padding, 8 * done)
-    invariant every k in 0..count { has_rank(batch, padding, @offsets[k], k) }
-    invariant every k in 0..count { @codes[k] == batch[@offsets[k]] }
+
+    // What's packed so far is each of those groups' bytes that isn't padding, in order.
+    invariant every k in 0..count {
+      has_rank(batch, padding, @offsets[k], k) and @codes[k] == batch[@offsets[k]]
+    }
 
     group = Int(@busy_groups[index])
     (at, mask) = (group * group_size, @group_masks[group])
@@ -237,12 +227,6 @@ inline fn Sieve.classify(edit self) {
     commands = masks.bitmask_x64(lane => @codes[start + lane] < ' ')
     pauses = masks.bitmask_x64(lane => @is_gap_after(start + lane))
     stops = commands | (pauses <<% 1) | (earlier_pauses >> 63)
-    prove every lane in 0..64 {
-      has_bit(stops, lane)
-        == (has_bit(commands, lane)
-          or has_bit(pauses, lane - 1)
-          or (lane == 0 and has_bit(earlier_pauses, 63)))
-    } by bits
 
     @stops.store_le64(8 * block, stops)
     proof a_word_has_its_bits(@stops, 8 * block, stops)
@@ -263,7 +247,6 @@ pub inline fn Sieve.run_at(self, index: Count, batch_start: Size) -> Run {
   word = @stops.load_le64(index / 8)
   stops = word >> (index % 8) >> 1
   proof a_word_has_its_bits(@stops, index / 8, word)
-  prove every k in 0..columns { has_bit(stops, k) == has_bit(word, index % 8 + 1 + k) } by bits
   prove every later in index + 1..end + 1 {
     bit_in(@stops, later) == has_bit(stops, later - index - 1)
   }

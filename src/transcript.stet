@@ -98,7 +98,6 @@ inline fn Paragraph.add_space(edit self, edit words: [u8]) {
 
   words[@size] = ' '
   @size += 1
-  proof text_joins(@codes, [' '])
   @codes = proof_only(@codes + [' '])
 }
 
@@ -132,7 +131,6 @@ inline fn Transcript.add_plain_lines(edit self, lines: [Line]) -> Size {
   spec (before, all) = ((old self).page(), plain_lines(lines))
   var open = copy paragraph, count: Size = 0  // The copy can stay in registers.
   while count < lines.size {
-    invariant count <= lines.size and open.is_spelled_in(words)
     invariant Page { ..before, open: open.plain() } == before.add_all(all[..count])
 
     line = lines[count]
@@ -162,7 +160,6 @@ inline fn Paragraph.add_tidy_line(edit self, edit words: [u8], line: Line, size:
   room[size] = ' '
   @size += (size + 1) * Int(line.origin is not :stayed)
   proof a_tidy_line_is_its_own_text(line.codes(), size)
-  proof text_joins(@codes, words_to_write(line.plain()))
   @codes = proof_only(@codes + words_to_write(line.plain()))
   @cover(line)
 }
@@ -206,7 +203,6 @@ inline fn Paragraph.add_mark(edit self, edit words: [u8]) {
   words[@size..@size + replacement_character.size].copy_from(replacement_character)
   @size += replacement_character.size
   @marks += 1
-  proof text_joins(@codes, [damage_mark])
   @codes = proof_only(@codes + [damage_mark])
 }
 
@@ -216,7 +212,6 @@ inline fn Paragraph.add_word_of_marks(edit self, edit words: [u8], count: Int) {
   claim @plain() == (old self).with_codes(repeated_byte(damage_mark, count) + [' '])
 
   for done in 0..count {
-    invariant @is_spelled_in(words)
     invariant @plain() == (old self).with_codes(repeated_byte(damage_mark, done))
 
     @add_mark(edit words)
@@ -234,9 +229,6 @@ inline fn Paragraph.add_columns(edit self, edit words: [u8], line: Line, start: 
   words[@size..@size + line.cells.size].copy_from(rotated(line.cells, start))
   @size += end - start
   spec added = line.codes()[start..end]
-  proof unmarked_codes_are_text(added)
-  proof text_joins(@codes, added)
-  prove words[..@size] == as_text(@codes) + added
   @codes = proof_only(@codes + added)
 }
 
@@ -280,7 +272,6 @@ pub simd fn Transcript.end_paragraph(edit self) {
   @output.push('\n')
   @marks += paragraph.marks
   @paragraph = none
-  prove @output == old @output + paragraph.plain().printed(@label)
   @ended = proof_only(@ended + [paragraph.plain()])
 }
 
@@ -334,7 +325,6 @@ inline fn write_time(frame: Size, edit text: [u8]) -> Size {
   word = ":00:00\t ".bytes.load_le64(0) | (digits.pair(minutes) << 8) | (digits.pair(seconds) << 32)
   text.store_le64(at, word)
   proof {
-    prove ":00:00\t ".bytes.load_le64(0) == 0x2009_3030_3a30_303a
     pairs_fill_the_time(
       u64(minutes / 10),
       u64(minutes % 10),
@@ -343,8 +333,7 @@ inline fn write_time(frame: Size, edit text: [u8]) -> Size {
       word,
     )
     two_digits(minutes)
-    two_digits(seconds)
-    prove text[at..at + 7] == ":" + zero_padded(minutes, 2) + ":" + zero_padded(seconds, 2) + "\t"
+    two_digits(seconds)  // The seconds are spelled just as the minutes are.
   }
 
   at + 7

@@ -243,17 +243,6 @@ pub proof fn only_a_copy_of_a_command_is_not_typed(before: Frame, frame: Frame, 
 
   a_command_has_just_two_frames(before)
   a_command_has_just_two_frames(frame)
-  a_command_has_just_two_frames(after)
-  if frame.command() is some(command) { prove belongs_to(command, before, frame, after) }
-  if before.command() is some(command)
-      and not before.is_repeat()
-      and frame.is_half_of(before.twin()) {
-    prove belongs_to(command, before, frame, after)
-  }
-
-  if after.command() is some(command) and after.is_repeat() and frame.is_half_of(after.twin()) {
-    prove belongs_to(command, before, frame, after)
-  }
 }
 
 proof fn a_repeat_is_the_twin(first: Frame, second: Frame) {

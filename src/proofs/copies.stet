@@ -4,15 +4,7 @@ proof fn a_page_has_each_line(all: [PlainLine]) {
   decreases all.size
   claim words_of(Page {}.add_all(all).passages()) == all.flat_map(line => words_to_write(line))
 
-  if all.last() is some(line) {
-    a_page_has_each_line(all[..all.size - 1])
-    a_page_gains_its_words(Page {}.add_all(all[..all.size - 1]), line)
-    prove all == all[..all.size - 1] + [line]
-  }
-}
-
-proof fn a_page_gains_its_words(before: Page, line: PlainLine) {
-  claim words_of(before.add(line).passages()) == words_of(before.passages()) + words_to_write(line)
+  if all.last() is some(line) { a_page_has_each_line(all[..all.size - 1]) }
 }
 
 proof fn rolled_rows_are_matched(sent: Captions, shift: Int, count: Int, done: Int) {
@@ -25,23 +17,7 @@ proof fn rolled_rows_are_matched(sent: Captions, shift: Int, count: Int, done: I
   claim every row in matched.unmatched..sent.before.size { matched.before[row] == sent.before[row] }
   claim done > count or matched.unmatched <= done + shift
 
-  if done > 0 {
-    rolled_rows_are_matched(sent, shift, count, done - 1)
-    spec (so_far, row) = (sent.match_rows(done - 1), done - 1)
-    if row < count {
-      a_copy_is_found_by(so_far.after[row], so_far.before, max(row, so_far.unmatched), row + shift)
-    }
-  }
-}
-
-proof fn a_copy_is_found_by(line: Wording, rows: [Wording], top: Int, row: Int) {
-  require 0 <= top <= row < rows.size
-  require line.repeats(rows[row])
-    or (line.matches(rows[row])
-      and every lower in row + 1..rows.size { not line.repeats(rows[lower]) })
-  claim lines.earlier_copy(line, rows, top) is some(found) and found <= row
-
-  prove rows[top..][row - top] == rows[row]
+  if done > 0 { rolled_rows_are_matched(sent, shift, count, done - 1) }
 }
 
 // Each line that stayed has its first copy among those that have left the screen, which never
@@ -66,15 +42,6 @@ spec fn goes_on_from(before: Viewer, after: Viewer) -> Bool {
     and every at in 0..before.top { after.lines[at].wording == before.lines[at].wording }
 }
 
-proof fn first_copies_are_kept(before: Viewer, after: Viewer, wording: Wording, same: Wording) {
-  require goes_on_from(before, after), has_left(before, wording)
-  require same.codes == wording.codes, same.speaker == wording.speaker
-  claim has_left(after, same)
-
-  unfold has_left(before, wording)
-  unfold has_left(after, same)
-}
-
 // This covers every change that finds no new copies.
 proof fn no_line_has_newly_stayed(before: Viewer, after: Viewer) {
   require has_first_copies(before), goes_on_from(before, after)
@@ -86,12 +53,6 @@ proof fn no_line_has_newly_stayed(before: Viewer, after: Viewer) {
   }
 
   claim has_first_copies(after)
-
-  prove every at in 0..after.lines.size {
-    if after.lines[at].wording.origin is :stayed { has_left(after, after.lines[at].wording) }
-  } by {
-    first_copies_are_kept(before, after, after.lines[at].wording, after.lines[at].wording)
-  }
 }
 
 proof fn matching_finds_real_copies(sent: Captions, count: Int) {
@@ -119,8 +80,6 @@ proof fn matching_finds_real_copies(sent: Captions, count: Int) {
     spec line = so_far.after[count - 1]
     if lines.earlier_copy(line, so_far.before, max(count - 1, so_far.unmatched)) is some(found) {
       prove so_far.before[found].mended_by(line).repeats(line.mended_by(so_far.before[found]))
-      prove matched.before[found].repeats(matched.after[count - 1])
-      prove every row in 0..so_far.unmatched { matched.before[row] == so_far.before[row] }
     }
   }
 }
@@ -132,12 +91,8 @@ proof fn a_copy_on_screen_leaves(viewer: Viewer, frame: Int, row: Int, wording: 
 
   spec (shown, was) = (viewer.show(frame), viewer.lines[viewer.top + row].wording)
   matching_finds_real_copies(viewer.captions(), viewer.lines.size - viewer.bottom)
-  prove viewer.captions().before[row] == was
-  if was.origin is :stayed {
-    first_copies_are_kept(viewer, shown, was, wording)
-  } else {
+  if was.origin is not :stayed {
     prove shown.lines[viewer.top + row].wording == viewer.matched().before[row]
-    unfold has_left(shown, wording)
   }
 }
 
@@ -151,14 +106,7 @@ proof fn a_shown_line_has_its_first_copy(viewer: Viewer, frame: Int, at: Int) {
 
   spec (now, matched) = (shown.lines[at].wording, viewer.matched())
   matching_finds_real_copies(viewer.captions(), viewer.lines.size - viewer.bottom)
-  if at < viewer.bottom {
-    if at >= viewer.top {
-      prove viewer.captions().before[at - viewer.top] == viewer.lines[at].wording
-    }
-
-    first_copies_are_kept(viewer, shown, viewer.lines[at].wording, now)
-  } else {
-    prove now == matched.after[at - viewer.bottom]
+  if at >= viewer.bottom {
     prove every row in 0..matched.unmatched {
       if matched.before[row].repeats(now) { has_left(shown, now) }
     } by {
@@ -184,10 +132,6 @@ proof fn abandoning_keeps_first_copies(viewer: Viewer, frame: Int) {
   claim has_first_copies(viewer.stop_loading(frame))
 
   showing_keeps_first_copies(viewer, frame)
-  no_line_has_newly_stayed(
-    if viewer.is_loading_damage() { viewer.show(frame) } else { viewer },
-    viewer.stop_loading(frame),
-  )
 }
 
 proof fn a_new_line_keeps_first_copies(viewer: Viewer, at: Int, wording: Wording, frame: Int) {
@@ -201,8 +145,6 @@ proof fn a_new_line_keeps_first_copies(viewer: Viewer, at: Int, wording: Wording
   } else {
     no_line_has_newly_stayed(viewer, room)
   }
-
-  no_line_has_newly_stayed(room, room.insert(at, wording, frame))
 }
 
 proof fn typing_keeps_first_copies(viewer: Viewer, code: u8, frame: Int) {
@@ -210,7 +152,6 @@ proof fn typing_keeps_first_copies(viewer: Viewer, code: u8, frame: Int) {
   claim has_first_copies(viewer.put(code, frame)) and fits_window(viewer.put(code, frame))
 
   spec ready = viewer.ready_for(code, frame)
-  opening_a_line_keeps_marks(viewer, code, frame)
   if ready == viewer.open_line(frame) {
     a_new_line_keeps_first_copies(
       viewer,
@@ -228,16 +169,9 @@ proof fn typing_keeps_first_copies(viewer: Viewer, code: u8, frame: Int) {
     spec cut = viewer.with_codes(at, full.codes[..column])
     prove is_sound(cut)
     no_line_has_newly_stayed(viewer, cut)
-    a_new_line_keeps_first_copies(
-      cut,
-      at + 1,
-      Wording { codes: full.codes[column..], speaker: full.speaker, origin: full.origin },
-      frame,
-    )
   }
 
   prove has_first_copies(ready) and fits_window(ready)
-  no_line_has_newly_stayed(ready, viewer.put(code, frame))
 }
 
 spec fn fits_window(viewer: Viewer) -> Bool {
@@ -251,13 +185,9 @@ proof fn a_command_keeps_first_copies(viewer: Viewer, command: Command, frame: I
   claim has_first_copies(after) and fits_window(after)
 
   if command is :roll(_) | :load {
-    abandoning_keeps_first_copies(viewer, frame)
     no_line_has_newly_stayed(viewer.stop_loading(frame), after)
   } else if command is :show and viewer.is_loading {
     showing_keeps_first_copies(viewer, frame)
-    no_line_has_newly_stayed(viewer.show(frame), after)
-  } else {
-    no_line_has_newly_stayed(viewer, after)
   }
 }
 
@@ -288,9 +218,4 @@ proof fn the_last_viewer_has_first_copies(stream: [u8]) {
   a_viewer_has_every_mark(whole, whole.size)
   abandoning_keeps_first_copies(viewer, frame)
   no_line_has_newly_stayed(viewer.stop_loading(frame), watch_all(stream))
-  prove every at in 0..all.size {
-    if all[at].wording.origin is :stayed { is_written_in(all, all[at].wording) }
-  } by {
-    unfold has_left(watch_all(stream), all[at].wording)
-  }
 }

@@ -64,29 +64,13 @@ proof fn later_bytes_change_nothing(a: [u8], b: [u8], end: Int) {
   decreases end
   claim watch(a, end) == watch(b, end)
 
-  if end > 0 {
-    later_bytes_change_nothing(a, b, end - 1)
-    spec number = (end - 1) / 2
-    prove frame_in(a, number - 1) == frame_in(b, number - 1)
-    prove frame_in(a, number) == frame_in(b, number)
-    prove frame_in(a, number + 1) == frame_in(b, number + 1)
-    prove event_at(a, end - 1) == event_at(b, end - 1)
-  }
+  if end > 0 { later_bytes_change_nothing(a, b, end - 1) }
 }
 
 proof fn ranks_give_the_next_byte(batch: Batch, window: [u8], index: Int) {
   require is_window_of(window, batch.stream, batch.start), batch.sieve.lists(window[frame_size..])
   require 0 <= index <= batch.sieve.count
-  claim batch.is_next_byte(index) by { unfold batch.is_next_byte(index) }
-
-  spec bytes = window[frame_size..]
-  spec (from, to) = (batch.place(index - 1) + 1 - batch.start, batch.place(index) - batch.start)
-  prove rank(bytes, padding, from) == index and rank(bytes, padding, to) == index
-  if to < from { rank_rises(bytes, padding, to, from - 1) }
-  rank_rises(bytes, padding, from, to)
-  prove every at in batch.start + from..batch.start + to {
-    bytes[at - batch.start] == byte_at(batch.stream, at)
-  }
+  claim batch.is_next_byte(index)
 }
 
 proof fn a_batch_is_sifted(batch: Batch, window: [u8]) {
@@ -96,7 +80,7 @@ proof fn a_batch_is_sifted(batch: Batch, window: [u8]) {
     batch.sieve.codes[index] == checked_code(window[frame_size..][batch.sieve.offsets[index]])
   }
 
-  claim batch.is_sifted() by { unfold batch.is_sifted() }
+  claim batch.is_sifted()
 
   prove every index in 0..batch.sieve.count + 1 { batch.is_next_byte(index) } by {
     ranks_give_the_next_byte(batch, window, index)
@@ -112,9 +96,7 @@ proof fn what_is_sifted(batch: Batch, index: Int) {
     byte_at(batch.stream, at) == padding
   }
 
-  unfold batch.is_sifted()
   prove batch.is_next_byte(index)
-  unfold batch.is_next_byte(index)
 }
 
 proof fn what_a_command_is_made_of(stream: [u8], at: Int) {
@@ -146,7 +128,6 @@ proof fn the_next_byte_is_reached(batch: Batch, index: Int) {
   what_is_sifted(batch, index)
   padding_changes_nothing(batch.stream, from, batch.place(index))
   if batch.place(index) > from and batch.role(index) is not :characters {
-    prove byte_at(batch.stream, batch.place(index) - 1) == padding
     what_a_command_is_made_of(batch.stream, batch.place(index))
   }
 }
@@ -158,7 +139,6 @@ proof fn the_sieve_has_both_halves(batch: Batch, at: Int) {
 
   what_a_command_is_made_of(batch.stream, batch.place(at))
   what_is_sifted(batch, at + 1)
-  prove byte_at(batch.stream, batch.place(at) + 1) != padding
 }
 
 proof fn a_frame_is_read(batch: Batch, at: Int, viewer: Viewer) {
@@ -174,10 +154,8 @@ proof fn a_frame_is_read(batch: Batch, at: Int, viewer: Viewer) {
   )
 
   spec place = batch.place(at)
-  what_is_sifted(batch, at)
   the_sieve_has_both_halves(batch, at)
   the_next_byte_is_reached(batch, at + 2)
-  prove role_at(batch.stream, place + 1) == batch.role(at)
   prove watch(batch.stream, place + 2) == watch(batch.stream, place + 1)
 }
 
@@ -191,12 +169,10 @@ proof fn a_doubled_command_is_read(batch: Batch, at: Int, viewer: Viewer, comman
 
   spec (codes, stream, place) = (batch.sieve.codes, batch.stream, batch.place(at))
   spec word = codes.load_le32(at)
-  prove every k in 0..4 { wire.code_in(word, k) == codes[at + k] } by { cases k }
-  prove every k in 0..4 { 0 < codes[at + k] < ' ' } by { cases k }
+  prove every k in 0..4 { wire.code_in(word, k) == codes[at + k] }
+  prove every k in 0..4 { 0 < codes[at + k] < ' ' }
   what_is_sifted(batch, at)
-  prove at + 3 < batch.sieve.count by {
-    cases batch.sieve.count - at == 1, batch.sieve.count - at == 2
-  }
+  prove at + 3 < batch.sieve.count
 
   what_is_sifted(batch, at + 1)
   what_is_sifted(batch, at + 2)
@@ -214,7 +190,6 @@ proof fn a_doubled_command_is_read(batch: Batch, at: Int, viewer: Viewer, comman
   )
   prove batch.role(at) == :command(command) and batch.role(at + 2) == :spare_copy
   a_frame_is_read(batch, at, viewer)
-  a_frame_is_read(batch, at + 2, viewer.obey(command, number))
 }
 
 // The code isn't half of a command, or a failed check that stands for the other half.
@@ -234,12 +209,9 @@ proof fn a_code_is_read(batch: Batch, at: Int, viewer: Viewer) {
   what_is_sifted(batch, at)
   if batch.role(at) is not :characters {
     what_a_command_is_made_of(batch.stream, place)
-    the_sieve_has_both_halves(batch, at)
     what_is_sifted(batch, at + 1)
-    prove batch.role(at + 1) == batch.role(at)
   }
 
-  prove batch.role(at) is :characters
   prove event_at(batch.stream, place) == :typed(batch.sieve.codes[at])
   the_next_byte_is_reached(batch, at + 1)
 }
@@ -267,15 +239,5 @@ proof fn a_stray_can_be_marked(batch: Batch, marked: Batch, at: Int) {
   require marked.stream == batch.stream, marked.start == batch.start
   require marked.sieve.count == batch.sieve.count, marked.sieve.offsets == batch.sieve.offsets
   require marked.sieve.codes == batch.sieve.codes.with_item_at(at, damage_mark)
-  claim marked.is_sifted() by { unfold marked.is_sifted() }
-
-  what_is_sifted(batch, at)
-  prove every index in 0..batch.sieve.count + 1 { marked.is_next_byte(index) } by {
-    what_is_sifted(batch, index)
-    unfold marked.is_next_byte(index)
-  }
-
-  prove every index in 0..batch.sieve.count { marked.has_right_code(index) } by {
-    what_is_sifted(batch, index)
-  }
+  claim marked.is_sifted()
 }

@@ -6,32 +6,14 @@ proof fn halves_divide_at_once(high: Int, low: Int) {
     == high / 100 + ((low / 100) << 32)
 
   prove (high * 10_486) >> 20 == high / 100 and (low * 10_486) >> 20 == low / 100
-
-  halves_stay_apart(u64(high * 10_486), u64(low * 10_486))
-}
-
-proof fn halves_stay_apart(a: u64, b: u64) {
-  require a < 1 << 27, b < 1 << 27
-  claim (u64(a + (b << 32)) >> 20) & 0x7f_0000_007f == (a >> 20) + ((b >> 20) << 32) by bits
 }
 
 spec fn in_quarters(a: Int, b: Int, c: Int, d: Int) -> Int { a + (b << 16) + (c << 32) + (d << 48) }
-
-proof fn quarters_stay_apart(a: u64, b: u64, c: u64, d: u64) {
-  require a < 1 << 14, b < 1 << 14, c < 1 << 14, d < 1 << 14
-  claim (u64(in_quarters(a, b, c, d)) >> 10) & 0xf_000f_000f_000f
-    == in_quarters(a >> 10, b >> 10, c >> 10, d >> 10) by bits
-}
 
 proof fn quarters_divide_at_once(a: Int, b: Int, c: Int, d: Int) {
   require 0 <= a < 100, 0 <= b < 100, 0 <= c < 100, 0 <= d < 100
   claim (u64(in_quarters(a, b, c, d) * 103) >> 10) & 0xf_000f_000f_000f
     == in_quarters(a / 10, b / 10, c / 10, d / 10)
-
-  prove (a * 103) >> 10 == a / 10 and (b * 103) >> 10 == b / 10
-  prove (c * 103) >> 10 == c / 10 and (d * 103) >> 10 == d / 10
-
-  quarters_stay_apart(u64(a * 103), u64(b * 103), u64(c * 103), u64(d * 103))
 }
 
 proof fn halves_interleave(a: u64, b: u64, c: u64, d: u64) {

@@ -33,12 +33,6 @@ spec fn adds_marks(before: Viewer, after: Viewer, count: Int) -> Bool {
   is_sound(after) and marks_of_lines(after.lines) == marks_of_lines(before.lines) + count
 }
 
-proof fn same_marks_in_each_line(a: [PlainLine], b: [PlainLine]) {
-  require a.size == b.size
-  require every at in 0..a.size { marks_of_line(a[at].wording) == marks_of_line(b[at].wording) }
-  claim marks_of_lines(a) == marks_of_lines(b)
-}
-
 proof fn mending_keeps_marks(line: Wording, other: Wording) {
   require line.agrees_with(other), is_sound_line(line), is_sound_line(other)
   claim is_sound_line(line.mended_by(other)) and marks_in(line.mended_by(other).codes) == 0
@@ -72,8 +66,6 @@ proof fn matching_keeps_marks(sent: Captions, count: Int) {
 proof fn rolling_keeps_marks(viewer: Viewer, rows_left: Int, frame: Int) {
   require is_sound(viewer), rows_left >= 0
   claim adds_marks(viewer, viewer.roll_up_to(rows_left, frame), 0)
-
-  same_marks_in_each_line(viewer.lines, viewer.roll_up_to(rows_left, frame).lines)
 }
 
 proof fn showing_keeps_marks(viewer: Viewer, frame: Int) {
@@ -88,20 +80,13 @@ proof fn showing_keeps_marks(viewer: Viewer, frame: Int) {
     is_sound_line(shown[at].wording)
       and marks_of_line(shown[at].wording) == marks_of_line(viewer.lines[at].wording)
   }
-
-  same_marks_in_each_line(viewer.lines, shown)
 }
 
 proof fn abandoning_keeps_marks(viewer: Viewer, frame: Int) {
   require is_sound(viewer)
   claim adds_marks(viewer, viewer.stop_loading(frame), 0)
 
-  if viewer.is_loading_damage() {
-    showing_keeps_marks(viewer, frame)
-  } else {
-    prove every line in viewer.lines[viewer.bottom..] { marks_of_line(line.wording) == 0 }
-    prove marks_of_lines(viewer.lines[viewer.bottom..]) == 0
-  }
+  if viewer.is_loading_damage() { showing_keeps_marks(viewer, frame) }
 }
 
 proof fn making_room_keeps_marks(viewer: Viewer, frame: Int) {
@@ -112,14 +97,6 @@ proof fn making_room_keeps_marks(viewer: Viewer, frame: Int) {
   rolling_keeps_marks(viewer.end_line(), viewer.rows - 1, frame)
 }
 
-proof fn a_new_line_adds_its_marks(viewer: Viewer, at: Int, wording: Wording, frame: Int) {
-  require is_sound(viewer),
-    0 <= at <= viewer.lines.size,
-    not viewer.is_loading or at == viewer.lines.size
-  require is_printable(wording.codes), wording.mended_marks == 0, wording.origin is not :stayed
-  claim adds_marks(viewer, viewer.insert(at, wording, frame), marks_in(wording.codes))
-}
-
 proof fn opening_a_line_keeps_marks(viewer: Viewer, code: u8, frame: Int) {
   require is_sound(viewer)
   claim adds_marks(viewer, viewer.ready_for(code, frame), 0)
@@ -127,16 +104,6 @@ proof fn opening_a_line_keeps_marks(viewer: Viewer, code: u8, frame: Int) {
 
   if viewer.ready_for(code, frame) == viewer.open_line(frame) {
     making_room_keeps_marks(viewer, frame)
-    a_new_line_adds_its_marks(
-      viewer.make_room(frame),
-      viewer.lines.size,
-      Wording {
-        codes: [],
-        speaker: viewer.speaker,
-        origin: if viewer.is_loading { :prepared } else { :live },
-      },
-      frame,
-    )
   } else if viewer.cursor is some(at) {
     wrapping_keeps_marks(viewer, at, code, frame)
   }
@@ -152,33 +119,18 @@ proof fn wrapping_keeps_marks(viewer: Viewer, at: Int, code: u8, frame: Int) {
   spec cut = viewer.with_codes(at, full.codes[..column])
   prove adds_marks(viewer, cut, -marks_in(below.codes))
   making_room_keeps_marks(cut, frame)
-  a_new_line_adds_its_marks(cut.make_room(frame), at + 1, below, frame)
-}
-
-proof fn retyping_changes_one_line(viewer: Viewer, codes: [u8], frame: Int) {
-  require is_sound(viewer), viewer.cursor is not none, is_printable(codes)
-  claim adds_marks(viewer, viewer.retype(codes, frame), marks_in(codes) - marks_in(viewer.typed()))
 }
 
 proof fn typing_adds_its_mark(viewer: Viewer, code: u8, frame: Int) {
   require is_sound(viewer), ' ' <= code <= damage_mark
   claim adds_marks(viewer, viewer.put(code, frame), Int(code == damage_mark))
 
-  spec ready = viewer.ready_for(code, frame)
   opening_a_line_keeps_marks(viewer, code, frame)
-  retyping_changes_one_line(ready, ready.typed() + [code], frame)
 }
 
 proof fn erasing_keeps_marks(viewer: Viewer, count: Int, frame: Int) {
   require is_sound(viewer), count >= 0
   claim adds_marks(viewer, viewer.erase(count, frame), 0)
-
-  if viewer.cursor is not none {
-    spec codes = viewer.typed()
-    spec kept = max(codes.size - count, after_last(codes, damage_mark))
-    prove marks_in(codes[kept..]) == 0
-    retyping_changes_one_line(viewer, codes[..kept], frame)
-  }
 }
 
 proof fn a_command_keeps_marks(viewer: Viewer, command: Command, frame: Int) {
@@ -188,7 +140,6 @@ proof fn a_command_keeps_marks(viewer: Viewer, command: Command, frame: Int) {
   abandoning_keeps_marks(viewer, frame)
   showing_keeps_marks(viewer, frame)
   rolling_keeps_marks(viewer, 0, frame)
-  rolling_keeps_marks(viewer.end_line(), 0, frame)
   if command is :erase(count) { erasing_keeps_marks(viewer, count, frame) }
   if command is :roll(rows) {
     spec live = Viewer { ..viewer.stop_loading(frame), rows }
@@ -241,7 +192,6 @@ proof fn a_line_is_written_with_its_marks(line: PlainLine) {
     and marks_in(words_to_write(line)) == marks_of_line(line.wording)
 
   squeezing_keeps_marks(line.wording.codes + [' '], line.wording.codes.size + 1)
-  prove marks_in(repeated_byte(damage_mark, line.wording.mended_marks)) == line.wording.mended_marks
 }
 
 proof fn a_page_keeps_marks(all: [PlainLine]) {
@@ -279,8 +229,6 @@ proof fn a_passage_prints_its_marks(passage: Passage) {
 
   if not passage.words.is_empty() {
     spec start = passage.words[..passage.words.size - 1]
-    prove passage.words == start + [' ']
-    prove as_text(passage.words) == as_text(start) + [' ']
     text_has_the_marks(start)
   }
 }

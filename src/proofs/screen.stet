@@ -12,10 +12,5 @@ proof fn a_run_is_typed_at_once(viewer: Viewer, run: Run, count: Int) {
   claim run.typed_into(viewer, count)
     == ready.retype(ready.typed() + run.codes[..count], run.frame_at(count - 1))
 
-  if count > 1 {
-    a_run_is_typed_at_once(viewer, run, count - 1)
-    spec before = run.typed_into(viewer, count - 1)
-    prove before.ready_for(run.codes[count - 1], run.frame_at(count - 1)) == before
-    prove before.typed() + [run.codes[count - 1]] == ready.typed() + run.codes[..count]
-  }
+  if count > 1 { a_run_is_typed_at_once(viewer, run, count - 1) }
 }

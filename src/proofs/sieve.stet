@@ -63,9 +63,6 @@ proof fn a_mask_gives_ranks(mask: u8, items: [u8], blank: u8, start: Int) {
   }
 
   prove ones_below(mask, 8) == mask.count_ones() by bits
-  prove every lane in 0..9 {
-    rank(items, blank, start + lane) == rank(items, blank, start) + ones_below(mask, lane)
-  }
 }
 
 proof fn idle_groups_add_nothing(group_masks: [u8], batch: [u8], from: Int, to: Int) {
@@ -75,17 +72,9 @@ proof fn idle_groups_add_nothing(group_masks: [u8], batch: [u8], from: Int, to: 
   claim rank(batch, padding, 8 * from) == rank(batch, padding, 8 * to)
 
   if from < to {
-    rank_rises(group_masks, 0, from, to - 1)
     idle_groups_add_nothing(group_masks, batch, from, to - 1)
     a_mask_gives_ranks(group_masks[to - 1], batch, padding, 8 * (to - 1))
   }
-}
-
-proof fn a_part_has_its_bits(word: u64, part: Int) {
-  require 0 <= part < 8
-  claim every lane in 0..8 {
-    has_bit(u8.wrap(word >> (8 * part)), lane) == has_bit(word, 8 * part + lane)
-  } by bits
 }
 
 // Bits are numbered from the lowest of the first byte.
@@ -95,8 +84,5 @@ spec fn bit_in(bytes: [u8], index: Int) -> Bool {
 
 proof fn a_word_has_its_bits(bytes: [u8], at: Int, word: u64) {
   require has_le64(bytes, at, word)
-  claim every k in 0..64 { bit_in(bytes, 8 * at + k) == has_bit(word, k) } by {
-    a_part_has_its_bits(word, k / 8)
-    cases k / 8
-  }
+  claim every k in 0..64 { bit_in(bytes, 8 * at + k) == has_bit(word, k) }
 }

@@ -1,7 +1,5 @@
 part of transcript
 
-proof fn text_joins(a: [u8], b: [u8]) { claim as_text(a + b) == as_text(a) + as_text(b) }
-
 proof fn unmarked_codes_are_text(codes: [u8]) {
   require every code in codes { code != damage_mark }
   claim as_text(codes) == codes and marks_in(codes) == 0
@@ -16,20 +14,11 @@ proof fn tidy_columns_are_copied(codes: [u8], start: Int, end: Int) {
   if start < end { tidy_columns_are_copied(codes, start, end - 1) }
 }
 
-proof fn later_codes_are_ignored(codes: [u8], later: [u8], end: Int) {
-  require 0 <= end <= codes.size
-  decreases end
-  claim squeezed(codes + later, end) == squeezed(codes, end)
-
-  if end > 0 { later_codes_are_ignored(codes, later, end - 1) }
-}
-
 proof fn trailing_spaces_become_one(codes: [u8], size: Int) {
   require is_trimmed_size(codes, size)
   claim words_in(codes) == if size == 0 { [] } else { squeezed(codes, size) + [' '] }
 
   spec spaced = codes + [' ']
-  later_codes_are_ignored(codes, [' '], size)
   prove every end in size + 1..spaced.size + 1 {
     squeezed(spaced, end) == squeezed(spaced, size + 1)
   }
@@ -51,7 +40,6 @@ pub proof fn lines_can_come_in_parts(page: Page, first: [PlainLine], second: [Pl
 
   if second.size > 0 {
     lines_can_come_in_parts(page, first, second[..second.size - 1])
-    prove (first + second)[..first.size + second.size - 1] == first + second[..second.size - 1]
   }
 }
 
