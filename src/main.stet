@@ -138,7 +138,10 @@ fn transcribe_files(options: Options) {
   }
 
   // A turn only ends once its outcome has been printed.
-  claim before Turns.end_turn(exit_code, _) { last print_outcome returned exit_code }
+  claim before Turns.end_turn(exit_code, _) {
+    last print_outcome returned exit_code
+      and print_outcome.calls.size == Turns.end_turn.calls.size + 1
+  }
 
   var scratch = List<u8>()
   while turns.next_file() is some((number, buffer)) {
