@@ -145,7 +145,9 @@ inline fn Transcript.add_plain_lines(edit self, lines: [Line]) -> Size {
     count += 1
   }
 
-  paragraph = open
+  // Storing the whole copy would tie up registers for the fields that haven't changed.
+  (paragraph.first_frame, paragraph.last_frame) = (open.first_frame, open.last_frame)
+  (paragraph.size, paragraph.codes) = (open.size, open.codes)
   count
 }
 
