@@ -158,6 +158,16 @@ test "a later copy's marks have that copy's speaker and frames" {
   ]
 }
 
+test "a line that stays doesn't lengthen another speaker's paragraph" {
+  question: List<Step> = [:do(:load), :do(:speaker(1)), :text("Why?")]
+  answer: List<Step> = [:do(:speaker(2)), :text("Rain."), :do(:show)]
+
+  // The answer leaves at frame 9, and comes back ten seconds later.
+  alone = question + [:do(:show), :wait(294)]
+  expect paragraphs(question + answer + alone + question + answer + [:do(:clear)])
+    == ["00:00:00|5-9|>> S1|ok|Why?", "00:00:00|5-9|>> S2|ok|Rain.", "00:00:10|309-310|S2|ok|Rain."]
+}
+
 test "a caption that was never shown is dropped, unless it's damaged" {
   next = each(shown("b"), [:do(:roll(2)), :text("b")])
   expect words(loaded("a") + next) == "b"
