@@ -13,6 +13,7 @@
 6. Matching the copies of a line loses no mark and no good character.
 7. Allowing for damage never changes the transcript of a stream that has none: undamaged copies match only if they're the same.
 8. Transcripts and messages come in the order that the files were given, on any number of cores.
+9. A paragraph's frames come only from its own speaker's lines.
 
 ## Other rules
 - A byte that fails its check may have been a character, so it's marked even in the middle of padding.

@@ -1,6 +1,6 @@
 // What's true of the model's transcript of every stream, and so of the decoder's. The numbers are
 // those of the rules in NOTES.md.
-part proofs/copies, proofs/marks
+part proofs/copies, proofs/frames, proofs/marks
 
 import ./model/lines { Captions, PlainLine, Wording, marks_in }
 import ./model/page { Page, Passage, as_text, marks_of, squeezed, words_to_write }
@@ -61,6 +61,24 @@ pub proof fn a_line_that_stayed_is_not_missing(stream: [u8]) {
   }
 
   the_last_viewer_has_first_copies(stream)
+}
+
+spec fn is_timed_by_its_speaker(passage: Passage, all: [PlainLine]) -> Bool {
+  (any line in all {
+    line.wording.speaker == passage.speaker and line.first_frame == passage.first_frame
+  })
+    and any line in all {
+      line.wording.speaker == passage.speaker and line.last_frame == passage.last_frame
+    }
+}
+
+// Rule 9. A paragraph begins when a line of its own speaker does, and ends when one does.
+pub proof fn nobody_is_given_another_speakers_frames(stream: [u8]) {
+  claim every passage in transcript_of(stream) {
+    is_timed_by_its_speaker(passage, watch_all(stream).lines)
+  }
+
+  a_page_keeps_frames_apart(watch_all(stream).lines, watch_all(stream).lines.size)
 }
 
 // Rule 3. If one copy of a command is whole, and the other is whole or fails a check, the command
