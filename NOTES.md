@@ -2,7 +2,7 @@
 
 ## Open questions
 - After 30 seconds, a speech is divided where a line ends a sentence. Does a line still end one when its first copy's marks follow it, as in `It rained. �`? It's taken not to, just as when those marks are a later copy's.
-- If one speaker's prepared line stays on screen for several of the next speaker's captions, should the first speaker's paragraph last until that line leaves? It's taken not to. A later copy only lengthens the paragraph that's open when its turn comes, which by then is the next speaker's.
+- If one speaker's prepared line stays on screen for several of the next speaker's captions, should the first speaker's paragraph last until that line leaves? It's taken not to. A later copy only lengthens the latest paragraph, and only if that has the same speaker.
 
 ## Rules that must always hold
 1. A line that stays on screen while others roll appears once in the transcript, even with a little damage in its copies.

@@ -208,7 +208,9 @@ fn paragraphs_of(rows: [Row]) -> List<Row> {
   for row in rows.map(with_marks).filter(row => row.text.any(character => character != ' ')) {
     if edit paragraphs.last() is some(open) and (row.stayed or continues(open, row)) {
       if not row.stayed { open.text = concat([open.text, " ", row.text]) }
-      (open.from, open.to) = (min(open.from, row.from), max(open.to, row.to))
+      if row.speaker == open.speaker {
+        (open.from, open.to) = (min(open.from, row.from), max(open.to, row.to))
+      }
     } else {
       paragraphs.push(row)
     }

@@ -176,6 +176,7 @@ inline fn Transcript.add_line(edit self, line: Line) {
   if has_new_text or has_mended_marks { @make_room_for(line) }
 
   edit paragraph = @paragraph else panic("a line that stayed was written before")
+  if paragraph.speaker != line.speaker { return }  // It stayed while someone else spoke.
   paragraph.cover(line)
   if paragraph.size + max_line_bytes > @words.size { @words.grow_by(4 * max_line_bytes, 0) }
   if has_new_text { paragraph.spell_out(edit @words, line) }

@@ -75,11 +75,13 @@ pub spec fn Page.open_for(self, line: PlainLine) -> Page {
   }
 }
 
-// A line that stayed, and has no marks, only makes the open paragraph last longer.
+// A line that stayed, and has no marks, only makes the open paragraph last longer, if that's its
+// speaker's.
 pub spec fn Page.add(self, line: PlainLine) -> Page {
   if words_in(line.wording.codes).is_empty() and line.wording.mended_marks <= 0 { return self }
   page = if words_to_write(line).is_empty() { self } else { @open_for(line) }
-  if page.open is some(open) { Page { ..page, open: open.add(line) } } else { page }
+  open = page.open else return page
+  if open.speaker == line.wording.speaker { Page { ..page, open: open.add(line) } } else { page }
 }
 
 pub spec fn Page.add_all(self, lines: [PlainLine]) -> Page {
