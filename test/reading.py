@@ -107,8 +107,21 @@ def pipes_are_only_read_in_their_turn():
     assert (output.decode(), messages, program.returncode) == ("".join(rows), b"", 0)
 
 
+def a_pipe_that_is_named_twice_gives_two_streams():
+    os.mkfifo("deck")
+    program = start(["deck", "deck"])
+    for word in ["aa", "bb"]:
+        time.sleep(0.3)  # The other core has time to open the pipe, or to find it empty.
+        assert program.poll() is None, f"it didn't wait for {word}"
+        save("deck", spoken(word))
+        assert program.stdout.readline().decode() == f"deck\t00:00:00\t0-0\t-\tok\t{word}\n"
+
+    assert program.communicate(timeout=60) == (b"", b"") and program.returncode == 0
+
+
 save("next", spoken("next"))
 a_file_that_is_cut_short_keeps_its_start()
 if sys.platform == "linux":
     a_connection_that_is_reset_keeps_what_came()
     pipes_are_only_read_in_their_turn()
+    a_pipe_that_is_named_twice_gives_two_streams()
