@@ -107,6 +107,23 @@ fn transcribe(
       }
   }
 
+  // Ahead of its turn, a name is only opened if it was found to be an ordinary file, or missing.
+  claim before io.open(path) {
+    (turns.wait_for_turn(number) returned _) or any io.stat(name) returned found {
+      identical(name, path) and (found?.kind else :file) is :file
+    }
+  }
+
+  claim never uses files except [
+    io.stat,
+    io.open,
+    io.File.stat,
+    io.File.read_at,
+    io.File.read_with,
+    io.File.into_reader,
+    io.Reader.fill,
+  ]
+
   var decoder = Decoder(options.label(number), buffer), failure: io.Error? = none
   feed(edit decoder, options.path(number), number, edit scratch) catch io.Error(e) { failure = e }
   var transcript = decoder.finish()
