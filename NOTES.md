@@ -18,6 +18,6 @@
 ## Other rules
 - A byte that fails its check may have been a character, so it's marked even in the middle of padding.
 - A file that can't be read to its end still gets the transcript of the part that was read.
-- A file may be opened and read before those ahead of it have been printed. Standard input, a pipe or a device is only read in its turn.
+- A file may be opened and read before those ahead of it have been printed. Standard input, a pipe or a device is only opened and read in its turn, as by `cat`.
 - If one speaker says the same line in two prepared captions, with no clear between them, it's taken to have stayed, and is written once.
 - If matching shows that a line was all spaces, only its marks are written.

@@ -81,7 +81,11 @@ fn read_short_file(file: io.File, size: Int, edit contents: List<u8>) -> Bool {
 }
 
 fn feed(edit decoder: Decoder, path: Path?, number: Size, edit scratch: List<u8>) {
-  file = io.open(path else return feed_live(edit decoder, io.stdin(), number))
+  named = path else return feed_live(edit decoder, io.stdin(), number)
+
+  // Just opening a pipe or a device can disturb an earlier file that's read from the same one.
+  if io.stat(named) is some(found) and found.kind is not :file { turns.wait_for_turn(number) }
+  file = io.open(named)
   stat = file.stat()
   if stat.kind is not :file { return feed_live(edit decoder, file.into_reader(), number) }
   if read_short_file(file, stat.size, edit scratch) { return decoder.add(scratch) }

@@ -87,7 +87,8 @@ def pipes_are_only_read_in_their_turn():
     stdin, feeder = os.pipe()
     program = start(names, stdin=stdin)
     os.close(stdin)
-    pipes = [os.open("one", os.O_WRONLY), os.open("two", os.O_WRONLY), feeder]
+    # Opening a pipe for reading too doesn't wait for the program to open it.
+    pipes = [os.open("one", os.O_WRONLY), os.open("two", os.O_RDWR), feeder]
     for pipe, word in zip(pipes, words):
         os.write(pipe, spoken(word))
 
