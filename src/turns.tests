@@ -1,4 +1,5 @@
 import cores
+import sim
 
 port type Page { bytes: List<u8> = [] }
 
@@ -50,4 +51,37 @@ test "outcomes are released in order, in whatever order they're handed in" (keys
 
   expect printed == List.filled_by(keys.size, number => number)
   expect order.has_room()
+}
+
+// Deals a file, and gives it a transcript of this size.
+fn Order.transcribe_next(edit self, size: Size) -> Outcome {
+  var dealt = @deal() else panic("there are files left")
+  dealt.1.grow_to(size, 0)
+  Outcome { number: dealt.0, paragraphs: take dealt.1, marks: 0, failure: none }
+}
+
+fn Order.finish(edit self, take outcome: Outcome) {
+  var next = @hand_in(outcome)
+  while next.take() is some(ready) { next = @end_turn(0, take ready.paragraphs) }
+}
+
+// A list doesn't tell its capacity, so this fills each one until it has to grow.
+fn Order.spare_bytes(edit self) -> Int {
+  var total = 0
+  for edit buffer in @spare_buffers {
+    while sim.bytes_allocated(() => buffer.grow_by(4096, 0)) == 0 { total += 4096 }
+  }
+
+  total
+}
+
+test "long transcripts among short ones don't leave their memory behind" {
+  var order = Order(1000, 1 << 20)
+  for short_count in 0..16 {
+    long = order.transcribe_next(500_000)
+    for _ in 0..short_count { order.finish(order.transcribe_next(100)) }
+    order.finish(long)
+  }
+
+  expect order.spare_bytes() <= 2 << 20
 }
