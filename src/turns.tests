@@ -1,4 +1,5 @@
 import cores
+import random
 import sim
 
 port type Page { bytes: List<u8> = [] }
@@ -83,5 +84,25 @@ test "long transcripts among short ones don't leave their memory behind" {
     order.finish(long)
   }
 
+  expect order.spare_bytes() <= 2 << 20
+}
+
+// Four cores take files of any size, and finish them in any order.
+test "the memory that's kept for reuse stays near the limit on waiting text" (seed: u64) {
+  var rng = random.new(seed), order = Order(1000, 1 << 20), busy = List<Outcome>()
+  for _ in 0..300 {
+    if busy.size < 4 and order.has_room() {
+      var outcome = order.transcribe_next(rng.below(1 << rng.between(1, 19)))
+
+      // A long file's text may have been printed as it was read.
+      if order.is_turn_of(outcome.number) and rng.below(2) == 0 { outcome.paragraphs.clear() }
+      busy.push(outcome)
+    } else {
+      is_held_up = busy.size > 1 and rng.below(20) > 0
+      order.finish(busy.remove(rng.between(Int(is_held_up), busy.size - 1)))
+    }
+  }
+
+  for outcome in take busy { order.finish(outcome) }
   expect order.spare_bytes() <= 2 << 20
 }
