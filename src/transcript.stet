@@ -2,6 +2,7 @@
 part proofs/transcript
 
 import masks
+import ./buffers
 import ./digits
 import ./line { Line, Width, is_trimmed_size, is_untidy, plain_lines, rotated }
 import ./model/lines { PlainLine, marks_in }
@@ -280,7 +281,7 @@ pub simd fn Transcript.end_paragraph(edit self) {
 
 pub fn Transcript.clear_output(edit self) {
   @cleared = proof_only(@cleared + @output)
-  @output.clear()
+  buffers.empty(edit @output)
 }
 
 pub fn Transcript.take_output(edit self) -> List<u8> {

@@ -1,3 +1,5 @@
+import sim
+
 fn said(text: Str, first_frame: Size, last_frame: Size, speaker: Voice = no_speaker) -> Line {
   var line = Line(:live, speaker, first_frame)
   for code in text.bytes.replace("#", [damage_mark]) { line.extend([code; 32], 1) }
@@ -59,4 +61,13 @@ test "the longest heading fits" {
   frame = 1 << 55
   expect paragraphs([said("#", frame, frame, 31)])
     == ["333599972397:48:52|{frame}-{frame}|>> S31|damaged|�"]
+}
+
+test "a long transcript that's printed early gives its memory back" {
+  var transcript = Transcript(none)
+  transcript.add(List.filled_by(10_000, number => said("a", 100 * number, 100 * number)))
+  size = transcript.output.size
+  transcript.clear_output()
+  var buffer = transcript.take_output()
+  expect sim.bytes_allocated(() => buffer.grow_to(size, 0)) >= size
 }

@@ -5,12 +5,13 @@
 // so every core stops whenever one is held up for a millisecond.
 import io
 import tasks
+import ./buffers
 
 // What's left to print once a file has been read.
 pub data Outcome { number: Size, paragraphs: List<u8>, marks: Size, failure: io.Error? }
 
 // Even a short outcome ties up a buffer.
-fn Outcome.weight(self) -> Size { max(@paragraphs.size, 16 << 10) }
+fn Outcome.weight(self) -> Size { max(@paragraphs.size, buffers.max_reused_bytes) }
 
 pub port type Order {
   file_count: Size,
@@ -100,7 +101,7 @@ internal fn Order.end_turn(edit self, exit_code: u8, take buffer: List<u8>) -> O
 
   claim @highest_exit_code == max(old @highest_exit_code, exit_code)
 
-  buffer.clear()
+  buffers.empty(edit buffer)
   @spare_buffers.push(buffer)
   @highest_exit_code = max(@highest_exit_code, exit_code)
   (@turn, @is_printing) = (@turn + 1, false)

@@ -95,7 +95,10 @@ test "the memory that's kept for reuse stays near the limit on waiting text" (se
       var outcome = order.transcribe_next(rng.below(1 << rng.between(1, 19)))
 
       // A long file's text may have been printed as it was read.
-      if order.is_turn_of(outcome.number) and rng.below(2) == 0 { outcome.paragraphs.clear() }
+      if order.is_turn_of(outcome.number) and rng.below(2) == 0 {
+        buffers.empty(edit outcome.paragraphs)
+      }
+
       busy.push(outcome)
     } else {
       is_held_up = busy.size > 1 and rng.below(20) > 0
