@@ -107,6 +107,18 @@ test "noise between two captions doesn't bring a line back" {
   expect words(shown("a/b/c/d") + [:text("#")] + shown("b/c/d/e")) == "a b c d � e"
 }
 
+// FORMAT.md asks for these answers, and NOTES.md asks whether it should.
+test "noise on a row of its own moves the other rows" {
+  expect words(shown("a/b/c/d/#") + shown("b/c/d/e")) == "a b c d � b c d e"
+  expect words(shown("title/a") + shown("#/title/b")) == "title a � title b"
+  expect words(shown("title/a/b/c") + [:text("#")] + shown("title/b/c/d"))
+    == "title a b c � title d"
+
+  lines: List<Step> = [:text("for tea"), :do(:new_line), :text("people"), :do(:new_line)]
+  expect words(lines + [:text("#"), :do(:revisit(2)), :do(:erase(4)), :text("ty")])
+    == "for tea pety �"
+}
+
 test "a line that left the screen and came back was said again" {
   expect words(shown("a") + [:do(:clear)] + shown("a")) == "a a"
   expect words(shown("a/b") + shown("b/a")) == "a b a"
