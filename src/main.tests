@@ -200,3 +200,60 @@ test "a damaged copy that isn't matched is written in full" with scenarios {
     )
   })
 }
+
+test "a row of nothing but marks takes no room in a caption" with scenarios {
+  scenarios.run(main, autostart: false, () => {
+    (full, words) = ("dusk/hazy sky/sunny days/muddy vans", "dusk hazy sky sunny days muddy vans")
+    expect_marked(
+      shown(["{full}/??", "hazy sky/sunny days/muddy vans/a busy pub"]),
+      "22-46",
+      "{words} �� a busy pub",
+    )
+    expect_marked(
+      shown(["hazy sky/dusk", "??/hazy sky/muddy vans"]),
+      "8-22",
+      "hazy sky dusk �� muddy vans",
+    )
+    expect_marked(
+      shown([full]) + "??" + shown(["dusk/sunny days/muddy vans/a busy pub"]),
+      "20-43",
+      "{words} �� a busy pub",
+    )
+
+    // A good character overflows the caption, and so does a ninth row.
+    expect_marked(shown(["{full}/??sand"]), "22-24", "{words} ��sand")
+    expect_marked(
+      shown(["{full}/??/??/??/??/??", "muddy vans"]),
+      "29-37",
+      "{words} �� �� �� �� �� muddy vans",
+    )
+  })
+}
+
+test "a row of nothing but marks takes no room among live lines" with scenarios {
+  scenarios.run(main, autostart: false, () => {
+    (new_line, revisit_2, erase_4) = ("\u{15}\u{1}", "\u{8}\u{2}", "\u{7}\u{4}")
+    (speaker_1, speaker_2, roll_2) = ("\u{16}\u{1}", "\u{16}\u{2}", "\u{1}\u{2}")
+    correction = "{revisit_2}{erase_4}van "
+    stream = "{speaker_1}a bad bus {new_line}sunny days{speaker_2}??{correction}"
+    expect run_command("", input: stream) == CommandResult {
+      exit_code: 1,
+      stdout: "00:00:00\t1-17\t>> S1\tok\ta bad van sunny days\n"
+        + "00:00:00\t13-13\t>> S2\tdamaged\t��\n",
+      stderr: "captions: -: damaged bytes marked: 2\n",
+    }
+
+    expect_marked(
+      "{roll_2}a bad bus {new_line}??{new_line}sunny days{new_line}??{correction}",
+      "1-19",
+      "a bad van �� sunny days ��",
+    )
+
+    // A row keeps its room when its good characters are erased.
+    expect_marked(
+      "sunny days{new_line}??sand{erase_4}{new_line}dusk{revisit_2}pubs",
+      "0-15",
+      "sunny days ��pubs dusk",
+    )
+  })
+}

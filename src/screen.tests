@@ -107,16 +107,19 @@ test "noise between two captions doesn't bring a line back" {
   expect words(shown("a/b/c/d") + [:text("#")] + shown("b/c/d/e")) == "a b c d � e"
 }
 
-// FORMAT.md asks for these answers, and NOTES.md asks whether it should.
-test "noise on a row of its own moves the other rows" {
-  expect words(shown("a/b/c/d/#") + shown("b/c/d/e")) == "a b c d � b c d e"
-  expect words(shown("title/a") + shown("#/title/b")) == "title a � title b"
-  expect words(shown("title/a/b/c") + [:text("#")] + shown("title/b/c/d"))
-    == "title a b c � title d"
+test "a row of noise doesn't crowd a line off the screen" {
+  expect words(shown("a/b/c/d/#") + shown("b/c/d/e")) == "a b c d � e"
+  expect words(shown("title/a/b/c") + [:text("#")] + shown("title/b/c/d")) == "title a b c � d"
+}
 
+test "a row of noise doesn't hide that a line stayed" {
+  expect words(shown("title/a") + shown("#/title/b")) == "title a � b"
+}
+
+test "a row of noise doesn't misdirect a revisit" {
   lines: List<Step> = [:text("for tea"), :do(:new_line), :text("people"), :do(:new_line)]
   expect words(lines + [:text("#"), :do(:revisit(2)), :do(:erase(4)), :text("ty")])
-    == "for tea pety �"
+    == "forty people �"
 }
 
 test "a line that left the screen and came back was said again" {
