@@ -280,3 +280,69 @@ test "a line with lightly damaged copies appears once, with all their marks" (se
 
   expect words_of(tape) == expected.join(" ")
 }
+
+// Ends the line, and returns where a byte of padding would have a row to itself.
+fn Tape.leave_gap(edit self) -> Int {
+  @send(:new_line)
+  at = @bytes.size
+  @wait(1)
+  @send(:new_line)
+  at
+}
+
+// Sends captions, live lines and corrections, and returns the gaps between their lines. Every
+// caption is shown, since a mark is meant to put an abandoned one on air.
+fn send_with_gaps(edit tape: Tape, edit rng: Rng) -> List<Int> {
+  var gaps: List<Int> = [tape.leave_gap()]
+  for _ in 0..rng.below(12) {
+    match rng.below(8) {
+      0..=2 => {
+        tape.send(:load)
+        for _ in 0..rng.below(7) {
+          gaps.push(tape.leave_gap())
+          tape.say(any_phrase(edit rng))
+        }
+
+        gaps.push(tape.leave_gap())
+        tape.send(:show)
+      }
+      3 | 4 => {
+        tape.send(:revisit(u8(rng.between(1, 4))))
+        tape.send(:erase(u8(rng.between(1, 8))))
+      }
+      5 => {
+        command = any_command(edit rng)
+        if command is not :load { tape.send(command) }
+      }
+      else => {}
+    }
+
+    if rng.below(3) > 0 { tape.say(any_phrase(edit rng)) }
+    gaps.push(tape.leave_gap())
+  }
+
+  gaps
+}
+
+// Each word that isn't a mark, with its speaker.
+fn good_words(tape: Tape) -> List<Text> {
+  decode(tape.bytes).lines().flat_map(row => {
+    [_, _, speaker, _, text] = row.split('\t').list() else panic("it has five columns")
+    text.words().filter(word => word != "�").map(word => "{speaker.trim_prefix(">> ")} {word}")
+  })
+}
+
+test "rows of noise change none of the words around them" (seed: u64) {
+  var rng = random.new(seed)
+  for _ in 0..20 {
+    var tape = Tape {}
+    gaps = send_with_gaps(edit tape, edit rng)
+    undamaged = good_words(tape)
+
+    // Four such rows always fit within the eight.
+    hits = rng.sample(gaps, rng.between(1, min(gaps.size, 4)))
+    for at in hits { tape.flip(at, rng.below(8)) }
+    expect good_words(tape) == undamaged
+    expect decode(tape.bytes).count("�") == hits.size
+  }
+}
