@@ -35,12 +35,13 @@ A command acts at the frame of its first whole copy. The other copy is skipped i
 ## The screen
 The screen has four rows of 32 characters. A stream starts live, in all four rows, with no known speaker.
 
-- **Rolling.** After a line ends, the next character opens a line at the bottom. If the window is full, the top line rolls off. Live text also opens a line when more than 90 frames have passed since the last character, erase or revisit.
+- **Room.** A row *takes room* from its first good character on, whether that's typed or brought by wrapping. A space is a good character, and a row keeps its room whatever is erased. Until then it isn't counted in the live window, among a caption's four lines, by a revisit, or in the row numbers that decide staying. In all else it's a line. With such rows included, the screen and a caption that's being loaded each hold eight rows at most.
+- **Rolling.** After a line ends, the next character opens a line at the bottom. If a row begins to take room in a full window, or a ninth row is opened, rows roll off at that frame. They leave from the top, and no more of them than must. Live text also opens a line when more than 90 frames have passed since the last character, erase or revisit.
 - **Wrapping.** A character that doesn't fit opens a line just below, for the same speaker. Unless it's a space, it takes along whatever follows the full line's last space.
 - **Correcting.** An erase stops at a damage mark. The mark may stand for padding or a lost command, so nobody knows what the erase was meant to remove.
 - **Staying.** When a caption is shown, a line of it has *stayed* if it matches a line on the screen, in the same row from the top or a lower one. Lines are matched from the top down, each below the last match. Among those rows, the highest exact, undamaged match wins, or else the highest match.
 - **Matching.** Two copies match if they have the same speaker and length, no column holds two different good characters or two marks, and their marks together are at most a quarter of that length. Between them they give the whole line, which has no damage, and later copies are compared with that.
 - **Abandoning.** A caption that's still being loaded at a roll, a load or the end of the stream was never on air, and is dropped. But if it has a damage mark, which may be its lost show, it's shown then.
-- **Overflowing.** A prepared caption that needs a fifth line is shown at once, and loading goes on in a new one.
+- **Overflowing.** If a fifth row of a prepared caption begins to take room, or a ninth row is opened, the caption is shown at once without that row. Loading goes on in a new one, which has the whole row.
 
 A live line lasts from the frame that opened it to the last frame that typed or erased in it. A prepared line lasts from the frame that showed it to the one that removed it, or the stream's last.

@@ -152,6 +152,23 @@ test "they match when lines wrap and are revisited for many screens" (seed: u64)
   expect decode(tape.bytes) == plain.decode(tape.bytes)
 }
 
+test "they match on rows of noise that pile up, wrap, and go on with text" (seed: u64) {
+  var rng = random.new(seed), tape = Tape {}
+  (noise, commands) = (rng.between(1, 12), rng.between(1, 12))
+  for _ in 0..600 {
+    if rng.below(2 + noise) < 2 {
+      tape.say(any_phrase(edit rng))
+    } else {
+      tape.bytes.grow_by(2 * rng.between(1, if rng.below(4) == 0 { 40 } else { 2 }), 0)
+    }
+
+    if rng.below(4) == 0 { continue }
+    tape.send(if rng.below(commands) == 0 { any_command(edit rng) } else { :new_line })
+  }
+
+  expect decode(tape.bytes) == plain.decode(tape.bytes)
+}
+
 test "they match on any bytes at all" (stream: List<u8>) {
   expect decode(stream) == plain.decode(stream)
 }

@@ -20,6 +20,7 @@ pub type Line {
   pub readonly mended_marks: u8 = 0,  // The marks that another copy's characters have replaced.
   pub readonly speaker: Voice,
   pub origin: Origin,
+  pub takes_room: Bool = false,  // It has had a good character, even if that's gone.
   pub first_frame: Size,
   pub last_frame: Size,
 }
@@ -30,10 +31,11 @@ pub fn Line.new(origin: Origin, speaker: Voice, frame: Size) -> Line {
 
 // Makes this a new line, which holds the first `size` codes of the row.
 pub inline fn Line.begin(edit self, origin: Origin, speaker: Voice, row: Row, size: Width) {
-  claim @codes() == row[..size] and @mended_marks == 0
+  claim @codes() == row[..size] and @mended_marks == 0 and @takes_room == (row[0] != damage_mark)
 
   for k in 0..columns { @cells[k] = row[k] }
   (@size, @mended_marks, @speaker, @origin) = (size, 0, speaker, origin)
+  @takes_room = row[0] != damage_mark
 }
 
 // ASCII characters and damage marks.
@@ -45,6 +47,7 @@ pub spec fn Line.wording(self) -> Wording {
     mended_marks: @mended_marks,
     speaker: @speaker,
     origin: @origin,
+    takes_room: @takes_room,
   }
 }
 
@@ -53,6 +56,8 @@ pub spec fn Line.plain(self) -> PlainLine {
 }
 
 pub spec fn wordings(lines: [Line]) -> [Wording] { lines.map(line => line.wording()) }
+
+pub spec fn room_in(lines: [Line]) -> [Bool] { lines.map(line => line.takes_room) }
 
 pub spec fn plain_lines(lines: [Line]) -> [PlainLine] { lines.map(line => line.plain()) }
 
@@ -72,6 +77,12 @@ pub simd fn Line.is_damaged(self) -> Bool {
   claim result == @codes().has(damage_mark)
 
   @mask_of(damage_mark) != 0
+}
+
+pub fn Line.has_good_character(self) -> Bool {
+  claim result == any code in @codes() { code != damage_mark }
+
+  @codes().any(code => code != damage_mark)
 }
 
 pub spec fn is_trimmed_size(codes: [u8], size: Int) -> Bool {

@@ -7,6 +7,7 @@ data Row {
   from: Int,
   to: Int,
   is_live: Bool,
+  takes_room: Bool = false,
   stayed: Bool = false,
   marks: List<u8> = [],  // Those that matching took out of the text.
 }
@@ -51,6 +52,8 @@ fn Viewer.remove_top(edit self) {
   @gone.push(row)
 }
 
+fn counted(rows: [Row]) -> Int { rows.count(row => row.takes_room) }
+
 fn is_same_line(a: Row, b: Row) -> Bool {
   if a.speaker != b.speaker or a.text.size != b.text.size { return false }
   for column in 0..a.text.size {
@@ -69,11 +72,13 @@ fn Row.make_whole(edit self, whole: [u8]) {
 fn Viewer.show(edit self) {
   var rows = @prepared.take(), last_match = -1
   for index in 0..rows.size {
+    number = counted(rows[..index])
     edit row = rows[index]
     row.from = @now
     matches = List
       .filled_by(@screen.size, at => at)
-      .filter(at => at >= index and at > last_match and is_same_line(row, @screen[at]))
+      .filter(at => counted(@screen[..at]) >= number and at > last_match)
+      .filter(at => is_same_line(row, @screen[at]))
     exact = matches.filter(at => not (row.text + @screen[at].text).has(mark))
     last_match = (exact + matches).first() else continue
     edit old_row = @screen[last_match]
@@ -106,13 +111,14 @@ fn Viewer.put(edit self, character: u8) {
 
   rows[at].text.push(character)
   rows[at].to = @now
-  if @screen.size > @window {
+  if rows[at].text.any(typed => typed != mark) { rows[at].takes_room = true }
+  while counted(@screen) > @window or @screen.size > 8 {
     @remove_top()
     at -= 1
   }
 
-  if @prepared.size == 5 {
-    extra = @prepared.split_off(4)
+  if counted(@prepared) == 5 or @prepared.size == 9 {
+    extra = @prepared.split_off(at)
     @show()
     (@prepared, at) = (extra, 0)
   }
@@ -138,7 +144,7 @@ fn Viewer.obey(edit self, operation: u8, argument: Int) {
     1 => {
       @abandon()
       (@is_loading, @window) = (false, argument)
-      while @screen.size > argument or @screen.any(row => not row.is_live) { @remove_top() }
+      while counted(@screen) > argument or @screen.any(row => not row.is_live) { @remove_top() }
     }
     2 => {
       @abandon()
@@ -156,8 +162,10 @@ fn Viewer.obey(edit self, operation: u8, argument: Int) {
     6 => (@speaker, @cursor) = (argument, none)
     7 => for _ in 0..argument { @erase_one() }
     else => {
-      at = @screen.size - argument
-      @cursor = if not @is_loading and at >= 0 and @screen[at].is_live { at } else { none }
+      live = List
+        .filled_by(@screen.size, at => at)
+        .filter(at => @screen[at].is_live and @screen[at].takes_room)
+      @cursor = if @is_loading { none } else { live.get(live.size - argument) }
       @last_active = @now
     }
   }

@@ -4,10 +4,11 @@ part proofs/copies, proofs/frames, proofs/marks
 
 import ./model/lines { Captions, PlainLine, Wording, marks_in }
 import ./model/page { Page, Passage, as_text, marks_of, squeezed, words_to_write }
+import ./model/room { filling, fitting, taken }
 import ./model/stream {
   event_at, frame_in, in_whole_frames, is_good_character, transcript_of, watch, watch_all,
 }
-import ./model/viewer { Viewer, wrap_column }
+import ./model/viewer { Viewer, opened, wrap_column }
 import ./wire { Command, damage_mark, padding }
 
 pub spec fn words_of(passages: [Passage]) -> [u8] { passages.flat_map(passage => passage.words) }

@@ -4,13 +4,17 @@ part proofs/screen
 
 must only panic explicitly
 
-import ./line { Line, Width, plain_lines, wordings }
+import ./line { Line, Width, plain_lines, room_in, wordings }
 import ./model/lines { Captions, PlainLine, earlier_copy }
 import ./model/page { Page }
+import ./model/room { filling, fitting, taken }
 import ./model/viewer { Viewer, wrap_column }
 import ./run { Run }
 import ./transcript { Transcript, lines_can_come_in_parts, longest_pause }
-import ./wire { Command, Rows, Voice, max_rows, no_speaker }
+import ./wire { Command, Rows, Voice, damage_mark, max_rows, no_speaker }
+
+// The most rows on the screen or in a caption, including those that take no room.
+const max_held = 8
 
 // The transcript takes many lines at a time, so this is far more than two captions need.
 const max_lines = 64
@@ -21,7 +25,7 @@ type Place = Int where 0 <= it <= max_lines
 // before `top` have left the screen, those from there to `bottom` are on it, and those from there
 // to `end` are being loaded.
 pub type Screen {
-  lines: [Line; max_lines + max_rows] = [Line(:live, no_speaker, 0); max_lines + max_rows],
+  lines: [Line; max_lines + max_held] = [Line(:live, no_speaker, 0); max_lines + max_held],
   top: Place = 0,
   live_top: Place = 0,  // Live lines are always below any prepared ones, which end here.
   bottom: Place = 0,
@@ -37,12 +41,14 @@ pub type Screen {
   // The places are in order, the window and a caption hold no more than they may, and the cursor is
   // on the last line that's being loaded, or else on a live one.
   claim @top <= @bottom <= @end <= @history.size and @live_top <= @bottom
-  claim @bottom - @top <= @rows and @end - @bottom <= if @is_loading { max_rows } else { 0 }
+  claim @bottom - @top <= max_held and @end - @bottom <= if @is_loading { max_held } else { 0 }
+  claim taken(room_in(@lines[@top..@bottom])) <= @rows
+  claim taken(room_in(@lines[@bottom..@end])) <= max_rows
   claim if @cursor is some(place) {
     if @is_loading {
       @bottom <= place and place == @end - 1
     } else {
-      max(@top, @live_top) <= place < @bottom
+      max(@top, @live_top) <= place < @bottom and taken(room_in(@lines[place + 1..@bottom])) < @rows
     }
   }
   claim every place in @top..@end {
@@ -51,16 +57,16 @@ pub type Screen {
 
   // The lines are the model's, except in frames that are yet to be set.
   claim every place in 0..@end {
-    agrees(@lines[place], @history[@history.size - @end + place], place < @bottom, place < @top)
+    agrees(@lines[place], @history[@history.size - @end + place], @top <= place < @bottom)
   }
 
   // Each earlier line has gone to the transcript once, in order.
   claim @transcript.page() == Page {}.add_all(@history[..@history.size - @end])
 
-spec fn agrees(line: Line, plain: PlainLine, was_shown: Bool, is_gone: Bool) -> Bool {
+spec fn agrees(line: Line, plain: PlainLine, is_on_screen: Bool) -> Bool {
   line.wording() == plain.wording
-    and (not was_shown or line.first_frame == plain.first_frame)
-    and (not (is_gone or line.origin is :live) or line.last_frame == plain.last_frame)
+    and line.first_frame == plain.first_frame
+    and ((is_on_screen and line.origin is not :live) or line.last_frame == plain.last_frame)
 }
 
 // The state of the model that this screen stands for.
@@ -87,38 +93,45 @@ pub fn Screen.new(take transcript: Transcript) -> Screen {
 
 pub fn Screen.clear_output(edit self) { @transcript.clear_output() }
 
-// Types as much of the run as fits on one line, and returns how much that was.
+// Types as much of the run as one line can take at once, and returns how much that was.
 pub inline fn Screen.type_in(edit self, run: Run) -> Width {
   proved require run.has_no_pause()
   claim 1 <= result <= run.size and @viewer() == run.typed_into((old self).viewer(), result)
 
-  frame = run.frame_of(0)
+  (code, frame) = (run.codes[0], run.frame_of(0))
   spec before = @viewer()
   if @cursor is some(place) and (@is_loading or frame - @last_active <= longest_pause) {
-    has_room = @lines[place].room() > 0
-    ready = if has_room { place } else { @wrap(place, run.codes[0], frame) }
+    ready = if @lines[place].room() == 0 {
+      @wrap(place, code, frame)
+    } else if @lines[place].takes_room or code == damage_mark {
+      place
+    } else {
+      @give_room(place, frame)
+    }
+
     count = @type_at(ready, run)
     proof a_run_is_typed_at_once(before, run, count)
     return count
   }
 
-  @type_new_line(run)
-  proof a_run_is_typed_at_once(before, run, run.size)
-  run.size
+  count = run.size_for(code != damage_mark)
+  @type_new_line(run, count)
+  proof a_run_is_typed_at_once(before, run, count)
+  count
 }
 
-inline fn Screen.type_new_line(edit self, run: Run) {
-  proved require run.has_no_pause()
+inline fn Screen.type_new_line(edit self, run: Run, count: Width) {
+  proved require run.has_no_pause(), 1 <= count <= run.size
   claim @viewer() == (old self).viewer()
-    .open_line(run.frame_at(0))
-    .retype(run.codes[..run.size], run.frame_at(run.size - 1))
+    .open_line(run.codes[0], run.frame_at(0))
+    .retype(run.codes[..count], run.frame_at(count - 1))
 
   frame = run.frame_of(0)
-  @make_room(frame)
+  @make_room(run.codes[0] != damage_mark, frame)
   place = @end
-  last_frame = run.frame_of(run.size - 1)
+  last_frame = run.frame_of(count - 1)
   edit line = @lines[place]
-  line.begin(if @is_loading { :prepared } else { :live }, @speaker, run.row(), run.size)
+  line.begin(if @is_loading { :prepared } else { :live }, @speaker, run.row(), count)
   (line.first_frame, line.last_frame) = (frame, last_frame)
   (@cursor, @last_active, @end) = (place, last_frame, place + 1)
   if not @is_loading { @bottom = @end }
@@ -127,12 +140,14 @@ inline fn Screen.type_new_line(edit self, run: Run) {
 
 inline fn Screen.type_at(edit self, place: Place, run: Run) -> Width {
   proved require run.has_no_pause(), @cursor == place, @lines[place].room() > 0
+  proved require @lines[place].takes_room or run.codes[0] == damage_mark
   spec before = (old self).viewer()
+  claim (old @lines)[place].takes_room or every k in 0..result { run.codes[k] == damage_mark }
   claim 1 <= result <= run.size and before.typed().size + result <= 32
   claim @viewer() == before.retype(before.typed() + run.codes[..result], run.frame_at(result - 1))
 
   edit line = @lines[place]
-  count = min(line.room(), run.size)
+  count = min(line.room(), run.size_for(line.takes_room))
   last_frame = run.frame_of(count - 1)
   line.extend(run.row(), count)
   line.last_frame = last_frame
@@ -141,17 +156,32 @@ inline fn Screen.type_at(edit self, place: Place, run: Run) -> Width {
   count
 }
 
+// Returns how many of the lines, from the bottom up, fit in this many rows.
+inline fn rows_that_fit(lines: [Line], rows: Size) -> Size {
+  claim result == fitting(room_in(lines), rows)
+
+  var left = rows
+  for place in reverse 0..lines.size {
+    if not lines[place].takes_room { continue }
+    if left == 0 { return lines.size - place - 1 }
+    left -= 1
+  }
+
+  lines.size
+}
+
 // Makes way for one more line at the bottom.
-inline fn Screen.make_room(edit self, frame: Size) {
-  claim @viewer() == (old self).viewer().make_room(frame) and @end < max_lines
-  claim if @is_loading { @end - @bottom < max_rows } else { @bottom - @top < @rows }
+inline fn Screen.make_room(edit self, takes_room: Bool, frame: Size) {
+  claim @viewer() == (old self).viewer().make_room(takes_room, frame) and @end < max_lines
 
   @cursor = none
   if @end == max_lines { @write_gone_lines() }
   if not @is_loading {
-    @roll_up_to(@rows - 1, frame)
-  } else if @end - @bottom == max_rows {
-    @show(frame)
+    kept = rows_that_fit(@lines[@top..@bottom], @rows - Int(takes_room))
+    @roll_up_to(min(kept, max_held - 1), frame)
+  } else {
+    kept = rows_that_fit(@lines[@bottom..@end], max_rows - Int(takes_room))
+    if min(kept, max_held - 1) < @end - @bottom { @show(frame) }
   }
 }
 
@@ -159,33 +189,54 @@ inline fn Screen.make_room(edit self, frame: Size) {
 fn Screen.wrap(edit self, full: Place, code: u8, frame: Size) -> Place {
   proved require @cursor == full, @lines[full].size == 32
   claim @cursor == result and @lines[result].room() > 0
+  claim @lines[result].takes_room or code == damage_mark
   claim @viewer() == (old self).viewer().wrap(old @history.size - old @end + full, code, frame)
 
   spec (before, at) = (@viewer(), @history.size - @end + full)
   spec codes = before.lines[at].wording.codes
   var below = Line(@lines[full].origin, @lines[full].speaker, frame)
   if code != ' ' { @lines[full].move_last_word(edit below) }
+  below.takes_room = code != damage_mark or below.has_good_character()
   @history = proof_only(before.with_codes(at, codes[..wrap_column(codes, code)]).lines)
   prove @viewer() == before.with_codes(at, codes[..wrap_column(codes, code)])
+  @add(full + 1, below, frame)
+}
 
-  lower_lines = @end - full - 1
-  @make_room(frame)
+// Takes a line out and adds it again, now that it has a good character and has to find room.
+fn Screen.give_room(edit self, place: Place, frame: Size) -> Place {
+  proved require @cursor == place, @lines[place].room() > 0
+  claim @cursor == result and @lines[result].room() > 0 and @lines[result].takes_room
+  claim @viewer() == (old self).viewer().give_room(old @history.size - old @end + place, frame)
+
+  var line = copy @lines[place]
+  line.takes_room = true
+  @history = proof_only(@viewer().without(@history.size - @end + place).lines)
+  @lines.copy_items(place + 1, place, @end - place - 1)
+  (@cursor, @end) = (none, @end - 1)
+  if not @is_loading { @bottom = @end }
+  @add(place, line, frame)
+}
+
+// Returns where the line went, since making room can move them all.
+inline fn Screen.add(edit self, wanted: Place, line: Line, frame: Size) -> Place {
+  lower_lines = @end - wanted
+  @make_room(line.takes_room, frame)
   place = @end - lower_lines
-  @insert(place, below)
+  @insert(place, line)
   place
 }
 
 inline fn Screen.insert(edit self, place: Place, line: Line) {
-  proved require @end < max_lines, line.first_frame == line.last_frame
+  proved require @end < max_lines
   proved require if @is_loading {
-    @end - @bottom < max_rows and place == @end and line.origin is not :live
+    @end - @bottom < max_held and place == @end and line.origin is not :live
   } else {
-    @bottom - @top < @rows and max(@top, @live_top) <= place <= @end and line.origin is :live
+    @bottom - @top < max_held and max(@top, @live_top) <= place <= @end and line.origin is :live
   }
 
   spec at = old @history.size - old @end + place
-  claim @viewer() == (old self).viewer().insert(at, line.wording(), line.first_frame)
-  claim @cursor == place and @lines[place].size == line.size
+  claim @viewer() == (old self).viewer().insert(at, line.plain())
+  claim @cursor == place and @lines[place].wording() == line.wording()
 
   for from in reverse place..@end {
     invariant every k in 0..from + 1 { @lines[k] == (old @lines)[k] }
@@ -251,16 +302,31 @@ fn mark_stayed_lines(edit before: [Line], edit after: [Line]) {
     after[row].origin is :stayed or after[row].origin == (old after)[row].origin
   }
 
-  var unmatched = 0
+  var unmatched = 0, level = 0
   for row in 0..after.size {
     invariant sent.match_rows(row)
       == Captions { before: wordings(before), after: wordings(after), unmatched }
+    invariant level == sent.level_with(row)
 
     edit line = after[row]
-    found = match_with_copy(edit line, edit before, max(unmatched, row)) else continue
+    top = max(unmatched, level)
+    if line.takes_room { level = past_next_row(before, level) }
+    found = match_with_copy(edit line, edit before, top) else continue
     line.origin = :stayed
     unmatched = found + 1
   }
+}
+
+// Returns the place below the first line from `top` down that takes room, or else below them all.
+inline fn past_next_row(lines: [Line], top: Size) -> Size {
+  proved require top <= lines.size
+  claim result == top + filling(room_in(lines)[top..], 1)
+
+  for place in top..lines.size {
+    if lines[place].takes_room { return place + 1 }
+  }
+
+  lines.size
 }
 
 // Returns the highest row from `top` down that the line repeats exactly, or else that it matches.
@@ -321,11 +387,11 @@ inline fn stamp_change(
   bottom: Place,
   frame: Size,
 ) {
-  proved require top <= bottom <= top + max_rows,
+  proved require top <= bottom <= top + max_held,
     live_top <= bottom,
-    bottom + max_rows <= lines.size
+    bottom + max_held <= lines.size
   claim every place in 0..lines.size { lines[place].wording() == (old lines)[place].wording() }
-  claim every place in 0..bottom + max_rows {
+  claim every place in 0..bottom + max_held {
     lines[place].first_frame == if place < bottom { (old lines)[place].first_frame } else { frame }
   }
 
@@ -337,12 +403,12 @@ inline fn stamp_change(
   // A branch couldn't predict a caption's size, so these loops go past its end. That only reaches
   // frames that are yet to be set.
   if live_top == bottom {
-    for row in 0..max_rows { lines[top + row].last_frame = frame }
+    for row in 0..max_held { lines[top + row].last_frame = frame }
   } else {
     for place in top..live_top { lines[place].last_frame = frame }
   }
 
-  for row in 0..max_rows { lines[bottom + row].first_frame = frame }
+  for row in 0..max_held { lines[bottom + row].first_frame = frame }
 }
 
 // A caption that was never shown is dropped, unless its damage may be a lost command to show it.
@@ -360,7 +426,7 @@ pub inline fn Screen.obey(edit self, command: Command, frame: Size) {
   match command {
     :roll(rows) => {
       @stop_loading(frame)
-      @roll_up_to(min(Int(rows), @live_rows()), frame)
+      @roll_up_to(rows_that_fit(@live_lines(), rows), frame)
       @rows = rows
     }
     :load => {
@@ -379,8 +445,9 @@ pub inline fn Screen.obey(edit self, command: Command, frame: Size) {
     :speaker(speaker) => (@speaker, @cursor) = (speaker, none)
     :erase(count) => @erase(count, frame)
     :revisit(from_bottom) => {
-      is_there = not @is_loading and from_bottom <= @live_rows()
-      @cursor = if is_there { @bottom - from_bottom } else { none }
+      below = rows_that_fit(@live_lines(), from_bottom - 1)
+      is_there = not @is_loading and below < @live_lines().size
+      @cursor = if is_there { @bottom - below - 1 } else { none }
       @last_active = frame
     }
   }
@@ -397,10 +464,10 @@ inline fn Screen.erase(edit self, count: u8, frame: Size) {
   @history = proof_only((old self).viewer().erase(count, frame).lines)
 }
 
-fn Screen.live_rows(self) -> Size {
-  claim result == @viewer().live_rows()
+fn Screen.live_lines(self) -> [Line] {
+  claim room_in(result) == @viewer().live_rows()
 
-  @bottom - max(@top, @live_top)
+  @lines[max(@top, @live_top)..@bottom]
 }
 
 pub fn Screen.finish(take self, last_frame: Size) -> Transcript {

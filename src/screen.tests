@@ -122,6 +122,45 @@ test "a row of noise doesn't misdirect a revisit" {
     == "forty people �"
 }
 
+// Live lines, each of which is ended.
+fn live(lines: Str) -> List<Step> { loaded(lines)[1..] }
+
+// Adds a ! to the live line that's this far from the bottom, or else types it on a new one.
+fn revisited(row: Rows) -> List<Step> { [:do(:revisit(row)), :text("!")] }
+
+test "a row takes room from its first good character, even a space or one that has wrapped" {
+  expect words(live("a/# ") + revisited(1)) == "a � !"
+  expect words(live("a/#") + revisited(1)) == "a! �"
+
+  start = "a".repeat(29)
+  expect words(live("{start} b##") + revisited(1)) == "{start} b��!"
+  expect words(live("{start} ###") + revisited(1)) == "{start} ! ���"
+}
+
+test "the window rolls at the frame when a row begins to take room" {
+  caption: List<Step> = [:do(:load), :text("a"), :do(:speaker(2)), :text("b"), :do(:show)]
+  late_text: List<Step> = [:text("#"), :wait(50), :text("e"), :wait(20)]
+  expect paragraphs(caption + live("c/d") + late_text)
+    == ["00:00:00|4-60|-|ok|a", "00:00:00|4-80|>> S2|damaged|b c d �e"]
+}
+
+test "a ninth row of either kind rolls the top row off" {
+  expect words(live("a" + "/#".repeat(7)) + revisited(1)) == "a!" + " �".repeat(7)
+  expect words(live("a" + "/#".repeat(8)) + revisited(1)) == "a" + " �".repeat(8) + " !"
+  expect words(live("a" + "/#".repeat(7) + "/b") + revisited(2)) == "a" + " �".repeat(7) + " b !"
+}
+
+test "a row of noise at the top stays until it has to leave" {
+  steps: List<Step> = [:do(:load), :text("a"), :do(:speaker(2)), :text("#"), :do(:speaker(1))]
+  rest: List<Step> = [:text("b"), :do(:show)]
+  expect paragraphs(steps + rest + live("c/d/e") + [:wait(20)] + live("f"))[..2]
+    == ["00:00:00|6-11|-|ok|a", "00:00:00|6-33|>> S2|damaged|�"]
+}
+
+test "a line that's wholly lost takes no room either" {
+  expect words(shown("#/rain") + shown("I/rain")) == "� rain I rain"
+}
+
 test "a line that left the screen and came back was said again" {
   expect words(shown("a") + [:do(:clear)] + shown("a")) == "a a"
   expect words(shown("a/b") + shown("b/a")) == "a b a"

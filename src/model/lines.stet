@@ -3,17 +3,21 @@
 // them, so a change to a rule starts here.
 import ../line { Origin }
 import ../wire { Voice, damage_mark }
+import ./room { filling, taken }
 
 pub spec data Wording {
   codes: List<u8>,        // Characters and damage marks.
   mended_marks: Int = 0,  // The marks that another copy's characters have replaced.
   speaker: Voice,
   origin: Origin,
+  takes_room: Bool,  // It has had a good character, even if that's gone.
 }
 
 pub spec data PlainLine { wording: Wording, first_frame: Int, last_frame: Int }
 
 pub spec fn marks_in(codes: [u8]) -> Int { codes.count(code => code == damage_mark) }
+
+pub spec fn room_of(rows: [Wording]) -> [Bool] { rows.map(row => row.takes_room) }
 
 // Between them, the two codes give exactly one good character.
 pub spec fn agree(a: u8, b: u8) -> Bool {
@@ -61,12 +65,19 @@ pub spec fn earlier_copy(line: Wording, rows: [Wording], top: Int) -> Int? {
 pub spec data Captions { before: List<Wording>, after: List<Wording>, unmatched: Int = 0 }
   where unmatched >= 0
 
+// Where the screen's rows begin that are level with this row of the caption, or lower.
+pub spec fn Captions.level_with(self, row: Int) -> Int {
+  require 0 <= row <= @after.size
+
+  filling(room_of(@before), taken(room_of(@after)[..row]))
+}
+
 // A line has stayed if it has a copy in the same row or a lower one, below the last match.
 pub spec fn Captions.match_row(self, row: Int) -> Captions {
   require 0 <= row < @after.size
 
   line = @after[row]
-  found = earlier_copy(line, @before, max(row, @unmatched)) else return self
+  found = earlier_copy(line, @before, max(@level_with(row), @unmatched)) else return self
   Captions {
     before: @before.with_item_at(found, @before[found].mended_by(line)),
     after: @after.with_item_at(row, Wording { ..line.mended_by(@before[found]), origin: :stayed }),
@@ -79,6 +90,7 @@ pub spec fn Captions.match_rows(self, count: Int) -> Captions {
   require count <= @after.size
   decreases count
   claim result.before.size == @before.size and result.after.size == @after.size
+  claim room_of(result.before) == room_of(@before) and room_of(result.after) == room_of(@after)
 
   if count <= 0 { self } else { @match_rows(count - 1).match_row(count - 1) }
 }

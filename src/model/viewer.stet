@@ -1,6 +1,7 @@
 // What viewers see, after each character and command.
 import ../wire { Command, Rows, Voice, damage_mark }
 import ./lines { Captions, PlainLine, Wording }
+import ./room { fitting, taken }
 
 // Every line so far, in the order that it's written. Those before `top` have left the screen, those
 // from there to `bottom` are on it, and the rest are being loaded.
@@ -33,6 +34,8 @@ pub spec fn Viewer.roll_up_to(self, rows_left: Int, frame: Int) -> Viewer {
 }
 
 pub spec fn Viewer.wordings(self) -> [Wording] { @lines.map(line => line.wording) }
+
+pub spec fn Viewer.room(self) -> [Bool] { @lines.map(line => line.wording.takes_room) }
 
 pub spec fn Viewer.captions(self) -> Captions {
   Captions { before: @wordings()[@top..@bottom], after: @wordings()[@bottom..] }
@@ -70,20 +73,35 @@ pub spec fn Viewer.stop_loading(self, frame: Int) -> Viewer {
   Viewer { ..viewer, lines: viewer.lines[..viewer.bottom], is_loading: false, cursor: none }
 }
 
-// A full window rolls, and a full caption is shown at once.
-pub spec fn Viewer.make_room(self, frame: Int) -> Viewer {
+// A full window rolls, and a full caption is shown at once. Neither holds a ninth row of any kind.
+pub spec fn Viewer.make_room(self, takes_room: Bool, frame: Int) -> Viewer {
   claim result.lines.size == @lines.size
 
-  if not @is_loading { return @end_line().roll_up_to(@rows - 1, frame) }
-  if @lines.size - @bottom == 4 { @show(frame) } else { @end_line() }
+  if not @is_loading {
+    kept = fitting(@room()[@top..@bottom], @rows - Int(takes_room))
+    return @end_line().roll_up_to(min(kept, 7), frame)
+  }
+
+  loaded = @room()[@bottom..]
+  is_full = loaded.size >= 8 or taken(loaded) + Int(takes_room) > 4
+  if is_full { @show(frame) } else { @end_line() }
 }
 
-pub spec fn Viewer.insert(self, at: Int, wording: Wording, frame: Int) -> Viewer {
+pub spec fn Viewer.insert(self, at: Int, line: PlainLine) -> Viewer {
   require 0 <= at <= @lines.size
 
-  line = PlainLine { wording, first_frame: frame, last_frame: frame }
   lines = @lines[..at] + [line] + @lines[at..]
   Viewer { ..self, lines, bottom: if @is_loading { @bottom } else { @bottom + 1 }, cursor: at }
+}
+
+pub spec fn Viewer.add(self, at: Int, line: PlainLine, frame: Int) -> Viewer {
+  require 0 <= at <= @lines.size
+
+  @make_room(line.wording.takes_room, frame).insert(at, line)
+}
+
+pub spec fn opened(wording: Wording, frame: Int) -> PlainLine {
+  PlainLine { wording, first_frame: frame, last_frame: frame }
 }
 
 pub spec fn Viewer.with_codes(self, at: Int, codes: [u8]) -> Viewer {
@@ -114,25 +132,43 @@ pub spec fn Viewer.wrap(self, at: Int, code: u8, frame: Int) -> Viewer {
 
   Wording { codes, speaker, origin, .. } = @lines[at].wording
   column = wrap_column(codes, code)
-  below = Wording { codes: codes[column..], speaker, origin }
-  @with_codes(at, codes[..column]).make_room(frame).insert(at + 1, below, frame)
+  takes_room = code != damage_mark or any moved in codes[column..] { moved != damage_mark }
+  below = Wording { codes: codes[column..], speaker, origin, takes_room }
+  @with_codes(at, codes[..column]).add(at + 1, opened(below, frame), frame)
 }
 
-pub spec fn Viewer.open_line(self, frame: Int) -> Viewer {
+pub spec fn Viewer.open_line(self, code: u8, frame: Int) -> Viewer {
   empty = Wording {
     codes: [],
     speaker: @speaker,
     origin: if @is_loading { :prepared } else { :live },
+    takes_room: code != damage_mark,
   }
 
-  @make_room(frame).insert(@lines.size, empty, frame)
+  @add(@lines.size, opened(empty, frame), frame)
+}
+
+pub spec fn Viewer.without(self, at: Int) -> Viewer {
+  require 0 <= at < @lines.size
+
+  (top, bottom) = (@top - Int(at < @top), @bottom - Int(at < @bottom))
+  Viewer { ..self, lines: @lines[..at] + @lines[at + 1..], top, bottom, cursor: none }
+}
+
+// A row that begins to take room has to find it as a new one would.
+pub spec fn Viewer.give_room(self, at: Int, frame: Int) -> Viewer {
+  require 0 <= at < @lines.size
+
+  line = PlainLine { ..@lines[at], wording: Wording { ..@lines[at].wording, takes_room: true } }
+  @without(at).add(at, line, frame)
 }
 
 // Puts the cursor on a line that has room for this code.
 pub spec fn Viewer.ready_for(self, code: u8, frame: Int) -> Viewer {
-  at = @cursor else return @open_line(frame)
-  if not @is_loading and frame - @last_active > 90 { return @open_line(frame) }
-  if @lines[at].wording.codes.size < 32 { self } else { @wrap(at, code, frame) }
+  at = @cursor else return @open_line(code, frame)
+  if not @is_loading and frame - @last_active > 90 { return @open_line(code, frame) }
+  if @lines[at].wording.codes.size >= 32 { return @wrap(at, code, frame) }
+  if @lines[at].wording.takes_room or code == damage_mark { self } else { @give_room(at, frame) }
 }
 
 // The codes of the line that's being typed in.
@@ -174,13 +210,13 @@ pub spec fn Viewer.live_top(self, end: Int) -> Int {
   if end == @top or @lines[end - 1].wording.origin is not :live { end } else { @live_top(end - 1) }
 }
 
-pub spec fn Viewer.live_rows(self) -> Int { @bottom - @live_top(@bottom) }
+pub spec fn Viewer.live_rows(self) -> [Bool] { @room()[@live_top(@bottom)..@bottom] }
 
 pub spec fn Viewer.obey(self, command: Command, frame: Int) -> Viewer {
   match command {
     :roll(rows) => {
       viewer = Viewer { ..@stop_loading(frame), rows }
-      viewer.roll_up_to(min(Int(rows), viewer.live_rows()), frame)
+      viewer.roll_up_to(fitting(viewer.live_rows(), rows), frame)
     }
     :load => Viewer { ..@stop_loading(frame), is_loading: true }
     :show => if @is_loading { Viewer { ..@show(frame), is_loading: false } } else { self }
@@ -189,8 +225,10 @@ pub spec fn Viewer.obey(self, command: Command, frame: Int) -> Viewer {
     :speaker(speaker) => Viewer { ..@end_line(), speaker }
     :erase(count) => @erase(count, frame)
     :revisit(row) => {
-      is_there = not @is_loading and row <= @live_rows()
-      Viewer { ..self, cursor: if is_there { @bottom - row } else { none }, last_active: frame }
+      below = fitting(@live_rows(), row - 1)
+      is_there = not @is_loading and below < @live_rows().size
+      cursor: Int? = if is_there { @bottom - below - 1 } else { none }
+      Viewer { ..self, cursor, last_active: frame }
     }
   }
 }

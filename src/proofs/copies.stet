@@ -78,7 +78,8 @@ proof fn matching_finds_real_copies(sent: Captions, count: Int) {
     matching_finds_real_copies(sent, count - 1)
     spec so_far = sent.match_rows(count - 1)
     spec line = so_far.after[count - 1]
-    if lines.earlier_copy(line, so_far.before, max(count - 1, so_far.unmatched)) is some(found) {
+    if lines.earlier_copy(line, so_far.before, max(so_far.level_with(count - 1), so_far.unmatched))
+        is some(found) {
       prove so_far.before[found].mended_by(line).repeats(line.mended_by(so_far.before[found]))
     }
   }
@@ -134,13 +135,16 @@ proof fn abandoning_keeps_first_copies(viewer: Viewer, frame: Int) {
   showing_keeps_first_copies(viewer, frame)
 }
 
-proof fn a_new_line_keeps_first_copies(viewer: Viewer, at: Int, wording: Wording, frame: Int) {
-  require is_sound(viewer), has_first_copies(viewer), wording.origin is not :stayed
-  require viewer.make_room(frame).top <= at <= viewer.lines.size
-  claim has_first_copies(viewer.make_room(frame).insert(at, wording, frame))
+proof fn a_new_line_keeps_first_copies(viewer: Viewer, at: Int, line: PlainLine, frame: Int) {
+  require is_sound(viewer), has_first_copies(viewer), line.wording.origin is not :stayed
 
-  spec room = viewer.make_room(frame)
-  if viewer.is_loading and viewer.lines.size - viewer.bottom == 4 {
+  spec room = viewer.make_room(line.wording.takes_room, frame)
+
+  require room.top <= at <= viewer.lines.size
+
+  claim has_first_copies(viewer.add(at, line, frame))
+
+  if viewer.is_loading and room == viewer.show(frame) {
     showing_keeps_first_copies(viewer, frame)
   } else {
     no_line_has_newly_stayed(viewer, room)
@@ -152,17 +156,8 @@ proof fn typing_keeps_first_copies(viewer: Viewer, code: u8, frame: Int) {
   claim has_first_copies(viewer.put(code, frame)) and fits_window(viewer.put(code, frame))
 
   spec ready = viewer.ready_for(code, frame)
-  if ready == viewer.open_line(frame) {
-    a_new_line_keeps_first_copies(
-      viewer,
-      viewer.lines.size,
-      Wording {
-        codes: [],
-        speaker: viewer.speaker,
-        origin: if viewer.is_loading { :prepared } else { :live },
-      },
-      frame,
-    )
+  if ready == viewer.open_line(code, frame) {
+    a_new_line_keeps_first_copies(viewer, viewer.lines.size, ready.lines[viewer.lines.size], frame)
   } else if viewer.cursor is some(at) and ready != viewer {
     spec full = viewer.lines[at].wording
     spec column = wrap_column(full.codes, code)
@@ -175,7 +170,8 @@ proof fn typing_keeps_first_copies(viewer: Viewer, code: u8, frame: Int) {
 }
 
 spec fn fits_window(viewer: Viewer) -> Bool {
-  viewer.bottom - viewer.top <= viewer.rows and viewer.lines.size - viewer.bottom <= 4
+  (shown, loaded) = (viewer.room()[viewer.top..viewer.bottom], viewer.room()[viewer.bottom..])
+  taken(shown) <= viewer.rows and taken(loaded) <= 4 and shown.size <= 8 and loaded.size <= 8
 }
 
 proof fn a_command_keeps_first_copies(viewer: Viewer, command: Command, frame: Int) {

@@ -56,7 +56,8 @@ proof fn matching_keeps_marks(sent: Captions, count: Int) {
     matching_keeps_marks(sent, count - 1)
     spec so_far = sent.match_rows(count - 1)
     spec line = so_far.after[count - 1]
-    if lines.earlier_copy(line, so_far.before, max(count - 1, so_far.unmatched)) is some(found) {
+    if lines.earlier_copy(line, so_far.before, max(so_far.level_with(count - 1), so_far.unmatched))
+        is some(found) {
       mending_keeps_marks(line, so_far.before[found])
       mending_keeps_marks(so_far.before[found], line)
     }
@@ -89,12 +90,13 @@ proof fn abandoning_keeps_marks(viewer: Viewer, frame: Int) {
   if viewer.is_loading_damage() { showing_keeps_marks(viewer, frame) }
 }
 
-proof fn making_room_keeps_marks(viewer: Viewer, frame: Int) {
+proof fn making_room_keeps_marks(viewer: Viewer, takes_room: Bool, frame: Int) {
   require is_sound(viewer)
-  claim adds_marks(viewer, viewer.make_room(frame), 0)
+  claim adds_marks(viewer, viewer.make_room(takes_room, frame), 0)
 
   showing_keeps_marks(viewer, frame)
-  rolling_keeps_marks(viewer.end_line(), viewer.rows - 1, frame)
+  spec kept = fitting(viewer.room()[viewer.top..viewer.bottom], viewer.rows - Int(takes_room))
+  rolling_keeps_marks(viewer.end_line(), min(kept, 7), frame)
 }
 
 proof fn opening_a_line_keeps_marks(viewer: Viewer, code: u8, frame: Int) {
@@ -102,11 +104,21 @@ proof fn opening_a_line_keeps_marks(viewer: Viewer, code: u8, frame: Int) {
   claim adds_marks(viewer, viewer.ready_for(code, frame), 0)
   claim viewer.ready_for(code, frame).cursor is not none
 
-  if viewer.ready_for(code, frame) == viewer.open_line(frame) {
-    making_room_keeps_marks(viewer, frame)
+  if viewer.ready_for(code, frame) == viewer.open_line(code, frame) {
+    making_room_keeps_marks(viewer, code != damage_mark, frame)
   } else if viewer.cursor is some(at) {
+    giving_room_keeps_marks(viewer, at, frame)
     wrapping_keeps_marks(viewer, at, code, frame)
   }
+}
+
+proof fn giving_room_keeps_marks(viewer: Viewer, at: Int, frame: Int) {
+  require is_sound(viewer), viewer.cursor == at
+  claim adds_marks(viewer, viewer.give_room(at, frame), 0)
+
+  prove adds_marks(viewer, viewer.without(at), -marks_of_line(viewer.lines[at].wording))
+
+  making_room_keeps_marks(viewer.without(at), true, frame)
 }
 
 proof fn wrapping_keeps_marks(viewer: Viewer, at: Int, code: u8, frame: Int) {
@@ -115,10 +127,10 @@ proof fn wrapping_keeps_marks(viewer: Viewer, at: Int, code: u8, frame: Int) {
 
   spec full = viewer.lines[at].wording
   spec column = wrap_column(full.codes, code)
-  spec below = Wording { codes: full.codes[column..], speaker: full.speaker, origin: full.origin }
   spec cut = viewer.with_codes(at, full.codes[..column])
-  prove adds_marks(viewer, cut, -marks_in(below.codes))
-  making_room_keeps_marks(cut, frame)
+  prove adds_marks(viewer, cut, -marks_in(full.codes[column..]))
+  making_room_keeps_marks(cut, true, frame)
+  making_room_keeps_marks(cut, false, frame)
 }
 
 proof fn typing_adds_its_mark(viewer: Viewer, code: u8, frame: Int) {
@@ -143,7 +155,7 @@ proof fn a_command_keeps_marks(viewer: Viewer, command: Command, frame: Int) {
   if command is :erase(count) { erasing_keeps_marks(viewer, count, frame) }
   if command is :roll(rows) {
     spec live = Viewer { ..viewer.stop_loading(frame), rows }
-    rolling_keeps_marks(live, min(Int(rows), live.live_rows()), frame)
+    rolling_keeps_marks(live, fitting(live.live_rows(), rows), frame)
   }
 }
 

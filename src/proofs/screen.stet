@@ -7,6 +7,8 @@ proof fn a_run_is_typed_at_once(viewer: Viewer, run: Run, count: Int) {
   spec ready = viewer.ready_for(run.codes[0], run.frame_at(0))
 
   require ready.cursor is not none, ready.typed().size + count <= 32
+  require ready.cursor is some(at)
+    and (ready.lines[at].wording.takes_room or every k in 0..count { run.codes[k] == damage_mark })
   decreases count
 
   claim run.typed_into(viewer, count)
