@@ -30,6 +30,7 @@ pub type Screen {
   live_top: Place = 0,  // Live lines are always below any prepared ones, which end here.
   bottom: Place = 0,
   end: Place = 0,
+  noise_end: Place = 0,      // Every line from here on takes room, so those needn't be counted.
   is_loading: Bool = false,  // Text goes to the hidden caption, and the cursor is there.
   rows: Rows = max_rows,
   cursor: Place? = none,  // The line that's being typed in, or none once it has ended.
@@ -54,6 +55,7 @@ pub type Screen {
   claim every place in @top..@end {
     (@lines[place].origin is :live) == (@live_top <= place < @bottom)
   }
+  claim every place in @noise_end..@end { @lines[place].takes_room }
 
   // The lines are the model's, except in frames that are yet to be set.
   claim every place in 0..@end {
@@ -134,6 +136,7 @@ inline fn Screen.type_new_line(edit self, run: Run, count: Width) {
   line.begin(if @is_loading { :prepared } else { :live }, @speaker, run.row(), count)
   (line.first_frame, line.last_frame) = (frame, last_frame)
   (@cursor, @last_active, @end) = (place, last_frame, place + 1)
+  if not line.takes_room { @noise_end = @end }
   if not @is_loading { @bottom = @end }
   @history = proof_only(@history + [@lines[place].plain()])
 }
@@ -156,8 +159,15 @@ inline fn Screen.type_at(edit self, place: Place, run: Run) -> Width {
   count
 }
 
-// Returns how many of the lines, from the bottom up, fit in this many rows.
-inline fn rows_that_fit(lines: [Line], rows: Size) -> Size {
+// Returns how many of these lines, from the bottom up, fit in this many rows.
+inline fn Screen.rows_that_fit(self, top: Place, bottom: Place, rows: Size) -> Size {
+  proved require top <= bottom <= @end
+  claim result == fitting(room_in(@lines[top..bottom]), rows)
+
+  if top >= @noise_end { min(bottom - top, rows) } else { count_fitting(@lines[top..bottom], rows) }
+}
+
+fn count_fitting(lines: [Line], rows: Size) -> Size {
   claim result == fitting(room_in(lines), rows)
 
   var left = rows
@@ -177,10 +187,10 @@ inline fn Screen.make_room(edit self, takes_room: Bool, frame: Size) {
   @cursor = none
   if @end == max_lines { @write_gone_lines() }
   if not @is_loading {
-    kept = rows_that_fit(@lines[@top..@bottom], @rows - Int(takes_room))
+    kept = @rows_that_fit(@top, @bottom, @rows - Int(takes_room))
     @roll_up_to(min(kept, max_held - 1), frame)
   } else {
-    kept = rows_that_fit(@lines[@bottom..@end], max_rows - Int(takes_room))
+    kept = @rows_that_fit(@bottom, @end, max_rows - Int(takes_room))
     if min(kept, max_held - 1) < @end - @bottom { @show(frame) }
   }
 }
@@ -247,6 +257,7 @@ inline fn Screen.insert(edit self, place: Place, line: Line) {
 
   @lines[place] = line
   (@cursor, @end) = (place, @end + 1)
+  if not line.takes_room or place < @noise_end { @noise_end = @end }
   if not @is_loading { @bottom = @end }
   @history = proof_only(@history[..at] + [line.plain()] + @history[at..])
 }
@@ -279,6 +290,7 @@ pub fn Screen.write_gone_lines(edit self) {
   @transcript.add(@lines[..gone])
   @lines.copy_items(gone, 0, @end - gone)
   (@top, @live_top, @bottom, @end) = (0, max(@live_top, gone) - gone, @bottom - gone, @end - gone)
+  @noise_end = max(@noise_end, gone) - gone
   if @cursor is some(place) { @cursor = place - gone }
 }
 
@@ -426,7 +438,7 @@ pub inline fn Screen.obey(edit self, command: Command, frame: Size) {
   match command {
     :roll(rows) => {
       @stop_loading(frame)
-      @roll_up_to(rows_that_fit(@live_lines(), rows), frame)
+      @roll_up_to(@rows_that_fit(@first_live(), @bottom, rows), frame)
       @rows = rows
     }
     :load => {
@@ -445,8 +457,8 @@ pub inline fn Screen.obey(edit self, command: Command, frame: Size) {
     :speaker(speaker) => (@speaker, @cursor) = (speaker, none)
     :erase(count) => @erase(count, frame)
     :revisit(from_bottom) => {
-      below = rows_that_fit(@live_lines(), from_bottom - 1)
-      is_there = not @is_loading and below < @live_lines().size
+      below = @rows_that_fit(@first_live(), @bottom, from_bottom - 1)
+      is_there = not @is_loading and below < @bottom - @first_live()
       @cursor = if is_there { @bottom - below - 1 } else { none }
       @last_active = frame
     }
@@ -464,10 +476,10 @@ inline fn Screen.erase(edit self, count: u8, frame: Size) {
   @history = proof_only((old self).viewer().erase(count, frame).lines)
 }
 
-fn Screen.live_lines(self) -> [Line] {
-  claim room_in(result) == @viewer().live_rows()
+fn Screen.first_live(self) -> Place {
+  claim @top <= result <= @bottom and room_in(@lines[result..@bottom]) == @viewer().live_rows()
 
-  @lines[max(@top, @live_top)..@bottom]
+  max(@top, @live_top)
 }
 
 pub fn Screen.finish(take self, last_frame: Size) -> Transcript {
