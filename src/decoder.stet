@@ -192,6 +192,7 @@ inline fn Reader.read_text(edit self, window: [u8], at: Count) -> Count {
     run.size = last
   }
 
+  proof rules.a_viewer_fits_its_window(@stream, @batch().place(at))
   count = @screen.type_in(run)
   proof a_run_is_read(@batch(), at, viewer, run, count)
   count

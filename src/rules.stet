@@ -1,15 +1,15 @@
 // What's true of the model's transcript of every stream, and so of the decoder's. The numbers are
 // those of the rules in NOTES.md.
-part proofs/copies, proofs/frames, proofs/marks
+part proofs/copies, proofs/frames, proofs/marks, proofs/noise, proofs/window
 
-import ./model/lines { Captions, PlainLine, Wording, marks_in }
+import ./model/lines { Captions, PlainLine, Wording, marks_in, room_of }
 import ./model/page { Page, Passage, as_text, marks_of, squeezed, words_to_write }
 import ./model/room { filling, fitting, taken }
 import ./model/stream {
   event_at, frame_in, in_whole_frames, is_good_character, transcript_of, watch, watch_all,
 }
 import ./model/viewer { Viewer, opened, wrap_column }
-import ./wire { Command, damage_mark, padding }
+import ./wire { Command, Rows, damage_mark, padding }
 
 pub spec fn words_of(passages: [Passage]) -> [u8] { passages.flat_map(passage => passage.words) }
 
@@ -20,6 +20,27 @@ pub proof fn each_line_is_written_once(stream: [u8]) {
     == watch_all(stream).lines.flat_map(line => words_to_write(line))
 
   a_page_has_each_line(watch_all(stream).lines)
+}
+
+// The window and a caption never hold more rows than they may, and the cursor never leaves them.
+pub proof fn a_viewer_fits_its_window(stream: [u8], end: Int) {
+  decreases end
+  claim fits_window(watch(stream, end))
+
+  if end > 0 {
+    spec (viewer, frame) = (watch(stream, end - 1), (end - 1) / 2)
+    a_viewer_fits_its_window(stream, end - 1)
+    if event_at(stream, end - 1) is :typed(code) { typing_fits(viewer, code, frame) }
+    if event_at(stream, end - 1) is :obeyed(command) { a_command_fits(viewer, command, frame) }
+  }
+}
+
+spec fn is_noise(codes: [u8]) -> Bool {
+  codes.size > 0 and every code in codes { code == damage_mark }
+}
+
+spec fn only_noise_lacks_room(rows: [Wording]) -> Bool {
+  every at in 0..rows.size { rows[at].takes_room or is_noise(rows[at].codes) }
 }
 
 // The caption's first `count` lines are copies of those on screen, `shift` rows higher. A copy may
@@ -39,7 +60,7 @@ spec fn has_rolled(sent: Captions, shift: Int, count: Int) -> Bool {
 
 // Rule 1. When a prepared caption rolls, every line that it sends again is found to have stayed.
 pub proof fn lines_that_roll_have_stayed(viewer: Viewer, frame: Int, shift: Int, count: Int) {
-  require has_rolled(viewer.captions(), shift, count)
+  require only_noise_lacks_room(viewer.wordings()), has_rolled(viewer.captions(), shift, count)
   claim every row in 0..count {
     viewer.show(frame).lines[viewer.bottom + row].wording.origin is :stayed
   }

@@ -5,10 +5,11 @@ part proofs/screen
 must only panic explicitly
 
 import ./line { Line, Width, plain_lines, room_in, wordings }
-import ./model/lines { Captions, PlainLine, earlier_copy }
+import ./model/lines { Captions, PlainLine, earlier_copy, room_of }
 import ./model/page { Page }
 import ./model/room { filling, fitting, taken }
 import ./model/viewer { Viewer, wrap_column }
+import ./rules { fits_window }
 import ./run { Run }
 import ./transcript { Transcript, lines_can_come_in_parts, longest_pause }
 import ./wire { Command, Rows, Voice, damage_mark, max_rows, no_speaker }
@@ -43,13 +44,11 @@ pub type Screen {
   // on the last line that's being loaded, or else on a live one.
   claim @top <= @bottom <= @end <= @history.size and @live_top <= @bottom
   claim @bottom - @top <= max_held and @end - @bottom <= if @is_loading { max_held } else { 0 }
-  claim taken(room_in(@lines[@top..@bottom])) <= @rows
-  claim taken(room_in(@lines[@bottom..@end])) <= max_rows
   claim if @cursor is some(place) {
     if @is_loading {
       @bottom <= place and place == @end - 1
     } else {
-      max(@top, @live_top) <= place < @bottom and taken(room_in(@lines[place + 1..@bottom])) < @rows
+      max(@top, @live_top) <= place < @bottom
     }
   }
   claim every place in @top..@end {
@@ -97,7 +96,7 @@ pub fn Screen.clear_output(edit self) { @transcript.clear_output() }
 
 // Types as much of the run as one line can take at once, and returns how much that was.
 pub inline fn Screen.type_in(edit self, run: Run) -> Width {
-  proved require run.has_no_pause()
+  proved require run.has_no_pause(), fits_window(@viewer())
   claim 1 <= result <= run.size and @viewer() == run.typed_into((old self).viewer(), result)
 
   (code, frame) = (run.codes[0], run.frame_of(0))
@@ -164,6 +163,7 @@ inline fn Screen.rows_that_fit(self, top: Place, bottom: Place, rows: Size) -> S
   proved require top <= bottom <= @end
   claim result == fitting(room_in(@lines[top..bottom]), rows)
 
+  proof if top >= @noise_end { tidy_rows_all_count(room_in(@lines[top..bottom]), rows) }
   if top >= @noise_end { min(bottom - top, rows) } else { count_fitting(@lines[top..bottom], rows) }
 }
 
@@ -172,6 +172,9 @@ fn count_fitting(lines: [Line], rows: Size) -> Size {
 
   var left = rows
   for place in reverse 0..lines.size {
+    invariant fitting(room_in(lines), rows)
+      == lines.size - place + fitting(room_in(lines)[..place], left)
+
     if not lines[place].takes_room { continue }
     if left == 0 { return lines.size - place - 1 }
     left -= 1
@@ -183,13 +186,17 @@ fn count_fitting(lines: [Line], rows: Size) -> Size {
 // Makes way for one more line at the bottom.
 inline fn Screen.make_room(edit self, takes_room: Bool, frame: Size) {
   claim @viewer() == (old self).viewer().make_room(takes_room, frame) and @end < max_lines
+  claim if @is_loading { @end - @bottom < max_held } else { @bottom - @top < max_held }
 
   @cursor = none
   if @end == max_lines { @write_gone_lines() }
   if not @is_loading {
+    spec before = (old self).viewer()
+    prove room_in(@lines[@top..@bottom]) == before.room()[before.top..before.bottom]
     kept = @rows_that_fit(@top, @bottom, @rows - Int(takes_room))
     @roll_up_to(min(kept, max_held - 1), frame)
   } else {
+    prove room_in(@lines[@bottom..@end]) == (old self).viewer().room()[(old self).viewer().bottom..]
     kept = @rows_that_fit(@bottom, @end, max_rows - Int(takes_room))
     if min(kept, max_held - 1) < @end - @bottom { @show(frame) }
   }
@@ -197,7 +204,7 @@ inline fn Screen.make_room(edit self, takes_room: Bool, frame: Size) {
 
 // Opens a line just below a full one, for a character that didn't fit there.
 fn Screen.wrap(edit self, full: Place, code: u8, frame: Size) -> Place {
-  proved require @cursor == full, @lines[full].size == 32
+  proved require @cursor == full, @lines[full].size == 32, fits_window(@viewer())
   claim @cursor == result and @lines[result].room() > 0
   claim @lines[result].takes_room or code == damage_mark
   claim @viewer() == (old self).viewer().wrap(old @history.size - old @end + full, code, frame)
@@ -209,15 +216,17 @@ fn Screen.wrap(edit self, full: Place, code: u8, frame: Size) -> Place {
   below.takes_room = code != damage_mark or below.has_good_character()
   @history = proof_only(before.with_codes(at, codes[..wrap_column(codes, code)]).lines)
   prove @viewer() == before.with_codes(at, codes[..wrap_column(codes, code)])
+  proof rules.wrapping_fits(before, at, code, frame)
   @add(full + 1, below, frame)
 }
 
 // Takes a line out and adds it again, now that it has a good character and has to find room.
 fn Screen.give_room(edit self, place: Place, frame: Size) -> Place {
-  proved require @cursor == place, @lines[place].room() > 0
+  proved require @cursor == place, @lines[place].room() > 0, fits_window(@viewer())
   claim @cursor == result and @lines[result].room() > 0 and @lines[result].takes_room
   claim @viewer() == (old self).viewer().give_room(old @history.size - old @end + place, frame)
 
+  proof rules.giving_room_fits(@viewer(), @history.size - @end + place, frame)
   var line = copy @lines[place]
   line.takes_room = true
   @history = proof_only(@viewer().without(@history.size - @end + place).lines)
@@ -229,6 +238,18 @@ fn Screen.give_room(edit self, place: Place, frame: Size) -> Place {
 
 // Returns where the line went, since making room can move them all.
 inline fn Screen.add(edit self, wanted: Place, line: Line, frame: Size) -> Place {
+  proved require if @is_loading {
+    wanted == @end and line.origin is not :live
+  } else {
+    @live_top <= wanted <= @end and line.origin is :live
+  }
+
+  spec at = old @history.size - old @end + wanted
+
+  proved require @viewer().add(at, line.plain(), frame).top <= at
+  claim @viewer() == (old self).viewer().add(at, line.plain(), frame)
+  claim @cursor == result and @lines[result].wording() == line.wording()
+
   lower_lines = @end - wanted
   @make_room(line.takes_room, frame)
   place = @end - lower_lines
@@ -320,6 +341,12 @@ fn mark_stayed_lines(edit before: [Line], edit after: [Line]) {
       == Captions { before: wordings(before), after: wordings(after), unmatched }
     invariant level == sent.level_with(row)
 
+    proof {
+      prove room_in(before) == room_of(sent.before) and room_in(after) == room_of(sent.after)
+      prove sent.match_rows(row).level_with(row) == level
+      the_next_level(sent, row)
+    }
+
     edit line = after[row]
     top = max(unmatched, level)
     if line.takes_room { level = past_next_row(before, level) }
@@ -332,9 +359,11 @@ fn mark_stayed_lines(edit before: [Line], edit after: [Line]) {
 // Returns the place below the first line from `top` down that takes room, or else below them all.
 inline fn past_next_row(lines: [Line], top: Size) -> Size {
   proved require top <= lines.size
-  claim result == top + filling(room_in(lines)[top..], 1)
+  claim top <= result <= lines.size and result == top + filling(room_in(lines)[top..], 1)
 
   for place in top..lines.size {
+    invariant top + filling(room_in(lines)[top..], 1) == place + filling(room_in(lines)[place..], 1)
+
     if lines[place].takes_room { return place + 1 }
   }
 

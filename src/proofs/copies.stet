@@ -9,6 +9,7 @@ proof fn a_page_has_each_line(all: [PlainLine]) {
 
 proof fn rolled_rows_are_matched(sent: Captions, shift: Int, count: Int, done: Int) {
   require has_rolled(sent, shift, count), sent.unmatched == 0, 0 <= done <= sent.after.size
+  require only_noise_lacks_room(sent.before)
   decreases done
 
   spec matched = sent.match_rows(done)
@@ -18,6 +19,26 @@ proof fn rolled_rows_are_matched(sent: Captions, shift: Int, count: Int, done: I
   claim done > count or matched.unmatched <= done + shift
 
   if done > 0 { rolled_rows_are_matched(sent, shift, count, done - 1) }
+  if 0 < done <= count { a_rolled_row_is_level(sent, shift, count, done - 1) }
+}
+
+proof fn a_rolled_row_is_level(sent: Captions, shift: Int, count: Int, row: Int) {
+  require has_rolled(sent, shift, count), only_noise_lacks_room(sent.before), 0 <= row < count
+  claim sent.match_rows(row).level_with(row) <= row + shift
+
+  prove every at in 0..row { sent.before[at + shift].takes_room } by {
+    if not sent.before[at + shift].takes_room {
+      noise_matches_nothing(sent.before[at + shift], sent.after[at])
+    }
+  }
+
+  spec room = room_of(sent.before)
+  prove every at in shift..shift + row { room[at] } by {
+    prove sent.before[at - shift + shift].takes_room
+  }
+
+  prove taken(room[shift..shift + row]) == row
+  fewer_rows_take_less(room, 0, shift, shift + row)
 }
 
 // Each line that stayed has its first copy among those that have left the screen, which never
@@ -50,6 +71,7 @@ proof fn no_line_has_newly_stayed(before: Viewer, after: Viewer) {
     after.lines[at].wording.origin is not :stayed
       or (at < before.lines.size and after.lines[at].wording == before.lines[at].wording)
       or (0 < at <= before.lines.size and after.lines[at].wording == before.lines[at - 1].wording)
+      or (at + 1 < before.lines.size and after.lines[at].wording == before.lines[at + 1].wording)
   }
 
   claim has_first_copies(after)
@@ -151,34 +173,50 @@ proof fn a_new_line_keeps_first_copies(viewer: Viewer, at: Int, line: PlainLine,
   }
 }
 
-proof fn typing_keeps_first_copies(viewer: Viewer, code: u8, frame: Int) {
-  require is_sound(viewer), has_first_copies(viewer), fits_window(viewer)
-  claim has_first_copies(viewer.put(code, frame)) and fits_window(viewer.put(code, frame))
+proof fn wrapping_keeps_first_copies(viewer: Viewer, at: Int, code: u8, frame: Int) {
+  require is_sound(viewer), has_first_copies(viewer), fits_window(viewer), viewer.cursor == at
+  claim has_first_copies(viewer.wrap(at, code, frame))
 
-  spec ready = viewer.ready_for(code, frame)
-  if ready == viewer.open_line(code, frame) {
-    a_new_line_keeps_first_copies(viewer, viewer.lines.size, ready.lines[viewer.lines.size], frame)
-  } else if viewer.cursor is some(at) and ready != viewer {
-    spec full = viewer.lines[at].wording
-    spec column = wrap_column(full.codes, code)
-    spec cut = viewer.with_codes(at, full.codes[..column])
-    prove is_sound(cut)
-    no_line_has_newly_stayed(viewer, cut)
-  }
-
-  prove has_first_copies(ready) and fits_window(ready)
+  spec codes = viewer.lines[at].wording.codes
+  spec cut = viewer.with_codes(at, codes[..wrap_column(codes, code)])
+  wrapping_fits(viewer, at, code, frame)
+  prove is_sound(cut)
+  no_line_has_newly_stayed(viewer, cut)
+  a_new_line_keeps_first_copies(cut, at + 1, viewer.wrap(at, code, frame).lines[at + 1], frame)
 }
 
-spec fn fits_window(viewer: Viewer) -> Bool {
-  (shown, loaded) = (viewer.room()[viewer.top..viewer.bottom], viewer.room()[viewer.bottom..])
-  taken(shown) <= viewer.rows and taken(loaded) <= 4 and shown.size <= 8 and loaded.size <= 8
+proof fn giving_room_keeps_first_copies(viewer: Viewer, at: Int, frame: Int) {
+  require is_sound(viewer), has_first_copies(viewer), fits_window(viewer), viewer.cursor == at
+  claim has_first_copies(viewer.give_room(at, frame))
+
+  spec rest = viewer.without(at)
+  giving_room_fits(viewer, at, frame)
+  prove is_sound(rest)
+  no_line_has_newly_stayed(viewer, rest)
+  a_new_line_keeps_first_copies(rest, at, viewer.give_room(at, frame).lines[at], frame)
+}
+
+proof fn typing_keeps_first_copies(viewer: Viewer, code: u8, frame: Int) {
+  require is_sound(viewer), has_first_copies(viewer), fits_window(viewer)
+  claim has_first_copies(viewer.put(code, frame))
+
+  spec (ready, end) = (viewer.ready_for(code, frame), viewer.lines.size)
+  a_new_line_keeps_first_copies(viewer, end, viewer.open_line(code, frame).lines[end], frame)
+  if viewer.cursor is some(at) {
+    wrapping_keeps_first_copies(viewer, at, code, frame)
+    giving_room_keeps_first_copies(viewer, at, frame)
+  }
+
+  opening_a_line_keeps_marks(viewer, code, frame)
+  prove has_first_copies(ready)
+  no_line_has_newly_stayed(ready, viewer.put(code, frame))
 }
 
 proof fn a_command_keeps_first_copies(viewer: Viewer, command: Command, frame: Int) {
-  require is_sound(viewer), has_first_copies(viewer), fits_window(viewer)
+  require is_sound(viewer), has_first_copies(viewer)
 
   spec after = viewer.obey(command, frame)
-  claim has_first_copies(after) and fits_window(after)
+  claim has_first_copies(after)
 
   if command is :roll(_) | :load {
     no_line_has_newly_stayed(viewer.stop_loading(frame), after)
@@ -189,11 +227,12 @@ proof fn a_command_keeps_first_copies(viewer: Viewer, command: Command, frame: I
 
 proof fn a_viewer_has_first_copies(stream: [u8], end: Int) {
   decreases end
-  claim has_first_copies(watch(stream, end)) and fits_window(watch(stream, end))
+  claim has_first_copies(watch(stream, end))
 
   if end > 0 {
     spec (viewer, frame) = (watch(stream, end - 1), (end - 1) / 2)
     a_viewer_has_first_copies(stream, end - 1)
+    a_viewer_fits_its_window(stream, end - 1)
     a_viewer_has_every_mark(stream, end - 1)
     if event_at(stream, end - 1) is :typed(code) { typing_keeps_first_copies(viewer, code, frame) }
     if event_at(stream, end - 1) is :obeyed(command) {

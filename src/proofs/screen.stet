@@ -16,3 +16,27 @@ proof fn a_run_is_typed_at_once(viewer: Viewer, run: Run, count: Int) {
 
   if count > 1 { a_run_is_typed_at_once(viewer, run, count - 1) }
 }
+
+proof fn tidy_rows_all_count(rows: [Bool], room: Int) {
+  require room >= 0, every takes_room in rows { takes_room }
+  claim fitting(rows, room) == min(rows.size, room)
+}
+
+proof fn filling_goes_on(rows: [Bool], room: Int) {
+  require room >= 0
+  decreases rows.size
+  claim filling(rows, room + 1) == filling(rows, room) + filling(rows[filling(rows, room)..], 1)
+
+  if rows.size > 0 and room > 0 { filling_goes_on(rows[1..], room - Int(rows[0])) }
+}
+
+proof fn the_next_level(sent: Captions, row: Int) {
+  require 0 <= row < sent.after.size
+
+  spec level = sent.level_with(row)
+  claim sent.level_with(row + 1)
+    == level
+      + if sent.after[row].takes_room { filling(room_of(sent.before)[level..], 1) } else { 0 }
+
+  filling_goes_on(room_of(sent.before), taken(room_of(sent.after)[..row]))
+}
