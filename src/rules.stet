@@ -43,6 +43,22 @@ spec fn only_noise_lacks_room(rows: [Wording]) -> Bool {
   every at in 0..rows.size { rows[at].takes_room or is_noise(rows[at].codes) }
 }
 
+// Rules 7 and 10. Every row takes room unless it has marks and nothing else. So in a stream with no
+// damage, they all do.
+pub proof fn every_other_row_takes_room(stream: [u8], end: Int) {
+  decreases end
+  claim only_noise_lacks_room(watch(stream, end).wordings())
+
+  if end > 0 {
+    spec (viewer, frame) = (watch(stream, end - 1), (end - 1) / 2)
+    every_other_row_takes_room(stream, end - 1)
+    if event_at(stream, end - 1) is :typed(code) { typing_leaves_noise(viewer, code, frame) }
+    if event_at(stream, end - 1) is :obeyed(command) {
+      a_command_leaves_noise(viewer, command, frame)
+    }
+  }
+}
+
 // The caption's first `count` lines are copies of those on screen, `shift` rows higher. A copy may
 // be damaged, unless a row further down has just the same text.
 spec fn has_rolled(sent: Captions, shift: Int, count: Int) -> Bool {
