@@ -1,6 +1,6 @@
 // What's true of the model's transcript of every stream, and so of the decoder's. The numbers are
 // those of the rules in NOTES.md.
-part proofs/copies, proofs/frames, proofs/marks, proofs/noise, proofs/window
+part proofs/copies, proofs/crowding, proofs/frames, proofs/marks, proofs/noise, proofs/window
 
 import ./model/lines { Captions, PlainLine, Wording, marks_in, room_of }
 import ./model/page { Page, Passage, as_text, marks_of, squeezed, words_to_write }
@@ -56,6 +56,62 @@ pub proof fn every_other_row_takes_room(stream: [u8], end: Int) {
     if event_at(stream, end - 1) is :obeyed(command) {
       a_command_leaves_noise(viewer, command, frame)
     }
+  }
+}
+
+// Rule 10. Typing in a row of nothing but marks takes no more room than before.
+pub proof fn noise_takes_no_room(viewer: Viewer, frame: Int) {
+  spec after = viewer.put(damage_mark, frame)
+
+  require fits_window(viewer), is_noise(after.typed())
+
+  claim taken(after.room()) == taken(viewer.room())
+
+  typing_pushes_out_no_more(viewer, damage_mark, frame)
+}
+
+spec fn are_too_many(rows: [Bool], room: Int) -> Bool { taken(rows) > room or rows.size > 8 }
+
+// A caption only overflows if it's too large, and the last row to roll off couldn't have stayed.
+spec fn only_moves_if_it_must(before: Viewer, after: Viewer) -> Bool {
+  if before.is_loading {
+    (after.top == before.top and after.bottom == before.bottom)
+      or (before.bottom <= after.lines.size and are_too_many(after.room()[before.bottom..], 4))
+  } else {
+    after.top == before.top
+      or (after.top > before.top and are_too_many(after.room()[after.top - 1..], before.rows))
+  }
+}
+
+// Rule 10. Within the eight rows, only those that take room can crowd a line off the screen.
+pub proof fn nothing_is_crowded_out(viewer: Viewer, code: u8, frame: Int) {
+  require fits_window(viewer)
+  claim only_moves_if_it_must(viewer, viewer.put(code, frame))
+
+  typing_pushes_out_no_more(viewer, code, frame)
+}
+
+// Rule 10. A roll command leaves as many live rows as fit in the new window.
+pub proof fn a_new_window_keeps_what_fits(viewer: Viewer, rows: Rows, frame: Int) {
+  spec after = viewer.obey(:roll(rows), frame)
+  claim after.top == viewer.stop_loading(frame).top
+    or after.lines[after.top - 1].wording.origin is not :live
+    or taken(after.room()[after.top - 1..]) > rows
+
+  rolling_pushes_out_no_more(Viewer { ..viewer.stop_loading(frame), rows }, frame)
+}
+
+// Rule 10. A revisit counts just the live rows that take room, and finds its row if that's there.
+pub proof fn a_revisit_passes_over_noise(viewer: Viewer, row: Rows, frame: Int) {
+  require not viewer.is_loading
+
+  spec cursor = viewer.obey(:revisit(row), frame).cursor
+  claim (cursor is none) == (taken(viewer.live_rows()) < row)
+  claim if cursor is some(at) {
+    viewer.top <= at < viewer.bottom
+      and viewer.lines[at].wording.origin is :live
+      and viewer.lines[at].wording.takes_room
+      and taken(viewer.room()[at..viewer.bottom]) == row
   }
 }
 
