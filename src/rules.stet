@@ -1,8 +1,14 @@
 // What's true of the model's transcript of every stream, and so of the decoder's. The numbers are
 // those of the rules in NOTES.md.
-part proofs/copies, proofs/crowding, proofs/frames, proofs/marks, proofs/noise, proofs/window
+part proofs/copies
+part proofs/crowding
+part proofs/frames
+part proofs/hiding
+part proofs/marks
+part proofs/noise
+part proofs/window
 
-import ./model/lines { Captions, PlainLine, Wording, marks_in, room_of }
+import ./model/lines { Captions, PlainLine, Wording, earlier_copy, marks_in, room_of }
 import ./model/page { Page, Passage, as_text, marks_of, squeezed, words_to_write }
 import ./model/room { filling, fitting, taken }
 import ./model/stream {
@@ -113,6 +119,22 @@ pub proof fn a_revisit_passes_over_noise(viewer: Viewer, row: Rows, frame: Int) 
       and viewer.lines[at].wording.takes_room
       and taken(viewer.room()[at..viewer.bottom]) == row
   }
+}
+
+spec fn without_noise(rows: [Wording]) -> [Wording] { rows.filter(row => row.takes_room) }
+
+// Rule 10. Lines are found to have stayed, and are mended, just as if the rows of noise weren't on
+// the screen or in the caption.
+pub proof fn noise_hides_no_line_that_stayed(viewer: Viewer) {
+  require only_noise_lacks_room(viewer.wordings())
+
+  spec (before, after) = (viewer.captions().before, viewer.captions().after)
+  spec clean = Captions { before: without_noise(before), after: without_noise(after) }
+  claim without_noise(viewer.matched().before) == clean.match_rows(clean.after.size).before
+  claim without_noise(viewer.matched().after) == clean.match_rows(clean.after.size).after
+
+  matching_passes_over_noise(viewer.captions(), after.size)
+  numbers_count_the_rest(after, after.size)
 }
 
 // The caption's first `count` lines are copies of those on screen, `shift` rows higher. A copy may

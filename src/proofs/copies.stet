@@ -100,7 +100,7 @@ proof fn matching_finds_real_copies(sent: Captions, count: Int) {
     matching_finds_real_copies(sent, count - 1)
     spec so_far = sent.match_rows(count - 1)
     spec line = so_far.after[count - 1]
-    if lines.earlier_copy(line, so_far.before, max(so_far.level_with(count - 1), so_far.unmatched))
+    if earlier_copy(line, so_far.before, max(so_far.level_with(count - 1), so_far.unmatched))
         is some(found) {
       prove so_far.before[found].mended_by(line).repeats(line.mended_by(so_far.before[found]))
     }

@@ -56,7 +56,7 @@ proof fn matching_keeps_marks(sent: Captions, count: Int) {
     matching_keeps_marks(sent, count - 1)
     spec so_far = sent.match_rows(count - 1)
     spec line = so_far.after[count - 1]
-    if lines.earlier_copy(line, so_far.before, max(so_far.level_with(count - 1), so_far.unmatched))
+    if earlier_copy(line, so_far.before, max(so_far.level_with(count - 1), so_far.unmatched))
         is some(found) {
       mending_keeps_marks(line, so_far.before[found])
       mending_keeps_marks(so_far.before[found], line)

@@ -19,7 +19,7 @@ proof fn matching_leaves_noise(sent: Captions, count: Int) {
     spec so_far = sent.match_rows(count - 1)
     spec line = so_far.after[count - 1]
     spec top = max(so_far.level_with(count - 1), so_far.unmatched)
-    if lines.earlier_copy(line, so_far.before, top) is some(found) {
+    if earlier_copy(line, so_far.before, top) is some(found) {
       if not line.takes_room { noise_matches_nothing(line, so_far.before[found]) }
       if not so_far.before[found].takes_room { noise_matches_nothing(so_far.before[found], line) }
     }
