@@ -40,8 +40,8 @@ pub type Screen {
   pub readonly transcript: Transcript,
   history: ProofOnly<List<PlainLine>> = proof_only([]),  // The model's lines, up to `end`.
 }
-  // The places are in order, the window and a caption hold no more than they may, and the cursor is
-  // on the last line that's being loaded, or else on a live one.
+  // The places are in order, the screen and a caption hold eight rows at most, and the cursor is on
+  // the last line that's being loaded, or else on a live one.
   claim @top <= @bottom <= @end <= @history.size and @live_top <= @bottom
   claim @bottom - @top <= max_held and @end - @bottom <= if @is_loading { max_held } else { 0 }
   claim if @cursor is some(place) {
@@ -163,7 +163,7 @@ inline fn Screen.rows_that_fit(self, top: Place, bottom: Place, rows: Size) -> S
   proved require top <= bottom <= @end
   claim result == fitting(room_in(@lines[top..bottom]), rows)
 
-  proof if top >= @noise_end { tidy_rows_all_count(room_in(@lines[top..bottom]), rows) }
+  proof if top >= @noise_end { every_row_counts(room_in(@lines[top..bottom]), rows) }
   if top >= @noise_end { min(bottom - top, rows) } else { count_fitting(@lines[top..bottom], rows) }
 }
 

@@ -26,18 +26,8 @@ proof fn a_rolled_row_is_level(sent: Captions, shift: Int, count: Int, row: Int)
   require has_rolled(sent, shift, count), only_noise_lacks_room(sent.before), 0 <= row < count
   claim sent.match_rows(row).level_with(row) <= row + shift
 
-  prove every at in 0..row { sent.before[at + shift].takes_room } by {
-    if not sent.before[at + shift].takes_room {
-      noise_matches_nothing(sent.before[at + shift], sent.after[at])
-    }
-  }
-
   spec room = room_of(sent.before)
-  prove every at in shift..shift + row { room[at] } by {
-    prove sent.before[at - shift + shift].takes_room
-  }
-
-  prove taken(room[shift..shift + row]) == row
+  prove every at in shift..shift + row { room[at] }
   fewer_rows_take_less(room, 0, shift, shift + row)
 }
 
@@ -180,8 +170,6 @@ proof fn wrapping_keeps_first_copies(viewer: Viewer, at: Int, code: u8, frame: I
   spec codes = viewer.lines[at].wording.codes
   spec cut = viewer.with_codes(at, codes[..wrap_column(codes, code)])
   wrapping_fits(viewer, at, code, frame)
-  prove is_sound(cut)
-  no_line_has_newly_stayed(viewer, cut)
   a_new_line_keeps_first_copies(cut, at + 1, viewer.wrap(at, code, frame).lines[at + 1], frame)
 }
 
@@ -191,8 +179,6 @@ proof fn giving_room_keeps_first_copies(viewer: Viewer, at: Int, frame: Int) {
 
   spec rest = viewer.without(at)
   giving_room_fits(viewer, at, frame)
-  prove is_sound(rest)
-  no_line_has_newly_stayed(viewer, rest)
   a_new_line_keeps_first_copies(rest, at, viewer.give_room(at, frame).lines[at], frame)
 }
 
@@ -207,8 +193,6 @@ proof fn typing_keeps_first_copies(viewer: Viewer, code: u8, frame: Int) {
     giving_room_keeps_first_copies(viewer, at, frame)
   }
 
-  opening_a_line_keeps_marks(viewer, code, frame)
-  prove has_first_copies(ready)
   no_line_has_newly_stayed(ready, viewer.put(code, frame))
 }
 

@@ -9,7 +9,6 @@ proof fn adding_pushes_out_no_more(viewer: Viewer, at: Int, line: PlainLine, fra
   spec (made, after) =
     (viewer.make_room(line.wording.takes_room, frame), viewer.add(at, line, frame))
   making_room_fits(viewer, at, line.wording.takes_room, frame)
-  inserting_fits(made, at, line)
   spec (was, now) = (viewer.room(), after.room())
   if made.top > viewer.top or made.bottom > viewer.bottom {
     spec top = if viewer.is_loading { viewer.bottom } else { made.top - 1 }
@@ -49,8 +48,6 @@ proof fn rolling_pushes_out_no_more(viewer: Viewer, frame: Int) {
 
   prove after.room() == viewer.room()
   if after.top > viewer.live_top(viewer.bottom) {
-    prove viewer.room()[after.top - 1]
-      and taken(viewer.room()[after.top..viewer.bottom]) == viewer.rows
     fewer_rows_take_less(viewer.room(), after.top - 1, after.top, viewer.bottom)
   }
 }

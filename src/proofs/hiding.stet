@@ -23,13 +23,6 @@ proof fn numbers_count_the_rest(rows: [Wording], at: Int) {
   if at > 0 { numbers_count_the_rest(rows, at - 1) }
 }
 
-proof fn numbers_rise(rows: [Wording], upper: Int, lower: Int) {
-  require 0 <= upper <= lower <= rows.size
-  claim number_of(rows, upper) <= number_of(rows, lower)
-
-  fewer_rows_take_less(room_of(rows), 0, upper, lower)
-}
-
 proof fn a_row_keeps_its_number(rows: [Wording], at: Int) {
   require 0 <= at < rows.size
 
@@ -38,9 +31,6 @@ proof fn a_row_keeps_its_number(rows: [Wording], at: Int) {
   claim if rows[at].takes_room { number < clean.size and clean[number] == rows[at] }
 
   numbers_count_the_rest(rows, at)
-  prove rows == rows[..at] + [rows[at]] + rows[at + 1..]
-  prove clean
-    == without_noise(rows[..at]) + without_noise([rows[at]]) + without_noise(rows[at + 1..])
 }
 
 proof fn a_row_is_replaced(rows: [Wording], at: Int, row: Wording) {
@@ -50,21 +40,7 @@ proof fn a_row_is_replaced(rows: [Wording], at: Int, row: Wording) {
       == without_noise(rows).with_item_at(number_of(rows, at), row)
 
   numbers_count_the_rest(rows, at)
-  spec (above, below) = (without_noise(rows[..at]), without_noise(rows[at + 1..]))
-  prove rows == rows[..at] + [rows[at]] + rows[at + 1..]
   prove rows.with_item_at(at, row) == rows[..at] + [row] + rows[at + 1..]
-  prove without_noise(rows) == above + [rows[at]] + below
-  prove without_noise(rows.with_item_at(at, row)) == above + [row] + below
-}
-
-// The search for a copy, one row at a time.
-proof fn the_search_goes_down(line: Wording, rows: [Wording], top: Int) {
-  require 0 <= top < rows.size
-
-  spec lower = earlier_copy(line, rows, top + 1)
-  spec is_exact_lower = lower is some(found) and line.repeats(rows[found])
-  spec wins = line.repeats(rows[top]) or (line.matches(rows[top]) and not is_exact_lower)
-  claim earlier_copy(line, rows, top) == if wins { top } else { lower }
 }
 
 proof fn the_search_passes_over_noise(line: Wording, rows: [Wording], top: Int) {
@@ -83,13 +59,8 @@ proof fn the_search_passes_over_noise(line: Wording, rows: [Wording], top: Int) 
   } else {
     the_search_passes_over_noise(line, rows, top + 1)
     a_row_keeps_its_number(rows, top)
-    the_search_goes_down(line, rows, top)
     if earlier_copy(line, rows, top + 1) is some(found) { a_row_keeps_its_number(rows, found) }
-    if rows[top].takes_room {
-      the_search_goes_down(line, without_noise(rows), number_of(rows, top))
-    } else {
-      noise_matches_nothing(rows[top], line)
-    }
+    if not rows[top].takes_room { noise_matches_nothing(rows[top], line) }
   }
 }
 
@@ -109,11 +80,8 @@ proof fn levels_pass_over_noise(sent: Captions, row: Int) {
   claim number <= clean.after.size
     and clean.level_with(number) == number_of(sent.before, sent.level_with(row))
 
-  numbers_count_the_rest(sent.before, sent.before.size)
   numbers_count_the_rest(sent.after, sent.after.size)
-  numbers_rise(sent.after, row, sent.after.size)
   prove every takes_room in room_of(clean.after) { takes_room }
-  prove every takes_room in room_of(clean.before) { takes_room }
   prove taken(room_of(clean.after)[..number]) == number
   filling_takes_that_room(room_of(sent.before), number)
   filling_takes_that_room(room_of(clean.before), number)
@@ -130,7 +98,6 @@ proof fn a_match_passes_over_noise(sent: Captions, row: Int) {
   spec top = max(level, sent.unmatched)
   a_row_keeps_its_number(sent.after, row)
   levels_pass_over_noise(sent, row)
-  numbers_rise(sent.before, min(level, sent.unmatched), top)
   prove max(clean.level_with(number), clean.unmatched) == number_of(sent.before, top)
   the_search_passes_over_noise(line, sent.before, top)
   if earlier_copy(line, sent.before, top) is some(found) {
@@ -157,7 +124,6 @@ proof fn matching_passes_over_noise(sent: Captions, count: Int) {
     matching_passes_over_noise(sent, row)
     matching_leaves_noise(sent, row)
     a_row_keeps_its_number(sent.after, row)
-    prove room_of(so_far.after)[row] == sent.after[row].takes_room
     if line.takes_room {
       a_match_passes_over_noise(so_far, row)
     } else if earlier_copy(line, so_far.before, max(so_far.level_with(row), so_far.unmatched))

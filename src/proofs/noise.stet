@@ -3,8 +3,6 @@ part of rules
 proof fn noise_matches_nothing(noise: Wording, other: Wording) {
   require is_noise(noise.codes)
   claim not noise.matches(other) and not other.matches(noise)
-
-  prove marks_in(noise.codes) == noise.codes.size
 }
 
 proof fn matching_leaves_noise(sent: Captions, count: Int) {
@@ -14,16 +12,7 @@ proof fn matching_leaves_noise(sent: Captions, count: Int) {
   claim only_noise_lacks_room(sent.match_rows(count).before)
   claim only_noise_lacks_room(sent.match_rows(count).after)
 
-  if count > 0 {
-    matching_leaves_noise(sent, count - 1)
-    spec so_far = sent.match_rows(count - 1)
-    spec line = so_far.after[count - 1]
-    spec top = max(so_far.level_with(count - 1), so_far.unmatched)
-    if earlier_copy(line, so_far.before, top) is some(found) {
-      if not line.takes_room { noise_matches_nothing(line, so_far.before[found]) }
-      if not so_far.before[found].takes_room { noise_matches_nothing(so_far.before[found], line) }
-    }
-  }
+  if count > 0 { matching_leaves_noise(sent, count - 1) }
 }
 
 proof fn showing_leaves_noise(viewer: Viewer, frame: Int) {
@@ -54,7 +43,6 @@ proof fn adding_leaves_noise(viewer: Viewer, at: Int, line: PlainLine, code: u8,
   claim is_ready_for(viewer.add(at, line, frame), code)
 
   showing_leaves_noise(viewer, frame)
-  prove only_noise_lacks_room(viewer.make_room(line.wording.takes_room, frame).wordings())
 }
 
 proof fn wrapping_leaves_noise(viewer: Viewer, at: Int, code: u8, frame: Int) {
@@ -70,14 +58,10 @@ proof fn typing_leaves_noise(viewer: Viewer, code: u8, frame: Int) {
   require only_noise_lacks_room(viewer.wordings())
   claim only_noise_lacks_room(viewer.put(code, frame).wordings())
 
-  spec end = viewer.lines.size
-  adding_leaves_noise(viewer, end, viewer.open_line(code, frame).lines[end], code, frame)
   if viewer.cursor is some(at) {
     wrapping_leaves_noise(viewer, at, code, frame)
     adding_leaves_noise(viewer.without(at), at, viewer.give_room(at, frame).lines[at], code, frame)
   }
-
-  prove is_ready_for(viewer.ready_for(code, frame), code)
 }
 
 proof fn a_command_leaves_noise(viewer: Viewer, command: Command, frame: Int) {

@@ -17,7 +17,7 @@ proof fn a_run_is_typed_at_once(viewer: Viewer, run: Run, count: Int) {
   if count > 1 { a_run_is_typed_at_once(viewer, run, count - 1) }
 }
 
-proof fn tidy_rows_all_count(rows: [Bool], room: Int) {
+proof fn every_row_counts(rows: [Bool], room: Int) {
   require room >= 0, every takes_room in rows { takes_room }
   claim fitting(rows, room) == min(rows.size, room)
 }

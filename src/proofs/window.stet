@@ -31,8 +31,6 @@ proof fn rolling_fits(viewer: Viewer, rows_left: Int, frame: Int) {
   claim viewer.roll_up_to(rows_left, frame).room() == viewer.room()
   claim fits_window(viewer.roll_up_to(rows_left, frame))
 
-  prove viewer.roll_up_to(rows_left, frame).room() == viewer.room()
-
   fewer_rows_take_less(
     viewer.room(),
     viewer.top,
@@ -62,9 +60,7 @@ proof fn making_room_fits(viewer: Viewer, at: Int, takes_room: Bool, frame: Int)
   claim fits_window(made) and is_in_reach(made, at)
   claim has_room_for(made, takes_room)
 
-  if viewer.is_loading {
-    showing_fits(viewer, frame)
-  } else {
+  if not viewer.is_loading {
     spec shown = viewer.room()[viewer.top..viewer.bottom]
     spec kept = fitting(shown, viewer.rows - Int(takes_room))
     rolling_fits(viewer.end_line(), min(kept, 7), frame)
@@ -95,8 +91,6 @@ proof fn inserting_fits(viewer: Viewer, at: Int, line: PlainLine) {
   claim now == was[..at] + [line.wording.takes_room] + was[at..]
   claim fits_window(viewer.insert(at, line))
 
-  prove now == was[..at] + [line.wording.takes_room] + was[at..]
-  prove now[at + 1..] == was[at..]
   spec top = if viewer.is_loading { viewer.bottom } else { viewer.top }
   prove now[top..] == was[top..at] + [line.wording.takes_room] + was[at..]
 }
@@ -145,8 +139,6 @@ proof fn removing_fits(viewer: Viewer, at: Int) {
   claim now == was[..at] + was[at + 1..]
   claim fits_window(viewer.without(at)) and is_in_reach(viewer.without(at), at)
 
-  prove now == was[..at] + was[at + 1..]
-  prove now[at..] == was[at + 1..]
   spec top = if viewer.is_loading { viewer.bottom } else { viewer.top }
   prove now[top..] == was[top..at] + was[at + 1..]
 }
@@ -199,20 +191,6 @@ proof fn a_command_fits(viewer: Viewer, command: Command, frame: Int) {
     }
     :load => abandoning_fits(viewer, frame)
     :show => showing_fits(viewer, frame)
-    :clear => rolling_fits(if viewer.is_loading { viewer } else { viewer.end_line() }, 0, frame)
-    :erase(count) => retyping_fits(viewer, viewer.erase(count, frame).typed(), frame)
-    :revisit(row) => revisiting_fits(viewer, row, frame)
     else => {}
-  }
-}
-
-proof fn revisiting_fits(viewer: Viewer, row: Rows, frame: Int) {
-  require fits_window(viewer)
-  claim fits_window(viewer.obey(:revisit(row), frame))
-
-  if viewer.obey(:revisit(row), frame).cursor is some(at) {
-    prove viewer.room()[at]
-    fewer_rows_take_less(viewer.room(), viewer.top, at, viewer.bottom)
-    fewer_rows_take_less(viewer.room(), at, at + 1, viewer.bottom)
   }
 }
