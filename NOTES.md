@@ -11,14 +11,18 @@ None.
 5. Nothing that viewers were left to read is missing, and it's in the order that they read it.
 6. Matching the copies of a line loses no mark and no good character.
 7. Allowing for damage never changes the transcript of a stream that has none: undamaged copies match only if they're the same.
-8. Transcripts and messages come in the order that the files were given, on any number of cores.
+8. Transcripts, search results and messages come in the order that the files were given, on any number of cores.
 9. A paragraph's frames come only from its own speaker's lines.
 10. Within the eight rows, a row of nothing but marks never crowds a line off the screen, hides that a line stayed, or misdirects a revisit.
+11. A search finds every match and nothing else, so no result contradicts a good character.
+12. A result is only called `exact` if the phrase was there undamaged.
 
 ## Other rules
 - A byte that fails its check may have been a character, so it's marked even in the middle of padding.
-- A file that can't be read to its end still gets the transcript of the part that was read.
+- A file that can't be read to its end still gets the transcript, or the search results, of the part that was read.
 - A file may be opened and read before those ahead of it have been printed. Standard input, a pipe or a device is only opened and read in its turn, as by `cat`.
 - If one speaker says the same line in two prepared captions, with no clear between them, it's taken to have stayed, and is written once.
 - A line doesn't end a sentence if marks follow it, even its own first copy's, as in `It rained. �`.
 - If matching shows that a line was all spaces, only its marks are written.
+- The argument after `--find` is always the phrase, even if it starts with a dash.
+- A line of nothing but marks has a speaker like any other, so a match can't cross one of another speaker's.
