@@ -18,7 +18,7 @@ pub const longest_pause = 3 * frames_per_second
 const divide_at_sentence_after = 30 * frames_per_second
 const divide_at_line_after = 60 * frames_per_second
 
-const replacement_character = "\u{fffd}"
+pub const replacement_character = "\u{fffd}"
 
 // A line can't add more than this to a paragraph, even with a row that's copied past its end.
 const max_line_bytes = 256
@@ -290,7 +290,7 @@ pub fn Transcript.take_output(edit self) -> List<u8> {
 }
 
 // This has room for the largest frame numbers.
-const max_heading_size = 80
+pub const max_heading_size = 80
 
 inline fn Paragraph.write_heading(self, edit output: List<u8>) {
   proved require @marks == marks_in(@codes)
@@ -300,23 +300,25 @@ inline fn Paragraph.write_heading(self, edit output: List<u8>) {
   output.extend([0; max_heading_size])
   edit text = output[start..start + max_heading_size]
 
-  var at = write_time(@first_frame, edit text)
-  at = digits.write(@first_frame, edit text, at)
-  text[at] = '-'
-  at = digits.write(@last_frame, edit text, at + 1)
+  at = write_times(@first_frame, @last_frame, edit text)
   spec times = text[..at]
-  prove times
-    == time_of(@first_frame)
-      + "\t"
-      + signed_decimal(@first_frame)
-      + "-"
-      + signed_decimal(@last_frame)
-
   columns = last_columns[@speaker][Int(@is_speaker_change)][Int(@marks > 0)]
   text[at..at + columns.text.size].copy_from(columns.text)
   prove columns.are(speaker_and_state(@speaker, @is_speaker_change, @marks > 0))
   prove text[..at + columns.size] == times + columns.text[..columns.size]
   output.truncate(start + at + columns.size)
+}
+
+// Writes the columns that a paragraph or a search's result begins with, and returns where they end.
+pub inline fn write_times(first_frame: Size, last_frame: Size, edit text: [u8]) -> Size {
+  claim result <= text.size
+  claim text[..result]
+    == time_of(first_frame) + "\t" + signed_decimal(first_frame) + "-" + signed_decimal(last_frame)
+
+  var at = write_time(first_frame, edit text)
+  at = digits.write(first_frame, edit text, at)
+  text[at] = '-'
+  digits.write(last_frame, edit text, at + 1)
 }
 
 // Returns where the column ends.
