@@ -1,4 +1,4 @@
-// Turns a stream into a transcript a batch at a time, however the stream is cut into pieces.
+// Turns a stream into a report a batch at a time, however the stream is cut into pieces.
 part proofs/decoder
 
 import ./model/page { marks_of, printed }
@@ -6,11 +6,11 @@ import ./model/stream {
   byte_at, event_at, frame_in, in_whole_frames, role_at, transcript_of, watch,
 }
 import ./model/viewer { Viewer }
+import ./report { Report }
 import ./rules { marks_typed }
 import ./run { Run }
 import ./screen { Screen }
 import ./sieve { Count, Sieve, batch_size, checked_code, margin }
-import ./transcript { Transcript }
 import ./wire { Command, Frame, Role, damage_mark, padding }
 
 const frame_size = 2
@@ -52,26 +52,26 @@ type Reader {
 // All the pieces that have been added.
 pub spec fn Decoder.stream(self) -> [u8] { @reader.stream }
 
-pub spec fn Decoder.transcript(self) -> Transcript { @reader.screen.transcript }
+pub spec fn Decoder.report(self) -> Report { @reader.screen.report }
 
-// The output goes in `buffer`, so that a caller can reuse its memory.
-pub fn Decoder.new(take label: Text?, take buffer: List<u8> = []) -> Decoder {
-  claim result.stream().is_empty()
-  claim result.transcript().label == label and result.transcript().cleared.is_empty()
+pub fn Decoder.new(take report: Report) -> Decoder {
+  proved require report.has_had([])
+  claim result.stream().is_empty() and identical(result.report(), report)
 
-  Decoder { reader: Reader { sieve: Sieve(), screen: Screen(Transcript(label, buffer)) } }
+  Decoder { reader: Reader { sieve: Sieve(), screen: Screen(report) } }
 }
 
-// The paragraphs that have ended since the output was last cleared.
+// The paragraphs or results that have been written since the output was last cleared.
 pub fn Decoder.output(self) -> [u8] {
-  claim result == @transcript().output
+  claim result == @report().output()
 
-  @reader.screen.transcript.output
+  @reader.screen.report.output()
 }
 
 pub fn Decoder.clear_output(edit self) {
-  claim @transcript().cleared == (old self).transcript().cleared + (old self).transcript().output
-  claim @stream() == (old self).stream() and @transcript().label == (old self).transcript().label
+  claim @report().cleared() == (old self).report().cleared() + (old self).report().output()
+  claim @stream() == (old self).stream() and @report().label() == (old self).report().label()
+  claim @report().phrases() == (old self).report().phrases()
 
   @reader.screen.clear_output()
 }
@@ -79,8 +79,9 @@ pub fn Decoder.clear_output(edit self) {
 pub fn Decoder.add(edit self, piece: [u8]) {
   claim terminates
   claim @stream() == (old self).stream() + piece
-  claim @transcript().cleared == (old self).transcript().cleared
-  claim @transcript().label == (old self).transcript().label
+  claim @report().cleared() == (old self).report().cleared()
+  claim @report().label() == (old self).report().label()
+  claim @report().phrases() == (old self).report().phrases()
 
   spec earlier = @reader.stream
   @reader.stream = proof_only(earlier + piece)
@@ -113,18 +114,21 @@ pub fn Decoder.add(edit self, piece: [u8]) {
   @reader.screen.write_gone_lines()
 }
 
-pub fn Decoder.finish(take self) -> Transcript {
+pub fn Decoder.finish(take self) -> Report {
   claim terminates
   spec sent = old @stream()
   spec whole = in_whole_frames(sent)
 
   // From first to last, the output is the model's transcript of the whole stream.
-  claim result.cleared + result.output == printed(transcript_of(sent), @transcript().label)
-  claim result.marks == marks_of(transcript_of(sent))
-  claim result.cleared == @transcript().cleared
+  claim if @report().phrases().is_empty() {
+    result.cleared() + result.output() == printed(transcript_of(sent), @report().label())
+      and result.marks() == marks_of(transcript_of(sent))
+  }
+
+  claim result.cleared() == @report().cleared()
 
   // No mark is lost on the way, and none is made up.
-  claim result.marks == marks_typed(whole, whole.size)
+  claim if @report().phrases().is_empty() { result.marks() == marks_typed(whole, whole.size) }
 
   proof rules.every_mark_is_written(sent)
   if @filled % frame_size != 0 { @add([missing_byte]) }

@@ -1,15 +1,18 @@
 import random { Rng }
 import ./broadcast { Broadcast }
+import ./phrase { Phrase }
 import ./plain
+import ./plain_search
 import ./sieve { block_size }
 import ./tape { Tape }
 import ./wire { Command }
 
-fn decode(stream: [u8], piece_size: Int = 1 << 16) -> Text {
-  var decoder = Decoder(none)
+fn decode(stream: [u8], piece_size: Int = 1 << 16, wanted: [Text] = []) -> Text {
+  parsed = wanted.map(text => Phrase.parse(text) else panic("it's a phrase"))
+  var decoder = Decoder(Report(none, parsed))
   for piece in stream.chunks(piece_size) { decoder.add(piece) }
-  transcript = decoder.finish()
-  transcript.output.utf8() else panic("a transcript is UTF-8")
+  report = decoder.finish()
+  report.output().utf8() else panic("a report is UTF-8")
 }
 
 // Its erase fills bytes 4 to 7 after the silence.
@@ -362,4 +365,33 @@ test "rows of noise change none of the words around them" (seed: u64) {
     expect good_words(tape) == undamaged
     expect decode(tape.bytes).count("�") == hits.size
   }
+}
+
+// These are made of the words that `any_stream` sends.
+const sought: List<Text> = [
+  "no", "rain rain", "No, a b", "b a", "hills the weather", "northern hills no",
+]
+
+test "a search's results are the plain search's" (seed: u64, piece_size: u16) {
+  var rng = random.new(seed)
+  stream = any_stream(edit rng)
+  wanted = rng.sample(sought, rng.between(1, 3))
+  expect decode(stream, Int(piece_size) + 1, wanted) == plain_search.results(wanted, stream)
+}
+
+test "they're the same in one long speech, whose lines stay and are mended" (seed: u64) {
+  var rng = random.new(seed), tape = Tape {}
+  for _ in 0..300 {
+    tape.send(:load)
+    for _ in 0..rng.below(5) {
+      line = lookalikes[rng.below(lookalikes.size)]
+      tape.say_damaged(line, List.filled_by(rng.below(3), _ => rng.below(line.size)), edit rng)
+      tape.send(:new_line)
+    }
+
+    tape.send(:show)
+  }
+
+  wanted: List<Text> = ["bus 24 a bus", "24 a"]
+  expect decode(tape.bytes, wanted: wanted) == plain_search.results(wanted, tape.bytes)
 }

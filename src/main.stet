@@ -4,6 +4,7 @@ import cores
 import io
 import printf
 import ./decoder { Decoder }
+import ./report { Report }
 import ./turns { Order, Outcome, Turns }
 
 // Turns archived caption streams into timed transcripts. With no FILE, it reads standard input.
@@ -106,8 +107,8 @@ fn transcribe(
 ) -> Outcome {
   claim if succeeds {
     result.number == number
-      and any Decoder.finish(_) returned transcript {
-        result.marks == transcript.marks and result.paragraphs == transcript.output
+      and any Decoder.finish(_) returned report {
+        result.marks == report.marks() and result.paragraphs == report.output()
       }
   }
 
@@ -128,10 +129,10 @@ fn transcribe(
     io.Reader.fill,
   ]
 
-  var decoder = Decoder(options.label(number), buffer), failure: io.Error? = none
+  var decoder = Decoder(Report(options.label(number), [], buffer)), failure: io.Error? = none
   feed(edit decoder, options.path(number), number, edit scratch) catch io.Error(e) { failure = e }
-  var transcript = decoder.finish()
-  Outcome { number, marks: transcript.marks, paragraphs: transcript.take_output(), failure }
+  var report = decoder.finish()
+  Outcome { number, marks: report.marks(), paragraphs: report.take_output(), failure }
 }
 
 // Returns the file's exit code.

@@ -1,7 +1,7 @@
 // The plain decoder, which takes one byte at a time and keeps everything until the end. It's
 // written from FORMAT.md and README.md, and must share no code with the real one.
 
-data Row {
+pub data Row {
   text: List<u8>,
   speaker: Int,
   from: Int,
@@ -225,6 +225,14 @@ fn paragraphs_of(rows: [Row]) -> List<Row> {
   }
 
   paragraphs
+}
+
+// The rows that add something to the transcript, each with just what it adds.
+pub fn written_rows(stream: [u8]) -> List<Row> {
+  watch(stream + List.filled(stream.size % 2, u8(0)))
+    .map(with_marks)
+    .map(row => Row { ..row, text: row.text.words().list().join(" ") })
+    .filter(row => not row.stayed and not row.text.is_empty())
 }
 
 pub fn decode(stream: [u8]) -> Text {

@@ -1,5 +1,6 @@
 // The plain search, which spells out every way to read every stretch of a text. It's written from
 // README.md, and must share no code with the real one or the model.
+import ./plain { Row }
 
 // Good characters are ASCII, and a damage mark is anything above them.
 fn is_mark(code: u8) -> Bool { code > '~' }
@@ -49,4 +50,34 @@ pub fn matches(phrase: Str, text: [u8]) -> List<Match> {
   }
 
   found
+}
+
+fn result(rows: [Row], is_exact: Bool) -> Text {
+  from = rows.map(row => row.from).min() else panic("it has a row")
+  to = rows.map(row => row.to).max() else panic("it has a row")
+  time = [from / 108_000, from / 1800 % 60, from / 30 % 60].map(n => n.zero_pad(2)).join(":")
+  name = if rows[0].speaker == 0 { "-" } else { "S{rows[0].speaker}" }
+  text = rows.map(row => row.text.utf8_lossy()).join(" ")
+  "{time}\t{from}-{to}\t{name}\t{if is_exact { "exact" } else { "possible" }}\t{text}\n"
+}
+
+pub fn results(phrases: [Text], stream: [u8]) -> Text {
+  var printed = ""
+  rows = plain.written_rows(stream)
+  for speech in rows.chunks_by(row => row.speaker) {
+    var text = List<u8>(), row_at = List<Int>()
+    for number, row in speech {
+      text.extend(concat([row.text, " "]))
+      row_at.grow_to(text.size, number)
+    }
+
+    found = phrases.flat_map(phrase => matches(phrase, text))
+    for last in 0..speech.size {
+      ending = found.filter(one => row_at[one.end - 1] == last)
+      first = ending.map(one => row_at[one.start]).min() else continue
+      printed.add(result(speech[first..last + 1], ending.any(one => one.is_exact)))
+    }
+  }
+
+  printed
 }

@@ -1,4 +1,4 @@
-// Follows what viewers see. A line goes to the transcript only as it leaves the screen, so it's
+// Follows what viewers see. A line goes to the report only as it leaves the screen, so it's
 // written once, with all of its corrections.
 part proofs/screen
 
@@ -9,15 +9,16 @@ import ./model/lines { Captions, PlainLine, earlier_copy, room_of }
 import ./model/page { Page }
 import ./model/room { filling, fitting, taken }
 import ./model/viewer { Viewer, wrap_column }
+import ./report { Report }
 import ./rules { fits_window }
 import ./run { Run }
-import ./transcript { Transcript, lines_can_come_in_parts, longest_pause }
+import ./transcript { lines_can_come_in_parts, longest_pause }
 import ./wire { Command, Rows, Voice, damage_mark, max_rows, no_speaker }
 
 // The most rows on the screen or in a caption, including those that take no room.
 const max_held = 8
 
-// The transcript takes many lines at a time, so this is far more than two captions need.
+// The report takes many lines at a time, so this is far more than two captions need.
 const max_lines = 64
 
 type Place = Int where 0 <= it <= max_lines
@@ -37,7 +38,7 @@ pub type Screen {
   cursor: Place? = none,  // The line that's being typed in, or none once it has ended.
   last_active: Size = 0,  // The frame of the latest character, erase or revisit.
   speaker: Voice = no_speaker,
-  pub readonly transcript: Transcript,
+  pub readonly report: Report,
   history: ProofOnly<List<PlainLine>> = proof_only([]),  // The model's lines, up to `end`.
 }
   // The places are in order, the screen and a caption hold eight rows at most, and the cursor is on
@@ -61,8 +62,8 @@ pub type Screen {
     agrees(@lines[place], @history[@history.size - @end + place], @top <= place < @bottom)
   }
 
-  // Each earlier line has gone to the transcript once, in order.
-  claim @transcript.page() == Page {}.add_all(@history[..@history.size - @end])
+  // Each earlier line has gone to the report once, in order.
+  claim @report.has_had(@history[..@history.size - @end])
 
 spec fn agrees(line: Line, plain: PlainLine, is_on_screen: Bool) -> Bool {
   line.wording() == plain.wording
@@ -85,14 +86,14 @@ pub spec fn Screen.viewer(self) -> Viewer {
   }
 }
 
-pub fn Screen.new(take transcript: Transcript) -> Screen {
-  proved require transcript.page() == Page {}
+pub fn Screen.new(take report: Report) -> Screen {
+  proved require report.has_had([])
   claim result.viewer() == Viewer {}
 
-  Screen { transcript }
+  Screen { report }
 }
 
-pub fn Screen.clear_output(edit self) { @transcript.clear_output() }
+pub fn Screen.clear_output(edit self) { @report.clear_output() }
 
 // Types as much of the run as one line can take at once, and returns how much that was.
 pub inline fn Screen.type_in(edit self, run: Run) -> Width {
@@ -300,7 +301,7 @@ inline fn Screen.roll_up_to(edit self, rows_left: Size, frame: Size) {
   @history = proof_only((old self).viewer().roll_up_to(rows_left, frame).lines)
 }
 
-// Passes the lines that have left the screen to the transcript, and moves the rest to the front.
+// Passes the lines that have left the screen to the report, and moves the rest to the front.
 pub fn Screen.write_gone_lines(edit self) {
   claim @viewer() == (old self).viewer() and @top == 0
 
@@ -308,7 +309,7 @@ pub fn Screen.write_gone_lines(edit self) {
   spec written = @history.size - @end
   prove @history[..written + gone] == @history[..written] + plain_lines(@lines[..gone])
   proof lines_can_come_in_parts(Page {}, @history[..written], plain_lines(@lines[..gone]))
-  @transcript.add(@lines[..gone])
+  @report.add(@lines[..gone])
   @lines.copy_items(gone, 0, @end - gone)
   (@top, @live_top, @bottom, @end) = (0, max(@live_top, gone) - gone, @bottom - gone, @end - gone)
   @noise_end = max(@noise_end, gone) - gone
@@ -511,15 +512,20 @@ fn Screen.first_live(self) -> Place {
   max(@top, @live_top)
 }
 
-pub fn Screen.finish(take self, last_frame: Size) -> Transcript {
-  claim result.page()
-    == Page { ended: Page {}.add_all(@viewer().finish(last_frame).lines).passages() }
-  claim result.label == @transcript.label and result.cleared == @transcript.cleared
+pub fn Screen.finish(take self, last_frame: Size) -> Report {
+  claim if result is :transcript(transcript) {
+    transcript.page()
+      == Page { ended: Page {}.add_all(@viewer().finish(last_frame).lines).passages() }
+  }
+
+  claim result.label() == @report.label()
+    and result.phrases() == @report.phrases()
+    and result.cleared() == @report.cleared()
 
   @stop_loading(last_frame)
   @roll_up_to(0, last_frame)
   @write_gone_lines()
-  var transcript = take @transcript
-  transcript.end_paragraph()
-  transcript
+  var report = take @report
+  report.finish()
+  report
 }

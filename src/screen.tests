@@ -4,7 +4,7 @@ import ./sieve { Offset }
 type Step = text(Text) | do(Command) | wait(Size)
 
 fn paragraphs(steps: [Step]) -> List<Text> {
-  var screen = Screen(Transcript(none)), frame: Size = 0
+  var screen = Screen(Report(none)), frame: Size = 0
   for step in steps {
     match step {
       :text(text) => {
@@ -24,7 +24,7 @@ fn paragraphs(steps: [Step]) -> List<Text> {
   }
 
   transcript = screen.finish(frame - 1)
-  transcript.output.lines().map(row => row.utf8_lossy().replace("\t", "|"))
+  transcript.output().lines().map(row => row.utf8_lossy().replace("\t", "|"))
 }
 
 fn words(steps: [Step]) -> Text {

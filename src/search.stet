@@ -97,6 +97,7 @@ pub type Search {
   speech: Speech = Speech {},
   pub readonly output: List<u8>,
   pub readonly has_result: Bool = false,
+  pub readonly cleared: ProofOnly<List<u8>> = proof_only([]),  // All the output before this.
 }
 
 // A label becomes the first column of every result. The buffer's memory is used for the output.
@@ -147,6 +148,12 @@ inline fn Span.write_heading(self, speaker: Voice, edit output: List<u8>) {
   output.truncate(start + end)
 }
 
-pub fn Search.clear_output(edit self) { buffers.empty(edit @output) }
+pub fn Search.clear_output(edit self) {
+  @cleared = proof_only(@cleared + @output)
+  buffers.empty(edit @output)
+}
 
-pub fn Search.take_output(edit self) -> List<u8> { @output.take() }
+pub fn Search.take_output(edit self) -> List<u8> {
+  @cleared = proof_only(@cleared + @output)
+  @output.take()
+}
