@@ -1,24 +1,30 @@
-// captions [-H] [FILE...]
+// captions [-H] [--find PHRASE]... [FILE...]
 import cli
 import cores
 import io
 import printf
 import ./decoder { Decoder }
+import ./phrase { Phrase, max_phrase_size }
 import ./report { Report }
 import ./turns { Order, Outcome, Turns }
 
 // Turns archived caption streams into timed transcripts. With no FILE, it reads standard input.
 // Each paragraph is a line of tab-separated columns: time, frames, speaker, ok or damaged, text.
+// A search's results have exact or possible in the fourth.
 data Options {
   files: List<cli.FileOrDash>,
-  with_filename: Bool,  // put the file's name first, as is done for several files
+  with_filename: Bool,      // put the file's name first, as is done for several files
+  find: List<cli.AnyText>,  // print where any of these was said, instead of the transcript
 }
 
-Options is cli.Cli { files as "FILE", with_filename as "-H --with-filename" }
+Options is cli.Cli {
+  files as "FILE", with_filename as "-H --with-filename", find as "--find PHRASE"
+}
 
 // When several apply, the highest is the program's.
 const exit_clean: u8 = 0
 const exit_damaged: u8 = 1
+const exit_not_found: u8 = 1
 const exit_unreadable: u8 = 2
 const exit_output_lost: u8 = 3
 
@@ -44,6 +50,15 @@ fn Options.name(self, number: Size) -> Str { @files.get(number)?.text() else "-"
 
 fn Options.label(self, number: Size) -> Text? {
   if @with_filename or @files.size > 1 { printf.replace_control_chars(@name(number)) } else { none }
+}
+
+fn Options.phrases(self) -> List<Phrase> {
+  @find.map(
+    argument => Phrase.parse(argument.text()) else fail cli.invalid(
+      "captions",
+      "a phrase has at most {max_phrase_size} characters, all printable ASCII, with a letter or a digit",
+    )
+  )
 }
 
 fn print(paragraphs: [u8]) {
@@ -101,6 +116,7 @@ fn feed(edit decoder: Decoder, path: Path?, number: Size, edit scratch: List<u8>
 
 fn transcribe(
   options: Options,
+  phrases: [Phrase],
   number: Size,
   take buffer: List<u8>,
   edit scratch: List<u8>,
@@ -108,7 +124,9 @@ fn transcribe(
   claim if succeeds {
     result.number == number
       and any Decoder.finish(_) returned report {
-        result.marks == report.marks() and result.paragraphs == report.output()
+        result.marks == report.marks()
+          and result.paragraphs == report.output()
+          and result.has_result == report.has_result()
       }
   }
 
@@ -129,10 +147,16 @@ fn transcribe(
     io.Reader.fill,
   ]
 
-  var decoder = Decoder(Report(options.label(number), [], buffer)), failure: io.Error? = none
+  var decoder = Decoder(Report(options.label(number), phrases, buffer)), failure: io.Error? = none
   feed(edit decoder, options.path(number), number, edit scratch) catch io.Error(e) { failure = e }
   var report = decoder.finish()
-  Outcome { number, marks: report.marks(), paragraphs: report.take_output(), failure }
+  Outcome {
+    number,
+    marks: report.marks(),
+    has_result: report.has_result(),
+    paragraphs: report.take_output(),
+    failure,
+  }
 }
 
 // Returns the file's exit code.
@@ -150,7 +174,7 @@ fn print_outcome(outcome: Outcome, name: Str) -> u8 {
 }
 
 // Each core does this.
-fn transcribe_files(options: Options) {
+fn transcribe_files(options: Options, phrases: [Phrase]) {
   // Nothing is printed but an outcome that has been released, or a part of the file that has the
   // turn.
   claim never uses Stdout except [flush, print_outcome]
@@ -168,7 +192,7 @@ fn transcribe_files(options: Options) {
   var scratch = List<u8>()
   while turns.next_file() is some((number, buffer)) {
     turns.finish_file(
-      transcribe(options, number, buffer, edit scratch),
+      transcribe(options, phrases, number, buffer, edit scratch),
       outcome => print_outcome(outcome, options.name(outcome.number)),
     )
   }
@@ -176,15 +200,17 @@ fn transcribe_files(options: Options) {
 
 fn main() -> u8 {
   options = cli.read<Options>("captions") catch e { return cli.report(e) }
+  phrases = options.phrases() catch e { return cli.report(e) }
   file_count = max(options.files.size, 1)
   with Turns = Order(file_count, max_waiting_bytes) {
     cores.each(min(file_count, cores.count()), _ => {
-      transcribe_files(options) catch turns.Canceled(_) {}
+      transcribe_files(options, phrases) catch turns.Canceled(_) {}
     }) catch lost {
       if lost.cause.reason is :closed { return exit_reader_left }
       return io.report(exit_output_lost, "captions: the transcript is incomplete: {lost.cause}")
     }
 
-    Turns.exit_code()
+    is_fruitless = not phrases.is_empty() and not Turns.has_result()
+    max(Turns.exit_code(), if is_fruitless { exit_not_found } else { exit_clean })
   }
 }

@@ -84,7 +84,7 @@ test "a short file that has shrunk is left to be read in pieces"
 fn outcome_for(name: Str) -> Outcome {
   with Env = FakeEnv { arguments: ["first", name], trusts_arguments: true }, Turns = Order(2, 0) {
     var scratch = List<u8>()
-    transcribe(cli.read<Options>("captions"), 1, [], edit scratch)
+    transcribe(cli.read<Options>("captions"), [], 1, [], edit scratch)
   }
 }
 
@@ -255,5 +255,96 @@ test "a row of nothing but marks takes no room among live lines" with scenarios 
       "0-15",
       "sunny days ��pubs dusk",
     )
+  })
+}
+
+// As in `shown`, a / ends a line, and a ? fails its check.
+fn search(arguments: Str, stream: Str) -> CommandResult {
+  run_command(arguments, input: stream.replace("/", "\u{15}\u{1}"))
+}
+
+fn found(rows: [Str]) -> CommandResult {
+  CommandResult { stdout: rows.map(row => "{row.replace("|", "\t")}\n").join("") }
+}
+
+test "a search finds whole words, across lines and paragraphs" with scenarios {
+  scenarios.run(main, autostart: false, () => {
+    stream =
+      "dusk{"/".repeat(59)}and a sunny,{"/".repeat(100)}days/unsunny days/sunny dayspa/sunnydays "
+    expect search("--find 'Sunny days!'", stream)
+      == found(["00:00:02|61-168|-|exact|and a sunny, days"])
+
+    stream_2 = "\u{16}\u{1}a hazy/sky, b?s 24, bus/27\u{7}\u{1}4 pubs/bus 2?"
+    expect search("--find 'bus 24' --find 'HAZY sky'", stream_2) == found([
+      "00:00:00|1-12|S1|exact|a hazy sky, b�s 24, bus",
+      "00:00:00|5-18|S1|exact|sky, b�s 24, bus 24 pubs",
+      "00:00:00|20-22|S1|possible|bus 2�",
+    ])
+  })
+}
+
+test "a search reads through damage, and doesn't count it" with scenarios {
+  scenarios.run(main, autostart: false, () => {
+    stream = "sun?y d?ys/su?nny?days /s???y days/sun?y dusk/sunny days?s/? sunny days ?"
+    expect search("--find 'sunny days'", stream) == found([
+      "00:00:00|0-4|-|possible|sun�y d�ys",
+      "00:00:00|6-11|-|possible|su�nny�days",
+      "00:00:00|25-30|-|possible|sunny days�s",
+      "00:00:01|32-38|-|exact|� sunny days �",
+    ])
+
+    noise = "{"?".repeat(30)}/".repeat(3)
+    longest = "hazy/{noise}{"?".repeat(26)}  /sky "
+    text = "hazy {noise}{"?".repeat(26)} sky".replace("/", " ").replace("?", "�")
+    expect search("--find 'hazy sky'", "{longest}/hazy/{noise}{"?".repeat(27)} /sky ")
+      == found(["00:00:00|0-67|-|possible|{text}"])
+  })
+}
+
+test "a line that stays is searched once, and a later copy doesn't lengthen it" with scenarios {
+  scenarios.run(main, autostart: false, () => {
+    captions = shown(["hazy sky/sunny days", "sun?y days/muddy vans", "muddy vans/a busy pub"])
+    expect search("--find 'days muddy' --find 'hazy sky'", "\u{16}\u{2}{captions}///") == found([
+      "00:00:00|12-25|S2|exact|hazy sky",
+      "00:00:00|12-38|S2|possible|sunny days � muddy vans",
+    ])
+  })
+}
+
+test "a search with no result exits with 1" with scenarios {
+  scenarios.run(main, autostart: false, () => {
+    phrases = "--find 'sunny days' --find 'plan b' --find bus --find 'muddy vans'"
+    stream = "\u{16}\u{1}sunny \u{16}\u{2}days/pLan ?/ub?s/a b?s /muddy vans\u{7}\u{4}pubs\u{2}\u{1}sunny days"
+    expect search(phrases, each(stream, "")) == CommandResult { exit_code: 1 }
+  })
+}
+
+test "each file is searched by itself, and one result among them is enough" with scenarios {
+  scenarios.run(main, autostart: false, () => {
+    scenarios.write_file("a.cap", "vans, muddy ")
+    scenarios.write_file("b.cap", "\u{16}\u{4}muddy vans\u{15}\u{1}muddy ")
+    rows = ["b.cap|00:00:00|1-5|S4|exact|muddy vans", "-|00:00:00|3-7|-|possible|mud�y vans"]
+    missing = CommandResult {
+      exit_code: 2,
+      stderr: "captions: \"gone.cap\": no such file or folder\n",
+    }
+
+    expect search("--find 'muddy vans' b.cap gone.cap a.cap -", "vans/mud?y vans")
+      == CommandResult { ..missing, stdout: found(rows).stdout }
+    expect search("--find 'muddy vans' a.cap gone.cap", "") == missing
+    expect search("--find 'muddy vans' a.cap b.cap a.cap", "") == found(rows[..1])
+    expect search("--find 'muddy vans' a.cap -", "vans/mud?y vans") == found(rows[1..])
+  })
+}
+
+test "a bad phrase is refused before anything is read" with scenarios {
+  scenarios.run(main, autostart: false, () => {
+    for bad in ["?!", "", "--", "caf\u{e9}", "a\tb", "a".repeat(65)] {
+      refused = search("--find dusk --find '{bad}' gone.cap -", "dusk")
+      expect refused.exit_code == 2 and refused.stdout == ""
+      expect refused.stderr.contains("phrase") and not refused.stderr.contains("gone.cap")
+    }
+
+    expect search("--find --dusk", "dusk") == found(["00:00:00|0-1|-|exact|dusk"])
   })
 }

@@ -68,6 +68,8 @@ pub fn Report.marks(self) -> Size {
   if self is :transcript(transcript) { transcript.marks } else { 0 }
 }
 
+pub fn Report.has_result(self) -> Bool { self is :search(search) and search.has_result }
+
 pub spec fn Report.label(self) -> Text? {
   match self {
     :transcript(transcript) => transcript.label

@@ -8,7 +8,13 @@ import tasks
 import ./buffers
 
 // What's left to print once a file has been read.
-pub data Outcome { number: Size, paragraphs: List<u8>, marks: Size, failure: io.Error? }
+pub data Outcome {
+  number: Size,
+  paragraphs: List<u8>,  // Or a search's results.
+  marks: Size,
+  failure: io.Error?,
+  has_result: Bool = false,  // A search found something, which may have been printed already.
+}
 
 // Even a short outcome ties up a buffer.
 fn Outcome.weight(self) -> Size { max(@paragraphs.size, buffers.max_reused_bytes) }
@@ -23,6 +29,7 @@ pub port type Order {
   waiting_bytes: Size = 0,
   spare_buffers: List<List<u8>> = [],  // If these were freed, each core's heap would keep its own.
   highest_exit_code: u8 = 0,
+  any_has_result: Bool = false,
   released: ProofOnly<List<Size>> = proof_only([]),  // The outcomes that were given out to print.
 }
   // Outcomes are released in the order of their files, with none left out or repeated, and each
@@ -42,6 +49,8 @@ pub fn Order.new(file_count: Size, max_waiting_bytes: Size) -> Order {
 }
 
 pub fn Order.exit_code(self) -> u8 { @highest_exit_code }
+
+pub fn Order.has_result(self) -> Bool { @any_has_result }
 
 internal fn Order.has_room(self) -> Bool { @waiting_bytes <= @max_waiting_bytes }
 
@@ -80,6 +89,9 @@ internal fn Order.hand_in(edit self, take outcome: Outcome) -> Outcome? {
     other == outcome.number or identical(@waiting.get(other), (old @waiting).get(other))
   }
 
+  claim @any_has_result == (old @any_has_result or outcome.has_result)
+
+  if outcome.has_result { @any_has_result = true }
   number = outcome.number
   if number == @turn {
     (@is_printing, @released) = (true, proof_only(@released + [number]))
