@@ -23,8 +23,13 @@ fn parsed(text: Str) -> Phrase { Phrase.parse(text) else panic("it's a phrase") 
 // In a text, # is a damage mark.
 fn spaced(text: Str) -> List<u8> { " {text} ".bytes.replace("#", [damage_mark]) }
 
+// What follows the text would be a match, if it counted.
+fn find_from(phrases: [Phrase], text: [u8], from: Size) -> Finding? {
+  find(phrases, concat([text, "a ".repeat(block_size / 2)]), from, text.size)
+}
+
 fn verdict(phrase: Str, text: Str) -> Str {
-  found = find([parsed(phrase)], spaced(text), 1) else return "none"
+  found = find_from([parsed(phrase)], spaced(text), 1) else return "none"
   if found.is_exact { "exact" } else { "possible" }
 }
 
@@ -65,8 +70,8 @@ test "a match has at most 128 characters" {
 
 test "the earliest match and an exact one can be different matches" {
   phrases = [parsed("sky"), parsed("hazy sky")]
-  expect find(phrases, spaced("a h#zy sky"), 8) == Finding { start: 3, is_exact: true }
-  expect find(phrases, spaced("hazy sky a"), 10) is none
+  expect find_from(phrases, spaced("a h#zy sky"), 8) == Finding { start: 3, is_exact: true }
+  expect find_from(phrases, spaced("hazy sky a"), 10) is none
 }
 
 // There are few letters, so that one stretch can often be read in several ways.
@@ -102,7 +107,7 @@ test "it finds what the plain search does" (seed: u64) {
     from = after_last_space(text, rng.between(1, text.size))
     matches =
       phrases.flat_map(phrase => plain_search.matches(phrase, text)).filter(m => m.end > from)
-    found = find(phrases.map(parsed), text, from)
+    found = find_from(phrases.map(parsed), text, from)
     expect found.map(f => after_last_space(text, f.start))
       == matches.map(m => after_last_space(text, m.start)).min()
     expect (found?.is_exact else false) == matches.any(m => m.is_exact)

@@ -10,7 +10,7 @@ import ./wire { Voice, damage_mark, no_speaker }
 // Old lines are dropped once the text is this long.
 const max_text_size = 2048
 
-// A line can't add more than this to the text, even with a row that's copied past its end.
+// A line can't add more than this to the text, even with a row that's copied or read past its end.
 const max_line_size = 128
 
 // Some lines that follow each other.
@@ -29,8 +29,6 @@ type Speech {
   codes: [u8; max_text_size + max_line_size] = [' '; max_text_size + max_line_size],
   size: Size = 1,
 }
-
-fn Speech.text(self) -> [u8] { @codes[..@size] }
 
 // Returns how many lines, from the last one back, it takes to reach this place, and their span.
 fn Speech.back_to(self, start: Size) -> (Size, Span) {
@@ -60,6 +58,20 @@ inline fn Speech.push(edit self, code: u8) {
   @size += 1
 }
 
+// Adds the line's text, with one space after each word.
+inline fn Speech.add_words(edit self, line: Line) {
+  if line.untidy_columns() == 0 {
+    @codes[@size..@size + line.cells.size].copy_from(line.cells)
+    @size += line.trimmed_size()
+  } else {
+    for code in line.codes() {
+      if code != ' ' or @codes[@size - 1] != ' ' { @push(code) }
+    }
+  }
+
+  if @codes[@size - 1] != ' ' { @push(' ') }
+}
+
 // Adds what the line adds to a transcript, which has to be something. Returns where that begins.
 inline fn Speech.add(edit self, line: Line) -> Size {
   if line.speaker != @speaker {
@@ -69,13 +81,7 @@ inline fn Speech.add(edit self, line: Line) -> Size {
 
   if @size > max_text_size { @drop_old_lines() }
   start = @size
-  if line.origin is not :stayed {
-    for code in line.codes() {
-      if code != ' ' or @codes[@size - 1] != ' ' { @push(code) }
-    }
-
-    if @codes[@size - 1] != ' ' { @push(' ') }
-  }
+  if line.origin is not :stayed { @add_words(line) }
 
   if line.mended_marks > 0 {
     for _ in 0..line.mended_marks { @push(damage_mark) }
@@ -114,7 +120,9 @@ pub simd fn Search.add(edit self, lines: [Line]) {
   for line in lines {
     if line.mended_marks == 0 and (line.origin is :stayed or line.trimmed_size() == 0) { continue }
     from = @speech.add(line)
-    if phrase.find(@phrases, @speech.text(), from) is some(found) { @write_result(found) }
+    if phrase.find(@phrases, @speech.codes, from, @speech.size) is some(found) {
+      @write_result(found)
+    }
   }
 }
 
@@ -127,12 +135,17 @@ fn Search.write_result(edit self, found: Finding) {
 
   span.write_heading(@speech.speaker, edit @output)
   @output.extend(if found.is_exact { "\texact\t" } else { "\tpossible\t" })
-  for code in @speech.codes[@speech.size - span.size..@speech.size - 1] {
-    if code == damage_mark { @output.extend(replacement_character) } else { @output.push(code) }
-  }
-
+  write_text(@speech.codes[@speech.size - span.size..@speech.size - 1], edit @output)
   @output.push('\n')
   @has_result = true
+}
+
+// Writes the codes in UTF-8.
+inline fn write_text(codes: [u8], edit output: List<u8>) {
+  if not codes.has(damage_mark) { return output.extend(codes) }
+  for code in codes {
+    if code == damage_mark { output.extend(replacement_character) } else { output.push(code) }
+  }
 }
 
 // Writes the time, the frames and the speaker.
