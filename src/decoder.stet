@@ -2,10 +2,12 @@
 part proofs/decoder
 
 import ./model/page { marks_of, printed }
+import ./model/results { results_for }
 import ./model/stream {
-  byte_at, event_at, frame_in, in_whole_frames, role_at, transcript_of, watch,
+  byte_at, event_at, frame_in, in_whole_frames, role_at, transcript_of, watch, watch_all,
 }
 import ./model/viewer { Viewer }
+import ./phrase { wordings_of }
 import ./report { Report }
 import ./rules { marks_typed }
 import ./run { Run }
@@ -70,8 +72,7 @@ pub fn Decoder.output(self) -> [u8] {
 
 pub fn Decoder.clear_output(edit self) {
   claim @report().cleared() == (old self).report().cleared() + (old self).report().output()
-  claim @stream() == (old self).stream() and @report().label() == (old self).report().label()
-  claim @report().phrases() == (old self).report().phrases()
+  claim @stream() == (old self).stream() and @report().has_setup_of((old self).report())
 
   @reader.screen.clear_output()
 }
@@ -80,8 +81,7 @@ pub fn Decoder.add(edit self, piece: [u8]) {
   claim terminates
   claim @stream() == (old self).stream() + piece
   claim @report().cleared() == (old self).report().cleared()
-  claim @report().label() == (old self).report().label()
-  claim @report().phrases() == (old self).report().phrases()
+  claim @report().has_setup_of((old self).report())
 
   spec earlier = @reader.stream
   @reader.stream = proof_only(earlier + piece)
@@ -120,15 +120,22 @@ pub fn Decoder.finish(take self) -> Report {
   spec whole = in_whole_frames(sent)
 
   // From first to last, the output is the model's transcript of the whole stream.
-  claim if @report().phrases().is_empty() {
+  claim if not @report().is_search() {
     result.cleared() + result.output() == printed(transcript_of(sent), @report().label())
       and result.marks() == marks_of(transcript_of(sent))
+  }
+
+  // Or it's the model's results for every line of the stream.
+  claim if @report().is_search() {
+    result.cleared() + result.output()
+        == results_for(wordings_of(@report().phrases()), watch_all(sent).lines, @report().label())
+      and result.has_result() == not (result.cleared() + result.output()).is_empty()
   }
 
   claim result.cleared() == @report().cleared()
 
   // No mark is lost on the way, and none is made up.
-  claim if @report().phrases().is_empty() { result.marks() == marks_typed(whole, whole.size) }
+  claim if not @report().is_search() { result.marks() == marks_typed(whole, whole.size) }
 
   proof rules.every_mark_is_written(sent)
   if @filled % frame_size != 0 { @add([missing_byte]) }

@@ -4,7 +4,7 @@ import ./model/lines { PlainLine }
 import ./model/page { Page }
 import ./phrase { Phrase }
 import ./search { Search }
-import ./transcript { Transcript, lines_can_come_in_parts }
+import ./transcript { Transcript }
 
 pub type Report = transcript(Transcript) | search(Search)
 
@@ -15,6 +15,9 @@ pub fn Report.new(
   take phrases: List<Phrase> = [],
   take buffer: List<u8> = [],
 ) -> Report {
+  claim result.is_search() == not phrases.is_empty() and result.phrases() == phrases
+  claim result.label() == label and result.has_had([]) and result.cleared().is_empty()
+
   if phrases.is_empty() {
     :transcript(Transcript(label, buffer))
   } else {
@@ -26,11 +29,20 @@ pub fn Report.new(
 pub spec fn Report.has_had(self, lines: [PlainLine]) -> Bool {
   match self {
     :transcript(transcript) => transcript.page() == Page {}.add_all(lines)
-    :search(_) => true
+    :search(search) => search.history == lines
   }
 }
 
 pub fn Report.add(edit self, lines: [Line]) {
+  claim match self {
+    :transcript(now) =>
+      (old self) is :transcript(before) and now.page() == before.page().add_all(plain_lines(lines))
+    :search(now) =>
+      (old self) is :search(before) and now.history == before.history + plain_lines(lines)
+  }
+
+  claim @has_setup_of(old self) and @cleared() == (old self).cleared()
+
   match edit self {
     :transcript(transcript) => transcript.add(lines)
     :search(search) => search.add(lines)
@@ -79,6 +91,13 @@ pub spec fn Report.label(self) -> Text? {
 
 pub spec fn Report.phrases(self) -> [Phrase] {
   if self is :search(search) { search.phrases } else { [] }
+}
+
+pub spec fn Report.is_search(self) -> Bool { self is :search(_) }
+
+// It's the same kind of report, with the same label and phrases.
+pub spec fn Report.has_setup_of(self, other: Report) -> Bool {
+  @is_search() == other.is_search() and @label() == other.label() and @phrases() == other.phrases()
 }
 
 // All the output before what it has now.

@@ -39,6 +39,7 @@ pub type Screen {
   last_active: Size = 0,  // The frame of the latest character, erase or revisit.
   speaker: Voice = no_speaker,
   pub readonly report: Report,
+  pub readonly last_cleared: ProofOnly<Report>,  // The report when it was new, or was last cleared.
   history: ProofOnly<List<PlainLine>> = proof_only([]),  // The model's lines, up to `end`.
 }
   // The places are in order, the screen and a caption hold eight rows at most, and the cursor is on
@@ -64,6 +65,7 @@ pub type Screen {
 
   // Each earlier line has gone to the report once, in order.
   claim @report.has_had(@history[..@history.size - @end])
+  claim @report.has_setup_of(@last_cleared) and @report.cleared() == @last_cleared.cleared()
 
 spec fn agrees(line: Line, plain: PlainLine, is_on_screen: Bool) -> Bool {
   line.wording() == plain.wording
@@ -90,10 +92,13 @@ pub fn Screen.new(take report: Report) -> Screen {
   proved require report.has_had([])
   claim result.viewer() == Viewer {}
 
-  Screen { report }
+  Screen { last_cleared: proof_only(report), report }
 }
 
-pub fn Screen.clear_output(edit self) { @report.clear_output() }
+pub fn Screen.clear_output(edit self) {
+  @report.clear_output()
+  @last_cleared = proof_only(@report)
+}
 
 // Types as much of the run as one line can take at once, and returns how much that was.
 pub inline fn Screen.type_in(edit self, run: Run) -> Width {
@@ -518,9 +523,8 @@ pub fn Screen.finish(take self, last_frame: Size) -> Report {
       == Page { ended: Page {}.add_all(@viewer().finish(last_frame).lines).passages() }
   }
 
-  claim result.label() == @report.label()
-    and result.phrases() == @report.phrases()
-    and result.cleared() == @report.cleared()
+  claim if result is :search(search) { search.history == @viewer().finish(last_frame).lines }
+  claim result.has_setup_of(@report) and result.cleared() == @report.cleared()
 
   @stop_loading(last_frame)
   @roll_up_to(0, last_frame)

@@ -1,9 +1,18 @@
 // Looks for phrases in the lines that have left the screen, and writes a result for each line in
 // which a match ends.
+part proofs/search
+
 import ./buffers
 import ./digits
-import ./line { Line }
-import ./phrase { Finding, Phrase, max_match_size }
+import ./line { Line, plain_lines }
+import ./model/lines { PlainLine }
+import ./model/matches { begins_match, has_exact_match, is_exact_match, is_match }
+import ./model/page { as_text, squeezed, words_in, words_to_write }
+import ./model/results {
+  earliest_start, highest_frame, lines_for, lowest_frame, printed_result, result_for,
+  result_heading, results_for, speech_in, text_of, with_line, words_of_lines,
+}
+import ./phrase { Finding, Phrase, covers, covers_all, is_sound, max_match_size, wordings_of }
 import ./transcript { max_heading_size, replacement_character, write_times }
 import ./wire { Voice, damage_mark, no_speaker }
 
@@ -13,6 +22,72 @@ const max_text_size = 2048
 // A line can't add more than this to the text, even with a row that's copied or read past its end.
 const max_line_size = 128
 
+// A space, then some words with a space after each, and then room.
+type Words {
+  codes: [u8; max_text_size + max_line_size] = [' '; max_text_size + max_line_size],
+  size: Size = 1,
+}
+
+spec fn Words.are(self, text: [u8]) -> Bool { @size <= @codes.size and @codes[..@size] == text }
+
+spec fn Words.text(self) -> [u8] { @codes[..min(@size, @codes.size)] }
+
+spec fn Words.end_in_a_space(self) -> Bool { 0 < @size <= @codes.size and @codes[@size - 1] == ' ' }
+
+inline fn Words.push(edit self, code: u8) {
+  claim @are((old self).text() + [code])
+
+  @codes[@size] = code
+  @size += 1
+}
+
+// Adds the line's text, with one space after each word.
+inline fn Words.add_text(edit self, line: Line) {
+  proved require @end_in_a_space()
+  claim @are((old self).text() + words_in(line.codes())) and @end_in_a_space()
+
+  if line.untidy_columns() == 0 {
+    size = line.trimmed_size()
+    @codes[@size..@size + line.cells.size].copy_from(line.cells)
+    @size += size
+    proof {
+      transcript.trailing_spaces_become_one(line.codes(), size)
+      transcript.tidy_columns_are_copied(line.codes(), 0, size)
+    }
+
+    prove @are((old self).text() + line.codes()[..size])
+    if size > 0 { @push(' ') }
+    return
+  }
+
+  for column, code in line.codes() {
+    invariant @are((old self).text() + squeezed(line.codes(), column))
+    invariant @end_in_a_space() == (column == 0 or line.cells[column - 1] == ' ')
+
+    if code != ' ' or @codes[@size - 1] != ' ' { @push(code) }
+  }
+
+  prove squeezed(line.codes() + [' '], line.size) == squeezed(line.codes(), line.size)
+  if @codes[@size - 1] != ' ' { @push(' ') }
+}
+
+// Adds what the line adds to a transcript.
+inline fn Words.add(edit self, line: Line) {
+  proved require @end_in_a_space()
+  claim @are((old self).text() + words_to_write(line.plain())) and @end_in_a_space()
+
+  if line.origin is not :stayed { @add_text(line) }
+  if line.mended_marks == 0 { return }
+  spec before = @text()
+  for done in 0..Int(line.mended_marks) {
+    invariant @are(before + repeated_byte(damage_mark, done))
+
+    @push(damage_mark)
+  }
+
+  @push(' ')
+}
+
 // Some lines that follow each other.
 type Span {
   size: Size,  // How much of the text they take, with the space after each.
@@ -20,22 +95,47 @@ type Span {
   last_frame: Size,
 }
 
+spec fn Span.is_of(self, lines: [PlainLine]) -> Bool {
+  @size == words_of_lines(lines).size
+    and @first_frame == lowest_frame(lines)
+    and @last_frame == highest_frame(lines)
+}
+
 // The latest lines since the speaker changed, including all those that a new match could begin in.
 type Speech {
   speaker: Voice = no_speaker,
   lines: List<Span> = [],
-
-  // A space, then the words of those lines with a space after each, and then room.
-  codes: [u8; max_text_size + max_line_size] = [' '; max_text_size + max_line_size],
-  size: Size = 1,
+  words: Words = Words {},
+  said: ProofOnly<List<PlainLine>> = proof_only([]),  // The model's lines.
 }
+  claim @words.are(text_of(@said)) and @words.end_in_a_space() and @lines.size == @said.size
+  claim every k in 0..@lines.size {
+    @lines[k].size == words_to_write(@said[k]).size
+      and @lines[k].first_frame == @said[k].first_frame
+      and @lines[k].last_frame == @said[k].last_frame
+      and @said[k].wording.speaker == @speaker
+  }
 
-// Returns how many lines, from the last one back, it takes to reach this place, and their span.
-fn Speech.back_to(self, start: Size) -> (Size, Span) {
-  var count: Size = 1, span = @lines[@lines.size - 1]
-  while @size - span.size > start {
-    count += 1
-    line = @lines[@lines.size - count]
+// Returns how many lines, from the last one back, it takes to have this much text, and their span.
+fn Speech.last_lines(self, size: Int) -> (Size, Span) {
+  claim result.0 == lines_for(@said, size) and result.0 > 0
+  claim result.1.is_of(@said[@said.size - result.0..]) and size <= result.1.size < @words.size
+  claim @words.codes[@words.size - result.1.size..@words.size]
+    == words_of_lines(@said[@said.size - result.0..])
+
+  var first = @lines.size - 1, span = @lines[first]
+  proof a_line_goes_in_front(@said, first)
+  while span.size < size {
+    invariant 0 <= first < @lines.size and span.is_of(@said[first..])
+    invariant lines_for(@said, size)
+      == @said.size
+        - first
+        + if span.size < size { lines_for(@said[..first], size - span.size) } else { 0 }
+    decreases first
+
+    first -= 1
+    line = @lines[first]
+    proof a_line_goes_in_front(@said, first)
     span = Span {
       size: span.size + line.size,
       first_frame: min(span.first_frame, line.first_frame),
@@ -43,113 +143,66 @@ fn Speech.back_to(self, start: Size) -> (Size, Span) {
     }
   }
 
-  (count, span)
+  proof a_text_can_be_cut(@said, first)
+  (@lines.size - first, span)
 }
 
 fn Speech.drop_old_lines(edit self) {
-  (count, kept) = @back_to(@size - max_match_size)
+  claim is_enough_of(@said, old @said) and text_of(@said).size > max_match_size
+
+  (count, kept) = @last_lines(max_match_size)
   @lines.remove_range(0, @lines.size - count)
-  @codes.copy_items(@size - kept.size, 1, kept.size)
-  @size = 1 + kept.size
+  @words.codes.copy_items(@words.size - kept.size, 1, kept.size)
+  @words.size = 1 + kept.size
+  @said = proof_only(@said[@said.size - count..])
 }
 
-inline fn Speech.push(edit self, code: u8) {
-  @codes[@size] = code
-  @size += 1
-}
-
-// Adds the line's text, with one space after each word.
-inline fn Speech.add_words(edit self, line: Line) {
-  if line.untidy_columns() == 0 {
-    @codes[@size..@size + line.cells.size].copy_from(line.cells)
-    @size += line.trimmed_size()
-  } else {
-    for code in line.codes() {
-      if code != ' ' or @codes[@size - 1] != ' ' { @push(code) }
-    }
-  }
-
-  if @codes[@size - 1] != ' ' { @push(' ') }
-}
-
-// Adds what the line adds to a transcript, which has to be something. Returns where that begins.
+// Returns where the line's words begin.
 inline fn Speech.add(edit self, line: Line) -> Size {
+  proved require not words_to_write(line.plain()).is_empty()
+  claim @said.last() == line.plain() and result == @words.size - words_to_write(line.plain()).size
+  claim result > 0 and @words.codes[result - 1] == ' '
+  claim has_enough_before_its_end(@said, with_line(old @said, line.plain()))
+
   if line.speaker != @speaker {
     @lines.clear()
-    (@speaker, @size) = (line.speaker, 1)
+    (@speaker, @words.size, @said) = (line.speaker, 1, proof_only([]))
   }
 
-  if @size > max_text_size { @drop_old_lines() }
-  start = @size
-  if line.origin is not :stayed { @add_words(line) }
-
-  if line.mended_marks > 0 {
-    for _ in 0..line.mended_marks { @push(damage_mark) }
-    @push(' ')
-  }
-
+  if @words.size > max_text_size { @drop_old_lines() }
+  start = @words.size
+  @words.add(line)
   @lines.push(Span {
-    size: @size - start,
+    size: @words.size - start,
     first_frame: line.first_frame,
     last_frame: line.last_frame,
   })
 
+  @said = proof_only(@said + [line.plain()])
   start
 }
 
-pub type Search {
-  pub readonly phrases: List<Phrase>,
-  pub readonly label: Text?,
-  speech: Speech = Speech {},
-  pub readonly output: List<u8>,
-  pub readonly has_result: Bool = false,
-  pub readonly cleared: ProofOnly<List<u8>> = proof_only([]),  // All the output before this.
-}
+// Writes the result for the last line.
+fn Speech.write_result(self, found: Finding, label: Text?, edit output: List<u8>) {
+  spec covered = @said[@said.size - lines_for(@said, @words.size - found.start)..]
+  claim output == old output + printed_result(covered, found.is_exact, label)
 
-// A label becomes the first column of every result. The buffer's memory is used for the output.
-pub fn Search.new(
-  take phrases: List<Phrase>,
-  take label: Text?,
-  take buffer: List<u8> = [],
-) -> Search {
-  buffer.clear()
-  Search { phrases, label, output: buffer }
-}
-
-pub simd fn Search.add(edit self, lines: [Line]) {
-  for line in lines {
-    if line.mended_marks == 0 and (line.origin is :stayed or line.trimmed_size() == 0) { continue }
-    from = @speech.add(line)
-    if phrase.find(@phrases, @speech.codes, from, @speech.size) is some(found) {
-      @write_result(found)
-    }
-  }
-}
-
-fn Search.write_result(edit self, found: Finding) {
-  (_, span) = @speech.back_to(found.start)
-  if @label is some(label) {
-    @output.extend(label)
-    @output.push('\t')
+  (_, span) = @last_lines(@words.size - found.start)
+  if label is some(name) {
+    output.extend(name)
+    output.push('\t')
   }
 
-  span.write_heading(@speech.speaker, edit @output)
-  @output.extend(if found.is_exact { "\texact\t" } else { "\tpossible\t" })
-  write_text(@speech.codes[@speech.size - span.size..@speech.size - 1], edit @output)
-  @output.push('\n')
-  @has_result = true
-}
-
-// Writes the codes in UTF-8.
-inline fn write_text(codes: [u8], edit output: List<u8>) {
-  if not codes.has(damage_mark) { return output.extend(codes) }
-  for code in codes {
-    if code == damage_mark { output.extend(replacement_character) } else { output.push(code) }
-  }
+  span.write_heading(@speaker, edit output)
+  output.extend(if found.is_exact { "\texact\t" } else { "\tpossible\t" })
+  write_text(@words.codes[@words.size - span.size..@words.size - 1], edit output)
+  output.push('\n')
 }
 
 // Writes the time, the frames and the speaker.
 inline fn Span.write_heading(self, speaker: Voice, edit output: List<u8>) {
+  claim output == old output + result_heading(@first_frame, @last_frame, speaker)
+
   start = output.size
   output.extend([0; max_heading_size])
   edit text = output[start..start + max_heading_size]
@@ -158,7 +211,86 @@ inline fn Span.write_heading(self, speaker: Voice, edit output: List<u8>) {
   text[at] = '\t'
   text[at + 1] = if speaker == no_speaker { '-' } else { 'S' }
   end = if speaker == no_speaker { at + 2 } else { digits.write(speaker, edit text, at + 2) }
+  prove text[..end] == result_heading(@first_frame, @last_frame, speaker)
   output.truncate(start + end)
+}
+
+// Writes the codes in UTF-8.
+inline fn write_text(codes: [u8], edit output: List<u8>) {
+  claim output == old output + as_text(codes)
+
+  if not codes.has(damage_mark) {
+    proof transcript.unmarked_codes_are_text(codes)
+    return output.extend(codes)
+  }
+
+  for at, code in codes {
+    invariant output == old output + as_text(codes[..at])
+
+    if code == damage_mark { output.extend(replacement_character) } else { output.push(code) }
+  }
+}
+
+pub type Search {
+  pub readonly phrases: List<Phrase>,
+  pub readonly label: Text?,
+  speech: Speech = Speech {},
+  pub readonly output: List<u8>,
+  pub readonly has_result: Bool = false,
+  pub readonly cleared: ProofOnly<List<u8>> = proof_only([]),         // All the output before this.
+  pub readonly history: ProofOnly<List<PlainLine>> = proof_only([]),  // Every line that it has had.
+}
+  // The output is just what the model prints.
+  claim @cleared + @output == results_for(wordings_of(@phrases), @history, @label)
+  claim @has_result == not (@cleared + @output).is_empty()
+  claim is_enough_of(@speech.said, speech_in(@history))
+
+// A label becomes the first column of every result. The buffer's memory is used for the output.
+pub fn Search.new(
+  take phrases: List<Phrase>,
+  take label: Text?,
+  take buffer: List<u8> = [],
+) -> Search {
+  claim result.phrases == phrases and result.label == label
+  claim result.history.is_empty() and result.cleared.is_empty()
+
+  buffer.clear()
+  Search { phrases, label, output: buffer }
+}
+
+pub simd fn Search.add(edit self, lines: [Line]) {
+  claim @history == old @history + plain_lines(lines)
+
+  for number, line in lines {
+    invariant @history == old @history + plain_lines(lines)[..number]
+
+    @add_line(line)
+  }
+}
+
+inline fn Search.add_line(edit self, line: Line) {
+  claim @history == old @history + [line.plain()]
+
+  @history = proof_only(@history + [line.plain()])
+  prove @history[..@history.size - 1] == old @history
+  proof transcript.trailing_spaces_become_one(line.codes(), line.trimmed_size())
+  if line.mended_marks == 0 and (line.origin is :stayed or line.trimmed_size() == 0) { return }
+
+  from = @speech.add(line)
+  found = phrase.find(@phrases, @speech.words.codes, from, @speech.words.size)
+  proof {
+    enough_is_still_kept(
+      (old self).speech.said,
+      speech_in(old @history),
+      @speech.said,
+      line.plain(),
+    )
+    old_lines_change_no_result(wordings_of(@phrases), @speech.said, speech_in(@history), @label)
+    a_finding_is_the_models(found, wordings_of(@phrases), text_of(@speech.said), from)
+  }
+
+  @speech.write_result(found else return, @label, edit @output)
+  @has_result = true
 }
 
 pub fn Search.clear_output(edit self) {

@@ -1,11 +1,11 @@
 part of transcript
 
-proof fn unmarked_codes_are_text(codes: [u8]) {
+pub proof fn unmarked_codes_are_text(codes: [u8]) {
   require every code in codes { code != damage_mark }
   claim as_text(codes) == codes and marks_in(codes) == 0
 }
 
-proof fn tidy_columns_are_copied(codes: [u8], start: Int, end: Int) {
+pub proof fn tidy_columns_are_copied(codes: [u8], start: Int, end: Int) {
   require 0 <= start <= end <= codes.size
   require every column in start..end { not is_untidy(codes, column) }
   decreases end - start
@@ -14,7 +14,7 @@ proof fn tidy_columns_are_copied(codes: [u8], start: Int, end: Int) {
   if start < end { tidy_columns_are_copied(codes, start, end - 1) }
 }
 
-proof fn trailing_spaces_become_one(codes: [u8], size: Int) {
+pub proof fn trailing_spaces_become_one(codes: [u8], size: Int) {
   require is_trimmed_size(codes, size)
   claim words_in(codes) == if size == 0 { [] } else { squeezed(codes, size) + [' '] }
 
