@@ -1,4 +1,4 @@
-// What's true of the model's transcript of every stream, and so of the decoder's. The numbers are
+// What's true of the model's transcripts and searches, and so of the decoder's. The numbers are
 // those of the rules in NOTES.md.
 part proofs/copies
 part proofs/crowding
@@ -6,9 +6,13 @@ part proofs/frames
 part proofs/hiding
 part proofs/marks
 part proofs/noise
+part proofs/readings
 part proofs/window
 
 import ./model/lines { Captions, PlainLine, Wording, earlier_copy, marks_in, room_of }
+import ./model/matches {
+  can_be_read, in_lower_case, is_exact_match, is_match, is_word_character, letters_in, wording_of,
+}
 import ./model/page { Page, Passage, as_text, marks_of, squeezed, words_to_write }
 import ./model/room { filling, fitting, taken }
 import ./model/stream {
@@ -280,5 +284,68 @@ pub proof fn the_marks_that_count_are_those_printed(stream: [u8]) {
     the_last_viewer_has_every_mark(stream)
     a_page_keeps_marks(watch_all(stream).lines)
     a_passage_prints_its_marks(passage)
+  }
+}
+
+spec fn good_letters(text: [u8]) -> [u8] {
+  code = text.first() else return []
+  if is_word_character(code) {
+    [in_lower_case(code)] + good_letters(text[1..])
+  } else {
+    good_letters(text[1..])
+  }
+}
+
+// Leaving out this many of the whole's codes gives the rest.
+spec fn is_left_of(rest: [u8], whole: [u8], left_out: Int) -> Bool {
+  decreases whole.size
+
+  code = whole.first() else return rest.is_empty() and left_out == 0
+  (rest.first() == code and is_left_of(rest[1..], whole[1..], left_out))
+    or is_left_of(rest, whole[1..], left_out - 1)
+}
+
+// Rule 11. A match's good letters and digits are all the phrase's, in order. It lacks at most a
+// quarter of those, and has a mark for each that it lacks.
+pub proof fn no_match_contradicts_a_good_character(phrase: [u8], text: [u8], start: Int, end: Int) {
+  require is_match(wording_of(phrase), text, start, end)
+
+  spec found = good_letters(text[start..end])
+  spec wanted = good_letters(phrase)
+  spec lacking = wanted.size - found.size
+  claim is_left_of(found, wanted, lacking)
+  claim 4 * lacking <= wanted.size and lacking <= marks_in(text[start..end])
+
+  a_wording_is_tidy(phrase)
+  a_wording_keeps_its_letters(phrase)
+  a_reading_keeps_good_letters(
+    text[start..end],
+    wording_of(phrase),
+    letters_in(wording_of(phrase)) / 4,
+    false,
+  )
+}
+
+// Rules 11 and 12. A match is exact just when it's whole words, with no mark in or beside them,
+// that differ from the phrase only in case, spaces and punctuation.
+pub proof fn exact_means_undamaged(phrase: [u8], text: [u8], start: Int, end: Int) {
+  require 0 < start < end < text.size, not wording_of(phrase).is_empty()
+  claim is_exact_match(wording_of(phrase), text, start, end)
+    == (wording_of(text[start..end]) == wording_of(phrase)
+      and end - start <= 128
+      and is_word_character(text[start])
+      and is_word_character(text[end - 1])
+      and not is_word_character(text[start - 1])
+      and not is_word_character(text[end])
+      and every at in start - 1..end + 1 { text[at] != damage_mark })
+
+  a_wording_is_tidy(phrase)
+  if every at in start - 1..end + 1 { text[at] != damage_mark } {
+    good_text_has_one_reading(
+      text[start..end],
+      wording_of(phrase),
+      letters_in(wording_of(phrase)) / 4,
+      false,
+    )
   }
 }

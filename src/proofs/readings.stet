@@ -1,0 +1,97 @@
+part of rules
+
+// It has only lower-case letters, digits and spaces, and each space has a word after it.
+spec fn is_tidy(words: [u8]) -> Bool {
+  code = words.first() else return true
+  is_tidy(words[1..])
+    and if code == ' ' {
+      words.size > 1 and words[1] != ' '
+    } else {
+      is_word_character(code) and in_lower_case(code) == code
+    }
+}
+
+proof fn a_wording_is_tidy(text: [u8]) {
+  decreases text.size
+  claim is_tidy(wording_of(text)) and wording_of(text).first() != ' '
+
+  if text.size > 0 {
+    a_wording_is_tidy(text[1..])
+    spec rest = wording_of(text[1..])
+    prove rest.is_empty() or is_tidy([' '] + rest)
+  }
+}
+
+proof fn a_wording_keeps_its_letters(text: [u8]) {
+  decreases text.size
+  claim good_letters(wording_of(text)) == good_letters(text)
+  claim letters_in(wording_of(text)) == good_letters(text).size
+
+  if text.size > 0 {
+    a_wording_keeps_its_letters(text[1..])
+    spec rest = wording_of(text[1..])
+    prove good_letters([' '] + rest) == good_letters(rest)
+  }
+}
+
+proof fn a_reading_keeps_good_letters(stretch: [u8], words: [u8], spare: Int, is_vouched: Bool) {
+  require is_tidy(words), can_be_read(stretch, words, spare, is_vouched)
+  decreases stretch.size
+
+  spec lacking = good_letters(words).size - good_letters(stretch).size
+  claim is_left_of(good_letters(stretch), good_letters(words), lacking)
+  claim lacking <= spare and lacking <= marks_in(stretch)
+
+  if stretch.size > 0 and words.size > 0 {
+    spec (rest, later) = (stretch[1..], words[1..])
+    prove stretch == [stretch[0]] + rest
+    prove marks_in(stretch) == Int(stretch[0] == damage_mark) + marks_in(rest)
+    if stretch[0] == damage_mark and can_be_read(rest, words, spare, is_vouched) {
+      a_reading_keeps_good_letters(rest, words, spare, is_vouched)
+    } else if words[0] == ' ' {
+      if can_be_read(rest, later, spare, false) {
+        a_reading_keeps_good_letters(rest, later, spare, false)
+      } else {
+        a_reading_keeps_good_letters(rest, words, spare, true)
+      }
+    } else if stretch[0] == damage_mark {
+      a_reading_keeps_good_letters(rest, later, spare - 1, is_vouched)
+      prove good_letters(words)[1..] == good_letters(later)
+    } else {
+      a_reading_keeps_good_letters(rest, later, spare, true)
+      prove good_letters(words)[1..] == good_letters(later)
+        and good_letters(stretch)[1..] == good_letters(rest)
+    }
+  }
+}
+
+// A stretch's wording, with a space for any gap that it begins with.
+spec fn spaced_wording(stretch: [u8]) -> [u8] {
+  if stretch.is_empty() or is_word_character(stretch[0]) {
+    wording_of(stretch)
+  } else {
+    [' '] + wording_of(stretch)
+  }
+}
+
+proof fn good_text_has_one_reading(stretch: [u8], words: [u8], spare: Int, is_vouched: Bool) {
+  require is_tidy(words), spare >= 0, every code in stretch { code != damage_mark }
+  require is_vouched or (words.size > 0 and words[0] != ' ')
+  decreases stretch.size
+  claim can_be_read(stretch, words, spare, is_vouched)
+    == (spaced_wording(stretch) == words and is_word_character(stretch.last() else 'a'))
+
+  if stretch.size > 0 {
+    spec rest = stretch[1..]
+    a_wording_is_tidy(rest)
+    prove rest.is_empty() or rest.last() == stretch.last()
+    if words.size > 0 {
+      prove words == [words[0]] + words[1..]
+      good_text_has_one_reading(rest, words, spare, true)
+      good_text_has_one_reading(rest, words[1..], spare, words[0] != ' ')
+      prove if is_word_character(stretch[0]) and is_word_character(stretch[stretch.size - 1]) {
+        spaced_wording(stretch) == [in_lower_case(stretch[0])] + spaced_wording(rest)
+      }
+    }
+  }
+}
