@@ -56,7 +56,7 @@ fn Options.phrases(self) -> List<Phrase> {
   @find.map(
     argument => Phrase.parse(argument.text()) else fail cli.invalid(
       "captions",
-      "a phrase has at most {max_phrase_size} characters, all printable ASCII, with a letter or a digit",
+      "a phrase has up to {max_phrase_size} printable ASCII characters, with a letter or a digit",
     )
   )
 }

@@ -28,7 +28,14 @@ expect_text err 'damaged bytes marked: 1'
 head -c 400 news.cap | expect_exit 0 "$PROGRAM"
 expect_text out 'closed by bad weather.'
 
+expect_exit 0 "$PROGRAM" --find 'ferries have stopped' news.cap
+expect_text out possible
+expect_exit 1 "$PROGRAM" --find 'ferries have started' news.cap
+expect_exit 2 "$PROGRAM" --find "$(printf 'a\377')" news.cap
+expect_text err phrase
+
 if [ -w /dev/full ]; then
+  expect_exit 3 sh -c '"$PROGRAM" --find bridge news.cap > /dev/full'
   expect_exit 3 sh -c '"$PROGRAM" news.cap > /dev/full'
   expect_text err 'the transcript is incomplete'
 fi
