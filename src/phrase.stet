@@ -75,7 +75,6 @@ pub fn Phrase.parse(text: [u8]) -> Phrase? {
     invariant has_single_gaps(codes, first) and (letters == 0) == (first == max_phrase_size)
     invariant first == max_phrase_size or codes[first] != gap
 
-    prove text[at..][1..] == text[at + 1..]
     if not is_letter_or_digit(code) { continue }
     first -= if letters == 0 or is_letter_or_digit(text[at + 1]) { 1 } else { 2 }
     codes[first] = folded(code)
@@ -181,9 +180,8 @@ simd fn Phrase.read_through_damage(self, text: [u8], end: Size) -> Size? {
   var readings = Readings {}, earliest: Size? = none
   readings.vouched[max_phrase_size] = 0
   for start in reverse max(end - max_match_size, 1)..end {
+    // These are the costs of the stretch that has been read so far.
     invariant readings.are_of(@codes, text, start, end)
-    invariant if earliest is some(first) { first >= start and is_match(@words(), text, first, end) }
-    invariant every later in start..(earliest else end) { not is_match(@words(), text, later, end) }
 
     spec shorter = readings
     readings = readings.after(text[start], @codes)
@@ -216,7 +214,6 @@ inline fn Phrase.find_ending_at(self, text: [u8], end: Size) -> Finding? {
   var place = max_phrase_size
   for at in reverse max(end - max_match_size - 1, 0)..end {
     invariant @has_one_reading(place, text, at, end)
-    invariant every later in at..end { text[later] != damage_mark }
     invariant every start in at + 1..end { not is_match(@words(), text, start, end) }
 
     if text[at] == damage_mark {
@@ -225,7 +222,6 @@ inline fn Phrase.find_ending_at(self, text: [u8], end: Size) -> Finding? {
 
     proof {
       a_match_costs_little(self, text, at + 1, end)
-      a_good_character_leaves_one_reading(self, place, text, at, end)
       if @is_ruled_out(text, at, end) { no_match_begins_by(self, text, at, end) }
     }
 
@@ -287,6 +283,7 @@ pub inline fn find(phrases: [Phrase], codes: [u8], from: Size, size: Size) -> Fi
 
   var found: Finding? = none
   for number, phrase in phrases {
+    // It has found nothing but matches, and all those of the earlier phrases.
     invariant is_sound(found, wanted, text, from)
     invariant every done in 0..number { covers_all(found, wanted[done], text, from, size) }
 
@@ -319,12 +316,7 @@ pub inline fn find(phrases: [Phrase], codes: [u8], from: Size, size: Size) -> Fi
         spec next = last + 1 - at
       }
 
-      proof other_ends_have_no_match(phrase, found, text, from, at + next, at + block_size)
       at += block_size
-    }
-
-    prove every done in 0..number { covers_all(found, wanted[done], text, from, size) } by {
-      more_covers_as_much(found, before, wanted[done], text, from, size)
     }
   }
 

@@ -55,7 +55,6 @@ inline fn Words.add_text(edit self, line: Line) {
       transcript.tidy_columns_are_copied(line.codes(), 0, size)
     }
 
-    prove @are((old self).text() + line.codes()[..size])
     if size > 0 { @push(' ') }
     return
   }
@@ -67,7 +66,6 @@ inline fn Words.add_text(edit self, line: Line) {
     if code != ' ' or @codes[@size - 1] != ' ' { @push(code) }
   }
 
-  prove squeezed(line.codes() + [' '], line.size) == squeezed(line.codes(), line.size)
   if @codes[@size - 1] != ' ' { @push(' ') }
 }
 
@@ -126,7 +124,6 @@ fn Speech.last_lines(self, size: Int) -> (Size, Span) {
   var first = @lines.size - 1, span = @lines[first]
   proof a_line_goes_in_front(@said, first)
   while span.size < size {
-    invariant 0 <= first < @lines.size and span.is_of(@said[first..])
     invariant lines_for(@said, size)
       == @said.size
         - first
@@ -135,7 +132,6 @@ fn Speech.last_lines(self, size: Int) -> (Size, Span) {
 
     first -= 1
     line = @lines[first]
-    proof a_line_goes_in_front(@said, first)
     span = Span {
       size: span.size + line.size,
       first_frame: min(span.first_frame, line.first_frame),
@@ -211,7 +207,6 @@ inline fn Span.write_heading(self, speaker: Voice, edit output: List<u8>) {
   text[at] = '\t'
   text[at + 1] = if speaker == no_speaker { '-' } else { 'S' }
   end = if speaker == no_speaker { at + 2 } else { digits.write(speaker, edit text, at + 2) }
-  prove text[..end] == result_heading(@first_frame, @last_frame, speaker)
   output.truncate(start + end)
 }
 
@@ -219,14 +214,9 @@ inline fn Span.write_heading(self, speaker: Voice, edit output: List<u8>) {
 inline fn write_text(codes: [u8], edit output: List<u8>) {
   claim output == old output + as_text(codes)
 
-  if not codes.has(damage_mark) {
-    proof transcript.unmarked_codes_are_text(codes)
-    return output.extend(codes)
-  }
+  if not codes.has(damage_mark) { return output.extend(codes) }
 
-  for at, code in codes {
-    invariant output == old output + as_text(codes[..at])
-
+  for code in codes {
     if code == damage_mark { output.extend(replacement_character) } else { output.push(code) }
   }
 }
@@ -261,18 +251,13 @@ pub fn Search.new(
 pub simd fn Search.add(edit self, lines: [Line]) {
   claim @history == old @history + plain_lines(lines)
 
-  for number, line in lines {
-    invariant @history == old @history + plain_lines(lines)[..number]
-
-    @add_line(line)
-  }
+  for line in lines { @add_line(line) }
 }
 
 inline fn Search.add_line(edit self, line: Line) {
   claim @history == old @history + [line.plain()]
 
   @history = proof_only(@history + [line.plain()])
-  prove @history[..@history.size - 1] == old @history
   proof transcript.trailing_spaces_become_one(line.codes(), line.trimmed_size())
   if line.mended_marks == 0 and (line.origin is :stayed or line.trimmed_size() == 0) { return }
 

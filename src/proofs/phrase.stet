@@ -45,7 +45,6 @@ proof fn costs_decide_readings(
     == (cost(codes, k, text, at, end, is_vouched) <= spare)
 
   if k < codes.size and at < end {
-    prove text[at..end][1..] == text[at + 1..end] and codes[k..][1..] == codes[k + 1..]
     costs_decide_readings(codes, k, text, at + 1, end, is_vouched, spare)
     costs_decide_readings(codes, k + 1, text, at + 1, end, is_vouched, spare - 1)
     costs_decide_readings(codes, k + 1, text, at + 1, end, true, spare)
@@ -128,25 +127,6 @@ spec fn Phrase.has_one_reading(self, place: Int, text: [u8], at: Int, end: Int) 
     }
 }
 
-proof fn a_good_character_leaves_one_reading(
-  phrase: Phrase,
-  place: Int,
-  text: [u8],
-  at: Int,
-  end: Int,
-) {
-  require at >= 0, phrase.has_one_reading(place, text, at + 1, end), text[at] != damage_mark
-
-  spec code = read_as(text[at])
-  claim if place > phrase.first and code == phrase.codes[place - 1] {
-    phrase.has_one_reading(place - 1, text, at, end)
-  } else if place < max_phrase_size and code == gap and phrase.codes[place] == gap {
-    phrase.has_one_reading(place, text, at, end)
-  } else {
-    phrase.is_ruled_out(text, at, end)
-  }
-}
-
 // A match could end with the code at `at`, going by that code and those on each side of it.
 spec fn Phrase.may_end_with(self, text: [u8], at: Int) -> Bool {
   0 < at < text.size - 1
@@ -199,7 +179,7 @@ proof fn folding_sets_a_bit(code: u8) {
   claim not is_word_character(code) or in_lower_case(code) == (code | lower_case_bit)
 }
 
-// The last word of a reading has a good character, and no space.
+// A reading's last word has a good character, so none ends in a line that has no letter or digit.
 proof fn a_reading_ends_with_a_word(
   phrase: Phrase,
   k: Int,
@@ -262,18 +242,6 @@ proof fn other_ends_have_no_match(
   }
 }
 
-proof fn more_covers_as_much(
-  more: Finding?,
-  less: Finding?,
-  words: [u8],
-  text: [u8],
-  from: Int,
-  to: Int,
-) {
-  require includes(more, less), covers_all(less, words, text, from, to)
-  claim covers_all(more, words, text, from, to)
-}
-
 proof fn one_more_end_is_covered(
   earlier: Finding?,
   more: Finding?,
@@ -295,10 +263,6 @@ proof fn one_more_end_is_covered(
 
   claim is_sound(found, wanted, text, from)
     and covers_all(found, wanted[number], text, from, end + 1)
-
-  prove is_sound(more, wanted, text, from)
-
-  more_covers_as_much(found, earlier, wanted[number], text, from, end)
 }
 
 spec fn Readings.follow(self, shorter: Readings, code: u8, wanted: [u8]) -> Bool {

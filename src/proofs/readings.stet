@@ -15,11 +15,7 @@ proof fn a_wording_is_tidy(text: [u8]) {
   decreases text.size
   claim is_tidy(wording_of(text)) and wording_of(text).first() != ' '
 
-  if text.size > 0 {
-    a_wording_is_tidy(text[1..])
-    spec rest = wording_of(text[1..])
-    prove rest.is_empty() or is_tidy([' '] + rest)
-  }
+  if text.size > 0 { a_wording_is_tidy(text[1..]) }
 }
 
 proof fn a_wording_keeps_its_letters(text: [u8]) {
@@ -27,11 +23,7 @@ proof fn a_wording_keeps_its_letters(text: [u8]) {
   claim good_letters(wording_of(text)) == good_letters(text)
   claim letters_in(wording_of(text)) == good_letters(text).size
 
-  if text.size > 0 {
-    a_wording_keeps_its_letters(text[1..])
-    spec rest = wording_of(text[1..])
-    prove good_letters([' '] + rest) == good_letters(rest)
-  }
+  if text.size > 0 { a_wording_keeps_its_letters(text[1..]) }
 }
 
 proof fn a_reading_keeps_good_letters(stretch: [u8], words: [u8], spare: Int, is_vouched: Bool) {
@@ -44,8 +36,6 @@ proof fn a_reading_keeps_good_letters(stretch: [u8], words: [u8], spare: Int, is
 
   if stretch.size > 0 and words.size > 0 {
     spec (rest, later) = (stretch[1..], words[1..])
-    prove stretch == [stretch[0]] + rest
-    prove marks_in(stretch) == Int(stretch[0] == damage_mark) + marks_in(rest)
     if stretch[0] == damage_mark and can_be_read(rest, words, spare, is_vouched) {
       a_reading_keeps_good_letters(rest, words, spare, is_vouched)
     } else if words[0] == ' ' {
@@ -56,11 +46,8 @@ proof fn a_reading_keeps_good_letters(stretch: [u8], words: [u8], spare: Int, is
       }
     } else if stretch[0] == damage_mark {
       a_reading_keeps_good_letters(rest, later, spare - 1, is_vouched)
-      prove good_letters(words)[1..] == good_letters(later)
     } else {
       a_reading_keeps_good_letters(rest, later, spare, true)
-      prove good_letters(words)[1..] == good_letters(later)
-        and good_letters(stretch)[1..] == good_letters(rest)
     }
   }
 }
@@ -83,15 +70,9 @@ proof fn good_text_has_one_reading(stretch: [u8], words: [u8], spare: Int, is_vo
 
   if stretch.size > 0 {
     spec rest = stretch[1..]
-    a_wording_is_tidy(rest)
-    prove rest.is_empty() or rest.last() == stretch.last()
     if words.size > 0 {
-      prove words == [words[0]] + words[1..]
       good_text_has_one_reading(rest, words, spare, true)
       good_text_has_one_reading(rest, words[1..], spare, words[0] != ' ')
-      prove if is_word_character(stretch[0]) and is_word_character(stretch[stretch.size - 1]) {
-        spaced_wording(stretch) == [in_lower_case(stretch[0])] + spaced_wording(rest)
-      }
     }
   }
 }

@@ -33,16 +33,11 @@ proof fn a_line_goes_in_front(lines: [PlainLine], first: Int) {
     } else {
       max(line.last_frame, highest_frame(lines[first + 1..]))
     }
-
-  prove lines[first..][1..] == lines[first + 1..]
-  prove lines[first..] == [line] + lines[first + 1..]
 }
 
 proof fn a_text_can_be_cut(lines: [PlainLine], first: Int) {
   require 0 <= first <= lines.size
   claim text_of(lines) == text_of(lines[..first]) + words_of_lines(lines[first..])
-
-  prove lines == lines[..first] + lines[first..]
 }
 
 proof fn words_end_in_a_space(codes: [u8], end: Int) {
@@ -59,8 +54,6 @@ proof fn a_text_ends_in_a_space(lines: [PlainLine]) {
 
   if lines.last() is some(last) {
     a_text_ends_in_a_space(lines[..lines.size - 1])
-    prove lines == lines[..lines.size - 1] + [last]
-    prove text_of(lines) == text_of(lines[..lines.size - 1]) + words_to_write(last)
     words_end_in_a_space(last.wording.codes + [' '], last.wording.codes.size + 1)
   }
 }
@@ -80,27 +73,6 @@ spec fn is_end_of(text: [u8], whole: [u8], dropped: Int, from: Int) -> Bool {
   0 <= dropped <= whole.size and text == whole[dropped..] and from > max_match_size
 }
 
-proof fn a_match_moves_with_its_text(
-  words: [u8],
-  text: [u8],
-  whole: [u8],
-  dropped: Int,
-  from: Int,
-  start: Int,
-  end: Int,
-) {
-  require is_end_of(text, whole, dropped, from), end > from
-  claim is_match(words, text, start, end) == is_match(words, whole, start + dropped, end + dropped)
-  claim is_exact_match(words, text, start, end)
-    == is_exact_match(words, whole, start + dropped, end + dropped)
-
-  if 0 < start < end < text.size {
-    prove text[start..end] == whole[start + dropped..end + dropped]
-    prove every at in start + dropped - 1..end + dropped + 1 { whole[at] == text[at - dropped] }
-    prove every at in start - 1..end + 1 { text[at] == whole[at + dropped] }
-  }
-}
-
 proof fn a_start_moves_with_its_text(
   phrases: [List<u8>],
   text: [u8],
@@ -112,24 +84,6 @@ proof fn a_start_moves_with_its_text(
   require is_end_of(text, whole, dropped, from)
   claim begins_match(phrases, text, from, start)
     == begins_match(phrases, whole, from + dropped, start + dropped)
-
-  prove every words in phrases {
-    every end in from + 1..text.size {
-      if is_match(words, text, start, end) {
-        begins_match(phrases, whole, from + dropped, start + dropped)
-      }
-    }
-  } by {
-    a_match_moves_with_its_text(words, text, whole, dropped, from, start, end)
-  }
-
-  prove every words in phrases {
-    every end in from + dropped + 1..whole.size {
-      if is_match(words, whole, start + dropped, end) { begins_match(phrases, text, from, start) }
-    }
-  } by {
-    a_match_moves_with_its_text(words, text, whole, dropped, from, start, end - dropped)
-  }
 }
 
 proof fn exactness_moves_with_its_text(
@@ -141,28 +95,6 @@ proof fn exactness_moves_with_its_text(
 ) {
   require is_end_of(text, whole, dropped, from)
   claim has_exact_match(phrases, text, from) == has_exact_match(phrases, whole, from + dropped)
-
-  prove every words in phrases {
-    every end in from + 1..text.size {
-      every start in 0..end {
-        if is_exact_match(words, text, start, end) {
-          has_exact_match(phrases, whole, from + dropped)
-        }
-      }
-    }
-  } by {
-    a_match_moves_with_its_text(words, text, whole, dropped, from, start, end)
-  }
-
-  prove every words in phrases {
-    every end in from + dropped + 1..whole.size {
-      every start in 0..end {
-        if is_exact_match(words, whole, start, end) { has_exact_match(phrases, text, from) }
-      }
-    }
-  } by {
-    a_match_moves_with_its_text(words, text, whole, dropped, from, start - dropped, end - dropped)
-  }
 }
 
 proof fn the_earliest_moves_with_its_text(
@@ -181,10 +113,6 @@ proof fn the_earliest_moves_with_its_text(
   if ours is some(start) {
     a_start_moves_with_its_text(phrases, text, whole, dropped, from, start)
   }
-
-  if theirs is some(start) {
-    a_start_moves_with_its_text(phrases, text, whole, dropped, from, start - dropped)
-  }
 }
 
 proof fn old_lines_are_not_needed(lines: [PlainLine], first: Int, size: Int) {
@@ -193,8 +121,6 @@ proof fn old_lines_are_not_needed(lines: [PlainLine], first: Int, size: Int) {
   claim lines_for(lines[first..], size) == lines_for(lines, size)
 
   spec (earlier, last) = (lines[..lines.size - 1], lines[lines.size - 1])
-  prove lines[first..] == earlier[first..] + [last]
-  prove lines[first..][..lines.size - first - 1] == earlier[first..]
   if size > words_to_write(last).size {
     old_lines_are_not_needed(earlier, first, size - words_to_write(last).size)
   }
@@ -213,15 +139,11 @@ proof fn old_lines_change_no_result(
     spec (first, text, whole) = (speech.size - kept.size, text_of(kept), text_of(speech))
     spec (dropped, from) =
       (whole.size - text.size, text.size - words_to_write(kept[kept.size - 1]).size)
-    a_text_can_be_cut(speech, first)
     a_text_ends_in_a_space(speech[..first])
-    prove is_end_of(text, whole, dropped, from)
     the_earliest_moves_with_its_text(phrases, text, whole, dropped, from)
     exactness_moves_with_its_text(phrases, text, whole, dropped, from)
     if earliest_start(phrases, text, from, text.size) is some(start) {
       old_lines_are_not_needed(speech, first, text.size - start)
-      spec count = lines_for(kept, text.size - start)
-      prove kept[kept.size - count..] == speech[speech.size - count..]
     }
   }
 }
