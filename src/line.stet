@@ -1,6 +1,7 @@
 // One row of a caption.
 import masks
 import ./model/lines { PlainLine, Wording, agree, marks_in }
+import ./model/descriptions { spoken }
 import ./model/viewer { after_last, wrap_column }
 import ./wire { Voice, damage_mark }
 
@@ -224,4 +225,20 @@ pub fn Line.move_last_word(edit self, edit below: Line) {
   if start == 0 { return }
   below.extend(rotated(@cells, start), @size - start)
   @size = start
+}
+
+// Puts spaces in place of each description, from a `[` to the next `]`. Its marks stay, since
+// damage is never hidden.
+pub inline fn Line.without_descriptions(self) -> Line {
+  claim result.plain() == spoken(@plain())
+
+  var line = copy self, is_inside = false
+  for column in 0..@mask_of(']').bit_width() {
+    code = @cells[column]
+    if code == '[' { is_inside = true }
+    if is_inside and code != damage_mark { line.cells[column] = ' ' }
+    if code == ']' { is_inside = false }
+  }
+
+  line
 }

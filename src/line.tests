@@ -47,3 +47,29 @@ test "a mark that has moved to the next line no longer counts" {
   line.move_last_word(edit below)
   expect line.untidy_columns() == 0 and not line.is_damaged() and below.is_damaged()
 }
+
+fn speech_in(text: Str) -> Text { line_of(text).without_descriptions().text() }
+
+test speech_in {
+  "a[bang]bus" => "a      bus"
+  "[] a [b]"   => "   a    "
+  "[a [b] d]"  => "       d]"
+  "a] b [c"    => "a] b [c"
+  "][a]["      => "]   ["
+  "a[b#n##]c"  => "a  # ## c"
+  "#a] [b#"    => "#a] [b#"
+  ""           => ""
+}
+
+test "a description is found in any columns" {
+  (open, size) = (each(0..columns - 1), each(2, 3, columns))
+  inside = min(size, columns - open) - 2
+  (start, end) = ("a".repeat(open), "c".repeat(columns - open - inside - 2))
+  expect speech_in("{start}[{"b".repeat(inside)}]{end}") == "{start}{" ".repeat(inside + 2)}{end}"
+}
+
+test "a bracket that was erased ends no description" {
+  var line = line_of("a [hums]")
+  line.erase(1)
+  expect line.without_descriptions().text() == "a [hums"
+}

@@ -1,0 +1,28 @@
+// What's left of the lines when sound descriptions are left out.
+import ../wire { damage_mark }
+import ./lines { PlainLine, Wording }
+
+// A description runs from a `[` to the next `]`.
+pub spec fn is_description(codes: [u8], open: Int, close: Int) -> Bool {
+  0 <= open < close < codes.size
+    and codes[open] == '['
+    and codes[close] == ']'
+    and every column in open..close { codes[column] != ']' }
+}
+
+pub spec fn is_described(codes: [u8], column: Int) -> Bool {
+  any open in 0..column + 1 {
+    any close in column..codes.size { is_description(codes, open, close) }
+  }
+}
+
+// Several spaces are written as one, so this replaces an undamaged description by a space.
+pub spec fn spoken_codes(codes: [u8]) -> [u8] {
+  range_list(0, codes.size).map(column => {
+    if is_described(codes, column) and codes[column] != damage_mark { ' ' } else { codes[column] }
+  })
+}
+
+pub spec fn spoken(line: PlainLine) -> PlainLine {
+  PlainLine { ..line, wording: Wording { ..line.wording, codes: spoken_codes(line.wording.codes) } }
+}
