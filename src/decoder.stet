@@ -4,7 +4,7 @@ part proofs/decoder
 import ./model/page { marks_of, printed }
 import ./model/results { results_for }
 import ./model/stream {
-  byte_at, event_at, frame_in, in_whole_frames, role_at, transcript_of, watch, watch_all,
+  byte_at, event_at, frame_in, in_whole_frames, lines_of, role_at, transcript_of, watch,
 }
 import ./model/viewer { Viewer }
 import ./phrase { wordings_of }
@@ -118,18 +118,22 @@ pub fn Decoder.finish(take self) -> Report {
   claim terminates
   spec sent = old @stream()
   spec whole = in_whole_frames(sent)
+  spec is_speech_only = old @report().is_speech_only
 
   // From first to last, the output is the model's transcript of the whole stream.
   claim if not @report().is_search() {
-    result.cleared() + result.output() == printed(transcript_of(sent), @report().label())
-      and result.marks() == marks_of(transcript_of(sent))
+    result.cleared() + result.output()
+        == printed(transcript_of(sent, is_speech_only), @report().label())
+      and result.marks() == marks_of(transcript_of(sent, is_speech_only))
   }
 
   // Or it's the model's results for every line of the stream.
   claim if @report().is_search() {
-    result.cleared() + result.output()
-        == results_for(wordings_of(@report().phrases()), watch_all(sent).lines, @report().label())
-      and result.has_result() == not (result.cleared() + result.output()).is_empty()
+    result.cleared() + result.output() == results_for(
+      wordings_of(@report().phrases()),
+      lines_of(sent, is_speech_only),
+      @report().label(),
+    ) and result.has_result() == not (result.cleared() + result.output()).is_empty()
   }
 
   claim result.cleared() == @report().cleared()
@@ -137,7 +141,7 @@ pub fn Decoder.finish(take self) -> Report {
   // No mark is lost on the way, and none is made up.
   claim if not @report().is_search() { result.marks() == marks_typed(whole, whole.size) }
 
-  proof rules.every_mark_is_written(sent)
+  proof rules.every_mark_is_written(sent, is_speech_only)
   if @filled % frame_size != 0 { @add([missing_byte]) }
   stream_size = @reader.batch_start + @filled - frame_size
   while @reader.batch_start < stream_size {

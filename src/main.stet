@@ -1,4 +1,4 @@
-// captions [-H] [--find PHRASE]... [FILE...]
+// captions [-H] [--speech-only] [--find PHRASE]... [FILE...]
 import cli
 import cores
 import io
@@ -14,6 +14,7 @@ import ./turns { Order, Outcome, Turns }
 data Options {
   files: List<cli.FileOrDash>,
   with_filename: Bool,      // put the file's name first, as is done for several files
+  speech_only: Bool,        // leave out sound descriptions, such as [applause]
   find: List<cli.AnyText>,  // print where any of these was said, instead of the transcript
 }
 
@@ -147,7 +148,8 @@ fn transcribe(
     io.Reader.fill,
   ]
 
-  var decoder = Decoder(Report(options.label(number), phrases, buffer)), failure: io.Error? = none
+  var decoder = Decoder(Report(options.label(number), phrases, buffer, options.speech_only))
+  var failure: io.Error? = none
   feed(edit decoder, options.path(number), number, edit scratch) catch io.Error(e) { failure = e }
   var report = decoder.finish()
   Outcome {

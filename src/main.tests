@@ -348,3 +348,68 @@ test "a bad phrase is refused before anything is read" with scenarios {
     expect search("--find --dusk", "dusk") == found(["00:00:00|0-1|-|exact|dusk"])
   })
 }
+
+// As in `shown`, a / ends a line, and a ? fails its check.
+fn speech_only(stream: Str) -> CommandResult { search("--speech-only", stream) }
+
+test "descriptions are left out, and a bracket with no partner in its line stays" with scenarios {
+  scenarios.run(main, autostart: false, () => {
+    stream = "sunny [gasps] days/a[bang]bus/[hums] up [] and[buzz]"
+    expect speech_only(stream) == found(["00:00:00|0-26|-|ok|sunny days a bus up and"])
+    expect search("", stream) == found(["00:00:00|0-26|-|ok|{stream.replace("/", " ")}"])
+
+    // The last description is split by wrapping.
+    expect speech_only("[a [b] d] /up [band/hums] dusk/sunny days and muddy vans [a busy pub]")
+      == found(["00:00:00|0-35|-|ok|d] up [band hums] dusk sunny days and muddy vans [a busy pub]"])
+  })
+}
+
+test "a line of nothing but descriptions is passed over" with scenarios {
+  scenarios.run(main, autostart: false, () => {
+    expect speech_only("\u{16}\u{4}[hums]\u{16}\u{1}sunny,\u{16}\u{2}[bang]\u{16}\u{1}days/[buzz]")
+      == found(["00:00:00|5-14|>> S1|ok|sunny, days"])
+    expect speech_only("dusk{"/".repeat(60)}[hums]{"/".repeat(60)}days")
+      == found(["00:00:00|0-1|-|ok|dusk", "00:00:04|125-126|-|ok|days"])
+    expect speech_only("\u{16}\u{1}[hums]/[bang] [buzz] ") == CommandResult {}
+  })
+}
+
+test "lines stay and are corrected with their descriptions in them" with scenarios {
+  scenarios.run(main, autostart: false, () => {
+    captions = shown(["[hums] sky/[bang]up", "[bang]up/[hums] bus", "[buzz] bus"])
+    expect speech_only("{captions}/\u{4}\u{1}") == found(["00:00:00|11-32|-|ok|sky up bus bus"])
+    expect speech_only("sky [hums]\u{7}\u{1}/dusk [bang/days\u{8}\u{2}] and ")
+      == found(["00:00:00|0-18|-|ok|sky [hums dusk and days"])
+  })
+}
+
+test "a search of speech runs across descriptions, and finds nothing in them" with scenarios {
+  scenarios.run(main, autostart: false, () => {
+    stream = "\u{16}\u{1}sunny [hums]\u{16}\u{2}[bang]\u{16}\u{1}days/[bang]/a [] bang "
+    expect search("--speech-only --find 'sunny days' --find bang", stream)
+      == found(["00:00:00|1-13|S1|exact|sunny days", "00:00:00|19-23|S1|exact|a bang"])
+    expect search("--speech-only --find hums", stream) == CommandResult { exit_code: 1 }
+  })
+}
+
+test "damage in a description is still marked" with scenarios {
+  scenarios.run(main, autostart: false, () => {
+    for (stream, frames, words) in [
+      ("a[b?ng]bus", "0-4", "a � bus"),
+      ("[h??s]", "0-2", "��"),
+      ("[hums? up [bang]", "0-7", "�"),
+      ("?hums] up ", "0-4", "�hums] up"),
+      (shown(["?hums] sky", "[hums] sky"])[..], "6-13", "sky �"),
+      (shown(["[hums]", "[h?ms]"])[..], "9-9", "�"),
+    ] {
+      expect speech_only(stream) == CommandResult {
+        exit_code: 1,
+        stdout: "00:00:00\t{frames}\t-\tdamaged\t{words}\n",
+        stderr: "captions: -: damaged bytes marked: {words.count("�")}\n",
+      }
+    }
+
+    expect search("--speech-only --find 'sunny days'", "sunny [h?ms]days")
+      == found(["00:00:00|0-7|-|possible|sunny � days"])
+  })
+}

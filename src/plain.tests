@@ -194,6 +194,19 @@ fn watch(stream: [u8]) -> List<Row> {
   viewer.gone
 }
 
+// Reads from the left, and leaves a space for each description, or else its runs of marks.
+fn speech_in(text: [u8]) -> List<u8> {
+  (before, some(rest)) = text.cut('[') else return text
+  (description, some(after)) = rest.cut(']') else return text
+  runs = description.split_where(character => character != mark).filter(run => not run.is_empty())
+  concat([before, " ", runs.flat_map(run => concat([run, " "])), speech_in(after)])
+}
+
+fn rows_of(stream: [u8], speech_only: Bool) -> List<Row> {
+  rows = watch(stream + List.filled(stream.size % 2, u8(0)))
+  if speech_only { rows.map(row => Row { ..row, text: speech_in(row.text) }) } else { rows }
+}
+
 fn continues(paragraph: Row, row: Row) -> Bool {
   ends_sentence = [".", "?", "!"].any(stop => paragraph.text.trim().ends_with(stop))
   row.speaker == paragraph.speaker
@@ -228,16 +241,16 @@ fn paragraphs_of(rows: [Row]) -> List<Row> {
 }
 
 // The rows that add something to the transcript, each with just what it adds.
-pub fn written_rows(stream: [u8]) -> List<Row> {
-  watch(stream + List.filled(stream.size % 2, u8(0)))
+pub fn written_rows(stream: [u8], speech_only: Bool) -> List<Row> {
+  rows_of(stream, speech_only)
     .map(with_marks)
     .map(row => Row { ..row, text: row.text.words().list().join(" ") })
     .filter(row => not row.stayed and not row.text.is_empty())
 }
 
-pub fn decode(stream: [u8]) -> Text {
+pub fn decode(stream: [u8], speech_only: Bool = false) -> Text {
   var transcript = "", previous_speaker = 0
-  for paragraph in paragraphs_of(watch(stream + List.filled(stream.size % 2, u8(0)))) {
+  for paragraph in paragraphs_of(rows_of(stream, speech_only)) {
     Row { text, speaker, from, to, .. } = paragraph
     time = [from / 108_000, from / 1800 % 60, from / 30 % 60].map(n => n.zero_pad(2)).join(":")
     arrows = if speaker == previous_speaker { "" } else { ">> " }

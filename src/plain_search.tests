@@ -61,9 +61,9 @@ fn result(rows: [Row], is_exact: Bool) -> Text {
   "{time}\t{from}-{to}\t{name}\t{if is_exact { "exact" } else { "possible" }}\t{text}\n"
 }
 
-pub fn results(phrases: [Text], stream: [u8]) -> Text {
+pub fn results(phrases: [Text], stream: [u8], speech_only: Bool = false) -> Text {
   var printed = ""
-  rows = plain.written_rows(stream)
+  rows = plain.written_rows(stream, speech_only)
   for speech in rows.chunks_by(row => row.speaker) {
     var text = List<u8>(), row_at = List<Int>()
     for number, row in speech {

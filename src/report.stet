@@ -1,12 +1,15 @@
 // What's made of the lines that have left the screen.
 import ./line { Line, plain_lines }
+import ./model/descriptions { reported }
 import ./model/lines { PlainLine }
 import ./model/page { Page }
 import ./phrase { Phrase }
 import ./search { Search }
 import ./transcript { Transcript }
 
-pub type Report = transcript(Transcript) | search(Search)
+pub type Report { pub readonly writer: Writer, pub readonly is_speech_only: Bool }
+
+pub type Writer = transcript(Transcript) | search(Search)
 
 // It's a search if there are any phrases. A label becomes the first column of every row, and the
 // buffer's memory is used for the output.
@@ -14,35 +17,48 @@ pub fn Report.new(
   take label: Text?,
   take phrases: List<Phrase> = [],
   take buffer: List<u8> = [],
+  is_speech_only: Bool = false,
 ) -> Report {
   claim result.is_search() == not phrases.is_empty() and result.phrases() == phrases
   claim result.label() == label and result.has_had([]) and result.cleared().is_empty()
+  claim result.is_speech_only == is_speech_only
 
-  if phrases.is_empty() {
+  writer: Writer = if phrases.is_empty() {
     :transcript(Transcript(label, buffer))
   } else {
     :search(Search(phrases, label, buffer))
   }
+
+  Report { writer, is_speech_only }
 }
 
 // It has been given these lines, and no others.
 pub spec fn Report.has_had(self, lines: [PlainLine]) -> Bool {
-  match self {
-    :transcript(transcript) => transcript.page() == Page {}.add_all(lines)
-    :search(search) => search.history == lines
+  match @writer {
+    :transcript(transcript) =>
+      transcript.page() == Page {}.add_all(reported(lines, @is_speech_only))
+    :search(search) => search.history == reported(lines, @is_speech_only)
   }
 }
 
 pub fn Report.add(edit self, lines: [Line]) {
-  claim match self {
+  spec added = reported(plain_lines(lines), old @is_speech_only)
+  claim match @writer {
     :transcript(now) =>
-      (old self) is :transcript(before) and now.page() == before.page().add_all(plain_lines(lines))
-    :search(now) =>
-      (old self) is :search(before) and now.history == before.history + plain_lines(lines)
+      (old @writer) is :transcript(before) and now.page() == before.page().add_all(added)
+    :search(now) => (old @writer) is :search(before) and now.history == before.history + added
   }
 
   claim @has_setup_of(old self) and @cleared() == (old self).cleared()
 
+  if @is_speech_only {
+    @writer.add(lines.map(line => line.without_descriptions()))
+  } else {
+    @writer.add(lines)
+  }
+}
+
+inline fn Writer.add(edit self, lines: [Line]) {
   match edit self {
     :transcript(transcript) => transcript.add(lines)
     :search(search) => search.add(lines)
@@ -50,26 +66,26 @@ pub fn Report.add(edit self, lines: [Line]) {
 }
 
 pub fn Report.finish(edit self) {
-  if edit self is :transcript(transcript) { transcript.end_paragraph() }
+  if edit @writer is :transcript(transcript) { transcript.end_paragraph() }
 }
 
 // The rows that have been written since the output was last cleared.
 pub fn Report.output(self) -> [u8] {
-  match self {
+  match @writer {
     :transcript(transcript) => transcript.output
     :search(search) => search.output
   }
 }
 
 pub fn Report.clear_output(edit self) {
-  match edit self {
+  match edit @writer {
     :transcript(transcript) => transcript.clear_output()
     :search(search) => search.clear_output()
   }
 }
 
 pub fn Report.take_output(edit self) -> List<u8> {
-  match edit self {
+  match edit @writer {
     :transcript(transcript) => transcript.take_output()
     :search(search) => search.take_output()
   }
@@ -77,32 +93,35 @@ pub fn Report.take_output(edit self) -> List<u8> {
 
 // A search doesn't count its marks.
 pub fn Report.marks(self) -> Size {
-  if self is :transcript(transcript) { transcript.marks } else { 0 }
+  if @writer is :transcript(transcript) { transcript.marks } else { 0 }
 }
 
-pub fn Report.has_result(self) -> Bool { self is :search(search) and search.has_result }
+pub fn Report.has_result(self) -> Bool { @writer is :search(search) and search.has_result }
 
 pub spec fn Report.label(self) -> Text? {
-  match self {
+  match @writer {
     :transcript(transcript) => transcript.label
     :search(search) => search.label
   }
 }
 
 pub spec fn Report.phrases(self) -> [Phrase] {
-  if self is :search(search) { search.phrases } else { [] }
+  if @writer is :search(search) { search.phrases } else { [] }
 }
 
-pub spec fn Report.is_search(self) -> Bool { self is :search(_) }
+pub spec fn Report.is_search(self) -> Bool { @writer is :search(_) }
 
-// It's the same kind of report, with the same label and phrases.
+// It's the same kind of report, with the same label, phrases and treatment of descriptions.
 pub spec fn Report.has_setup_of(self, other: Report) -> Bool {
-  @is_search() == other.is_search() and @label() == other.label() and @phrases() == other.phrases()
+  @is_search() == other.is_search()
+    and @label() == other.label()
+    and @phrases() == other.phrases()
+    and @is_speech_only == other.is_speech_only
 }
 
 // All the output before what it has now.
 pub spec fn Report.cleared(self) -> [u8] {
-  match self {
+  match @writer {
     :transcript(transcript) => transcript.cleared
     :search(search) => search.cleared
   }

@@ -16,7 +16,7 @@ import ./model/matches {
 import ./model/page { Page, Passage, as_text, marks_of, squeezed, words_to_write }
 import ./model/room { filling, fitting, taken }
 import ./model/stream {
-  event_at, frame_in, in_whole_frames, is_good_character, transcript_of, watch, watch_all,
+  event_at, frame_in, in_whole_frames, is_good_character, lines_of, transcript_of, watch, watch_all,
 }
 import ./model/viewer { Viewer, opened, wrap_column }
 import ./wire { Command, Rows, damage_mark, padding }
@@ -25,11 +25,11 @@ pub spec fn words_of(passages: [Passage]) -> [u8] { passages.flat_map(passage =>
 
 // Rules 1 and 5. The transcript has the words of each line once, in the screen's order, except that
 // it has only the marks of a line that stayed.
-pub proof fn each_line_is_written_once(stream: [u8]) {
-  claim words_of(transcript_of(stream))
-    == watch_all(stream).lines.flat_map(line => words_to_write(line))
+pub proof fn each_line_is_written_once(stream: [u8], is_speech_only: Bool) {
+  claim words_of(transcript_of(stream, is_speech_only))
+    == lines_of(stream, is_speech_only).flat_map(line => words_to_write(line))
 
-  a_page_has_each_line(watch_all(stream).lines)
+  a_page_has_each_line(lines_of(stream, is_speech_only))
 }
 
 // The window and a caption never hold more rows than they may, and the cursor never leaves them.
@@ -174,8 +174,8 @@ spec fn is_written_in(all: [PlainLine], wording: Wording) -> Bool {
 }
 
 // Rules 5 and 7. A line's words are only left out if the same words are in the transcript anyway.
-pub proof fn a_line_that_stayed_is_not_missing(stream: [u8]) {
-  spec all = watch_all(stream).lines
+pub proof fn a_line_that_stayed_is_not_missing(stream: [u8], is_speech_only: Bool) {
+  spec all = lines_of(stream, is_speech_only)
   claim every line in all {
     line.wording.origin is not :stayed or is_written_in(all, line.wording)
   }
@@ -193,12 +193,12 @@ spec fn is_timed_by_its_speaker(passage: Passage, all: [PlainLine]) -> Bool {
 }
 
 // Rule 9. A paragraph begins when a line of its own speaker does, and ends when one does.
-pub proof fn nobody_is_given_another_speakers_frames(stream: [u8]) {
-  claim every passage in transcript_of(stream) {
-    is_timed_by_its_speaker(passage, watch_all(stream).lines)
+pub proof fn nobody_is_given_another_speakers_frames(stream: [u8], is_speech_only: Bool) {
+  claim every passage in transcript_of(stream, is_speech_only) {
+    is_timed_by_its_speaker(passage, lines_of(stream, is_speech_only))
   }
 
-  a_page_keeps_frames_apart(watch_all(stream).lines, watch_all(stream).lines.size)
+  a_page_keeps_frames_apart(lines_of(stream, is_speech_only), lines_of(stream, is_speech_only).size)
 }
 
 // Rule 3. If one copy of a command is whole, and the other is whole or fails a check, the command
@@ -266,23 +266,23 @@ pub spec fn marks_printed(text: [u8]) -> Int { text.count(byte => byte == 0xef) 
 
 // Rules 2 and 6. Every mark that's typed is in the transcript, once, whatever is erased, wrapped,
 // matched or abandoned afterward.
-pub proof fn every_mark_is_written(stream: [u8]) {
+pub proof fn every_mark_is_written(stream: [u8], is_speech_only: Bool) {
   spec whole = in_whole_frames(stream)
-  claim marks_of(transcript_of(stream)) == marks_typed(whole, whole.size)
+  claim marks_of(transcript_of(stream, is_speech_only)) == marks_typed(whole, whole.size)
 
   the_last_viewer_has_every_mark(stream)
-  a_page_keeps_marks(watch_all(stream).lines)
+  a_page_keeps_marks(lines_of(stream, is_speech_only))
 }
 
 // A paragraph's marks, which decide its `damaged` column and are counted on standard error, are
 // those that can be seen in its text. No byte of the text can add a column or a line.
-pub proof fn the_marks_that_count_are_those_printed(stream: [u8]) {
-  claim every passage in transcript_of(stream) {
+pub proof fn the_marks_that_count_are_those_printed(stream: [u8], is_speech_only: Bool) {
+  claim every passage in transcript_of(stream, is_speech_only) {
     marks_printed(passage.text()) == passage.marks()
       and every byte in passage.text() { byte >= ' ' }
   } by {
     the_last_viewer_has_every_mark(stream)
-    a_page_keeps_marks(watch_all(stream).lines)
+    a_page_keeps_marks(lines_of(stream, is_speech_only))
     a_passage_prints_its_marks(passage)
   }
 }

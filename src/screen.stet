@@ -5,6 +5,7 @@ part proofs/screen
 must only panic explicitly
 
 import ./line { Line, Width, plain_lines, room_in, wordings }
+import ./model/descriptions { reported }
 import ./model/lines { Captions, PlainLine, earlier_copy, room_of }
 import ./model/page { Page }
 import ./model/room { filling, fitting, taken }
@@ -518,12 +519,12 @@ fn Screen.first_live(self) -> Place {
 }
 
 pub fn Screen.finish(take self, last_frame: Size) -> Report {
-  claim if result is :transcript(transcript) {
-    transcript.page()
-      == Page { ended: Page {}.add_all(@viewer().finish(last_frame).lines).passages() }
+  spec all = old reported(@viewer().finish(last_frame).lines, @report.is_speech_only)
+  claim if result.writer is :transcript(transcript) {
+    transcript.page() == Page { ended: Page {}.add_all(all).passages() }
   }
 
-  claim if result is :search(search) { search.history == @viewer().finish(last_frame).lines }
+  claim if result.writer is :search(search) { search.history == all }
   claim result.has_setup_of(@report) and result.cleared() == @report.cleared()
 
   @stop_loading(last_frame)

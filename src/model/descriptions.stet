@@ -26,3 +26,8 @@ pub spec fn spoken_codes(codes: [u8]) -> [u8] {
 pub spec fn spoken(line: PlainLine) -> PlainLine {
   PlainLine { ..line, wording: Wording { ..line.wording, codes: spoken_codes(line.wording.codes) } }
 }
+
+// What goes into a transcript or a search, of the lines that viewers saw.
+pub spec fn reported(lines: [PlainLine], is_speech_only: Bool) -> [PlainLine] {
+  if is_speech_only { lines.map(line => spoken(line)) } else { lines }
+}

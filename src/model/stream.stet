@@ -1,5 +1,7 @@
 // What each byte of a stream does, and the transcript that comes of them all.
 import ../wire { Command, Frame, Role, damage_mark, padding }
+import ./descriptions { reported }
+import ./lines { PlainLine }
 import ./page { Page, Passage }
 import ./viewer { Viewer }
 
@@ -59,6 +61,10 @@ pub spec fn watch_all(stream: [u8]) -> Viewer {
   watch(whole, whole.size).finish(max(whole.size / 2 - 1, 0))
 }
 
-pub spec fn transcript_of(stream: [u8]) -> [Passage] {
-  Page {}.add_all(watch_all(stream).lines).passages()
+pub spec fn lines_of(stream: [u8], is_speech_only: Bool) -> [PlainLine] {
+  reported(watch_all(stream).lines, is_speech_only)
+}
+
+pub spec fn transcript_of(stream: [u8], is_speech_only: Bool) -> [Passage] {
+  Page {}.add_all(lines_of(stream, is_speech_only)).passages()
 }
