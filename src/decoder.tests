@@ -7,9 +7,14 @@ import ./sieve { block_size }
 import ./tape { Tape }
 import ./wire { Command }
 
-fn decode(stream: [u8], piece_size: Int = 1 << 16, wanted: [Text] = []) -> Text {
+fn decode(
+  stream: [u8],
+  piece_size: Int = 1 << 16,
+  wanted: [Text] = [],
+  speech_only: Bool = false,
+) -> Text {
   parsed = wanted.map(text => Phrase.parse(text) else panic("it's a phrase"))
-  var decoder = Decoder(Report(none, parsed))
+  var decoder = Decoder(Report(none, parsed, is_speech_only: speech_only))
   for piece in stream.chunks(piece_size) { decoder.add(piece) }
   report = decoder.finish()
   report.output().utf8() else panic("a report is UTF-8")
@@ -394,4 +399,66 @@ test "they're the same in one long speech, whose lines stay and are mended" (see
 
   wanted: List<Text> = ["bus 24 a bus", "24 a"]
   expect decode(tape.bytes, wanted: wanted) == plain_search.results(wanted, tape.bytes)
+}
+
+// Many lines of these differ only in their descriptions, and some are split by wrapping.
+const sounds_and_words: List<Text> = [
+  "[hums]",
+  "[bang]",
+  "[]",
+  "[",
+  "]",
+  " ",
+  "rain",
+  " rain.",
+  "up ",
+  "[a busy pub at dusk]",
+]
+
+// Sends live lines and rolling captions, with descriptions, corrections and damage.
+fn described_stream(edit rng: Rng) -> List<u8> {
+  var tape = Tape {}, lines = List<Text>()
+  for _ in 0..rng.below(150) {
+    pieces = List.filled_by(rng.below(5), _ => sounds_and_words[rng.below(sounds_and_words.size)])
+    lines.push(pieces.join(""))
+    is_prepared = rng.below(2) == 0
+    if is_prepared { tape.send(:load) }
+    for line in lines.last_items(if is_prepared { 3 } else { 1 }) {
+      tape.say(line)
+      tape.send(if rng.below(4) == 0 { any_command(edit rng) } else { :new_line })
+    }
+
+    if is_prepared { tape.send(:show) }
+    tape.wait(rng.below(100))
+  }
+
+  for _ in 0..rng.below(1 + tape.bytes.size / 50) {
+    tape.flip(rng.below(tape.bytes.size), rng.below(8))
+  }
+
+  tape.bytes
+}
+
+test "with or without descriptions, a transcript and a search are the plain ones" (
+  seed: u64,
+  piece_size: u16,
+  speech_only: Bool,
+) {
+  var rng = random.new(seed)
+  stream = described_stream(edit rng)
+  wanted: List<Text> = ["rain up", "hums"]
+  expect decode(stream, Int(piece_size) + 1, [], speech_only) == plain.decode(stream, speech_only)
+  expect decode(stream, Int(piece_size) + 1, wanted, speech_only)
+    == plain_search.results(wanted, stream, speech_only)
+}
+
+test "leaving out descriptions hides no damage" (seed: u64) {
+  var rng = random.new(seed)
+  stream = described_stream(edit rng)
+  expect decode(stream, speech_only: true).count("�") == decode(stream).count("�")
+}
+
+test "a broadcast with no descriptions is all speech" (seed: u64, damages_commands: Bool) {
+  sent = Broadcast(seed, damages_commands)
+  expect decode(sent.tape.bytes, speech_only: true) == sent.transcript()
 }
