@@ -1,7 +1,9 @@
 // One row of a caption.
+part proofs/line
+
 import masks
 import ./model/lines { PlainLine, Wording, agree, marks_in }
-import ./model/descriptions { spoken }
+import ./model/descriptions { is_described, is_description, spoken, spoken_codes }
 import ./model/viewer { after_last, wrap_column }
 import ./wire { Voice, damage_mark }
 
@@ -233,12 +235,21 @@ pub inline fn Line.without_descriptions(self) -> Line {
   claim result.plain() == spoken(@plain())
 
   var line = copy self, is_inside = false
-  for column in 0..@mask_of(']').bit_width() {
+  end = @mask_of(']').bit_width()
+  for column in 0..end {
+    invariant is_inside == is_open_at(@codes(), column)
+    invariant every k in 0..@size {
+      line.cells[k] == if k < column { spoken_codes(@codes())[k] } else { @cells[k] }
+    }
+
+    proof an_open_bracket_is_closed(@codes(), column, end - 1)
     code = @cells[column]
     if code == '[' { is_inside = true }
     if is_inside and code != damage_mark { line.cells[column] = ' ' }
     if code == ']' { is_inside = false }
   }
 
+  prove every k in end..@size { not is_described(@codes(), k) }
+  prove line.codes() == spoken_codes(@codes())
   line
 }

@@ -2,6 +2,7 @@
 // those of the rules in NOTES.md.
 part proofs/copies
 part proofs/crowding
+part proofs/descriptions
 part proofs/frames
 part proofs/hiding
 part proofs/marks
@@ -9,6 +10,7 @@ part proofs/noise
 part proofs/readings
 part proofs/window
 
+import ./model/descriptions { spoken, spoken_codes }
 import ./model/lines { Captions, PlainLine, Wording, earlier_copy, marks_in, room_of }
 import ./model/matches {
   can_be_read, in_lower_case, is_exact_match, is_match, is_word_character, letters_in, wording_of,
@@ -270,7 +272,7 @@ pub proof fn every_mark_is_written(stream: [u8], is_speech_only: Bool) {
   spec whole = in_whole_frames(stream)
   claim marks_of(transcript_of(stream, is_speech_only)) == marks_typed(whole, whole.size)
 
-  the_last_viewer_has_every_mark(stream)
+  reported_lines_have_every_mark(stream, is_speech_only)
   a_page_keeps_marks(lines_of(stream, is_speech_only))
 }
 
@@ -281,7 +283,7 @@ pub proof fn the_marks_that_count_are_those_printed(stream: [u8], is_speech_only
     marks_printed(passage.text()) == passage.marks()
       and every byte in passage.text() { byte >= ' ' }
   } by {
-    the_last_viewer_has_every_mark(stream)
+    reported_lines_have_every_mark(stream, is_speech_only)
     a_page_keeps_marks(lines_of(stream, is_speech_only))
     a_passage_prints_its_marks(passage)
   }

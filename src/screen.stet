@@ -314,7 +314,11 @@ pub fn Screen.write_gone_lines(edit self) {
   gone = @top
   spec written = @history.size - @end
   prove @history[..written + gone] == @history[..written] + plain_lines(@lines[..gone])
-  proof lines_can_come_in_parts(Page {}, @history[..written], plain_lines(@lines[..gone]))
+  proof reported_lines_come_in_parts(
+    @history[..written],
+    plain_lines(@lines[..gone]),
+    @report.is_speech_only,
+  )
   @report.add(@lines[..gone])
   @lines.copy_items(gone, 0, @end - gone)
   (@top, @live_top, @bottom, @end) = (0, max(@live_top, gone) - gone, @bottom - gone, @end - gone)

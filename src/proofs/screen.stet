@@ -40,3 +40,15 @@ proof fn the_next_level(sent: Captions, row: Int) {
 
   filling_goes_on(room_of(sent.before), taken(room_of(sent.after)[..row]))
 }
+
+proof fn reported_lines_come_in_parts(
+  first: [PlainLine],
+  second: [PlainLine],
+  is_speech_only: Bool,
+) {
+  spec (earlier, later) = (reported(first, is_speech_only), reported(second, is_speech_only))
+  claim reported(first + second, is_speech_only) == earlier + later
+  claim Page {}.add_all(earlier + later) == Page {}.add_all(earlier).add_all(later)
+
+  lines_can_come_in_parts(Page {}, earlier, later)
+}
