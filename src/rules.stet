@@ -10,7 +10,7 @@ part proofs/noise
 part proofs/readings
 part proofs/window
 
-import ./model/descriptions { spoken, spoken_codes }
+import ./model/descriptions { is_described, is_description, spoken, spoken_codes }
 import ./model/lines { Captions, PlainLine, Wording, earlier_copy, marks_in, room_of }
 import ./model/matches {
   can_be_read, in_lower_case, is_exact_match, is_match, is_word_character, letters_in, wording_of,
@@ -32,6 +32,60 @@ pub proof fn each_line_is_written_once(stream: [u8], is_speech_only: Bool) {
     == lines_of(stream, is_speech_only).flat_map(line => words_to_write(line))
 
   a_page_has_each_line(lines_of(stream, is_speech_only))
+}
+
+spec fn said_by(speaker: Int, words: [u8]) -> [(Int, u8)] { words.map(code => (speaker, code)) }
+
+// Rule 5. Each word is in a paragraph of its own line's speaker, in the screen's order.
+pub proof fn words_keep_their_speakers(stream: [u8], is_speech_only: Bool) {
+  claim transcript_of(stream, is_speech_only)
+      .flat_map(passage => said_by(passage.speaker, passage.words))
+    == lines_of(stream, is_speech_only)
+      .flat_map(line => said_by(line.wording.speaker, words_to_write(line)))
+
+  a_page_keeps_speakers(lines_of(stream, is_speech_only))
+}
+
+spec fn has_bracket_pair(codes: [u8]) -> Bool {
+  any open in 0..codes.size {
+    any close in open..codes.size { codes[open] == '[' and codes[close] == ']' }
+  }
+}
+
+// Rules 5 and 13. With `--speech-only`, the lines are those that viewers saw, with the same
+// speakers and frames. No `[` is left before a `]`, and a line that had no such pair is unchanged.
+pub proof fn speech_has_the_same_lines(stream: [u8], at: Int) {
+  require 0 <= at < watch_all(stream).lines.size
+
+  spec (seen, left) = (watch_all(stream).lines[at], lines_of(stream, true)[at])
+  claim lines_of(stream, false) == watch_all(stream).lines
+  claim lines_of(stream, true).size == watch_all(stream).lines.size
+  claim left == PlainLine { ..seen, wording: Wording { ..seen.wording, codes: left.wording.codes } }
+  claim not has_bracket_pair(left.wording.codes)
+  claim has_bracket_pair(seen.wording.codes) or left == seen
+
+  no_pair_is_left(seen.wording.codes)
+}
+
+// Rule 5. Reading from the left, all before the first `[` is kept, all from there to the next `]`
+// becomes spaces unless it's a mark, and the rest is read in the same way.
+pub proof fn only_descriptions_are_left_out(before: [u8], inside: [u8], after: [u8]) {
+  require not before.has('['), not inside.has(']')
+
+  spec description = ['['] + inside + [']']
+  spec blanked = description.map(code => if code == damage_mark { code } else { ' ' })
+  claim spoken_codes(before + description + after) == before + blanked + spoken_codes(after)
+
+  spec codes = before + description + after
+  spec end = before.size + description.size
+  prove is_description(codes, before.size, end - 1)
+  prove every column in 0..before.size { not is_described(codes, column) }
+  prove every column in before.size..end { is_described(codes, column) }
+  prove every column in end..codes.size {
+    is_described(codes, column) == is_described(after, column - end)
+  } by {
+    a_description_ends_at_its_bracket(codes, end, column)
+  }
 }
 
 // The window and a caption never hold more rows than they may, and the cursor never leaves them.

@@ -25,3 +25,35 @@ proof fn reported_lines_have_every_mark(stream: [u8], is_speech_only: Bool) {
     speech_keeps_its_marks(seen[at])
   }
 }
+
+proof fn a_page_keeps_speakers(all: [PlainLine]) {
+  decreases all.size
+  claim Page {}.add_all(all).passages().flat_map(passage => said_by(passage.speaker, passage.words))
+    == all.flat_map(line => said_by(line.wording.speaker, words_to_write(line)))
+
+  if all.last() is some(line) { a_page_keeps_speakers(all[..all.size - 1]) }
+}
+
+proof fn no_pair_is_left(codes: [u8]) {
+  claim not has_bracket_pair(spoken_codes(codes))
+  claim has_bracket_pair(codes) or spoken_codes(codes) == codes
+
+  prove every open in 0..codes.size {
+    if codes[open] == '[' and codes[open..].has(']') { is_described(codes, open) }
+  } by {
+    prove if codes[open] == '[' and codes[open..].find(']') is some(size) {
+      is_description(codes, open, open + size)
+    }
+  }
+}
+
+proof fn a_description_ends_at_its_bracket(codes: [u8], end: Int, column: Int) {
+  require 0 < end <= column < codes.size, codes[end - 1] == ']'
+  claim is_described(codes, column) == is_described(codes[end..], column - end)
+
+  prove every open in 0..column + 1 {
+    every close in column..codes.size {
+      is_description(codes, open, close) == is_description(codes[end..], open - end, close - end)
+    }
+  }
+}
