@@ -250,6 +250,5 @@ pub inline fn Line.without_descriptions(self) -> Line {
   }
 
   prove every k in end..@size { not is_described(@codes(), k) }
-  prove line.codes() == spoken_codes(@codes())
   line
 }

@@ -10,7 +10,7 @@ part proofs/noise
 part proofs/readings
 part proofs/window
 
-import ./model/descriptions { is_described, is_description, spoken, spoken_codes }
+import ./model/descriptions { is_described, spoken, spoken_codes }
 import ./model/lines { Captions, PlainLine, Wording, earlier_copy, marks_in, room_of }
 import ./model/matches {
   can_be_read, in_lower_case, is_exact_match, is_match, is_word_character, letters_in, wording_of,
@@ -75,17 +75,6 @@ pub proof fn only_descriptions_are_left_out(before: [u8], inside: [u8], after: [
   spec description = ['['] + inside + [']']
   spec blanked = description.map(code => if code == damage_mark { code } else { ' ' })
   claim spoken_codes(before + description + after) == before + blanked + spoken_codes(after)
-
-  spec codes = before + description + after
-  spec end = before.size + description.size
-  prove is_description(codes, before.size, end - 1)
-  prove every column in 0..before.size { not is_described(codes, column) }
-  prove every column in before.size..end { is_described(codes, column) }
-  prove every column in end..codes.size {
-    is_described(codes, column) == is_described(after, column - end)
-  } by {
-    a_description_ends_at_its_bracket(codes, end, column)
-  }
 }
 
 // The window and a caption never hold more rows than they may, and the cursor never leaves them.

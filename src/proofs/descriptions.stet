@@ -4,11 +4,6 @@ proof fn speech_keeps_its_marks(line: PlainLine) {
   require is_sound_line(line.wording)
   claim is_sound_line(spoken(line).wording)
   claim marks_of_line(spoken(line).wording) == marks_of_line(line.wording)
-
-  spec codes = line.wording.codes
-  prove every k in 0..codes.size {
-    (spoken_codes(codes)[k] == damage_mark) == (codes[k] == damage_mark)
-  }
 }
 
 proof fn reported_lines_have_every_mark(stream: [u8], is_speech_only: Bool) {
@@ -40,20 +35,5 @@ proof fn no_pair_is_left(codes: [u8]) {
 
   prove every open in 0..codes.size {
     if codes[open] == '[' and codes[open..].has(']') { is_described(codes, open) }
-  } by {
-    prove if codes[open] == '[' and codes[open..].find(']') is some(size) {
-      is_description(codes, open, open + size)
-    }
-  }
-}
-
-proof fn a_description_ends_at_its_bracket(codes: [u8], end: Int, column: Int) {
-  require 0 < end <= column < codes.size, codes[end - 1] == ']'
-  claim is_described(codes, column) == is_described(codes[end..], column - end)
-
-  prove every open in 0..column + 1 {
-    every close in column..codes.size {
-      is_description(codes, open, close) == is_description(codes[end..], open - end, close - end)
-    }
   }
 }

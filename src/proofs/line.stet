@@ -14,11 +14,4 @@ proof fn an_open_bracket_is_closed(codes: [u8], column: Int, last_close: Int) {
   claim is_described(codes, column) == (is_open_at(codes, column) or codes[column] == '[')
   claim is_open_at(codes, column + 1)
     == ((is_open_at(codes, column) or codes[column] == '[') and codes[column] != ']')
-
-  spec close = column + (codes[column..].find(']') else 0)
-  prove every open in 0..column + 1 {
-    if codes[open] == '[' and every k in open..column { codes[k] != ']' } {
-      is_description(codes, open, close)
-    }
-  }
 }

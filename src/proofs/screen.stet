@@ -50,5 +50,5 @@ proof fn reported_lines_come_in_parts(
   claim reported(first + second, is_speech_only) == earlier + later
   claim Page {}.add_all(earlier + later) == Page {}.add_all(earlier).add_all(later)
 
-  lines_can_come_in_parts(Page {}, earlier, later)
+  lines_can_come_in_parts(Page {}, earlier, later)  // The second claim holds for any two lists.
 }
