@@ -3,7 +3,7 @@ part proofs/line
 
 import masks
 import ./model/lines { PlainLine, Wording, agree, marks_in }
-import ./model/descriptions { is_described, is_description, spoken, spoken_codes }
+import ./model/descriptions { is_described, spoken, spoken_codes }
 import ./model/viewer { after_last, wrap_column }
 import ./wire { Voice, damage_mark }
 
