@@ -28,3 +28,33 @@ Worst first. `/` ends a line, `?` is a byte that fails its check, and commands a
    - The caption `Order!`, sent again 20 seconds later with no clear, is written and found once.
    - `And now the weather [theme music] for today` wraps inside its description, so `--speech-only` keeps that, and "music" is `exact`.
 9. **A search can be slower than README.md's "50 times",** though only on contrived input. On 20 MB of `a???`, a phrase of 32 words `a` took 17 s, and the transcript 0.11 s.
+
+## 2027-01-08, second review, of commit c58d939
+**One bug found.** The notation is as above.
+
+### The bug
+**When prepared captions wrap, a line that stays on screen is written twice, with no damage and no warning.**
+- **Input:** `<load>The harbor bridge is closed by strong winds and heavy rain<show><load>strong winds and heavy rain throughout the weekend.<show>`. Viewers see `strong winds and heavy rain` in the second row, and then see it roll up to the first.
+- **Right answer:** `The harbor bridge is closed by strong winds and heavy rain throughout the weekend.` SPEC.md and rule 1 of NOTES.md say that a line that stays while others roll appears once. The program gives this answer when the same rows are ended by new-line commands.
+- **What it did:** `The harbor bridge is closed by strong winds and heavy rain strong winds and heavy rain throughout the weekend.`, which says `ok`, and exits with 0. "heavy rain" is found twice, and "rain strong", which nobody said, is `exact`.
+- **How much:** 8,668 words, sent as wrapped captions that roll a line at a time, were printed as 17,334, in two rows or in three. With new-line commands they were printed as 8,668.
+- Rows that look the same are also repeated in `<load>a/b <show><load>b/c<show>`, and in the live `Good evening /` followed by `<load>Good evening/friends<show>`.
+
+FORMAT.md and README.md say that copies need the same length, so the program keeps to their letter if a space that nobody can see counts. I still count it as a bug: the spec's first promise fails for every line of an undamaged program, and README.md's examples of that limit are all of damage.
+
+### What was tried
+- A new search, written from the search ticket as regular expressions, agreed on 3,000 generated live streams, with 95,527 results. They had up to three phrases, heavy damage, long gaps and changes of speaker, and half used `--speech-only`.
+- 10,000 streams (2.4 GB) made to crowd, wrap, revisit, overflow and mend rows, each as a transcript and a search, with and without `--speech-only`. None panicked or printed a malformed row, and the option never changed the number of marks.
+- Searches of 1,500 hourly files, each given six times, for nine phrases of 1 to 64 characters took at most 1.5 times as long as the transcripts. 100 phrases at once took ten times as long.
+- Output was the same under valgrind, which has no AVX-512, with `STET_CORES` up to 256, with a 256 KB stack, with 16 open files, and with standard error full or closed early. With 5, 8 or 12 open files it fails and says why. A limit on the output's size gives exit code 3.
+- Files in /proc and /sys, /dev/stdin, a half-read standard input, a pipe whose writer comes late, a gzipped stream, and more forms of options and file names.
+
+### For the owner to decide
+Worst first. These all follow FORMAT.md and README.md.
+
+1. **A caption that's loaded in one file and shown in the next is lost from both, with exit code 0.** Cut `<load>The bridge is closed`, 20 frames of padding, and `<show>` in the padding, and neither half prints anything. An archive that's cut by the hour can lose a caption at each cut. Should a caption that's still loading at the end be printed, or reported?
+2. **One damaged letter in another speaker's line hides an undamaged phrase.** In `<load><speaker 1>Newsroom<speaker 2>we will<show><load><speaker 1>Newsroom<speaker 2>never give up<show>`, "we will never give up" is `exact`. With `News?oom` as the second copy, its mark stands between those words as a line of S1's, and the search finds nothing. NOTES.md has this rule.
+3. **A search can't say that a file was unusable.** A gzipped copy of samples/news.cap, or a file of zeros, gives exit code 1 and no message, just as if the phrase hadn't been said.
+4. **A byte that's missing, and not just wrong, can invent a speaker.** Take the first `e` of the text out of `<speaker 1>Hello there<speaker 6>I did it`, and `I did it` is S22's, as is the paragraph after it. Both say `damaged`. Later frames are out of step, so the middle of a doubled command reads as another command.
+5. **A line that moves down is written again.** The captions `It is safe/to drink` and `WARNING/It is safe/to drink` print both lines twice, and say `ok`. FORMAT.md has this rule, but README.md doesn't list it as a limit.
+6. **`exact` can mislead.** "we can" is `exact` in `We can't`, and "pay 1" in `pay 1.50`. "no war" is `exact` across an hour's silence between `I said no.` and `War has ended.`
