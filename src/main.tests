@@ -187,6 +187,21 @@ test "a rolling line with a bad byte appears once, and its damage is marked" wit
   })
 }
 
+test "copies may differ in their outer spaces, but not in those inside" with scenarios {
+  scenarios.run(main, autostart: false, () => {
+    (start, stays) = ("sunny days and a hazy sky and", "muddy vans and a damp hubbub")
+    expect run_command("", input: shown(["{start} {stays}", "{stays} spans a pub"]))
+      == found(["00:00:01|30-52|-|ok|{start} {stays} spans a pub"])
+    expect_marked(
+      shown(["{start} up muddy van", "mud?y van /dusk"]),
+      "22-32",
+      "{start} up muddy van � dusk",
+    )
+    expect search("", "sunny days  /a  bus\u{2}\u{1}sunny days/a bus \u{13}\u{1}")
+      == found(["00:00:00|0-20|-|ok|sunny days a bus a bus"])
+  })
+}
+
 test "a damaged copy that isn't matched is written in full" with scenarios {
   scenarios.run(main, autostart: false, () => {
     expect_marked(shown(["sun?y days", "sun?y days"]), "6-13", "sun�y days sun�y days")

@@ -103,6 +103,18 @@ test "a line that stays from one prepared caption to the next appears once" {
   expect words(shown("title/a/b") + shown("title/b/c")) == "title a b c"
 }
 
+test "a line that stays appears once, whether it was ended or wrapped" {
+  (start, stays) = ("The harbor bridge is closed by", "strong winds and heavy rain")
+  expect words(shown("{start} {stays}") + shown("{stays} throughout the weekend."))
+    == "{start} {stays} throughout the weekend."
+
+  // Wrapping begins the second row with a space.
+  full = "a".repeat(32)
+  expect words(shown("{full} b") + shown("b/c")) == "{full} b c"
+  expect words(shown("a/b ") + shown("b/c")) == "a b c"
+  expect words(live("Good evening ") + shown("Good evening/friends")) == "Good evening friends"
+}
+
 test "noise between two captions doesn't bring a line back" {
   expect words(shown("a/b/c/d") + [:text("#")] + shown("b/c/d/e")) == "a b c d � e"
 }
