@@ -306,6 +306,60 @@ test "a line with lightly damaged copies appears once, with all their marks" (se
   expect words_of(tape) == expected.join(" ")
 }
 
+// Sends a line with any spaces around it. It's ended, or else filled so that the next one wraps.
+fn Tape.say_in_any_layout(edit self, line: Str, hits: [Int], edit rng: Rng) {
+  indent = rng.below(min(32 - line.size, 3))
+  (room, wraps) = (32 - indent - line.size, rng.below(2) == 0)
+  text = " ".repeat(indent) + line + " ".repeat(if wraps { room } else { rng.below(min(room, 3)) })
+  @say_damaged(text, hits.map(column => indent + column), edit rng)
+  if not wraps { @send(:new_line) }
+}
+
+test "a line that stays appears once, however each of its copies is laid out" (
+  seed: u64,
+  is_damaged: Bool,
+) {
+  var rng = random.new(seed), tape = Tape {}, expected = List<Text>()
+  rows = rng.between(2, 4)
+  lines = List.filled_by(rng.between(1, 20), number => distinct_line(number, rng.between(1, 31)))
+  damage = lines.map(line => light_damage(if is_damaged { line.size } else { 0 }, rows, edit rng))
+  for caption in 0..lines.size + rows - 1 {
+    is_live = caption == 0 and rng.below(2) == 0
+    tape.send(if is_live { :roll(4) } else { :load })
+    for number in max(caption - rows + 1, 0)..min(caption + 1, lines.size) {
+      hits = damage[number][caption - number]
+      tape.say_in_any_layout(lines[number], hits, edit rng)
+      if number == caption { expected.push(lines[number]) }
+      if not hits.is_empty() { expected.push("�".repeat(hits.size)) }
+    }
+
+    if not is_live { tape.send(:show) }
+  }
+
+  expect words_of(tape) == expected.join(" ")
+}
+
+test "undamaged lines are taken for one just when they differ only in their outer spaces" {
+  var lines: List<Text> = [""]
+  for _ in 0..4 {
+    lines = [""] + lines.flat_map(line => [line + " ", line + "a", line + "b"])
+  }
+
+  for first in lines {
+    for second in lines {
+      var tape = Tape {}
+      for line in [first, second] {
+        tape.send(:load)
+        tape.say(line)
+        tape.send(:show)
+      }
+
+      said = if first.trim() == second.trim() { copy first } else { "{first} {second}" }
+      expect words_of(tape) == said.words().list().join(" ")
+    }
+  }
+}
+
 // Ends the line, and returns where a byte of padding would have a row to itself.
 fn Tape.leave_gap(edit self) -> Int {
   @send(:new_line)
