@@ -197,7 +197,8 @@ fn Tape.say_damaged(edit self, text: Str, columns: [Int], edit rng: Rng) {
 
 // A mark or two can hide the difference between these.
 const lookalikes: List<Text> = [
-  "bus 21 a", "bus 24 a", "bus 24 .", "bus 24", "       .", "        ",
+  "bus 21 a", "bus 24 a", "bus 24 .", "bus 24", "       .", "        ", " bus 24 a", "bus 24  ",
+  "  bus 21 ",
 ]
 
 test "they match on damaged lines that look alike" (seed: u64) {

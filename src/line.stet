@@ -2,7 +2,9 @@
 part proofs/line
 
 import masks
-import ./model/lines { PlainLine, Wording, agree, marks_in }
+import ./model/lines {
+  PlainLine, Wording, agree, indent_of, marks_in, match_as_they_stand, without_outer_spaces,
+}
 import ./model/descriptions { is_described, spoken, spoken_codes }
 import ./model/viewer { after_last, wrap_column }
 import ./wire { Voice, damage_mark }
@@ -101,6 +103,23 @@ pub inline fn Line.trimmed_size(self) -> Width {
   (@used() & ~@mask_of(' ')).bit_width()
 }
 
+// How many spaces the line begins with.
+inline fn Line.indent(self) -> Width {
+  claim result == indent_of(@codes())
+
+  masks.first_set_bit(~@mask_of(' '))
+}
+
+// The line without the spaces at its start and its end.
+inline fn Line.trimmed(self) -> Line {
+  claim result.wording() == Wording { ..@wording(), codes: without_outer_spaces(@codes()) }
+
+  end = @trimmed_size()
+  start = min(@indent(), end)
+  if start == 0 { return Line { ..self, size: end } }
+  Line { ..self, cells: rotated(@cells, start), size: end - start }
+}
+
 pub spec fn is_untidy(codes: [u8], column: Int) -> Bool {
   0 <= column < codes.size
     and (codes[column] == damage_mark
@@ -116,17 +135,16 @@ pub inline fn Line.untidy_columns(self) -> u64 {
   @mask_of(damage_mark) | (spaces & ((spaces << 1) | 1))
 }
 
-// Whether this is an exact, undamaged copy.
+// Whether this is an exact, undamaged copy, apart from its outer spaces.
 pub inline fn Line.repeats(self, earlier: Line) -> Bool {
   claim result == @wording().repeats(earlier.wording())
 
-  unlike = masks.bitmask_x32(k => (@cells[k] != earlier.cells[k]) | (@cells[k] == damage_mark))
-  masks.first_set_bit(unlike) >= @size and @size == earlier.size and @speaker == earlier.speaker
+  (a, b) = (@trimmed(), earlier.trimmed())
+  unlike = masks.bitmask_x32(k => (a.cells[k] != b.cells[k]) | (a.cells[k] == damage_mark))
+  masks.first_set_bit(unlike) >= a.size and a.size == b.size and @speaker == earlier.speaker
 }
 
 spec fn Line.marks(self) -> Int { marks_in(@codes()) }
-
-spec fn Line.agrees_with(self, other: Line) -> Bool { @wording().agrees_with(other.wording()) }
 
 // Every good character is still in its column, and every mark is still there or has been counted.
 pub spec fn Line.keeps_all_of(self, sent: Line) -> Bool {
@@ -141,12 +159,21 @@ pub spec fn Line.keeps_all_of(self, sent: Line) -> Bool {
 pub fn Line.matches(self, other: Line) -> Bool {
   claim result == @wording().matches(other.wording())
 
-  // Without damage, only an exact copy matches.
+  // Without damage, copies match just when they differ in nothing but their outer spaces.
   claim if @marks() + other.marks() == 0 {
-    result == (@codes() == other.codes() and @speaker == other.speaker)
+    result
+      == (without_outer_spaces(@codes()) == without_outer_spaces(other.codes())
+        and @speaker == other.speaker)
   }
 
-  if @size != other.size or @speaker != other.speaker { return false }
+  @speaker == other.speaker
+    and (@matches_as_it_stands(other) or @trimmed().matches_as_it_stands(other.trimmed()))
+}
+
+inline fn Line.matches_as_it_stands(self, other: Line) -> Bool {
+  claim result == match_as_they_stand(@codes(), other.codes())
+
+  if @size != other.size { return false }
   var marks = 0
   for column in 0..@size {
     invariant marks == marks_in(@cells[..column]) + marks_in(other.cells[..column])
@@ -163,15 +190,16 @@ pub fn Line.matches(self, other: Line) -> Bool {
   marks <= @size / 4
 }
 
-// Replaces each mark with the character that a matching copy has in its column.
+// Replaces each mark with the character that a matching copy has in its place.
 pub fn Line.mend(edit self, other: Line) {
-  proved require @agrees_with(other)
-  claim @keeps_all_of(old self) and @marks() == 0 and @agrees_with(other)
+  proved require @wording().matches(other.wording())
+  claim @keeps_all_of(old self) and @marks() == 0
   claim @wording() == (old self).wording().mended_by(other.wording())
 
+  shift = if @matches_as_it_stands(other) { 0 } else { other.indent() - @indent() }
   for column in 0..@size {
     if @cells[column] == damage_mark {
-      @cells[column] = other.cells[column]
+      @cells[column] = other.cells[column + shift]
       @mended_marks += 1
     }
   }

@@ -54,19 +54,34 @@ fn Viewer.remove_top(edit self) {
 
 fn counted(rows: [Row]) -> Int { rows.count(row => row.takes_room) }
 
-fn is_same_line(a: Row, b: Row) -> Bool {
-  if a.speaker != b.speaker or a.text.size != b.text.size { return false }
-  for column in 0..a.text.size {
-    good = [a.text[column], b.text[column]].filter(character => character != mark)
+fn are_alike(a: [u8], b: [u8]) -> Bool {
+  if a.size != b.size { return false }
+  for column in 0..a.size {
+    good = [a[column], b[column]].filter(character => character != mark)
     if good.is_empty() or good.first() != good.last() { return false }
   }
 
-  4 * (a.text + b.text).count(character => character == mark) <= a.text.size
+  4 * (a + b).count(character => character == mark) <= a.size
 }
 
-fn Row.make_whole(edit self, whole: [u8]) {
+fn is_same_line(a: Row, b: Row) -> Bool {
+  a.speaker == b.speaker and (are_alike(a.text, b.text) or are_alike(a.text.trim(), b.text.trim()))
+}
+
+// A mark's code is above every character's.
+fn merged(a: [u8], b: [u8]) -> List<u8> {
+  List.filled_by(a.size, column => min(a[column], b[column]))
+}
+
+fn Row.make_whole(edit self, other: [u8]) {
   @marks += @text.filter(character => character == mark)
-  @text = whole
+  @text = if are_alike(@text, other) {
+    merged(@text, other)
+  } else {
+    before = @text[..@text.size - @text.trim_start().size]
+    inside = merged(@text.trim(), other.trim())
+    concat([before, inside, @text[before.size + inside.size..]])
+  }
 }
 
 fn Viewer.show(edit self) {
@@ -81,12 +96,9 @@ fn Viewer.show(edit self) {
       .filter(at => is_same_line(row, @screen[at]))
     exact = matches.filter(at => not (row.text + @screen[at].text).has(mark))
     last_match = (exact + matches).first() else continue
-    edit old_row = @screen[last_match]
-
-    // A mark's code is above every character's.
-    whole = List.filled_by(row.text.size, column => min(row.text[column], old_row.text[column]))
-    old_row.make_whole(whole)
-    row.make_whole(whole)
+    old_text = copy @screen[last_match].text
+    @screen[last_match].make_whole(row.text)
+    row.make_whole(old_text)
     row.stayed = true
   }
 

@@ -8,10 +8,14 @@ part proofs/hiding
 part proofs/marks
 part proofs/noise
 part proofs/readings
+part proofs/spaces
 part proofs/window
 
 import ./model/descriptions { is_described, spoken, spoken_codes }
-import ./model/lines { Captions, PlainLine, Wording, earlier_copy, marks_in, room_of }
+import ./model/lines {
+  Captions, PlainLine, Wording, earlier_copy, end_of, indent_of, marks_in, match_as_they_stand,
+  room_of, without_outer_spaces,
+}
 import ./model/matches {
   can_be_read, in_lower_case, is_exact_match, is_match, is_word_character, letters_in, wording_of,
 }
@@ -211,7 +215,8 @@ pub proof fn lines_that_roll_have_stayed(viewer: Viewer, frame: Int, shift: Int,
   rolled_rows_are_matched(viewer.captions(), shift, count, viewer.captions().after.size)
 }
 
-// Some line whose words are written has this speaker and this very text, without damage.
+// Some line whose words are written has this speaker and this text, without damage. Only their
+// outer spaces may differ.
 spec fn is_written_in(all: [PlainLine], wording: Wording) -> Bool {
   any line in all {
     line.wording.origin is not :stayed and line.wording.repeats(wording)
@@ -226,6 +231,32 @@ pub proof fn a_line_that_stayed_is_not_missing(stream: [u8], is_speech_only: Boo
   }
 
   the_last_viewer_has_first_copies(stream)
+  spec seen = watch_all(stream).lines
+  prove every at in 0..all.size {
+    if all[at].wording.origin is :stayed { is_written_in(all, all[at].wording) }
+  } by {
+    prove every first in 0..all.size {
+      if seen[first].wording.repeats(seen[at].wording) {
+        all[first].wording.repeats(all[at].wording)
+      }
+    } by {
+      copies_have_the_same_speech(seen[first], seen[at])
+    }
+  }
+}
+
+// Rule 6. Two copies that match are both made whole, and then differ only in their outer spaces.
+pub proof fn mended_copies_are_the_same(a: Wording, b: Wording) {
+  require a.matches(b)
+  claim b.matches(a) and a.mended_by(b).repeats(b.mended_by(a))
+
+  if match_as_they_stand(a.codes, b.codes) {
+    prove a.mended_by(b).codes == b.mended_by(a).codes
+  } else {
+    mending_keeps_outer_spaces(a, b)
+    mending_keeps_outer_spaces(b, a)
+    prove without_outer_spaces(a.mended_by(b).codes) == without_outer_spaces(b.mended_by(a).codes)
+  }
 }
 
 spec fn is_timed_by_its_speaker(passage: Passage, all: [PlainLine]) -> Bool {

@@ -389,7 +389,9 @@ fn match_with_copy(edit line: Line, edit rows: [Line], top: Size) -> Size? {
   claim every row in 0..rows.size { rows[row].keeps_all_of((old rows)[row]) }
 
   // The line's text won't be written, so the row that it matched has to have all of it.
-  claim if result is some(row) { top <= row < rows.size and rows[row].codes() == line.codes() }
+  claim if result is some(row) {
+    top <= row < rows.size and rows[row].wording().repeats(line.wording())
+  }
 
   claim result == earlier_copy((old line).wording(), wordings(old rows), top)
   claim if result is some(row) {
@@ -406,8 +408,10 @@ fn match_with_copy(edit line: Line, edit rows: [Line], top: Size) -> Size? {
 
   for row in top..rows.size {
     if line.matches(rows[row]) {
-      rows[row].mend(line)
+      proof rules.mended_copies_are_the_same(rows[row].wording(), line.wording())
+      sent = copy line
       line.mend(rows[row])
+      rows[row].mend(sent)
       return row
     }
   }

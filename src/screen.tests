@@ -184,9 +184,37 @@ test "copies don't match if too little is known of them, or they disagree" {
   expect words(shown("#at") + shown("#at")) == "�at �at"
   expect words(shown("#eather") + shown("weathe#")) == "�eather weathe�"
   expect words(shown("#ain") + shown("rail")) == "�ain rail"
-  expect words(shown("rain ") + shown("r#in")) == "rain r�in"
+  expect words(shown("rains") + shown("r#in")) == "rains r�in"
   expect words(shown("rain") + [:do(:speaker(2))] + shown("r#in")) == "rain / r�in"
   expect words(shown("rain") + shown("a/r#in")) == "rain a r�in"
+}
+
+test "copies that don't match as they stand are compared without their outer spaces" {
+  expect words(shown("rain ") + shown("r#in")) == "rain �"
+  expect words(shown("  r#in and sun") + shown("rain and s#n ")) == "rain and sun � �"
+
+  // Outer spaces count toward the limit on marks only where the copies match as they stand.
+  expect words(shown("bus ") + shown("b#s ")) == "bus �"
+  expect words(shown(" bus") + shown("b#s ")) == "bus b�s"
+
+  // A mark is no space, so it isn't left out.
+  expect words(shown("rain ") + shown("rain#")) == "rain �"
+  expect words(shown("rain") + shown("rain#")) == "rain rain�"
+}
+
+test "each copy keeps its own outer spaces" {
+  expect words(shown("rain") + shown("rain ") + shown("rain#")) == "rain �"
+  expect words(shown("rain ") + shown("r#in") + shown("rain#")) == "rain � rain�"
+}
+
+test "copies that match as they stand aren't compared again" {
+  expect words(shown(" 1111111#") + shown("#1111111 ")) == "1111111 � �"
+  expect words(shown(" 1111111#") + shown("#1111111")) == "11111111 � �"
+}
+
+test "a line that wraps at a different word is a different line" {
+  (full, rest) = ("a".repeat(32), "b".repeat(30))
+  expect words(shown("{full} {rest} c") + shown("{rest} c")) == "{full} {rest} c {rest} c"
 }
 
 test "a first copy is made whole, even if it's live or fills its row" {
@@ -202,6 +230,8 @@ test "later copies are compared with the whole line" {
 
 test "the highest exact match wins, or else the highest match" {
   expect words(shown("bus 2#/bus 24") + shown("bus 24")) == "bus 2� bus 24"
+  expect words(shown("bus 2#/ bus 24 ") + shown("bus 24")) == "bus 2� bus 24"
+  expect words(shown("bus 2# /bus #4") + shown("bus 24")) == "bus 24 � bus �4"
   expect words(shown("bus 2#/bus #4") + shown("bus 24")) == "bus 24 � bus �4"
 }
 

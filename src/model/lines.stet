@@ -19,32 +19,63 @@ pub spec fn marks_in(codes: [u8]) -> Int { codes.count(code => code == damage_ma
 
 pub spec fn room_of(rows: [Wording]) -> [Bool] { rows.map(row => row.takes_room) }
 
+// How many spaces the codes begin with.
+pub spec fn indent_of(codes: [u8]) -> Int {
+  claim 0 <= result <= codes.size and (result == codes.size or codes[result] != ' ')
+  claim every column in 0..result { codes[column] == ' ' }
+
+  if codes.first() == ' ' { 1 + indent_of(codes[1..]) } else { 0 }
+}
+
+// Where the spaces at their end begin.
+pub spec fn end_of(codes: [u8]) -> Int {
+  claim 0 <= result <= codes.size and (result == 0 or codes[result - 1] != ' ')
+  claim every column in result..codes.size { codes[column] == ' ' }
+
+  if codes.last() == ' ' { end_of(codes[..codes.size - 1]) } else { codes.size }
+}
+
+pub spec fn without_outer_spaces(codes: [u8]) -> [u8] {
+  codes[min(indent_of(codes), end_of(codes))..end_of(codes)]
+}
+
 // Between them, the two codes give exactly one good character.
 pub spec fn agree(a: u8, b: u8) -> Bool {
   if a == b { a != damage_mark } else { a == damage_mark or b == damage_mark }
 }
 
-pub spec fn Wording.agrees_with(self, other: Wording) -> Bool {
-  @speaker == other.speaker
-    and @codes.size == other.codes.size
-    and every column in 0..@codes.size { agree(@codes[column], other.codes[column]) }
+pub spec fn match_as_they_stand(a: [u8], b: [u8]) -> Bool {
+  a.size == b.size
+    and (every column in 0..a.size { agree(a[column], b[column]) })
+    and 4 * (marks_in(a) + marks_in(b)) <= a.size
 }
 
 pub spec fn Wording.matches(self, other: Wording) -> Bool {
-  @agrees_with(other) and 4 * (marks_in(@codes) + marks_in(other.codes)) <= @codes.size
+  @speaker == other.speaker
+    and (match_as_they_stand(@codes, other.codes)
+      or match_as_they_stand(without_outer_spaces(@codes), without_outer_spaces(other.codes)))
 }
 
 pub spec fn Wording.repeats(self, other: Wording) -> Bool {
-  @speaker == other.speaker and @codes == other.codes and not @codes.has(damage_mark)
+  @speaker == other.speaker
+    and without_outer_spaces(@codes) == without_outer_spaces(other.codes)
+    and not @codes.has(damage_mark)
 }
 
-pub spec fn Wording.mended_by(self, other: Wording) -> Wording {
-  require @codes.size == other.codes.size
+// How many columns further right a matching copy has the same characters.
+pub spec fn shift_between(codes: [u8], other: [u8]) -> Int {
+  if match_as_they_stand(codes, other) { 0 } else { indent_of(other) - indent_of(codes) }
+}
 
+// Only the marks change, so each copy keeps its own outer spaces.
+pub spec fn Wording.mended_by(self, other: Wording) -> Wording {
+  require @matches(other)
+
+  shift = shift_between(@codes, other.codes)
   Wording {
     ..self,
     codes: range_list(0, @codes.size).map(column => {
-      if @codes[column] == damage_mark { other.codes[column] } else { @codes[column] }
+      if @codes[column] == damage_mark { other.codes[column + shift] } else { @codes[column] }
     }),
     mended_marks: @mended_marks + marks_in(@codes),
   }

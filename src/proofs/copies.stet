@@ -92,7 +92,7 @@ proof fn matching_finds_real_copies(sent: Captions, count: Int) {
     spec line = so_far.after[count - 1]
     if earlier_copy(line, so_far.before, max(so_far.level_with(count - 1), so_far.unmatched))
         is some(found) {
-      prove so_far.before[found].mended_by(line).repeats(line.mended_by(so_far.before[found]))
+      mended_copies_are_the_same(so_far.before[found], line)
     }
   }
 }

@@ -34,7 +34,7 @@ spec fn adds_marks(before: Viewer, after: Viewer, count: Int) -> Bool {
 }
 
 proof fn mending_keeps_marks(line: Wording, other: Wording) {
-  require line.agrees_with(other), is_sound_line(line), is_sound_line(other)
+  require line.matches(other), is_sound_line(line), is_sound_line(other)
   claim is_sound_line(line.mended_by(other)) and marks_in(line.mended_by(other).codes) == 0
 }
 
