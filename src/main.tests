@@ -202,6 +202,20 @@ test "copies may differ in their outer spaces, but not in those inside" with sce
   })
 }
 
+test "a caption that's still being loaded is shown at the last frame" with scenarios {
+  scenarios.run(main, autostart: false, () => {
+    (load, show) = ("\u{2}\u{1}", "\u{13}\u{1}")
+    expect search("", "{load}muddy vans{shown(["sunny days"])}{load}sunny days/hazy sky")
+      == found(["00:00:00|12-23|-|ok|sunny days hazy sky"])
+
+    scenarios.write_file("a.cap", "{load}hazy sky")
+    scenarios.write_file("b.cap", "{show}dusk")
+    scenarios.write_file("c.cap", "hazy sky ???")
+    expect search("--find 'hazy sky' a.cap b.cap c.cap", "")
+      == found(["a.cap|00:00:00|4-4|-|exact|hazy sky", "c.cap|00:00:00|0-5|-|exact|hazy sky ���"])
+  })
+}
+
 test "a damaged copy that isn't matched is written in full" with scenarios {
   scenarios.run(main, autostart: false, () => {
     expect_marked(shown(["sun?y days", "sun?y days"]), "6-13", "sun�y days sun�y days")
