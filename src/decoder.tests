@@ -251,6 +251,27 @@ test "every line that was sent appears once, in order" (seed: u64, count: u8) {
   expect words_of(tape) == List.filled_by(count, number => "line {number}").join(" ")
 }
 
+test "wherever a broadcast is cut in two, one part has each character that was read" (seed: u64) {
+  var rng = random.new(seed), tape = Tape {}, read = ""
+  for caption in 0..6 {
+    is_live = rng.below(3) == 0
+    tape.send(if is_live { :roll(u8(rng.between(1, 4))) } else { :load })
+    for row in 0..rng.between(1, 6) {
+      tape.say("row {row} of {caption}")
+      tape.send(:new_line)
+      read.add("row{row}of{caption}")
+    }
+
+    tape.wait(rng.below(5))
+    if not is_live { tape.send(:show) }
+  }
+
+  for cut in 0..tape.bytes.size by 2 {
+    parts = [tape.bytes[..cut], tape.bytes[cut..]].map(bytes => words_of(Tape { bytes }))
+    expect parts.join("").replace(" ", "") == read
+  }
+}
+
 test "a broadcast's words, speakers and frames are those that were sent" (
   seed: u64,
   damages_commands: Bool,

@@ -50,6 +50,23 @@ pub proof fn words_keep_their_speakers(stream: [u8], is_speech_only: Bool) {
   a_page_keeps_speakers(lines_of(stream, is_speech_only))
 }
 
+// The line has the same speaker, and every good character is still in its column.
+spec fn keeps_text_of(line: Wording, sent: Wording) -> Bool {
+  line.speaker == sent.speaker
+    and line.codes.size == sent.codes.size
+    and every column in 0..sent.codes.size {
+      sent.codes[column] == damage_mark or line.codes[column] == sent.codes[column]
+    }
+}
+
+// Rule 5. The end of a stream loses no line, not even one that's still being loaded.
+pub proof fn the_end_of_a_stream_loses_nothing(stream: [u8]) {
+  spec whole = in_whole_frames(stream)
+  spec (viewer, all) = (watch(whole, whole.size), watch_all(stream).lines)
+  claim all.size == viewer.lines.size
+    and every at in 0..all.size { keeps_text_of(all[at].wording, viewer.lines[at].wording) }
+}
+
 spec fn has_bracket_pair(codes: [u8]) -> Bool {
   any open in 0..codes.size {
     any close in open..codes.size { codes[open] == '[' and codes[close] == ']' }
