@@ -41,7 +41,8 @@ The screen has four rows of 32 characters. A stream starts live, in all four row
 - **Correcting.** An erase stops at a damage mark. The mark may stand for padding or a lost command, so nobody knows what the erase was meant to remove.
 - **Staying.** When a caption is shown, a line of it has *stayed* if it matches a line on the screen, in the same row from the top or a lower one. Lines are matched from the top down, each below the last match. Among those rows, the highest exact, undamaged match wins, or else the highest match.
 - **Matching.** Two copies match if they have the same speaker and length, no column holds two different good characters or two marks, and their marks together are at most a quarter of that length. Two that don't match as they stand are compared again, by the same rule, without the spaces at their starts and ends, and undamaged copies that match this way count as exact. Between them they give the whole line, which has no damage, and later copies are compared with that. Each copy keeps its own outer spaces.
-- **Abandoning.** A caption that's still being loaded at a roll, a load or the end of the stream was never on air, and is dropped. But if it has a damage mark, which may be its lost show, it's shown then.
+- **Abandoning.** A caption that's still being loaded at a roll or a load was never on air, and is dropped. But if it has a damage mark, which may be its lost show, it's shown then.
+- **Ending.** A caption that's still being loaded when the stream ends is shown at the last frame, damaged or not, since its show may be in the next file.
 - **Overflowing.** If a fifth row of a prepared caption begins to take room, or a ninth row is opened, the caption is shown at once without that row. Loading goes on in a new one, which has the whole row.
 
 A live line lasts from the frame that opened it to the last frame that typed or erased in it. A prepared line lasts from the frame that showed it to the one that removed it, or the stream's last.

@@ -8,7 +8,7 @@
 2. A damaged character is always marked, even in a description that's left out.
 3. A doubled command acts once.
 4. The text and frame numbers match a plain decoder's exactly.
-5. Nothing that viewers were left to read is missing, and it's in the order that they read it. With `--speech-only`, only descriptions are left out, and the other words keep their order and their speakers.
+5. Nothing that viewers were left to read is missing, even at the cut between two files, and it's in the order that they read it. With `--speech-only`, only descriptions are left out, and the other words keep their order and their speakers.
 6. Matching the copies of a line loses no mark and no good character.
 7. Allowing for damage never changes the transcript of a stream that has none: undamaged copies match only if they differ in nothing but their outer spaces.
 8. Transcripts, search results and messages come in the order that the files were given, on any number of cores.
@@ -20,7 +20,7 @@
 
 ## Other rules
 - A byte that fails its check may have been a character, so it's marked even in the middle of padding.
-- A file that can't be read to its end still gets the transcript, or the search results, of the part that was read.
+- A file that can't be read to its end still gets the transcript, or the search results, of the part that was read, as if the stream ended there.
 - A file may be opened and read before those ahead of it have been printed. Standard input, a pipe or a device is only opened and read in its turn, as by `cat`.
 - If one speaker says the same line in two prepared captions, with no clear between them, it's taken to have stayed, and is written once.
 - A line doesn't end a sentence if marks follow it, even its own first copy's, as in `It rained. �`.

@@ -344,7 +344,10 @@ test "a search with no result exits with 1" with scenarios {
   scenarios.run(main, autostart: false, () => {
     phrases = "--find 'sunny days' --find 'plan b' --find bus --find 'muddy vans'"
     stream = "\u{16}\u{1}sunny \u{16}\u{2}days/pLan ?/ub?s/a b?s /muddy vans\u{7}\u{4}pubs\u{2}\u{1}sunny days"
-    expect search(phrases, each(stream, "")) == CommandResult { exit_code: 1 }
+    expect search(phrases, each("{stream}\u{2}\u{1}", "")) == CommandResult { exit_code: 1 }
+
+    // Without that load, the last caption isn't abandoned.
+    expect search(phrases, stream) == found(["00:00:01|32-32|S2|exact|sunny days"])
   })
 }
 

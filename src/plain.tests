@@ -201,7 +201,7 @@ fn watch(stream: [u8]) -> List<Row> {
     }
   }
 
-  viewer.abandon()
+  if viewer.is_loading { viewer.show() }
   while not viewer.screen.is_empty() { viewer.remove_top() }
   viewer.gone
 }

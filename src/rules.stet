@@ -65,6 +65,8 @@ pub proof fn the_end_of_a_stream_loses_nothing(stream: [u8]) {
   spec (viewer, all) = (watch(whole, whole.size), watch_all(stream).lines)
   claim all.size == viewer.lines.size
     and every at in 0..all.size { keeps_text_of(all[at].wording, viewer.lines[at].wording) }
+
+  matching_keeps_text(viewer.captions(), viewer.lines.size - viewer.bottom)
 }
 
 spec fn has_bracket_pair(codes: [u8]) -> Bool {

@@ -535,8 +535,8 @@ pub fn Screen.finish(take self, last_frame: Size) -> Report {
   claim if result.writer is :search(search) { search.history == all }
   claim result.has_setup_of(@report) and result.cleared() == @report.cleared()
 
-  @stop_loading(last_frame)
-  @roll_up_to(0, last_frame)
+  @obey(:show, last_frame)  // Its show may be in the next file.
+  @obey(:clear, last_frame)
   @write_gone_lines()
   var report = take @report
   report.finish()

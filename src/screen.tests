@@ -264,12 +264,18 @@ test "a line that stays doesn't lengthen another speaker's paragraph" {
     == ["00:00:00|5-9|>> S1|ok|Why?", "00:00:00|5-9|>> S2|ok|Rain.", "00:00:10|309-310|S2|ok|Rain."]
 }
 
-test "a caption that was never shown is dropped, unless it's damaged" {
+test "a caption that's abandoned at a load or a roll is dropped, unless it's damaged" {
   next = each(shown("b"), [:do(:roll(2)), :text("b")])
   expect words(loaded("a") + next) == "b"
   expect words(loaded("a/##") + next) == "a �� b"
-  expect words(loaded("a")) == ""
+}
+
+test "a caption that's still being loaded at the end is shown then, damaged or not" {
+  expect paragraphs(loaded("a") + [:wait(200)]) == ["00:00:06|202-202|-|ok|a"]
   expect words(loaded("a#")) == "a�"
+  expect words(shown("a/b") + loaded("b/c")) == "a b c"
+  expect words(shown("a/sunny days") + loaded("sunny d")) == "a sunny days sunny d"
+  expect paragraphs(shown("a") + [:do(:load), :wait(9)]) == ["00:00:00|3-13|-|ok|a"]
 }
 
 test "a caption with too many lines loses none" {

@@ -233,6 +233,7 @@ pub spec fn Viewer.obey(self, command: Command, frame: Int) -> Viewer {
   }
 }
 
+// A caption that's still being loaded is shown at the last frame.
 pub spec fn Viewer.finish(self, last_frame: Int) -> Viewer {
-  @stop_loading(last_frame).roll_up_to(0, last_frame)
+  @obey(:show, last_frame).obey(:clear, last_frame)
 }

@@ -31,6 +31,17 @@ proof fn a_rolled_row_is_level(sent: Captions, shift: Int, count: Int, row: Int)
   fewer_rows_take_less(room, 0, shift, shift + row)
 }
 
+proof fn matching_keeps_text(sent: Captions, count: Int) {
+  require count <= sent.after.size
+  decreases count
+
+  spec matched = sent.match_rows(count)
+  claim every row in 0..sent.before.size { keeps_text_of(matched.before[row], sent.before[row]) }
+  claim every row in 0..sent.after.size { keeps_text_of(matched.after[row], sent.after[row]) }
+
+  if count > 0 { matching_keeps_text(sent, count - 1) }
+}
+
 // Each line that stayed has its first copy among those that have left the screen, which never
 // change again.
 spec fn has_first_copies(viewer: Viewer) -> Bool {
@@ -140,13 +151,6 @@ proof fn showing_keeps_first_copies(viewer: Viewer, frame: Int) {
   }
 }
 
-proof fn abandoning_keeps_first_copies(viewer: Viewer, frame: Int) {
-  require is_sound(viewer), has_first_copies(viewer)
-  claim has_first_copies(viewer.stop_loading(frame))
-
-  showing_keeps_first_copies(viewer, frame)
-}
-
 proof fn a_new_line_keeps_first_copies(viewer: Viewer, at: Int, line: PlainLine, frame: Int) {
   require is_sound(viewer), has_first_copies(viewer), line.wording.origin is not :stayed
 
@@ -235,6 +239,6 @@ proof fn the_last_viewer_has_first_copies(stream: [u8]) {
   spec (viewer, frame) = (watch(whole, whole.size), max(whole.size / 2 - 1, 0))
   a_viewer_has_first_copies(whole, whole.size)
   a_viewer_has_every_mark(whole, whole.size)
-  abandoning_keeps_first_copies(viewer, frame)
-  no_line_has_newly_stayed(viewer.stop_loading(frame), watch_all(stream))
+  a_command_keeps_first_copies(viewer, :show, frame)
+  no_line_has_newly_stayed(viewer.obey(:show, frame), watch_all(stream))
 }

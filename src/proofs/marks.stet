@@ -179,8 +179,8 @@ proof fn the_last_viewer_has_every_mark(stream: [u8]) {
 
   spec (viewer, frame) = (watch(whole, whole.size), max(whole.size / 2 - 1, 0))
   a_viewer_has_every_mark(whole, whole.size)
-  abandoning_keeps_marks(viewer, frame)
-  rolling_keeps_marks(viewer.stop_loading(frame), 0, frame)
+  a_command_keeps_marks(viewer, :show, frame)
+  a_command_keeps_marks(viewer.obey(:show, frame), :clear, frame)
 }
 
 spec fn are_words(codes: [u8]) -> Bool {
