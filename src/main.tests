@@ -369,6 +369,23 @@ test "each file is searched by itself, and one result among them is enough" with
   })
 }
 
+fn unreliable(name: Str, rows: [Str]) -> CommandResult {
+  stderr = "captions: {name}: too damaged to search reliably\n"
+  CommandResult { ..found(rows), exit_code: 2, stderr }
+}
+
+test "a search says which file is too damaged, and still prints every result" with scenarios {
+  scenarios.run(main, autostart: false, () => {
+    scenarios.write_file("a.cap", "hazy sky a????")
+    scenarios.write_file("b.cap", "a hazy sky")
+    expect search("--find 'hazy sky' a.cap b.cap", "") == unreliable("a.cap", [
+      "a.cap|00:00:00|0-6|-|exact|hazy sky a����",
+      "b.cap|00:00:00|0-4|-|exact|a hazy sky",
+    ])
+    expect run_command("--find dusk", input: List.filled(1000, u8(0))) == unreliable("-", [])
+  })
+}
+
 test "a bad phrase is refused before anything is read" with scenarios {
   scenarios.run(main, autostart: false, () => {
     for bad in ["?!", "", "--", "caf\u{e9}", "a\tb", "a".repeat(65)] {
