@@ -1,8 +1,11 @@
 // These tests run the real main on a simulated machine.
+import random
 import system { FakeDisk, FakeEnv }
 import server/scenarios { CommandResult, run_command, start_command }
 import ./plain
+import ./plain_search
 import ./tape { Tape }
+import ./wire
 
 fn greeting() -> Tape {
   var tape = Tape {}
@@ -383,6 +386,48 @@ test "a search says which file is too damaged, and still prints every result" wi
       "b.cap|00:00:00|0-4|-|exact|a hazy sky",
     ])
     expect run_command("--find dusk", input: List.filled(1000, u8(0))) == unreliable("-", [])
+  })
+}
+
+// Among these are marks that are mended, abandoned, described, and in another speaker's later copy.
+fn worn_pieces() -> List<Text> {
+  [
+    "sunny days",
+    "????",
+    "[h?ms]",
+    shown(["s?nny days", "sunny d?ys"]),
+    shown(["\u{16}\u{1}dusk\u{16}\u{2}up", "\u{16}\u{1}du?k\u{16}\u{2}days"]),
+    "\u{2}\u{1}b?s ",
+    "\u{15}\u{1}",
+    "\u{7}\u{4}",
+  ]
+}
+
+test "a search is unreliable just when its transcript's marks are over a quarter of the bytes" (
+  seed: u64,
+  is_speech_only: Bool,
+) with scenarios {
+  var rng = random.new(seed), stream = List<u8>()
+  pieces = worn_pieces()
+  for _ in 0..rng.below(8) { stream.extend(pieces[rng.below(pieces.size)]) }
+  stream.grow_by(2 * (stream.size / 4) + rng.below(4), 0)  // An odd size has one more mark.
+  marks = plain.decode(stream, is_speech_only).count("�")
+
+  // Silence brings it to the limit, or to either side.
+  silence = 2 * max((4 * marks - stream.size) / 2 + rng.between(-1, 1), 0)
+  padded = List.filled(silence, wire.padding) + stream
+  rows = plain_search.results(["days"], padded, is_speech_only)
+  expected = if 4 * marks > padded.size {
+    CommandResult { ..unreliable("-", []), stdout: rows }
+  } else {
+    CommandResult { exit_code: u8(Int(rows.is_empty())), stdout: rows }
+  }
+
+  option = if is_speech_only { "--speech-only" } else { "" }
+  scenarios.run(main, autostart: false, () => {
+    expect run_command("--find days {option}", input: padded) == expected
+    transcribed = run_command(option, input: padded)
+    expect transcribed.exit_code == Int(marks > 0) and not transcribed.stderr.contains("reliably")
   })
 }
 
