@@ -17,10 +17,12 @@
 11. A search finds every match and nothing else, so no result contradicts a good character.
 12. A result is only called `exact` if the phrase was there undamaged.
 13. Descriptions are on the screen like any other text, so `--speech-only` never changes how lines wrap, roll or stay. Without it, nothing is taken for a description.
+14. A search of a stream that's too damaged never looks like "not said".
 
 ## Other rules
 - A byte that fails its check may have been a character, so it's marked even in the middle of padding.
-- A file that can't be read to its end still gets the transcript, or the search results, of the part that was read, as if the stream ended there.
+- A file that can't be read to its end still gets the transcript, or the search results, of the part that was read, as if the stream ended there. That part can also be too damaged to search, and then both are reported.
+- The missing half of a last frame counts among a stream's marks, but not among its bytes.
 - A file may be opened and read before those ahead of it have been printed. Standard input, a pipe or a device is only opened and read in its turn, as by `cat`.
 - If one speaker says the same line in two prepared captions, with no clear between them, it's taken to have stayed, and is written once.
 - A line doesn't end a sentence if marks follow it, even its own first copy's, as in `It rained. �`.

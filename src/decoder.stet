@@ -63,6 +63,12 @@ pub fn Decoder.new(take report: Report) -> Decoder {
   Decoder { reader: Reader { sieve: Sieve(), screen: Screen(report) } }
 }
 
+pub fn Decoder.stream_size(self) -> Size {
+  claim result == @stream().size
+
+  @reader.batch_start + @filled - frame_size
+}
+
 // The paragraphs or results that have been written since the output was last cleared.
 pub fn Decoder.output(self) -> [u8] {
   claim result == @report().output()
@@ -123,8 +129,7 @@ pub fn Decoder.finish(take self) -> Report {
   // From first to last, the output is the model's transcript of the whole stream.
   claim if not @report().is_search() {
     result.cleared() + result.output()
-        == printed(transcript_of(sent, is_speech_only), @report().label())
-      and result.marks() == marks_of(transcript_of(sent, is_speech_only))
+      == printed(transcript_of(sent, is_speech_only), @report().label())
   }
 
   // Or it's the model's results for every line of the stream.
@@ -138,12 +143,13 @@ pub fn Decoder.finish(take self) -> Report {
 
   claim result.cleared() == @report().cleared()
 
-  // No mark is lost on the way, and none is made up.
-  claim if not @report().is_search() { result.marks() == marks_typed(whole, whole.size) }
+  // Either way, the count is of the transcript's marks. None is lost on the way, or made up.
+  claim result.marks() == marks_of(transcript_of(sent, is_speech_only))
+  claim result.marks() == marks_typed(whole, whole.size)
 
   proof rules.every_mark_is_written(sent, is_speech_only)
   if @filled % frame_size != 0 { @add([missing_byte]) }
-  stream_size = @reader.batch_start + @filled - frame_size
+  stream_size = @stream_size()
   while @reader.batch_start < stream_size {
     invariant every at: Int { byte_at(@stream(), at) == byte_at(whole, at) }
 

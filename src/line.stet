@@ -3,7 +3,8 @@ part proofs/line
 
 import masks
 import ./model/lines {
-  PlainLine, Wording, agree, indent_of, marks_in, match_as_they_stand, without_outer_spaces,
+  PlainLine, Wording, agree, indent_of, marks_in, marks_of_line, match_as_they_stand,
+  without_outer_spaces,
 }
 import ./model/descriptions { is_described, spoken, spoken_codes }
 import ./model/viewer { after_last, wrap_column }
@@ -82,6 +83,14 @@ pub simd fn Line.is_damaged(self) -> Bool {
   claim result == @codes().has(damage_mark)
 
   @mask_of(damage_mark) != 0
+}
+
+// How many marks the line adds to a transcript.
+pub inline fn Line.mark_count(self) -> Size {
+  claim result == marks_of_line(@wording())
+
+  unmended = if @is_damaged() { @codes().count(code => code == damage_mark) } else { 0 }
+  unmended + @mended_marks
 }
 
 pub fn Line.has_good_character(self) -> Bool {

@@ -27,6 +27,7 @@ const exit_clean: u8 = 0
 const exit_damaged: u8 = 1
 const exit_not_found: u8 = 1
 const exit_unreadable: u8 = 2
+const exit_unreliable: u8 = 2
 const exit_output_lost: u8 = 3
 
 // What a shell reports for a program that's ended by a closed pipe.
@@ -124,8 +125,10 @@ fn transcribe(
 ) -> Outcome {
   claim if succeeds {
     result.number == number
-      and any Decoder.finish(_) returned report {
-        result.marks == report.marks()
+      and any Decoder.finish(finished) returned report {
+        result.marks == (if phrases.is_empty() { report.marks() } else { 0 })
+          and result.is_unreliable
+            == (not phrases.is_empty() and 4 * report.marks() > finished.stream().size)
           and result.paragraphs == report.output()
           and result.has_result == report.has_result()
       }
@@ -151,10 +154,12 @@ fn transcribe(
   var decoder = Decoder(Report(options.label(number), phrases, buffer, options.speech_only))
   var failure: io.Error? = none
   feed(edit decoder, options.path(number), number, edit scratch) catch io.Error(e) { failure = e }
+  (is_search, stream_size) = (not phrases.is_empty(), decoder.stream_size())
   var report = decoder.finish()
   Outcome {
     number,
-    marks: report.marks(),
+    marks: if is_search { 0 } else { report.marks() },
+    is_unreliable: is_search and report.marks() > stream_size / 4,
     has_result: report.has_result(),
     paragraphs: report.take_output(),
     failure,
@@ -165,12 +170,23 @@ fn transcribe(
 fn print_outcome(outcome: Outcome, name: Str) -> u8 {
   claim if succeeds { print(outcome.paragraphs) returned _ }
   claim if succeeds {
-    result == if outcome.failure is not none { 2 } else if outcome.marks > 0 { 1 } else { 0 }
+    result
+      == if outcome.failure is not none or outcome.is_unreliable {
+        2
+      } else if outcome.marks > 0 {
+        1
+      } else {
+        0
+      }
   }
 
   print(outcome.paragraphs)
   var exit_code = exit_clean
   if outcome.failure is some(e) { exit_code = io.report(exit_unreadable, "captions: {e}") }
+  if outcome.is_unreliable {
+    exit_code = io.report(exit_unreliable, "captions: {name}: too damaged to search reliably")
+  }
+
   if outcome.marks == 0 { return exit_code }
   io.report(max(exit_code, exit_damaged), "captions: {name}: damaged bytes marked: {outcome.marks}")
 }

@@ -299,6 +299,11 @@ fn found(rows: [Str]) -> CommandResult {
   CommandResult { stdout: rows.map(row => "{row.replace("|", "\t")}\n").join("") }
 }
 
+fn unreliable(name: Str, rows: [Str]) -> CommandResult {
+  stderr = "captions: {name}: too damaged to search reliably\n"
+  CommandResult { ..found(rows), exit_code: 2, stderr }
+}
+
 test "a search finds whole words, across lines and paragraphs" with scenarios {
   scenarios.run(main, autostart: false, () => {
     stream =
@@ -329,7 +334,7 @@ test "a search reads through damage, and doesn't count it" with scenarios {
     longest = "hazy/{noise}{"?".repeat(26)}  /sky "
     text = "hazy {noise}{"?".repeat(26)} sky".replace("/", " ").replace("?", "�")
     expect search("--find 'hazy sky'", "{longest}/hazy/{noise}{"?".repeat(27)} /sky ")
-      == found(["00:00:00|0-67|-|possible|{text}"])
+      == unreliable("-", ["00:00:00|0-67|-|possible|{text}"])
   })
 }
 
@@ -370,11 +375,6 @@ test "each file is searched by itself, and one result among them is enough" with
     expect search("--find 'muddy vans' a.cap b.cap a.cap", "") == found(rows[..1])
     expect search("--find 'muddy vans' a.cap -", "vans/mud?y vans") == found(rows[1..])
   })
-}
-
-fn unreliable(name: Str, rows: [Str]) -> CommandResult {
-  stderr = "captions: {name}: too damaged to search reliably\n"
-  CommandResult { ..found(rows), exit_code: 2, stderr }
 }
 
 test "a search says which file is too damaged, and still prints every result" with scenarios {

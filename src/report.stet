@@ -91,9 +91,12 @@ pub fn Report.take_output(edit self) -> List<u8> {
   }
 }
 
-// A search doesn't count its marks.
+// How many marks the transcript has, or would have had.
 pub fn Report.marks(self) -> Size {
-  if @writer is :transcript(transcript) { transcript.marks } else { 0 }
+  match @writer {
+    :transcript(transcript) => transcript.marks
+    :search(search) => search.marks
+  }
 }
 
 pub fn Report.has_result(self) -> Bool { @writer is :search(search) and search.has_result }

@@ -13,8 +13,8 @@ part proofs/window
 
 import ./model/descriptions { is_described, spoken, spoken_codes }
 import ./model/lines {
-  Captions, PlainLine, Wording, earlier_copy, end_of, indent_of, marks_in, match_as_they_stand,
-  room_of, without_outer_spaces,
+  Captions, PlainLine, Wording, earlier_copy, end_of, indent_of, marks_in, marks_of_line,
+  marks_of_lines, match_as_they_stand, room_of, without_outer_spaces,
 }
 import ./model/matches {
   can_be_read, in_lower_case, is_exact_match, is_match, is_word_character, letters_in, wording_of,
@@ -364,6 +364,7 @@ pub spec fn marks_printed(text: [u8]) -> Int { text.count(byte => byte == 0xef) 
 pub proof fn every_mark_is_written(stream: [u8], is_speech_only: Bool) {
   spec whole = in_whole_frames(stream)
   claim marks_of(transcript_of(stream, is_speech_only)) == marks_typed(whole, whole.size)
+  claim marks_of_lines(lines_of(stream, is_speech_only)) == marks_typed(whole, whole.size)
 
   reported_lines_have_every_mark(stream, is_speech_only)
   a_page_keeps_marks(lines_of(stream, is_speech_only))

@@ -5,7 +5,7 @@ part proofs/search
 import ./buffers
 import ./digits
 import ./line { Line, plain_lines }
-import ./model/lines { PlainLine }
+import ./model/lines { PlainLine, marks_of_lines }
 import ./model/matches { begins_match, has_exact_match, is_exact_match, is_match }
 import ./model/page { as_text, squeezed, words_in, words_to_write }
 import ./model/results {
@@ -227,12 +227,14 @@ pub type Search {
   speech: Speech = Speech {},
   pub readonly output: List<u8>,
   pub readonly has_result: Bool = false,
-  pub readonly cleared: ProofOnly<List<u8>> = proof_only([]),         // All the output before this.
+  pub readonly marks: Size = 0,  // How many a transcript of the same lines would have.
+  pub readonly cleared: ProofOnly<List<u8>> = proof_only([]),  // All the output before this.
   pub readonly history: ProofOnly<List<PlainLine>> = proof_only([]),  // Every line that it has had.
 }
   // The output is just what the model prints.
   claim @cleared + @output == results_for(wordings_of(@phrases), @history, @label)
   claim @has_result == not (@cleared + @output).is_empty()
+  claim @marks == marks_of_lines(@history)
   claim is_enough_of(@speech.said, speech_in(@history))
 
 // A label becomes the first column of every result. The buffer's memory is used for the output.
@@ -258,6 +260,7 @@ inline fn Search.add_line(edit self, line: Line) {
   claim @history == old @history + [line.plain()]
 
   @history = proof_only(@history + [line.plain()])
+  @marks += line.mark_count()
   proof transcript.trailing_spaces_become_one(line.codes(), line.trimmed_size())
   if line.mended_marks == 0 and (line.origin is :stayed or line.trimmed_size() == 0) { return }
 

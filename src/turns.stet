@@ -11,9 +11,10 @@ import ./buffers
 pub data Outcome {
   number: Size,
   paragraphs: List<u8>,  // Or a search's results.
-  marks: Size,
+  marks: Size,           // A search doesn't report these.
   failure: io.Error?,
-  has_result: Bool = false,  // A search found something, which may have been printed already.
+  has_result: Bool = false,     // A search found something, which may have been printed already.
+  is_unreliable: Bool = false,  // A search met too much damage.
 }
 
 // Even a short outcome ties up a buffer.

@@ -1,6 +1,7 @@
 #!/usr/bin/env python3
 """Searches with the built program: many files on several cores, pipes, noise and a whole year."""
 
+import gzip
 import os
 import re
 import subprocess
@@ -15,6 +16,7 @@ from tape import CLEAR, Tape
 
 PROGRAM = os.environ["PROGRAM"]
 COMMON_WORD = archive.WORDS[0]
+UNRELIABLE = b"too damaged to search reliably\n"
 
 
 def run(phrase, names, cores=1, stream=b""):
@@ -36,15 +38,15 @@ def start(phrase, names, stdin=None):
 def many_files_give_what_each_does_alone():
     """The long file's results are printed before it has all been read."""
     hour = archive.hour(0)
-    streams = {"a": hour, "worn": archive.hour(49), "long": hour * 80, "empty": b""}
+    streams = {"a": hour, "worn": archive.hour(49), "long": hour * 80, "empty": b"", "0": bytes(99)}
     for name, stream in streams.items():
         with open(name, "wb") as file:
             file.write(stream)
 
-    names = ["empty", "long", "-"] + ["a", "worn", "missing", "empty"] * 80 + ["long", "empty"]
+    names = ["empty", "long", "-"] + ["a", "worn", "missing", "0", "empty"] * 80 + ["long", "empty"]
     alone = {name: run(COMMON_WORD, [name], stream=hour) for name in set(names)}
     codes = {name: result.returncode for name, result in alone.items()}
-    assert codes == {"a": 0, "worn": 0, "long": 0, "-": 0, "empty": 1, "missing": 2}, codes
+    assert codes == {"a": 0, "worn": 0, "long": 0, "-": 0, "empty": 1, "missing": 2, "0": 2}, codes
     for cores in (1, 2, 4, 9):
         together = run(COMMON_WORD, names, cores, hour)
         assert together.stdout == b"".join(alone[name].stdout for name in names), cores
@@ -74,7 +76,15 @@ def marks_that_can_be_read_in_countless_ways_are_soon_searched():
     """A zero byte fails its check, and "a" passes."""
     for stream in (bytes(100_000_000), (b"a" + bytes(31)) * 10_000):
         result = run("a" * 62 + " b", ["-"], stream=stream)
-        assert (result.returncode, result.stdout) == (1, b"")
+        assert (result.returncode, result.stdout) == (2, b"captions: -: " + UNRELIABLE)
+
+
+def a_gzipped_stream_is_not_taken_for_silence():
+    with open("hour.gz", "wb") as file:
+        file.write(gzip.compress(archive.hour(0)))
+
+    result = run("never said", ["hour.gz"])
+    assert (result.returncode, result.stdout) == (2, b"captions: hour.gz: " + UNRELIABLE)
 
 
 def every_day_of_a_year_has_the_same_results():
@@ -104,4 +114,5 @@ def every_day_of_a_year_has_the_same_results():
 many_files_give_what_each_does_alone()
 a_pipe_gets_its_results_before_it_ends()
 marks_that_can_be_read_in_countless_ways_are_soon_searched()
+a_gzipped_stream_is_not_taken_for_silence()
 every_day_of_a_year_has_the_same_results()

@@ -17,6 +17,14 @@ pub spec data PlainLine { wording: Wording, first_frame: Int, last_frame: Int }
 
 pub spec fn marks_in(codes: [u8]) -> Int { codes.count(code => code == damage_mark) }
 
+pub spec fn marks_of_line(wording: Wording) -> Int {
+  marks_in(wording.codes) + wording.mended_marks
+}
+
+pub spec fn marks_of_lines(lines: [PlainLine]) -> Int {
+  lines.sum(line => marks_of_line(line.wording))
+}
+
 pub spec fn room_of(rows: [Wording]) -> [Bool] { rows.map(row => row.takes_room) }
 
 // How many spaces the codes begin with.

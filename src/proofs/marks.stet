@@ -4,10 +4,6 @@ spec fn is_printable(codes: [u8]) -> Bool {
   every code in codes { ' ' <= code <= damage_mark }
 }
 
-spec fn marks_of_line(wording: Wording) -> Int { marks_in(wording.codes) + wording.mended_marks }
-
-spec fn marks_of_lines(lines: [PlainLine]) -> Int { lines.sum(line => marks_of_line(line.wording)) }
-
 // The text of a line that stayed isn't written, so it mustn't hold a mark.
 spec fn is_sound_line(wording: Wording) -> Bool {
   is_printable(wording.codes)
