@@ -348,6 +348,17 @@ test "a line that stays is searched once, and a later copy doesn't lengthen it" 
   })
 }
 
+test "damage in another speaker's staying line hides no phrase" with scenarios {
+  scenarios.run(main, autostart: false, () => {
+    (s1, s2) = ("\u{16}\u{1}", "\u{16}\u{2}")
+    for title in ["sandy bays", "san?y bays"] {
+      stream = shown(["{s1}sandy bays{s2}sunny ", "{s1}{title}{s2}days"])
+      expect search("--find 'sunny days'", stream) == found(["00:00:00|11-22|S2|exact|sunny days"])
+      expect search("", stream).stdout.count("�") == title.count("?")
+    }
+  })
+}
+
 test "a search with no result exits with 1" with scenarios {
   scenarios.run(main, autostart: false, () => {
     phrases = "--find 'sunny days' --find 'plan b' --find bus --find 'muddy vans'"
