@@ -18,6 +18,7 @@
 12. A result is only called `exact` if the phrase was there undamaged.
 13. Descriptions are on the screen like any other text, so `--speech-only` never changes how lines wrap, roll or stay. Without it, nothing is taken for a description.
 14. A search of a stream that's too damaged never looks like "not said".
+15. Damage in a later copy of another speaker's line never hides a phrase from a search.
 
 ## Other rules
 - A byte that fails its check may have been a character, so it's marked even in the middle of padding.

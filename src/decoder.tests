@@ -477,6 +477,40 @@ test "they're the same in one long speech, whose lines stay and are mended" (see
   expect decode(tape.bytes, wanted: wanted) == plain_search.results(wanted, tape.bytes)
 }
 
+test "damage in other speakers' later copies changes none of a speech's results" (
+  seed: u64,
+  speech_only: Bool,
+) {
+  var rng = random.new(seed), tape = Tape {}, copies = List<Int>()
+  titles = List.filled_by(rng.between(1, 2), number => distinct_line(number, rng.between(4, 32)))
+  (rows, speech) = (rng.between(1, 2), List.filled_by(rng.between(2, 12), number => "w{number}"))
+  for caption in 0..speech.size {
+    tape.send(:load)
+    for number, title in titles {
+      tape.send(:speaker(u8(2 + number)))
+      if caption > 0 { copies.push(tape.bytes.size + rng.below(title.size)) }
+      tape.say(title)
+    }
+
+    for line in speech[..caption + 1].last_items(rows) {
+      tape.send(:speaker(1))
+      tape.say(line)
+    }
+
+    tape.send(:show)
+    tape.wait(rng.below(200))
+  }
+
+  wanted = [speech.join(" "), speech.last_items(2).join(" "), speech[..2].join(" ")]
+  undamaged = decode(tape.bytes, wanted: wanted, speech_only: speech_only)
+  expect undamaged.contains("\tS1\texact\t{speech.join(" ")}\n")
+
+  hits = rng.sample(copies, rng.between(1, copies.size))
+  for at in hits { tape.flip(at, rng.below(8)) }
+  expect decode(tape.bytes, wanted: wanted, speech_only: speech_only) == undamaged
+  expect decode(tape.bytes, speech_only: speech_only).count("�") == hits.size
+}
+
 // Many lines of these differ only in their descriptions, and some are split by wrapping.
 const sounds_and_words: List<Text> = [
   "[hums]",

@@ -20,6 +20,7 @@ import ./model/matches {
   can_be_read, in_lower_case, is_exact_match, is_match, is_word_character, letters_in, wording_of,
 }
 import ./model/page { Page, Passage, as_text, marks_of, squeezed, words_to_write }
+import ./model/results { results_for, speech_in }
 import ./model/room { filling, fitting, taken }
 import ./model/stream {
   event_at, frame_in, in_whole_frames, is_good_character, lines_of, transcript_of, watch, watch_all,
@@ -443,5 +444,26 @@ pub proof fn exact_means_undamaged(phrase: [u8], text: [u8], start: Int, end: In
       letters_in(wording_of(phrase)) / 4,
       false,
     )
+  }
+}
+
+// Rule 15. While one speaker has the floor, a later copy of another's line changes no result,
+// whatever its damage, and whatever comes after it.
+pub proof fn another_speakers_copy_hides_nothing(
+  phrases: [List<u8>],
+  before: [PlainLine],
+  stayed: PlainLine,
+  after: [PlainLine],
+  label: Text?,
+) {
+  require stayed.wording.origin is :stayed
+  require speech_in(before).last() is some(last) and last.wording.speaker != stayed.wording.speaker
+  decreases after.size
+  claim speech_in(before + [stayed] + after) == speech_in(before + after)
+  claim results_for(phrases, before + [stayed] + after, label)
+    == results_for(phrases, before + after, label)
+
+  if after.size > 0 {
+    another_speakers_copy_hides_nothing(phrases, before, stayed, after[..after.size - 1], label)
   }
 }
