@@ -18,7 +18,7 @@
 12. A result is only called `exact` if the phrase was there undamaged.
 13. Descriptions are on the screen like any other text, so `--speech-only` never changes how lines wrap, roll or stay. Without it, nothing is taken for a description.
 14. A search of a stream that's too damaged never looks like "not said".
-15. Damage in a later copy of another speaker's line never hides a phrase from a search.
+15. Damage in a later copy of another speaker's line never hides a phrase from a search, if the line is found to have stayed.
 
 ## Other rules
 - A byte that fails its check may have been a character, so it's marked even in the middle of padding.
@@ -29,5 +29,5 @@
 - A line doesn't end a sentence if marks follow it, even its own first copy's, as in `It rained. �`.
 - If matching shows that a line was all spaces, only its marks are written.
 - The argument after `--find` is always the phrase, even if it starts with a dash.
-- A line of nothing but marks has a speaker like any other, so a match can't cross one of another speaker's.
+- A line of nothing but marks has a speaker like any other, so a match can't cross one of another speaker's, unless it's the marks of a later copy.
 - With `--speech-only`, descriptions are found after a line has been mended from another copy, so a bracket that was mended counts.

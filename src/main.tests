@@ -356,6 +356,12 @@ test "damage in another speaker's staying line hides no phrase" with scenarios {
       expect search("--find 'sunny days'", stream) == found(["00:00:00|11-22|S2|exact|sunny days"])
       expect search("", stream).stdout.count("�") == title.count("?")
     }
+
+    // The speaker's own later copy is still searched, and so is another's line of marks.
+    own = shown(["{s1}sandy bays{s2}sunny ", "{s1}san?y bays{s2}sun?y /days"])
+    expect search("--find 'sunny days'", own) == found(["00:00:00|11-26|S2|possible|sunny � days"])
+    expect search("--find 'sunny days'", shown(["{s2}sunny ", "{s1}??{s2}days"]))
+      == CommandResult { exit_code: 1 }
   })
 }
 

@@ -252,12 +252,13 @@ fn paragraphs_of(rows: [Row]) -> List<Row> {
   paragraphs
 }
 
-// The rows that add something to the transcript, each with just what it adds.
+// The rows that add something to the transcript, each with just what it adds. For one that stayed,
+// that's its marks.
 pub fn written_rows(stream: [u8], speech_only: Bool) -> List<Row> {
   rows_of(stream, speech_only)
-    .map(with_marks)
-    .map(row => Row { ..row, text: row.text.words().list().join(" ") })
-    .filter(row => not row.stayed and not row.text.is_empty())
+    .filter(row => not row.stayed or not row.marks.is_empty())
+    .map(row => Row { ..row, text: with_marks(row).text.words().list().join(" ") })
+    .filter(row => not row.text.is_empty())
 }
 
 pub fn decode(stream: [u8], speech_only: Bool = false) -> Text {

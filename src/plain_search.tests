@@ -62,8 +62,11 @@ fn result(rows: [Row], is_exact: Bool) -> Text {
 }
 
 pub fn results(phrases: [Text], stream: [u8], speech_only: Bool = false) -> Text {
-  var printed = ""
-  rows = plain.written_rows(stream, speech_only)
+  var printed = "", rows = List<Row>()
+  for row in plain.written_rows(stream, speech_only) {
+    if not row.stayed or rows.is_empty() or rows.last()?.speaker == row.speaker { rows.push(row) }
+  }
+
   for speech in rows.chunks_by(row => row.speaker) {
     var text = List<u8>(), row_at = List<Int>()
     for number, row in speech {

@@ -114,6 +114,12 @@ type Speech {
       and @said[k].wording.speaker == @speaker
   }
 
+inline fn Speech.is_of_someone_other_than(self, speaker: Voice) -> Bool {
+  claim result == (@said.last() is some(last) and last.wording.speaker != speaker)
+
+  not @lines.is_empty() and @speaker != speaker
+}
+
 // Returns how many lines, from the last one back, it takes to have this much text, and their span.
 fn Speech.last_lines(self, size: Int) -> (Size, Span) {
   claim result.0 == lines_for(@said, size) and result.0 > 0
@@ -263,6 +269,7 @@ inline fn Search.add_line(edit self, line: Line) {
   @marks += line.mark_count()
   proof transcript.trailing_spaces_become_one(line.codes(), line.trimmed_size())
   if line.mended_marks == 0 and (line.origin is :stayed or line.trimmed_size() == 0) { return }
+  if line.origin is :stayed and @speech.is_of_someone_other_than(line.speaker) { return }
 
   from = @speech.add(line)
   found = phrase.find(@phrases, @speech.words.codes, from, @speech.words.size)

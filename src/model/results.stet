@@ -15,11 +15,18 @@ pub spec fn with_line(speech: [PlainLine], line: PlainLine) -> [PlainLine] {
   if speech.last()?.wording.speaker == line.wording.speaker { speech + [line] } else { [line] }
 }
 
-// The lines that have added something to the transcript since its speaker last changed.
+// A line is searched if it adds something to the transcript, unless it's a later copy and the last
+// line that was searched is another speaker's.
+pub spec fn is_searched(line: PlainLine, speech: [PlainLine]) -> Bool {
+  interrupts = speech.last() is some(last) and last.wording.speaker != line.wording.speaker
+  not words_to_write(line).is_empty() and not (line.wording.origin is :stayed and interrupts)
+}
+
+// The lines that have been searched since their speaker last changed.
 pub spec fn speech_in(lines: [PlainLine]) -> [PlainLine] {
   last = lines.last() else return []
   earlier = speech_in(lines[..lines.size - 1])
-  if words_to_write(last).is_empty() { earlier } else { with_line(earlier, last) }
+  if is_searched(last, earlier) { with_line(earlier, last) } else { earlier }
 }
 
 // Where the earliest match begins, of those that begin before `limit` and end after `from`.
@@ -90,9 +97,9 @@ pub spec fn result_for(phrases: [List<u8>], speech: [PlainLine], label: Text?) -
 pub spec fn results_for(phrases: [List<u8>], lines: [PlainLine], label: Text?) -> [u8] {
   last = lines.last() else return []
   earlier = results_for(phrases, lines[..lines.size - 1], label)
-  if words_to_write(last).is_empty() {
-    earlier
-  } else {
+  if is_searched(last, speech_in(lines[..lines.size - 1])) {
     earlier + result_for(phrases, speech_in(lines), label)
+  } else {
+    earlier
   }
 }
