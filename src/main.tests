@@ -524,3 +524,17 @@ test "damage in a description is still marked" with scenarios {
       == found(["00:00:00|0-7|-|possible|sunny � days"])
   })
 }
+
+test "speech after a lost ] is kept" with scenarios {
+  scenarios.run(main, autostart: false, () => {
+    stream = "[hums? a bus [bang] /[a [b?d] up /a[b?ng]bus"
+    expect speech_only(stream) == CommandResult {
+      exit_code: 1,
+      stdout: "00:00:00\t0-22\t-\tdamaged\t[hums� a bus � up a � bus\n",
+      stderr: "captions: -: damaged bytes marked: 3\n",
+    }
+
+    expect search("--speech-only --find 'a bus'", "[hums? a bus [bang] ")
+      == found(["00:00:00|0-9|-|exact|[hums� a bus"])
+  })
+}
