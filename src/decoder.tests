@@ -568,6 +568,29 @@ test "leaving out descriptions hides no damage" (seed: u64) {
   expect decode(stream, speech_only: true).count("�") == decode(stream).count("�")
 }
 
+test "every word of speech is kept, whatever is lost from the descriptions but a [" (seed: u64) {
+  var rng = random.new(seed), tape = Tape {}, said = List<Text>()
+  for _ in 0..30 {
+    var line = "", hits = List<Int>()
+    while line.size < 26 {
+      if rng.below(2) == 0 {
+        said.push("{said.size}")
+        line.add("{said.size - 1} ")
+      } else {
+        hits.append(rng.sample([line.size + 1, line.size + 2, line.size + 3], rng.below(3)))
+        line.add("[ah] ")
+      }
+    }
+
+    tape.say_damaged(line, hits, edit rng)
+    tape.send(:new_line)
+  }
+
+  texts = decode(tape.bytes, speech_only: true).lines().map(row => "{row.split('\t').list()[4]}")
+  expect texts.join(" ").words().filter(word => word.to_int() is not none).join(" ")
+    == said.join(" ")
+}
+
 test "a broadcast with no descriptions is all speech" (seed: u64, damages_commands: Bool) {
   sent = Broadcast(seed, damages_commands)
   expect decode(sent.tape.bytes, speech_only: true) == sent.transcript()

@@ -11,7 +11,7 @@ part proofs/readings
 part proofs/spaces
 part proofs/window
 
-import ./model/descriptions { is_described, spoken, spoken_codes }
+import ./model/descriptions { is_described, is_description, spoken, spoken_codes }
 import ./model/lines {
   Captions, PlainLine, Wording, earlier_copy, end_of, indent_of, marks_in, marks_of_line,
   marks_of_lines, match_as_they_stand, room_of, without_outer_spaces,
@@ -99,6 +99,27 @@ pub proof fn only_descriptions_are_left_out(before: [u8], inside: [u8], after: [
   spec description = ['['] + inside + [']']
   spec blanked = description.map(code => if code == damage_mark { code } else { ' ' })
   claim spoken_codes(before + description + after) == before + blanked + spoken_codes(after)
+}
+
+// The line was undamaged when it was sent, and each `]` ended a description.
+spec fn is_well_formed(sent: [u8]) -> Bool {
+  not sent.has(damage_mark)
+    and every close in 0..sent.size {
+      sent[close] != ']' or any open in 0..close { is_description(sent, open, close) }
+    }
+}
+
+// Any of the line's characters may have become marks, except a `[`.
+spec fn is_worn_copy(worn: [u8], sent: [u8]) -> Bool {
+  worn.size == sent.size and every column in 0..sent.size {
+    worn[column] == sent[column] or (worn[column] == damage_mark and sent[column] != '[')
+  }
+}
+
+// Rule 5. Speech is never taken for a description, however many of a line's `]` are lost.
+pub proof fn a_lost_bracket_takes_no_speech(sent: [u8], worn: [u8], column: Int) {
+  require is_well_formed(sent), is_worn_copy(worn, sent), 0 <= column < sent.size
+  claim is_described(sent, column) or spoken_codes(worn)[column] == worn[column]
 }
 
 // The window and a caption never hold more rows than they may, and the cursor never leaves them.
