@@ -1,14 +1,14 @@
 # Notes
 
 ## Open questions
-- What should `--speech-only` do with damage inside a description? The ticket replaces the whole description by a space, but rule 2 says that damage is always marked. So its marks are kept, and the rest of it is left out: `a[b�ng]bus` gives `a � bus`. A mark may be a lost `]`, and then speech goes too, as in `[hums� hello [bang]`. Keeping a damaged description whole would save that speech, but searches would find such descriptions again.
+None.
 
 ## Rules that must always hold
 1. A line that stays on screen while others roll appears once in the transcript, whether it was ended or wrapped, and even with a little damage in its copies.
 2. A damaged character is always marked, even in a description that's left out.
 3. A doubled command acts once.
 4. The text and frame numbers match a plain decoder's exactly.
-5. Nothing that viewers were left to read is missing, even at the cut between two files, and it's in the order that they read it. With `--speech-only`, only descriptions are left out, and the other words keep their order and their speakers.
+5. Nothing that viewers were left to read is missing, even at the cut between two files, and it's in the order that they read it. With `--speech-only`, only descriptions are left out, even if a `]` is lost before the next `[`, and the other words keep their order and their speakers.
 6. Matching the copies of a line loses no mark and no good character.
 7. Allowing for damage never changes the transcript of a stream that has none: undamaged copies match only if they differ in nothing but their outer spaces.
 8. Transcripts, search results and messages come in the order that the files were given, on any number of cores.

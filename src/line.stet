@@ -6,7 +6,7 @@ import ./model/lines {
   PlainLine, Wording, agree, indent_of, marks_in, marks_of_line, match_as_they_stand,
   without_outer_spaces,
 }
-import ./model/descriptions { is_described, spoken, spoken_codes }
+import ./model/descriptions { is_cut_off, is_described, spoken, spoken_codes }
 import ./model/viewer { after_last, wrap_column }
 import ./wire { Voice, damage_mark }
 
@@ -266,8 +266,31 @@ pub fn Line.move_last_word(edit self, edit below: Line) {
   @size = start
 }
 
-// Puts spaces in place of each description, from a `[` to the next `]`. Its marks stay, since
-// damage is never hidden.
+// Whether a mark and then another `[` come before the next `]`, which isn't then this one's
+// partner.
+inline fn Line.is_cut_off(self, open: Width) -> Bool {
+  claim result == is_cut_off(@codes(), open)
+
+  if not @is_damaged() { return false }
+  var has_mark = false
+  for column in open..@size {
+    invariant has_mark == any k in open..column { @cells[k] == damage_mark }
+    invariant every k in open..column { @cells[k] != ']' }
+    invariant every next in open..column {
+      @cells[next] != '[' or every k in open..next { @cells[k] != damage_mark }
+    }
+
+    code = @cells[column]
+    if code == ']' { return false }
+    if code == '[' and has_mark { return true }
+    if code == damage_mark { has_mark = true }
+  }
+
+  false
+}
+
+// Puts spaces in place of each description, from a `[` to its partner. Its marks stay, since damage
+// is never hidden.
 pub inline fn Line.without_descriptions(self) -> Line {
   claim result.plain() == spoken(@plain())
 
@@ -281,7 +304,7 @@ pub inline fn Line.without_descriptions(self) -> Line {
 
     proof an_open_bracket_is_closed(@codes(), column, end - 1)
     code = @cells[column]
-    if code == '[' { is_inside = true }
+    if code == '[' and not @is_cut_off(column) { is_inside = true }
     if is_inside and code != damage_mark { line.cells[column] = ' ' }
     if code == ']' { is_inside = false }
   }

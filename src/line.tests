@@ -51,14 +51,25 @@ test "a mark that has moved to the next line no longer counts" {
 fn speech_in(text: Str) -> Text { line_of(text).without_descriptions().text() }
 
 test speech_in {
-  "a[bang]bus" => "a      bus"
-  "[] a [b]"   => "   a    "
-  "[a [b] d]"  => "       d]"
-  "a] b [c"    => "a] b [c"
-  "][a]["      => "]   ["
-  "a[b#n##]c"  => "a  # ## c"
-  "#a] [b#"    => "#a] [b#"
-  ""           => ""
+  "a[bang]bus"             => "a      bus"
+  "[] a [b]"               => "   a    "
+  "[a [b] d]"              => "       d]"
+  "a] b [c"                => "a] b [c"
+  "][a]["                  => "]   ["
+  "a[b#n##]c"              => "a  # ## c"
+  "#a] [b#"                => "#a] [b#"
+  ""                       => ""
+
+  // A mark and then another [ leave the first with no partner.
+  "[hums# I resign [bang]" => "[hums# I resign       "
+  "[a [b# c [d]"           => "[a [b# c    "
+  "[a# [b [c] d]"          => "[a#        d]"
+  "[a# [b#] c"             => "[a#   #  c"
+  "[a [b#d] up"            => "     #   up"
+  "[a#] [b]"               => "  #     "
+  "# [a [b]"               => "#       "
+  "[a# b #c]"              => "  #   #  "
+  "[a# b [c"               => "[a# b [c"
 }
 
 test "a description is found in any columns" {

@@ -508,7 +508,7 @@ test "damage in a description is still marked" with scenarios {
     for (stream, frames, words) in [
       ("a[b?ng]bus", "0-4", "a � bus"),
       ("[h??s]", "0-2", "��"),
-      ("[hums? up [bang]", "0-7", "�"),
+      ("[hums? up [bang]", "0-7", "[hums� up"),
       ("?hums] up ", "0-4", "�hums] up"),
       (shown(["?hums] sky", "[hums] sky"])[..], "6-13", "sky �"),
       (shown(["[hums]", "[h?ms]"])[..], "9-9", "�"),

@@ -210,6 +210,10 @@ fn watch(stream: [u8]) -> List<Row> {
 fn speech_in(text: [u8]) -> List<u8> {
   (before, some(rest)) = text.cut('[') else return text
   (description, some(after)) = rest.cut(']') else return text
+  if description.cut(mark).1 is some(later) and later.has('[') {
+    return concat([before, "[", speech_in(rest)])
+  }
+
   runs = description.split_where(character => character != mark).filter(run => not run.is_empty())
   concat([before, " ", runs.flat_map(run => concat([run, " "])), speech_in(after)])
 }

@@ -2,12 +2,25 @@
 import ../wire { damage_mark }
 import ./lines { PlainLine, Wording }
 
-// A description runs from a `[` to the next `]`.
+// From this `[` on, a mark and then another `[` come before any `]`. The mark may be its lost
+// partner.
+pub spec fn is_cut_off(codes: [u8], open: Int) -> Bool {
+  require open >= 0
+
+  any next in open..codes.size {
+    codes[next] == '['
+      and (any column in open..next { codes[column] == damage_mark })
+      and every column in open..next { codes[column] != ']' }
+  }
+}
+
+// A description runs from any other `[` to the next `]`.
 pub spec fn is_description(codes: [u8], open: Int, close: Int) -> Bool {
   0 <= open < close < codes.size
     and codes[open] == '['
     and codes[close] == ']'
-    and every column in open..close { codes[column] != ']' }
+    and (every column in open..close { codes[column] != ']' })
+    and not is_cut_off(codes, open)
 }
 
 pub spec fn is_described(codes: [u8], column: Int) -> Bool {

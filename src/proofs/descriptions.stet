@@ -30,10 +30,12 @@ proof fn a_page_keeps_speakers(all: [PlainLine]) {
 }
 
 proof fn no_pair_is_left(codes: [u8]) {
-  claim not has_bracket_pair(spoken_codes(codes))
+  claim not has_unmarked_pair(spoken_codes(codes))
   claim has_bracket_pair(codes) or spoken_codes(codes) == codes
 
   prove every open in 0..codes.size {
-    if codes[open] == '[' and codes[open..].has(']') { is_described(codes, open) }
+    if codes[open] == '[' and codes[open..].has(']') and not is_cut_off(codes, open) {
+      is_described(codes, open)
+    }
   }
 }
