@@ -91,6 +91,8 @@ pub fn Decoder.add(edit self, piece: [u8]) {
 
   spec earlier = @reader.stream
   @reader.stream = proof_only(earlier + piece)
+
+  // The new piece doesn't change what the screen has had so far.
   proof later_bytes_change_nothing(earlier, @reader.stream, @reader.batch_start)
 
   // Only a window that began in an earlier piece has to be copied.
@@ -185,6 +187,7 @@ simd fn Reader.decode_batch(edit self, window: [u8]) {
   count = @sieve.count
   var at: Size = 0
   while at < count {
+    // The screen has had just the bytes before `at`.
     invariant @has_sifted(window) and @has_read(at) and @sieve.count == count
     decreases 2 * (count - at) + Int(@sieve.codes[at] < ' ')
 

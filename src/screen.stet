@@ -170,7 +170,6 @@ inline fn Screen.rows_that_fit(self, top: Place, bottom: Place, rows: Size) -> S
   proved require top <= bottom <= @end
   claim result == fitting(room_in(@lines[top..bottom]), rows)
 
-  proof if top >= @noise_end { every_row_counts(room_in(@lines[top..bottom]), rows) }
   if top >= @noise_end { min(bottom - top, rows) } else { count_fitting(@lines[top..bottom], rows) }
 }
 
@@ -427,7 +426,6 @@ fn Screen.show(edit self, frame: Size) {
   prove wordings(@lines[top..bottom]) == before.wordings()[before.top..before.bottom]
   prove wordings(@lines[bottom..end]) == before.wordings()[before.bottom..]
   mark_stayed_lines(edit @lines[top..bottom], edit @lines[bottom..end])
-  prove wordings(@lines[top..bottom]) == before.matched().before
   prove wordings(@lines[bottom..end]) == before.matched().after
   prove every place in bottom..end { @lines[place].origin is not :live }
   stamp_change(edit @lines, top, @live_top, bottom, frame)

@@ -242,7 +242,6 @@ pub proof fn only_a_copy_of_a_command_is_not_typed(before: Frame, frame: Frame, 
     or any command: Command { belongs_to(command, before, frame, after) }
 
   a_command_has_just_two_frames(before)
-  a_command_has_just_two_frames(frame)
 }
 
 proof fn a_repeat_is_the_twin(first: Frame, second: Frame) {

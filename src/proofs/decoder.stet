@@ -170,16 +170,10 @@ proof fn a_doubled_command_is_read(batch: Batch, at: Int, viewer: Viewer, comman
   spec (codes, stream, place) = (batch.sieve.codes, batch.stream, batch.place(at))
   spec word = codes.load_le32(at)
   prove every k in 0..4 { wire.code_in(word, k) == codes[at + k] }
-  prove every k in 0..4 { 0 < codes[at + k] < ' ' }
-  what_is_sifted(batch, at)
-  prove at + 3 < batch.sieve.count
 
   what_is_sifted(batch, at + 1)
   what_is_sifted(batch, at + 2)
   what_is_sifted(batch, at + 3)
-  prove batch.place(at + 1) == place + 1
-    and batch.place(at + 2) == place + 2
-    and batch.place(at + 3) == place + 3
   spec number = place / 2
   wire.a_whole_pair_needs_no_neighbors(
     word,

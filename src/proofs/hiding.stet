@@ -40,7 +40,6 @@ proof fn a_row_is_replaced(rows: [Wording], at: Int, row: Wording) {
       == without_noise(rows).with_item_at(number_of(rows, at), row)
 
   numbers_count_the_rest(rows, at)
-  prove rows.with_item_at(at, row) == rows[..at] + [row] + rows[at + 1..]
 }
 
 proof fn the_search_passes_over_noise(line: Wording, rows: [Wording], top: Int) {
@@ -81,7 +80,6 @@ proof fn levels_pass_over_noise(sent: Captions, row: Int) {
     and clean.level_with(number) == number_of(sent.before, sent.level_with(row))
 
   numbers_count_the_rest(sent.after, sent.after.size)
-  prove every takes_room in room_of(clean.after) { takes_room }
   prove taken(room_of(clean.after)[..number]) == number
   filling_takes_that_room(room_of(sent.before), number)
   filling_takes_that_room(room_of(clean.before), number)

@@ -17,11 +17,6 @@ proof fn a_run_is_typed_at_once(viewer: Viewer, run: Run, count: Int) {
   if count > 1 { a_run_is_typed_at_once(viewer, run, count - 1) }
 }
 
-proof fn every_row_counts(rows: [Bool], room: Int) {
-  require room >= 0, every takes_room in rows { takes_room }
-  claim fitting(rows, room) == min(rows.size, room)
-}
-
 proof fn filling_goes_on(rows: [Bool], room: Int) {
   require room >= 0
   decreases rows.size

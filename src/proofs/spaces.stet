@@ -5,19 +5,6 @@ spec fn is_blank_outside(codes: [u8], start: Int, end: Int) -> Bool {
     and every column in 0..codes.size { start <= column < end or codes[column] == ' ' }
 }
 
-proof fn outer_spaces_can_go_first(codes: [u8], start: Int, end: Int) {
-  require is_blank_outside(codes, start, end)
-  claim without_outer_spaces(codes) == without_outer_spaces(codes[start..end])
-
-  spec inside = codes[start..end]
-  if end_of(inside) == 0 {
-    prove end_of(codes) == 0
-  } else {
-    prove end_of(codes) == start + end_of(inside)
-    prove indent_of(codes) == start + indent_of(inside)
-  }
-}
-
 proof fn mending_keeps_outer_spaces(a: Wording, b: Wording) {
   require a.matches(b), not match_as_they_stand(a.codes, b.codes)
 
@@ -30,7 +17,6 @@ proof fn mending_keeps_outer_spaces(a: Wording, b: Wording) {
 
   // The other copy has no space at either end of its text, so mending puts none there.
   spec (mended, start, end) = (a.mended_by(b).codes, indent_of(a.codes), end_of(a.codes))
-  prove is_blank_outside(mended, min(start, end), end)
   if end > 0 {
     prove start < end and indent_of(b.codes) < end_of(b.codes)
     prove mended[start] != ' '
@@ -51,8 +37,6 @@ proof fn outer_spaces_change_no_speech(codes: [u8], start: Int, end: Int) {
   }
 
   prove spoken_codes(codes)[start..end] == spoken_codes(codes[start..end])
-
-  outer_spaces_can_go_first(spoken_codes(codes), start, end)
 }
 
 proof fn copies_have_the_same_speech(a: PlainLine, b: PlainLine) {

@@ -189,7 +189,6 @@ proof fn a_command_fits(viewer: Viewer, command: Command, frame: Int) {
       abandoning_fits(viewer, frame)
       a_new_window_fits(viewer.stop_loading(frame), rows, frame)
     }
-    :load => abandoning_fits(viewer, frame)
     :show => showing_fits(viewer, frame)
     else => {}
   }
