@@ -1,7 +1,7 @@
 # Notes
 
 ## Open questions
-None.
+- Should two rows of nothing but spaces match when their lengths differ? Without their outer spaces they're the same, so they do. Such a match adds no text, but later lines are only matched below it. With `/` between lines and `_` for a space, the captions `a/b/__` and `_/b/c` give `a b b c`, as if the screen had rolled by two rows. If blank rows never matched, `b` would be written once.
 
 ## Rules that must always hold
 1. A line that stays on screen while others roll appears once in the transcript, whether it was ended or wrapped, and even with a little damage in its copies.
@@ -17,7 +17,7 @@ None.
 11. A search finds every match and nothing else, so no result contradicts a good character.
 12. A result is only called `exact` if the phrase was there undamaged.
 13. Descriptions are on the screen like any other text, so `--speech-only` never changes how lines wrap, roll or stay. Without it, nothing is taken for a description.
-14. A search of a stream that's too damaged never looks like "not said".
+14. A search never looks like "not said" if the stream has more marks than a quarter of its bytes.
 15. Damage in a later copy of another speaker's line never hides a phrase from a search, if the line is found to have stayed.
 
 ## Other rules

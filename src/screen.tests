@@ -212,6 +212,11 @@ test "copies that match as they stand aren't compared again" {
   expect words(shown(" 1111111#") + shown("#1111111")) == "11111111 � �"
 }
 
+test "blank rows match whatever their lengths, and later lines are matched below them" {
+  expect words(shown("a/b/  ") + shown("{each(" ", "  ")}/b/c")) == "a b b c"
+  expect words(shown("a/  /b") + shown(" /b/c")) == "a b c"
+}
+
 test "a line that wraps at a different word is a different line" {
   (full, rest) = ("a".repeat(32), "b".repeat(30))
   expect words(shown("{full} {rest} c") + shown("{rest} c")) == "{full} {rest} c {rest} c"
