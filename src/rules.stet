@@ -41,7 +41,7 @@ pub proof fn each_line_is_written_once(stream: [u8], is_speech_only: Bool) {
 
 spec fn said_by(speaker: Int, words: [u8]) -> [(Int, u8)] { words.map(code => (speaker, code)) }
 
-// Rule 5. Each word is in a paragraph of its own line's speaker, in the screen's order.
+// Rules 5 and 8. Each word is in a paragraph of its own line's speaker, in the screen's order.
 pub proof fn words_keep_their_speakers(stream: [u8], is_speech_only: Bool) {
   claim transcript_of(stream, is_speech_only)
       .flat_map(passage => said_by(passage.speaker, passage.words))
@@ -86,7 +86,7 @@ spec fn has_unmarked_pair(codes: [u8]) -> Bool {
   }
 }
 
-// Rules 5 and 13. With `--speech-only`, the lines are those that viewers saw, with the same
+// Rule 8. With `--speech-only`, the lines are those that viewers saw, with the same
 // speakers and frames. No `[` is left before a `]` unless there's a mark between them, and a line
 // that had no such pair is unchanged.
 pub proof fn speech_has_the_same_lines(stream: [u8], at: Int) {
@@ -108,7 +108,7 @@ spec fn has_bracket_after_mark(codes: [u8]) -> Bool {
   }
 }
 
-// Rule 5. Reading from the left, all before the first `[` is kept, all from there to the next `]`
+// Rule 8. Reading from the left, all before the first `[` is kept, all from there to the next `]`
 // becomes spaces unless it's a mark, and the rest is read in the same way.
 pub proof fn only_descriptions_are_left_out(before: [u8], inside: [u8], after: [u8]) {
   require not before.has('['), not inside.has(']'), not has_bracket_after_mark(inside)
@@ -140,7 +140,7 @@ spec fn is_worn_copy(worn: [u8], sent: [u8]) -> Bool {
   }
 }
 
-// Rule 5. Speech is never taken for a description, however many of a line's `]` are lost.
+// Rule 8. Speech is never taken for a description, however many of a line's `]` are lost.
 pub proof fn a_lost_bracket_takes_no_speech(sent: [u8], worn: [u8], column: Int) {
   require is_well_formed(sent), is_worn_copy(worn, sent), 0 <= column < sent.size
   claim is_described(sent, column) or spoken_codes(worn)[column] == worn[column]
@@ -167,7 +167,7 @@ spec fn only_noise_lacks_room(rows: [Wording]) -> Bool {
   every at in 0..rows.size { rows[at].takes_room or is_noise(rows[at].codes) }
 }
 
-// Rules 7 and 10. Every row takes room unless it has marks and nothing else. So in a stream with no
+// Rule 7. Every row takes room unless it has marks and nothing else. So in a stream with no
 // damage, they all do.
 pub proof fn every_other_row_takes_room(stream: [u8], end: Int) {
   decreases end
@@ -183,7 +183,7 @@ pub proof fn every_other_row_takes_room(stream: [u8], end: Int) {
   }
 }
 
-// Rule 10. Typing in a row of nothing but marks takes no more room than before.
+// Rule 7. Typing in a row of nothing but marks takes no more room than before.
 pub proof fn noise_takes_no_room(viewer: Viewer, frame: Int) {
   spec after = viewer.put(damage_mark, frame)
 
@@ -207,7 +207,7 @@ spec fn only_moves_if_it_must(before: Viewer, after: Viewer) -> Bool {
   }
 }
 
-// Rule 10. Within the eight rows, only those that take room can crowd a line off the screen.
+// Rule 7. Within the eight rows, only those that take room can crowd a line off the screen.
 pub proof fn nothing_is_crowded_out(viewer: Viewer, code: u8, frame: Int) {
   require fits_window(viewer)
   claim only_moves_if_it_must(viewer, viewer.put(code, frame))
@@ -215,7 +215,7 @@ pub proof fn nothing_is_crowded_out(viewer: Viewer, code: u8, frame: Int) {
   typing_pushes_out_no_more(viewer, code, frame)
 }
 
-// Rule 10. A roll command leaves as many live rows as fit in the new window.
+// Rule 7. A roll command leaves as many live rows as fit in the new window.
 pub proof fn a_new_window_keeps_what_fits(viewer: Viewer, rows: Rows, frame: Int) {
   spec after = viewer.obey(:roll(rows), frame)
   claim after.top == viewer.stop_loading(frame).top
@@ -225,7 +225,7 @@ pub proof fn a_new_window_keeps_what_fits(viewer: Viewer, rows: Rows, frame: Int
   rolling_pushes_out_no_more(Viewer { ..viewer.stop_loading(frame), rows }, frame)
 }
 
-// Rule 10. A revisit counts just the live rows that take room, and finds its row if that's there.
+// Rule 7. A revisit counts just the live rows that take room, and finds its row if that's there.
 pub proof fn a_revisit_passes_over_noise(viewer: Viewer, row: Rows, frame: Int) {
   require not viewer.is_loading
 
@@ -241,7 +241,7 @@ pub proof fn a_revisit_passes_over_noise(viewer: Viewer, row: Rows, frame: Int) 
 
 spec fn without_noise(rows: [Wording]) -> [Wording] { rows.filter(row => row.takes_room) }
 
-// Rule 10. Lines are found to have stayed, and are mended, just as if the rows of noise weren't on
+// Rule 7. Lines are found to have stayed, and are mended, just as if the rows of noise weren't on
 // the screen or in the caption.
 pub proof fn noise_hides_no_line_that_stayed(viewer: Viewer) {
   require only_noise_lacks_room(viewer.wordings())
@@ -288,7 +288,7 @@ spec fn is_written_in(all: [PlainLine], wording: Wording) -> Bool {
   }
 }
 
-// Rules 5 and 7. A line's words are only left out if the same words are in the transcript anyway.
+// Rules 1 and 5. A line's words are only left out if the same words are in the transcript anyway.
 pub proof fn a_line_that_stayed_is_not_missing(stream: [u8], is_speech_only: Bool) {
   spec all = lines_of(stream, is_speech_only)
   claim every line in all {
@@ -310,7 +310,7 @@ pub proof fn a_line_that_stayed_is_not_missing(stream: [u8], is_speech_only: Boo
   }
 }
 
-// Rule 6. Two copies that match are both made whole, and then differ only in their outer spaces.
+// Rule 5. Two copies that match are both made whole, and then differ only in their outer spaces.
 pub proof fn mended_copies_are_the_same(a: Wording, b: Wording) {
   require a.matches(b)
   claim b.matches(a) and a.mended_by(b).repeats(b.mended_by(a))
@@ -333,7 +333,7 @@ spec fn is_timed_by_its_speaker(passage: Passage, all: [PlainLine]) -> Bool {
     }
 }
 
-// Rule 9. A paragraph begins when a line of its own speaker does, and ends when one does.
+// Rule 6. A paragraph begins when a line of its own speaker does, and ends when one does.
 pub proof fn nobody_is_given_another_speakers_frames(stream: [u8], is_speech_only: Bool) {
   claim every passage in transcript_of(stream, is_speech_only) {
     is_timed_by_its_speaker(passage, lines_of(stream, is_speech_only))
@@ -405,7 +405,7 @@ pub spec fn marks_typed(stream: [u8], end: Int) -> Int {
 // How often U+FFFD occurs in a text whose other characters are ASCII.
 pub spec fn marks_printed(text: [u8]) -> Int { text.count(byte => byte == 0xef) }
 
-// Rules 2 and 6. Every mark that's typed is in the transcript, once, whatever is erased, wrapped,
+// Rule 2. Every mark that's typed is in the transcript, once, whatever is erased, wrapped,
 // matched or abandoned afterward.
 pub proof fn every_mark_is_written(stream: [u8], is_speech_only: Bool) {
   spec whole = in_whole_frames(stream)
@@ -447,7 +447,7 @@ spec fn is_left_of(rest: [u8], whole: [u8], left_out: Int) -> Bool {
     or is_left_of(rest, whole[1..], left_out - 1)
 }
 
-// Rule 11. A match's good letters and digits are all the phrase's, in order. It lacks at most a
+// Rule 9. A match's good letters and digits are all the phrase's, in order. It lacks at most a
 // quarter of those, and has a mark for each that it lacks.
 pub proof fn no_match_contradicts_a_good_character(phrase: [u8], text: [u8], start: Int, end: Int) {
   require is_match(wording_of(phrase), text, start, end)
@@ -468,7 +468,7 @@ pub proof fn no_match_contradicts_a_good_character(phrase: [u8], text: [u8], sta
   )
 }
 
-// Rules 11 and 12. A match is exact just when it's whole words, with no mark in or beside them,
+// Rule 9. A match is exact just when it's whole words, with no mark in or beside them,
 // that differ from the phrase only in case, spaces and punctuation.
 pub proof fn exact_means_undamaged(phrase: [u8], text: [u8], start: Int, end: Int) {
   require 0 < start < end < text.size, not wording_of(phrase).is_empty()
@@ -492,7 +492,7 @@ pub proof fn exact_means_undamaged(phrase: [u8], text: [u8], start: Int, end: In
   }
 }
 
-// Rule 15. While one speaker has the floor, a later copy of another's line changes no result,
+// Rule 10. While one speaker has the floor, a later copy of another's line changes no result,
 // whatever its damage, and whatever comes after it.
 pub proof fn another_speakers_copy_hides_nothing(
   phrases: [List<u8>],
