@@ -1,10 +1,4 @@
-import ./wire { no_speaker }
-
-fn line_of(text: Str) -> Line {
-  var line = Line(:live, no_speaker, 0)
-  for code in text.bytes.replace("#", [damage_mark]) { line.extend([code; 32], 1) }
-  line
-}
+import ./notation { line_of }
 
 fn Line.text(self) -> Text { @codes().replace([damage_mark], "#").utf8_lossy() }
 

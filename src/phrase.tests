@@ -1,4 +1,5 @@
 import random { Rng }
+import ./notation { codes_of }
 import ./plain_search
 
 fn words_of(text: Str) -> Text? {
@@ -20,8 +21,7 @@ test "a phrase has at most 64 characters, all printable ASCII, and a letter or a
 
 fn parsed(text: Str) -> Phrase { Phrase.parse(text) else panic("it's a phrase") }
 
-// In a text, # is a damage mark.
-fn spaced(text: Str) -> List<u8> { " {text} ".bytes.replace("#", [damage_mark]) }
+fn spaced(text: Str) -> List<u8> { codes_of(" {text} ") }
 
 // What follows the text would be a match, if it counted.
 fn find_from(phrases: [Phrase], text: [u8], from: Size) -> Finding? {

@@ -1,6 +1,7 @@
+import ./notation { codes_of, rows_in }
 import ./sieve { Offset }
 
-// A text or a command takes one frame. In a text, # is a damage mark.
+// A text or a command takes one frame.
 type Step = text(Text) | do(Command) | wait(Size)
 
 fn paragraphs(steps: [Step]) -> List<Text> {
@@ -8,7 +9,7 @@ fn paragraphs(steps: [Step]) -> List<Text> {
   for step in steps {
     match step {
       :text(text) => {
-        codes = text.bytes.replace("#", [0x7f]) + List.filled(32, u8(0))
+        codes = codes_of(text) + List.filled(32, u8(0))
         offsets: [Offset; 32] = [0; 32]
         var at = 0
         while at < text.size {
@@ -23,8 +24,7 @@ fn paragraphs(steps: [Step]) -> List<Text> {
     frame += 1
   }
 
-  transcript = screen.finish(frame - 1)
-  transcript.output().lines().map(row => row.utf8_lossy().replace("\t", "|"))
+  rows_in(screen.finish(frame - 1).output())
 }
 
 fn words(steps: [Step]) -> Text {
