@@ -2,6 +2,10 @@
 import random
 import system { FakeDisk, FakeEnv }
 import server/scenarios { CommandResult, run_command, start_command }
+import ./notation {
+  clear, erase_1, erase_4, load, revisit_2, roll_2, show, shown, speaker_1, speaker_2, speaker_4,
+  stream_of,
+}
 import ./plain
 import ./plain_search
 import ./tape { Tape }
@@ -151,17 +155,33 @@ test "a reader that goes away ends the tool with 141" with scenarios {
   })
 }
 
-// These captions have one copy of each command. A / ends a line, and a ? fails its check.
-fn shown(captions: [Str]) -> Text {
-  captions.map(lines => "\u{2}\u{1}{lines.replace("/", "\u{15}\u{1}")}\u{13}\u{1}").join("")
+// The script is the command's standard input.
+fn run_script(arguments: Str, script: Str) -> CommandResult {
+  run_command(arguments, input: stream_of(script))
 }
 
-fn expect_marked(stream: Str, frames: Str, words: Str) {
-  expect run_command("", input: stream) == CommandResult {
-    exit_code: 1,
-    stdout: "00:00:00\t{frames}\t-\tdamaged\t{words}\n",
-    stderr: "captions: -: damaged bytes marked: {words.count("�")}\n",
-  }
+fn save_script(name: Str, script: Str) { scenarios.write_file(name, stream_of(script)) }
+
+// A run that prints these rows, with a tab for each |, and exits with 0.
+fn printing(rows: [Str]) -> CommandResult {
+  CommandResult { stdout: rows.map(row => "{row.replace("|", "\t")}\n").join("") }
+}
+
+// A run that prints this transcript of standard input, and reports its marks.
+fn marked(rows: [Str]) -> CommandResult {
+  stderr = "captions: -: damaged bytes marked: {rows.sum(row => row.count("�"))}\n"
+  CommandResult { ..printing(rows), exit_code: 1, stderr }
+}
+
+// A search that prints these results, and says that this file is too damaged.
+fn unreliable(name: Str, rows: [Str]) -> CommandResult {
+  stderr = "captions: {name}: too damaged to search reliably\n"
+  CommandResult { ..printing(rows), exit_code: 2, stderr }
+}
+
+// The transcript is one damaged paragraph, with no speaker, that begins in the first second.
+fn expect_marked(script: Str, frames: Str, words: Str, arguments: Str = "") {
+  expect run_script(arguments, script) == marked(["00:00:00|{frames}|-|damaged|{words}"])
 }
 
 test "a rolling line with a bad byte appears once, and its damage is marked" with scenarios {
@@ -169,64 +189,63 @@ test "a rolling line with a bad byte appears once, and its damage is marked" wit
     expect_marked(
       shown([
         "dusk/hazy sky/sunny days",
-        "hazy sky/sun?y days/muddy vans",
+        "hazy sky/sun#y days/muddy vans",
         "sunny days/muddy vans/a busy pub",
       ]),
       "14-51",
       "dusk hazy sky sunny days � muddy vans a busy pub",
     )
     expect_marked(
-      shown(["hazy sky/sunny days", "sun?y days/muddy vans", "muddy vans/a busy pub"]),
+      shown(["hazy sky/sunny days", "sun#y days/muddy vans", "muddy vans/a busy pub"]),
       "11-37",
       "hazy sky sunny days � muddy vans a busy pub",
     )
     expect_marked(
-      shown(["hazy sky/s?nny days", "sunny d?ys/muddy vans"]),
+      shown(["hazy sky/s#nny days", "sunny d#ys/muddy vans"]),
       "11-24",
       "hazy sky sunny days � � muddy vans",
     )
-    expect_marked(shown(["bus 21", "bus 2?", "bus 24"]), "4-14", "bus 21 � bus 24")
-    expect_marked(shown(["hazy sky", "h?zy s?y", "h??y s?y"]), "5-17", "hazy sky �� h��y s�y")
+    expect_marked(shown(["bus 21", "bus 2#", "bus 24"]), "4-14", "bus 21 � bus 24")
+    expect_marked(shown(["hazy sky", "h#zy s#y", "h##y s#y"]), "5-17", "hazy sky �� h��y s�y")
   })
 }
 
 test "copies may differ in their outer spaces, but not in those inside" with scenarios {
   scenarios.run(main, autostart: false, () => {
     (start, stays) = ("sunny days and a hazy sky and", "muddy vans and a damp hubbub")
-    expect run_command("", input: shown(["{start} {stays}", "{stays} spans a pub"]))
-      == found(["00:00:01|30-52|-|ok|{start} {stays} spans a pub"])
+    expect run_script("", shown(["{start} {stays}", "{stays} spans a pub"]))
+      == printing(["00:00:01|30-52|-|ok|{start} {stays} spans a pub"])
     expect_marked(
-      shown(["{start} up muddy van", "mud?y van /dusk"]),
+      shown(["{start} up muddy van", "mud#y van /dusk"]),
       "22-32",
       "{start} up muddy van � dusk",
     )
-    expect search("", "sunny days  /a  bus\u{2}\u{1}sunny days/a bus \u{13}\u{1}")
-      == found(["00:00:00|0-20|-|ok|sunny days a bus a bus"])
+    expect run_script("", "sunny days  /a  bus{load}sunny days/a bus {show}")
+      == printing(["00:00:00|0-20|-|ok|sunny days a bus a bus"])
   })
 }
 
 test "a caption that's still being loaded is shown at the last frame" with scenarios {
   scenarios.run(main, autostart: false, () => {
-    (load, show) = ("\u{2}\u{1}", "\u{13}\u{1}")
-    expect search("", "{load}muddy vans{shown(["sunny days"])}{load}sunny days/hazy sky")
-      == found(["00:00:00|12-23|-|ok|sunny days hazy sky"])
+    expect run_script("", "{load}muddy vans{shown(["sunny days"])}{load}sunny days/hazy sky")
+      == printing(["00:00:00|12-23|-|ok|sunny days hazy sky"])
 
-    scenarios.write_file("a.cap", "{load}hazy sky")
-    scenarios.write_file("b.cap", "{show}dusk")
-    scenarios.write_file("c.cap", "hazy sky ???")
-    expect search("--find 'hazy sky' a.cap b.cap c.cap", "")
-      == found(["a.cap|00:00:00|4-4|-|exact|hazy sky", "c.cap|00:00:00|0-5|-|exact|hazy sky ���"])
+    save_script("a.cap", "{load}hazy sky")
+    save_script("b.cap", "{show}dusk")
+    save_script("c.cap", "hazy sky ###")
+    expect run_script("--find 'hazy sky' a.cap b.cap c.cap", "") == printing([
+      "a.cap|00:00:00|4-4|-|exact|hazy sky",
+      "c.cap|00:00:00|0-5|-|exact|hazy sky ���",
+    ])
   })
 }
 
 test "a damaged copy that isn't matched is written in full" with scenarios {
   scenarios.run(main, autostart: false, () => {
-    expect_marked(shown(["sun?y days", "sun?y days"]), "6-13", "sun�y days sun�y days")
-    expect_marked(shown(["bus 2?/bus 24", "bus 24/bus 27"]), "8-17", "bus 2� bus 24 bus 27")
-
-    clear = "\u{4}\u{1}"
+    expect_marked(shown(["sun#y days", "sun#y days"]), "6-13", "sun�y days sun�y days")
+    expect_marked(shown(["bus 2#/bus 24", "bus 24/bus 27"]), "8-17", "bus 2� bus 24 bus 27")
     expect_marked(
-      shown(["sunny days"]) + clear + shown(["sun?y days", "sunny days??"]),
+      shown(["sunny days"]) + clear + shown(["sun#y days", "sunny days##"]),
       "6-22",
       "sunny days sun�y days sunny days��",
     )
@@ -237,25 +256,25 @@ test "a row of nothing but marks takes no room in a caption" with scenarios {
   scenarios.run(main, autostart: false, () => {
     (full, words) = ("dusk/hazy sky/sunny days/muddy vans", "dusk hazy sky sunny days muddy vans")
     expect_marked(
-      shown(["{full}/??", "hazy sky/sunny days/muddy vans/a busy pub"]),
+      shown(["{full}/##", "hazy sky/sunny days/muddy vans/a busy pub"]),
       "22-46",
       "{words} �� a busy pub",
     )
     expect_marked(
-      shown(["hazy sky/dusk", "??/hazy sky/muddy vans"]),
+      shown(["hazy sky/dusk", "##/hazy sky/muddy vans"]),
       "8-22",
       "hazy sky dusk �� muddy vans",
     )
     expect_marked(
-      shown([full]) + "??" + shown(["dusk/sunny days/muddy vans/a busy pub"]),
+      shown([full]) + "##" + shown(["dusk/sunny days/muddy vans/a busy pub"]),
       "20-43",
       "{words} �� a busy pub",
     )
 
     // A good character overflows the caption, and so does a ninth row.
-    expect_marked(shown(["{full}/??sand"]), "22-24", "{words} ��sand")
+    expect_marked(shown(["{full}/##sand"]), "22-24", "{words} ��sand")
     expect_marked(
-      shown(["{full}/??/??/??/??/??", "muddy vans"]),
+      shown(["{full}/##/##/##/##/##", "muddy vans"]),
       "29-37",
       "{words} �� �� �� �� �� muddy vans",
     )
@@ -264,55 +283,35 @@ test "a row of nothing but marks takes no room in a caption" with scenarios {
 
 test "a row of nothing but marks takes no room among live lines" with scenarios {
   scenarios.run(main, autostart: false, () => {
-    (new_line, revisit_2, erase_4) = ("\u{15}\u{1}", "\u{8}\u{2}", "\u{7}\u{4}")
-    (speaker_1, speaker_2, roll_2) = ("\u{16}\u{1}", "\u{16}\u{2}", "\u{1}\u{2}")
     correction = "{revisit_2}{erase_4}van "
-    stream = "{speaker_1}a bad bus {new_line}sunny days{speaker_2}??{correction}"
-    expect run_command("", input: stream) == CommandResult {
-      exit_code: 1,
-      stdout: "00:00:00\t1-17\t>> S1\tok\ta bad van sunny days\n"
-        + "00:00:00\t13-13\t>> S2\tdamaged\t��\n",
-      stderr: "captions: -: damaged bytes marked: 2\n",
-    }
+    script = "{speaker_1}a bad bus /sunny days{speaker_2}##{correction}"
+    expect run_script("", script)
+      == marked(["00:00:00|1-17|>> S1|ok|a bad van sunny days", "00:00:00|13-13|>> S2|damaged|��"])
 
     expect_marked(
-      "{roll_2}a bad bus {new_line}??{new_line}sunny days{new_line}??{correction}",
+      "{roll_2}a bad bus /##/sunny days/##{correction}",
       "1-19",
       "a bad van �� sunny days ��",
     )
 
     // A row keeps its room when its good characters are erased.
     expect_marked(
-      "sunny days{new_line}??sand{erase_4}{new_line}dusk{revisit_2}pubs",
+      "sunny days/##sand{erase_4}/dusk{revisit_2}pubs",
       "0-15",
       "sunny days ��pubs dusk",
     )
   })
 }
 
-// As in `shown`, a / ends a line, and a ? fails its check.
-fn search(arguments: Str, stream: Str) -> CommandResult {
-  run_command(arguments, input: stream.replace("/", "\u{15}\u{1}"))
-}
-
-fn found(rows: [Str]) -> CommandResult {
-  CommandResult { stdout: rows.map(row => "{row.replace("|", "\t")}\n").join("") }
-}
-
-fn unreliable(name: Str, rows: [Str]) -> CommandResult {
-  stderr = "captions: {name}: too damaged to search reliably\n"
-  CommandResult { ..found(rows), exit_code: 2, stderr }
-}
-
 test "a search finds whole words, across lines and paragraphs" with scenarios {
   scenarios.run(main, autostart: false, () => {
-    stream =
+    script =
       "dusk{"/".repeat(59)}and a sunny,{"/".repeat(100)}days/unsunny days/sunny dayspa/sunnydays "
-    expect search("--find 'Sunny days!'", stream)
-      == found(["00:00:02|61-168|-|exact|and a sunny, days"])
+    expect run_script("--find 'Sunny days!'", script)
+      == printing(["00:00:02|61-168|-|exact|and a sunny, days"])
 
-    stream_2 = "\u{16}\u{1}a hazy/sky, b?s 24, bus/27\u{7}\u{1}4 pubs/bus 2?"
-    expect search("--find 'bus 24' --find 'HAZY sky'", stream_2) == found([
+    script_2 = "{speaker_1}a hazy/sky, b#s 24, bus/27{erase_1}4 pubs/bus 2#"
+    expect run_script("--find 'bus 24' --find 'HAZY sky'", script_2) == printing([
       "00:00:00|1-12|S1|exact|a hazy sky, b�s 24, bus",
       "00:00:00|5-18|S1|exact|sky, b�s 24, bus 24 pubs",
       "00:00:00|20-22|S1|possible|bus 2�",
@@ -322,83 +321,91 @@ test "a search finds whole words, across lines and paragraphs" with scenarios {
 
 test "a search reads through damage, and doesn't count it" with scenarios {
   scenarios.run(main, autostart: false, () => {
-    stream = "sun?y d?ys/su?nny?days /s???y days/sun?y dusk/sunny days?s/? sunny days ?"
-    expect search("--find 'sunny days'", stream) == found([
+    script = "sun#y d#ys/su#nny#days /s###y days/sun#y dusk/sunny days#s/# sunny days #"
+    expect run_script("--find 'sunny days'", script) == printing([
       "00:00:00|0-4|-|possible|sun�y d�ys",
       "00:00:00|6-11|-|possible|su�nny�days",
       "00:00:00|25-30|-|possible|sunny days�s",
       "00:00:01|32-38|-|exact|� sunny days �",
     ])
 
-    noise = "{"?".repeat(30)}/".repeat(3)
-    longest = "hazy/{noise}{"?".repeat(26)}  /sky "
-    text = "hazy {noise}{"?".repeat(26)} sky".replace("/", " ").replace("?", "�")
-    expect search("--find 'hazy sky'", "{longest}/hazy/{noise}{"?".repeat(27)} /sky ")
+    noise = "{"#".repeat(30)}/".repeat(3)
+    longest = "hazy/{noise}{"#".repeat(26)}  /sky "
+    text = "hazy {noise}{"#".repeat(26)} sky".replace("/", " ").replace("#", "�")
+    expect run_script("--find 'hazy sky'", "{longest}/hazy/{noise}{"#".repeat(27)} /sky ")
       == unreliable("-", ["00:00:00|0-67|-|possible|{text}"])
   })
 }
 
 test "a line that stays is searched once, and a later copy doesn't lengthen it" with scenarios {
   scenarios.run(main, autostart: false, () => {
-    captions = shown(["hazy sky/sunny days", "sun?y days/muddy vans", "muddy vans/a busy pub"])
-    expect search("--find 'days muddy' --find 'hazy sky'", "\u{16}\u{2}{captions}///") == found([
-      "00:00:00|12-25|S2|exact|hazy sky",
-      "00:00:00|12-38|S2|possible|sunny days � muddy vans",
-    ])
+    captions = shown(["hazy sky/sunny days", "sun#y days/muddy vans", "muddy vans/a busy pub"])
+    expect run_script("--find 'days muddy' --find 'hazy sky'", "{speaker_2}{captions}///")
+      == printing([
+        "00:00:00|12-25|S2|exact|hazy sky",
+        "00:00:00|12-38|S2|possible|sunny days � muddy vans",
+      ])
   })
 }
 
 test "damage in another speaker's staying line hides no phrase" with scenarios {
   scenarios.run(main, autostart: false, () => {
-    (s1, s2) = ("\u{16}\u{1}", "\u{16}\u{2}")
-    for title in ["sandy bays", "san?y bays"] {
-      stream = shown(["{s1}sandy bays{s2}sunny ", "{s1}{title}{s2}days"])
-      expect search("--find 'sunny days'", stream) == found(["00:00:00|11-22|S2|exact|sunny days"])
-      expect search("", stream).stdout.count("�") == title.count("?")
+    for title in ["sandy bays", "san#y bays"] {
+      script =
+        shown(["{speaker_1}sandy bays{speaker_2}sunny ", "{speaker_1}{title}{speaker_2}days"])
+      expect run_script("--find 'sunny days'", script)
+        == printing(["00:00:00|11-22|S2|exact|sunny days"])
+      expect run_script("", script).stdout.count("�") == title.count("#")
     }
 
     // The speaker's own later copy is still searched, and so is another's line of marks.
-    own = shown(["{s1}sandy bays{s2}sunny ", "{s1}san?y bays{s2}sun?y /days"])
-    expect search("--find 'sunny days'", own) == found(["00:00:00|11-26|S2|possible|sunny � days"])
-    expect search("--find 'sunny days'", shown(["{s2}sunny ", "{s1}??{s2}days"]))
-      == CommandResult { exit_code: 1 }
+    own = shown([
+      "{speaker_1}sandy bays{speaker_2}sunny ",
+      "{speaker_1}san#y bays{speaker_2}sun#y /days",
+    ])
+    expect run_script("--find 'sunny days'", own)
+      == printing(["00:00:00|11-26|S2|possible|sunny � days"])
+
+    noise = shown(["{speaker_2}sunny ", "{speaker_1}##{speaker_2}days"])
+    expect run_script("--find 'sunny days'", noise) == CommandResult { exit_code: 1 }
   })
 }
 
 test "a search with no result exits with 1" with scenarios {
   scenarios.run(main, autostart: false, () => {
     phrases = "--find 'sunny days' --find 'plan b' --find bus --find 'muddy vans'"
-    stream = "\u{16}\u{1}sunny \u{16}\u{2}days/pLan ?/ub?s/a b?s /muddy vans\u{7}\u{4}pubs\u{2}\u{1}sunny days"
-    expect search(phrases, each("{stream}\u{2}\u{1}", "")) == CommandResult { exit_code: 1 }
+    script =
+      "{speaker_1}sunny {speaker_2}days/pLan #/ub#s/a b#s /muddy vans{erase_4}pubs{load}sunny days"
+    expect run_script(phrases, each("{script}{load}", "")) == CommandResult { exit_code: 1 }
 
     // Without that load, the last caption isn't abandoned.
-    expect search(phrases, stream) == found(["00:00:01|32-32|S2|exact|sunny days"])
+    expect run_script(phrases, script) == printing(["00:00:01|32-32|S2|exact|sunny days"])
   })
 }
 
 test "each file is searched by itself, and one result among them is enough" with scenarios {
   scenarios.run(main, autostart: false, () => {
-    scenarios.write_file("a.cap", "vans, muddy ")
-    scenarios.write_file("b.cap", "\u{16}\u{4}muddy vans\u{15}\u{1}muddy ")
+    save_script("a.cap", "vans, muddy ")
+    save_script("b.cap", "{speaker_4}muddy vans/muddy ")
     rows = ["b.cap|00:00:00|1-5|S4|exact|muddy vans", "-|00:00:00|3-7|-|possible|mud�y vans"]
     missing = CommandResult {
       exit_code: 2,
       stderr: "captions: \"gone.cap\": no such file or folder\n",
     }
 
-    expect search("--find 'muddy vans' b.cap gone.cap a.cap -", "vans/mud?y vans")
-      == CommandResult { ..missing, stdout: found(rows).stdout }
-    expect search("--find 'muddy vans' a.cap gone.cap", "") == missing
-    expect search("--find 'muddy vans' a.cap b.cap a.cap", "") == found(rows[..1])
-    expect search("--find 'muddy vans' a.cap -", "vans/mud?y vans") == found(rows[1..])
+    expect run_script("--find 'muddy vans' b.cap gone.cap a.cap -", "vans/mud#y vans")
+      == CommandResult { ..missing, stdout: printing(rows).stdout }
+    expect run_script("--find 'muddy vans' a.cap gone.cap", "") == missing
+    expect run_script("--find 'muddy vans' a.cap b.cap a.cap", "") == printing(rows[..1])
+    expect run_script("--find 'muddy vans' a.cap -", "vans/mud#y vans") == printing(rows[1..])
   })
 }
 
 test "a search says which file is too damaged, and still prints every result" with scenarios {
   scenarios.run(main, autostart: false, () => {
-    scenarios.write_file("a.cap", "hazy sky a????")
-    scenarios.write_file("b.cap", "a hazy sky")
-    expect search("--find 'hazy sky' a.cap b.cap", "") == unreliable("a.cap", [
+    save_script("a.cap", "hazy sky a####")
+    save_script("b.cap", "a hazy sky")
+    expect run_script("--find 'hazy sky' a.cap b.cap", "") == unreliable("a.cap", [
       "a.cap|00:00:00|0-6|-|exact|hazy sky a����",
       "b.cap|00:00:00|0-4|-|exact|a hazy sky",
     ])
@@ -410,13 +417,13 @@ test "a search says which file is too damaged, and still prints every result" wi
 fn worn_pieces() -> List<Text> {
   [
     "sunny days",
-    "????",
-    "[h?ms]",
-    shown(["s?nny days", "sunny d?ys"]),
-    shown(["\u{16}\u{1}dusk\u{16}\u{2}up", "\u{16}\u{1}du?k\u{16}\u{2}days"]),
-    "\u{2}\u{1}b?s ",
-    "\u{15}\u{1}",
-    "\u{7}\u{4}",
+    "####",
+    "[h#ms]",
+    shown(["s#nny days", "sunny d#ys"]),
+    shown(["{speaker_1}dusk{speaker_2}up", "{speaker_1}du#k{speaker_2}days"]),
+    "{load}b#s ",
+    "/",
+    erase_4,
   ]
 }
 
@@ -426,7 +433,7 @@ test "a search is unreliable just when its transcript's marks are over a quarter
 ) with scenarios {
   var rng = random.new(seed), stream = List<u8>()
   pieces = worn_pieces()
-  for _ in 0..rng.below(8) { stream.extend(pieces[rng.below(pieces.size)]) }
+  for _ in 0..rng.below(8) { stream.extend(stream_of(pieces[rng.below(pieces.size)])) }
   stream.grow_by(2 * (stream.size / 4) + rng.below(4), 0)  // An odd size has one more mark.
   marks = plain.decode(stream, is_speech_only).count("�")
 
@@ -451,90 +458,77 @@ test "a search is unreliable just when its transcript's marks are over a quarter
 test "a bad phrase is refused before anything is read" with scenarios {
   scenarios.run(main, autostart: false, () => {
     for bad in ["?!", "", "--", "caf\u{e9}", "a\tb", "a".repeat(65)] {
-      refused = search("--find dusk --find '{bad}' gone.cap -", "dusk")
+      refused = run_script("--find dusk --find '{bad}' gone.cap -", "dusk")
       expect refused.exit_code == 2 and refused.stdout == ""
       expect refused.stderr.contains("phrase") and not refused.stderr.contains("gone.cap")
     }
 
-    expect search("--find --dusk", "dusk") == found(["00:00:00|0-1|-|exact|dusk"])
+    expect run_script("--find --dusk", "dusk") == printing(["00:00:00|0-1|-|exact|dusk"])
   })
 }
 
-// As in `shown`, a / ends a line, and a ? fails its check.
-fn speech_only(stream: Str) -> CommandResult { search("--speech-only", stream) }
-
 test "descriptions are left out, and a bracket with no partner in its line stays" with scenarios {
   scenarios.run(main, autostart: false, () => {
-    stream = "sunny [gasps] days/a[bang]bus/[hums] up [] and[buzz]"
-    expect speech_only(stream) == found(["00:00:00|0-26|-|ok|sunny days a bus up and"])
-    expect search("", stream) == found(["00:00:00|0-26|-|ok|{stream.replace("/", " ")}"])
+    script = "sunny [gasps] days/a[bang]bus/[hums] up [] and[buzz]"
+    expect run_script("--speech-only", script)
+      == printing(["00:00:00|0-26|-|ok|sunny days a bus up and"])
+    expect run_script("", script) == printing(["00:00:00|0-26|-|ok|{script.replace("/", " ")}"])
 
     // The last description is split by wrapping.
-    expect speech_only("[a [b] d] /up [band/hums] dusk/sunny days and muddy vans [a busy pub]")
-      == found(["00:00:00|0-35|-|ok|d] up [band hums] dusk sunny days and muddy vans [a busy pub]"])
+    unpaired = "[a [b] d] /up [band/hums] dusk/sunny days and muddy vans [a busy pub]"
+    expect run_script("--speech-only", unpaired) == printing([
+      "00:00:00|0-35|-|ok|d] up [band hums] dusk sunny days and muddy vans [a busy pub]",
+    ])
   })
 }
 
 test "a line of nothing but descriptions is passed over" with scenarios {
   scenarios.run(main, autostart: false, () => {
-    expect speech_only("\u{16}\u{4}[hums]\u{16}\u{1}sunny,\u{16}\u{2}[bang]\u{16}\u{1}days/[buzz]")
-      == found(["00:00:00|5-14|>> S1|ok|sunny, days"])
-    expect speech_only("dusk{"/".repeat(60)}[hums]{"/".repeat(60)}days")
-      == found(["00:00:00|0-1|-|ok|dusk", "00:00:04|125-126|-|ok|days"])
-    expect speech_only("\u{16}\u{1}[hums]/[bang] [buzz] ") == CommandResult {}
+    script = "{speaker_4}[hums]{speaker_1}sunny,{speaker_2}[bang]{speaker_1}days/[buzz]"
+    expect run_script("--speech-only", script) == printing(["00:00:00|5-14|>> S1|ok|sunny, days"])
+    expect run_script("--speech-only", "dusk{"/".repeat(60)}[hums]{"/".repeat(60)}days")
+      == printing(["00:00:00|0-1|-|ok|dusk", "00:00:04|125-126|-|ok|days"])
+    expect run_script("--speech-only", "{speaker_1}[hums]/[bang] [buzz] ") == CommandResult {}
   })
 }
 
 test "lines stay and are corrected with their descriptions in them" with scenarios {
   scenarios.run(main, autostart: false, () => {
     captions = shown(["[hums] sky/[bang]up", "[bang]up/[hums] bus", "[buzz] bus"])
-    expect speech_only("{captions}/\u{4}\u{1}") == found(["00:00:00|11-32|-|ok|sky up bus bus"])
-    expect speech_only("sky [hums]\u{7}\u{1}/dusk [bang/days\u{8}\u{2}] and ")
-      == found(["00:00:00|0-18|-|ok|sky [hums dusk and days"])
+    expect run_script("--speech-only", "{captions}/{clear}")
+      == printing(["00:00:00|11-32|-|ok|sky up bus bus"])
+    expect run_script("--speech-only", "sky [hums]{erase_1}/dusk [bang/days{revisit_2}] and ")
+      == printing(["00:00:00|0-18|-|ok|sky [hums dusk and days"])
   })
 }
 
 test "a search of speech runs across descriptions, and finds nothing in them" with scenarios {
   scenarios.run(main, autostart: false, () => {
-    stream = "\u{16}\u{1}sunny [hums]\u{16}\u{2}[bang]\u{16}\u{1}days/[bang]/a [] bang "
-    expect search("--speech-only --find 'sunny days' --find bang", stream)
-      == found(["00:00:00|1-13|S1|exact|sunny days", "00:00:00|19-23|S1|exact|a bang"])
-    expect search("--speech-only --find hums", stream) == CommandResult { exit_code: 1 }
+    script = "{speaker_1}sunny [hums]{speaker_2}[bang]{speaker_1}days/[bang]/a [] bang "
+    expect run_script("--speech-only --find 'sunny days' --find bang", script)
+      == printing(["00:00:00|1-13|S1|exact|sunny days", "00:00:00|19-23|S1|exact|a bang"])
+    expect run_script("--speech-only --find hums", script) == CommandResult { exit_code: 1 }
   })
 }
 
 test "damage in a description is still marked" with scenarios {
   scenarios.run(main, autostart: false, () => {
-    for (stream, frames, words) in [
-      ("a[b?ng]bus", "0-4", "a � bus"),
-      ("[h??s]", "0-2", "��"),
-      ("[hums? up [bang]", "0-7", "[hums� up"),
-      ("?hums] up ", "0-4", "�hums] up"),
-      (shown(["?hums] sky", "[hums] sky"])[..], "6-13", "sky �"),
-      (shown(["[hums]", "[h?ms]"])[..], "9-9", "�"),
-    ] {
-      expect speech_only(stream) == CommandResult {
-        exit_code: 1,
-        stdout: "00:00:00\t{frames}\t-\tdamaged\t{words}\n",
-        stderr: "captions: -: damaged bytes marked: {words.count("�")}\n",
-      }
-    }
-
-    expect search("--speech-only --find 'sunny days'", "sunny [h?ms]days")
-      == found(["00:00:00|0-7|-|possible|sunny � days"])
+    expect_marked("a[b#ng]bus", "0-4", "a � bus", "--speech-only")
+    expect_marked("[h##s]", "0-2", "��", "--speech-only")
+    expect_marked("[hums# up [bang]", "0-7", "[hums� up", "--speech-only")
+    expect_marked("#hums] up ", "0-4", "�hums] up", "--speech-only")
+    expect_marked(shown(["#hums] sky", "[hums] sky"]), "6-13", "sky �", "--speech-only")
+    expect_marked(shown(["[hums]", "[h#ms]"]), "9-9", "�", "--speech-only")
+    expect run_script("--speech-only --find 'sunny days'", "sunny [h#ms]days")
+      == printing(["00:00:00|0-7|-|possible|sunny � days"])
   })
 }
 
 test "speech after a lost ] is kept" with scenarios {
   scenarios.run(main, autostart: false, () => {
-    stream = "[hums? a bus [bang] /[a [b?d] up /a[b?ng]bus"
-    expect speech_only(stream) == CommandResult {
-      exit_code: 1,
-      stdout: "00:00:00\t0-22\t-\tdamaged\t[hums� a bus � up a � bus\n",
-      stderr: "captions: -: damaged bytes marked: 3\n",
-    }
-
-    expect search("--speech-only --find 'a bus'", "[hums? a bus [bang] ")
-      == found(["00:00:00|0-9|-|exact|[hums� a bus"])
+    script = "[hums# a bus [bang] /[a [b#d] up /a[b#ng]bus"
+    expect_marked(script, "0-22", "[hums� a bus � up a � bus", "--speech-only")
+    expect run_script("--speech-only --find 'a bus'", "[hums# a bus [bang] ")
+      == printing(["00:00:00|0-9|-|exact|[hums� a bus"])
   })
 }

@@ -1,4 +1,4 @@
-// How tests write lines and a report's rows as text.
+// How tests write lines, streams and a report's rows as text.
 //
 // In every test's input, # stands for damage. A ? wouldn't do, since it can end a sentence.
 import ./line { Line }
@@ -22,3 +22,27 @@ pub fn line_of(
 pub fn rows_in(output: [u8]) -> List<Text> {
   output.lines().map(row => row.utf8_lossy().replace("\t", "|"))
 }
+
+// A script is a stream that's written as text, in which a / ends a line. No check bits are added,
+// so it only uses the characters that pass their check as they are, such as those of "sunny days".
+pub fn stream_of(script: Str) -> List<u8> {
+  script.bytes.replace("/", new_line).replace("#", [bad_byte])
+}
+
+const bad_byte: u8 = 0x3f  // It has six one bits.
+
+// A script has just one copy of each command, which is the one that needs no check bit.
+pub const roll_2 = "\u{1}\u{2}"
+pub const load = "\u{2}\u{1}"
+pub const show = "\u{13}\u{1}"
+pub const clear = "\u{4}\u{1}"
+const new_line = "\u{15}\u{1}"
+pub const speaker_1 = "\u{16}\u{1}"
+pub const speaker_2 = "\u{16}\u{2}"
+pub const speaker_4 = "\u{16}\u{4}"
+pub const erase_1 = "\u{7}\u{1}"
+pub const erase_4 = "\u{7}\u{4}"
+pub const revisit_2 = "\u{8}\u{2}"
+
+// The script that loads and shows each of these in turn.
+pub fn shown(captions: [Str]) -> Text { captions.map(lines => "{load}{lines}{show}").join("") }
