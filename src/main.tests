@@ -3,8 +3,8 @@ import random
 import system { FakeDisk, FakeEnv }
 import server/scenarios { CommandResult, run_command, start_command }
 import ./notation {
-  clear, erase_1, erase_4, load, revisit_2, roll_2, show, shown, speaker_1, speaker_2, speaker_4,
-  stream_of,
+  clear, erase_1, erase_4, load, other_erase_1, other_speaker_1, revisit_2, roll_2, show, shown,
+  speaker_1, speaker_2, speaker_4, stream_of,
 }
 import ./plain
 import ./plain_search
@@ -184,6 +184,42 @@ fn expect_marked(script: Str, frames: Str, words: Str, arguments: Str = "") {
   expect run_script(arguments, script) == marked(["00:00:00|{frames}|-|damaged|{words}"])
 }
 
+test "a command's damaged copy is skipped, before or after its whole one" with scenarios {
+  scenarios.run(main, autostart: false, () => {
+    expect run_script("", "{other_speaker_1}{speaker_1}sand{erase_1}{other_erase_1}k ")
+      == printing(["00:00:00|2-6|>> S1|ok|sank"])
+  })
+}
+
+test "a speech with no end to its sentence is divided after 60 seconds" with scenarios {
+  scenarios.run(main, autostart: false, () => {
+    three_seconds = "up" + "/".repeat(89)
+    expect run_script("", "{speaker_1}{three_seconds.repeat(20)}dusk") == printing([
+      "00:00:00|1-1711|>> S1|ok|up{" up".repeat(19)}",
+      "00:01:00|1801-1802|S1|ok|dusk",
+    ])
+  })
+}
+
+test "half a frame is marked, and neither it nor a speaker reaches the next file" with scenarios {
+  scenarios.run(main, autostart: false, () => {
+    save_script("a.cap", "{speaker_2}sunny")
+    save_script("b.cap", "dusk")
+    expect run_script("a.cap gone.cap b.cap", "") == CommandResult {
+      ..printing(["a.cap|00:00:00|1-3|>> S2|damaged|sunny�", "b.cap|00:00:00|0-1|-|ok|dusk"]),
+      exit_code: 2,
+      stderr: "captions: a.cap: damaged bytes marked: 1\n"
+        + "captions: \"gone.cap\": no such file or folder\n",
+    }
+  })
+}
+
+test "a mark stops an erase, and has an abandoned caption shown" with scenarios {
+  scenarios.run(main, autostart: false, () => {
+    expect_marked("sand#y{erase_4}up{load}hazy#y{shown(["dusk"])}", "0-12", "sand�up hazy�y dusk")
+  })
+}
+
 test "a rolling line with a bad byte appears once, and its damage is marked" with scenarios {
   scenarios.run(main, autostart: false, () => {
     expect_marked(
@@ -222,6 +258,15 @@ test "copies may differ in their outer spaces, but not in those inside" with sce
     )
     expect run_script("", "sunny days  /a  bus{load}sunny days/a bus {show}")
       == printing(["00:00:00|0-20|-|ok|sunny days a bus a bus"])
+  })
+}
+
+test "a line is written again if it moves down, or is above blank rows that match" with scenarios {
+  scenarios.run(main, autostart: false, () => {
+    expect run_script("", shown(["hazy sky/dusk", "up/hazy sky/dusk"]))
+      == printing(["00:00:00|8-19|-|ok|hazy sky dusk up hazy sky dusk"])
+    expect run_script("", shown(["a /b /  ", "    /b /d "]))
+      == printing(["00:00:00|6-14|-|ok|a b b d"])
   })
 }
 
@@ -410,6 +455,14 @@ test "a search says which file is too damaged, and still prints every result" wi
       "b.cap|00:00:00|0-4|-|exact|a hazy sky",
     ])
     expect run_command("--find dusk", input: List.filled(1000, u8(0))) == unreliable("-", [])
+  })
+}
+
+test "the missing half of a last frame counts as a mark, but not as a byte" with scenarios {
+  scenarios.run(main, autostart: false, () => {
+    expect run_script("-H --find dusk", "dusk a##") == printing(["-|00:00:00|0-3|-|exact|dusk a��"])
+    expect run_script("--find dusk", "dusk a#")
+      == unreliable("-", ["00:00:00|0-3|-|exact|dusk a��"])
   })
 }
 

@@ -44,5 +44,9 @@ pub const erase_1 = "\u{7}\u{1}"
 pub const erase_4 = "\u{7}\u{4}"
 pub const revisit_2 = "\u{8}\u{2}"
 
+// Without its check bit, a command's other copy has one damaged byte.
+pub const other_speaker_1 = "\u{6}\u{1}"
+pub const other_erase_1 = "\u{17}\u{1}"
+
 // The script that loads and shows each of these in turn.
 pub fn shown(captions: [Str]) -> Text { captions.map(lines => "{load}{lines}{show}").join("") }
