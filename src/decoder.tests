@@ -219,6 +219,90 @@ test "they match on damaged lines that look alike" (seed: u64) {
   expect decode(tape.bytes) == plain.decode(tape.bytes)
 }
 
+// These are made of the words that `any_stream` sends.
+const sought: List<Text> = [
+  "no", "rain rain", "No, a b", "b a", "hills the weather", "northern hills no",
+]
+
+test "a search's results are the plain search's" (seed: u64, piece_size: u16) {
+  var rng = random.new(seed)
+  stream = any_stream(edit rng)
+  wanted = rng.sample(sought, rng.between(1, 3))
+  expect decode(stream, Int(piece_size) + 1, wanted) == plain_search.results(wanted, stream)
+}
+
+test "they're the same in one long speech, whose lines stay and are mended" (seed: u64) {
+  var rng = random.new(seed), tape = Tape {}
+  for _ in 0..300 {
+    tape.send(:load)
+    for _ in 0..rng.below(5) {
+      line = lookalikes[rng.below(lookalikes.size)]
+      tape.say_damaged(line, List.filled_by(rng.below(3), _ => rng.below(line.size)), edit rng)
+      tape.send(:new_line)
+    }
+
+    tape.send(:show)
+  }
+
+  wanted: List<Text> = ["bus 24 a bus", "24 a"]
+  expect decode(tape.bytes, wanted: wanted) == plain_search.results(wanted, tape.bytes)
+}
+
+// Many lines of these differ only in their descriptions, and some are split by wrapping.
+const sounds_and_words: List<Text> = [
+  "[hums]",
+  "[bang]",
+  "[]",
+  "[",
+  "]",
+  " ",
+  "rain",
+  " rain.",
+  "up ",
+  "[a busy pub at dusk]",
+]
+
+// Sends live lines and rolling captions, with descriptions, corrections and damage.
+fn described_stream(edit rng: Rng) -> List<u8> {
+  var tape = Tape {}, lines = List<Text>()
+  for _ in 0..rng.below(150) {
+    pieces = List.filled_by(rng.below(5), _ => sounds_and_words[rng.below(sounds_and_words.size)])
+    lines.push(pieces.join(""))
+    is_prepared = rng.below(2) == 0
+    if is_prepared { tape.send(:load) }
+    for line in lines.last_items(if is_prepared { 3 } else { 1 }) {
+      tape.say(line)
+      tape.send(if rng.below(4) == 0 { any_command(edit rng) } else { :new_line })
+    }
+
+    if is_prepared { tape.send(:show) }
+    tape.wait(rng.below(100))
+  }
+
+  for _ in 0..rng.below(1 + tape.bytes.size / 50) {
+    tape.flip(rng.below(tape.bytes.size), rng.below(8))
+  }
+
+  tape.bytes
+}
+
+test "with or without descriptions, a transcript and a search are the plain ones" (
+  seed: u64,
+  piece_size: u16,
+  speech_only: Bool,
+) {
+  var rng = random.new(seed)
+  stream = described_stream(edit rng)
+  wanted: List<Text> = ["rain up", "hums"]
+  expect decode(stream, Int(piece_size) + 1, [], speech_only) == plain.decode(stream, speech_only)
+  expect decode(stream, Int(piece_size) + 1, wanted, speech_only)
+    == plain_search.results(wanted, stream, speech_only)
+}
+
+// The remaining tests don't take their answers from the plain decoder or search, so they'd catch a
+// mistake that those share with the real ones. They go by what was sent, or by what the same stream
+// gives without its damage, or without `--speech-only`.
+
 // Sends numbered lines in each style, and returns where the text and padding bytes are.
 fn send_numbered_lines(edit tape: Tape, count: Int, edit rng: Rng) -> List<Int> {
   for number in 0..count {
@@ -240,11 +324,13 @@ fn send_numbered_lines(edit tape: Tape, count: Int, edit rng: Rng) -> List<Int> 
   List.filled_by(tape.bytes.size, at => at).filter(at => tape.bytes[at] % 128 is not 1..=31)
 }
 
-fn words_of(tape: Tape) -> Text {
-  decode(tape.bytes).lines().map(row => "{row.split('\t').list()[4]}").join(" ")
+fn words_of(tape: Tape, speech_only: Bool = false) -> Text {
+  decode(tape.bytes, speech_only: speech_only)
+    .lines()
+    .map(row => "{row.split('\t').list()[4]}")
+    .join(" ")
 }
 
-// The remaining tests know what was sent, so they'd catch a mistake that both decoders share.
 test "every line that was sent appears once, in order" (seed: u64, count: u8) {
   var rng = random.new(seed), tape = Tape {}
   _ = send_numbered_lines(edit tape, count, edit rng)
@@ -305,29 +391,6 @@ fn light_damage(size: Int, copies: Int, edit rng: Rng) -> List<List<Int>> {
   damage
 }
 
-test "a line with lightly damaged copies appears once, with all their marks" (seed: u64) {
-  var rng = random.new(seed), tape = Tape {}, expected = List<Text>()
-  rows = rng.between(2, 4)
-  lines = List.filled_by(rng.between(1, 20), number => distinct_line(number, rng.between(1, 32)))
-  damage = lines.map(line => light_damage(line.size, rows, edit rng))
-  for caption in 0..lines.size + rows - 1 {
-    is_live = caption == 0 and rng.below(2) == 0
-    tape.send(if is_live { :roll(4) } else { :load })
-    for number in max(caption - rows + 1, 0)..min(caption + 1, lines.size) {
-      hits = damage[number][caption - number]
-      tape.send(:speaker(u8(1 + number / 3)))
-      tape.say_damaged(lines[number], hits, edit rng)
-      if number == caption { expected.push(lines[number]) }
-      if not hits.is_empty() { expected.push("�".repeat(hits.size)) }
-    }
-
-    if not is_live { tape.send(:show) }
-    tape.wait(rng.below(400))
-  }
-
-  expect words_of(tape) == expected.join(" ")
-}
-
 // Sends a line with any spaces around it. It's ended, or else filled so that the next one wraps.
 fn Tape.say_in_any_layout(edit self, line: Str, hits: [Int], edit rng: Rng) {
   indent = rng.below(min(32 - line.size, 3))
@@ -337,28 +400,49 @@ fn Tape.say_in_any_layout(edit self, line: Str, hits: [Int], edit rng: Rng) {
   if not wraps { @send(:new_line) }
 }
 
-test "a line that stays appears once, however each of its copies is laid out" (
-  seed: u64,
-  is_damaged: Bool,
-) {
+type Layout =
+  | after_speakers  // A speaker command comes before each row, and a pause after each caption.
+  | varied          // Rows have any outer spaces, and are ended or wrapped.
+
+// Rolls some lines up the screen. Each has to appear once, and so do the marks of all its copies.
+fn expect_lines_to_roll(seed: u64, layout: Layout, max_size: Int, is_damaged: Bool) {
   var rng = random.new(seed), tape = Tape {}, expected = List<Text>()
-  rows = rng.between(2, 4)
-  lines = List.filled_by(rng.between(1, 20), number => distinct_line(number, rng.between(1, 31)))
+  (rows, count) = (rng.between(2, 4), rng.between(1, 20))
+  lines = List.filled_by(count, number => distinct_line(number, rng.between(1, max_size)))
   damage = lines.map(line => light_damage(if is_damaged { line.size } else { 0 }, rows, edit rng))
-  for caption in 0..lines.size + rows - 1 {
+  for caption in 0..count + rows - 1 {
     is_live = caption == 0 and rng.below(2) == 0
     tape.send(if is_live { :roll(4) } else { :load })
-    for number in max(caption - rows + 1, 0)..min(caption + 1, lines.size) {
+    for number in max(caption - rows + 1, 0)..min(caption + 1, count) {
       hits = damage[number][caption - number]
-      tape.say_in_any_layout(lines[number], hits, edit rng)
+      match layout {
+        :after_speakers => {
+          tape.send(:speaker(u8(1 + number / 3)))
+          tape.say_damaged(lines[number], hits, edit rng)
+        }
+        :varied => tape.say_in_any_layout(lines[number], hits, edit rng)
+      }
+
       if number == caption { expected.push(lines[number]) }
       if not hits.is_empty() { expected.push("�".repeat(hits.size)) }
     }
 
     if not is_live { tape.send(:show) }
+    if layout is :after_speakers { tape.wait(rng.below(400)) }
   }
 
   expect words_of(tape) == expected.join(" ")
+}
+
+test "a line with lightly damaged copies appears once, with all their marks" (seed: u64) {
+  expect_lines_to_roll(seed, :after_speakers, max_size: 32, is_damaged: true)
+}
+
+test "a line that stays appears once, however each of its copies is laid out" (
+  seed: u64,
+  is_damaged: Bool,
+) {
+  expect_lines_to_roll(seed, :varied, max_size: 31, is_damaged: is_damaged)
 }
 
 test "undamaged lines are taken for one just when they differ only in their outer spaces" {
@@ -448,35 +532,6 @@ test "rows of noise change none of the words around them" (seed: u64) {
   }
 }
 
-// These are made of the words that `any_stream` sends.
-const sought: List<Text> = [
-  "no", "rain rain", "No, a b", "b a", "hills the weather", "northern hills no",
-]
-
-test "a search's results are the plain search's" (seed: u64, piece_size: u16) {
-  var rng = random.new(seed)
-  stream = any_stream(edit rng)
-  wanted = rng.sample(sought, rng.between(1, 3))
-  expect decode(stream, Int(piece_size) + 1, wanted) == plain_search.results(wanted, stream)
-}
-
-test "they're the same in one long speech, whose lines stay and are mended" (seed: u64) {
-  var rng = random.new(seed), tape = Tape {}
-  for _ in 0..300 {
-    tape.send(:load)
-    for _ in 0..rng.below(5) {
-      line = lookalikes[rng.below(lookalikes.size)]
-      tape.say_damaged(line, List.filled_by(rng.below(3), _ => rng.below(line.size)), edit rng)
-      tape.send(:new_line)
-    }
-
-    tape.send(:show)
-  }
-
-  wanted: List<Text> = ["bus 24 a bus", "24 a"]
-  expect decode(tape.bytes, wanted: wanted) == plain_search.results(wanted, tape.bytes)
-}
-
 test "damage in other speakers' later copies changes none of a speech's results" (
   seed: u64,
   speech_only: Bool,
@@ -511,57 +566,6 @@ test "damage in other speakers' later copies changes none of a speech's results"
   expect decode(tape.bytes, speech_only: speech_only).count("�") == hits.size
 }
 
-// Many lines of these differ only in their descriptions, and some are split by wrapping.
-const sounds_and_words: List<Text> = [
-  "[hums]",
-  "[bang]",
-  "[]",
-  "[",
-  "]",
-  " ",
-  "rain",
-  " rain.",
-  "up ",
-  "[a busy pub at dusk]",
-]
-
-// Sends live lines and rolling captions, with descriptions, corrections and damage.
-fn described_stream(edit rng: Rng) -> List<u8> {
-  var tape = Tape {}, lines = List<Text>()
-  for _ in 0..rng.below(150) {
-    pieces = List.filled_by(rng.below(5), _ => sounds_and_words[rng.below(sounds_and_words.size)])
-    lines.push(pieces.join(""))
-    is_prepared = rng.below(2) == 0
-    if is_prepared { tape.send(:load) }
-    for line in lines.last_items(if is_prepared { 3 } else { 1 }) {
-      tape.say(line)
-      tape.send(if rng.below(4) == 0 { any_command(edit rng) } else { :new_line })
-    }
-
-    if is_prepared { tape.send(:show) }
-    tape.wait(rng.below(100))
-  }
-
-  for _ in 0..rng.below(1 + tape.bytes.size / 50) {
-    tape.flip(rng.below(tape.bytes.size), rng.below(8))
-  }
-
-  tape.bytes
-}
-
-test "with or without descriptions, a transcript and a search are the plain ones" (
-  seed: u64,
-  piece_size: u16,
-  speech_only: Bool,
-) {
-  var rng = random.new(seed)
-  stream = described_stream(edit rng)
-  wanted: List<Text> = ["rain up", "hums"]
-  expect decode(stream, Int(piece_size) + 1, [], speech_only) == plain.decode(stream, speech_only)
-  expect decode(stream, Int(piece_size) + 1, wanted, speech_only)
-    == plain_search.results(wanted, stream, speech_only)
-}
-
 test "leaving out descriptions hides no damage" (seed: u64) {
   var rng = random.new(seed)
   stream = described_stream(edit rng)
@@ -586,9 +590,8 @@ test "every word of speech is kept, whatever is lost from the descriptions but a
     tape.send(:new_line)
   }
 
-  texts = decode(tape.bytes, speech_only: true).lines().map(row => "{row.split('\t').list()[4]}")
-  expect texts.join(" ").words().filter(word => word.to_int() is not none).join(" ")
-    == said.join(" ")
+  left = words_of(tape, speech_only: true)
+  expect left.words().filter(word => word.to_int() is not none).join(" ") == said.join(" ")
 }
 
 test "a broadcast with no descriptions is all speech" (seed: u64, damages_commands: Bool) {
