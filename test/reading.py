@@ -1,4 +1,4 @@
-#!/usr/bin/env python3
+#!/usr/bin/env -S python3 -B
 """Checks reads that fail partway, and that pipes wait their turn, on real files and pipes."""
 
 import array
@@ -10,29 +10,13 @@ import sys
 import termios
 import time
 
-samples = os.path.join(os.path.dirname(os.path.abspath(__file__)), "..", "samples")
-sys.path.insert(0, samples)
-sys.dont_write_bytecode = True
+from harness import save, start
 import archive
 from tape import Tape
 
-PROGRAM = os.environ["PROGRAM"]
 
-
-def start(names, stdin=subprocess.DEVNULL):
-    return subprocess.Popen(
-        [PROGRAM, "-H", *names],
-        stdin=stdin,
-        stdout=subprocess.PIPE,
-        stderr=subprocess.PIPE,
-        bufsize=0,
-        env={**os.environ, "STET_CORES": "4"},
-    )
-
-
-def save(name, stream):
-    with open(name, "wb") as file:
-        file.write(stream)
+def start_transcript(names, stdin=subprocess.DEVNULL):
+    return start(["-H", *names], cores=4, stdin=stdin, stderr=subprocess.PIPE, bufsize=0)
 
 
 def spoken(text):
@@ -51,10 +35,10 @@ def a_file_that_is_cut_short_keeps_its_start():
     """The program is held up by its output while the end of the file is removed."""
     stream, kept = archive.hour(0) * 80, 8 << 20
     save("long", stream[:kept])
-    expected, count = start(["long", "next"]).communicate(timeout=60)
+    expected, count = start_transcript(["long", "next"]).communicate(timeout=60)
 
     save("long", stream)
-    program = start(["long", "next"])
+    program = start_transcript(["long", "next"])
     first = program.stdout.read(1)
     os.truncate("long", kept)
     rest, messages = program.communicate(timeout=60)
@@ -70,7 +54,7 @@ def a_connection_that_is_reset_keeps_what_came():
     ours.sendall(spoken("so far")[:5])
     ours.close()
     with theirs:
-        program = start(["-", "next"], stdin=theirs)
+        program = start_transcript(["-", "next"], stdin=theirs)
     output, messages = program.communicate(timeout=60)
     assert output.decode() == (
         "-\t00:00:00\t0-2\t-\tdamaged\tso fa\ufffd\nnext\t00:00:00\t0-1\t-\tok\tnext\n"
@@ -85,7 +69,7 @@ def pipes_are_only_read_in_their_turn():
     os.mkfifo("one")
     os.mkfifo("two")
     stdin, feeder = os.pipe()
-    program = start(names, stdin=stdin)
+    program = start_transcript(names, stdin=stdin)
     os.close(stdin)
     # Opening a pipe for reading too doesn't wait for the program to open it.
     pipes = [os.open("one", os.O_WRONLY), os.open("two", os.O_RDWR), feeder]
@@ -110,7 +94,7 @@ def pipes_are_only_read_in_their_turn():
 
 def a_pipe_that_is_named_twice_gives_two_streams():
     os.mkfifo("deck")
-    program = start(["deck", "deck"])
+    program = start_transcript(["deck", "deck"])
     for word in ["aa", "bb"]:
         time.sleep(0.3)  # The other core has time to open the pipe, or to find it empty.
         assert program.poll() is None, f"it didn't wait for {word}"

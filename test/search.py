@@ -1,38 +1,21 @@
-#!/usr/bin/env python3
+#!/usr/bin/env -S python3 -B
 """Searches with the built program: many files on several cores, pipes, noise and a whole year."""
 
 import gzip
-import os
 import re
 import subprocess
-import sys
 
-samples = os.path.join(os.path.dirname(os.path.abspath(__file__)), "..", "samples")
-sys.path.insert(0, samples)
-sys.dont_write_bytecode = True
+from harness import exit_code_when_the_reader_leaves, run, save, start, start_on_broadcast
 import archive
 import schedule
 from tape import CLEAR, Tape
 
-PROGRAM = os.environ["PROGRAM"]
 COMMON_WORD = archive.WORDS[0]
 UNRELIABLE = b"too damaged to search reliably\n"
 
 
-def run(phrase, names, cores=1, stream=b""):
-    return subprocess.run(
-        [PROGRAM, "-H", "--find", phrase, *names],
-        input=stream,
-        stdout=subprocess.PIPE,
-        stderr=subprocess.STDOUT,
-        env={**os.environ, "STET_CORES": str(cores)},
-        timeout=60,
-    )
-
-
-def start(phrase, names, stdin=None):
-    command = [PROGRAM, "--find", phrase, *names]
-    return subprocess.Popen(command, stdin=stdin, stdout=subprocess.PIPE)
+def search(phrase, names, cores=1, stream=b""):
+    return run(["-H", "--find", phrase, *names], cores, stream)
 
 
 def many_files_give_what_each_does_alone():
@@ -40,24 +23,20 @@ def many_files_give_what_each_does_alone():
     hour = archive.hour(0)
     streams = {"a": hour, "worn": archive.hour(49), "long": hour * 80, "empty": b"", "0": bytes(99)}
     for name, stream in streams.items():
-        with open(name, "wb") as file:
-            file.write(stream)
+        save(name, stream)
 
     names = ["empty", "long", "-"] + ["a", "worn", "missing", "0", "empty"] * 80 + ["long", "empty"]
-    alone = {name: run(COMMON_WORD, [name], stream=hour) for name in set(names)}
+    alone = {name: search(COMMON_WORD, [name], stream=hour) for name in set(names)}
     codes = {name: result.returncode for name, result in alone.items()}
     assert codes == {"a": 0, "worn": 0, "long": 0, "-": 0, "empty": 1, "missing": 2, "0": 2}, codes
     for cores in (1, 2, 4, 9):
-        together = run(COMMON_WORD, names, cores, hour)
+        together = search(COMMON_WORD, names, cores, hour)
         assert together.stdout == b"".join(alone[name].stdout for name in names), cores
         assert together.returncode == 2
-        assert run(COMMON_WORD, ["empty"] * 40 + ["a"] + ["empty"] * 40, cores).returncode == 0
-        assert run("never said", ["a", "worn"] * 40, cores).returncode == 1
+        assert search(COMMON_WORD, ["empty"] * 40 + ["a"] + ["empty"] * 40, cores).returncode == 0
+        assert search("never said", ["a", "worn"] * 40, cores).returncode == 1
 
-    program = start(COMMON_WORD, ["long"] * 20)
-    program.stdout.readline()
-    program.stdout.close()
-    assert program.wait(timeout=60) == 141
+    assert exit_code_when_the_reader_leaves(["--find", COMMON_WORD] + ["long"] * 20) == 141
 
 
 def a_pipe_gets_its_results_before_it_ends():
@@ -65,7 +44,7 @@ def a_pipe_gets_its_results_before_it_ends():
     tape.say("sunny days")
     tape.send(CLEAR)
     tape.wait(10_000)
-    program = start("sunny days", [], subprocess.PIPE)
+    program = start(["--find", "sunny days"], stdin=subprocess.PIPE)
     program.stdin.write(tape.bytes)
     program.stdin.flush()
     assert program.stdout.readline() == b"00:00:00\t0-4\t-\texact\tsunny days\n"
@@ -75,25 +54,19 @@ def a_pipe_gets_its_results_before_it_ends():
 def marks_that_can_be_read_in_countless_ways_are_soon_searched():
     """A zero byte fails its check, and "a" passes."""
     for stream in (bytes(100_000_000), (b"a" + bytes(31)) * 10_000):
-        result = run("a" * 62 + " b", ["-"], stream=stream)
+        result = search("a" * 62 + " b", ["-"], stream=stream)
         assert (result.returncode, result.stdout) == (2, b"captions: -: " + UNRELIABLE)
 
 
 def a_gzipped_stream_is_not_taken_for_silence():
-    with open("hour.gz", "wb") as file:
-        file.write(gzip.compress(archive.hour(0)))
-
-    result = run("never said", ["hour.gz"])
+    save("hour.gz", gzip.compress(archive.hour(0)))
+    result = search("never said", ["hour.gz"])
     assert (result.returncode, result.stdout) == (2, b"captions: hour.gz: " + UNRELIABLE)
 
 
 def every_day_of_a_year_has_the_same_results():
     days = 365
-    command = [sys.executable, "-B", schedule.__file__, str(days)]
-    source = subprocess.Popen(command, stdout=subprocess.PIPE)
-    program = start("harbor bridge", [], source.stdout)
-    source.stdout.close()
-
+    source, program = start_on_broadcast(["--find", "harbor bridge"], days)
     found = [[] for _ in range(days)]
     for result in program.stdout:
         _, frames, *columns = result.decode().split("\t")
@@ -103,7 +76,7 @@ def every_day_of_a_year_has_the_same_results():
     assert all(today == found[0] for today in found)
 
     # No line of this broadcast has the phrase twice, so each undamaged one has its own result.
-    transcript = subprocess.run([PROGRAM], input=schedule.day()[0], capture_output=True).stdout
+    transcript = run([], stream=schedule.day()[0], stderr=subprocess.PIPE).stdout
     rows = [row.split("\t") for row in transcript.decode().splitlines()]
     said = " ".join("| " * row[2].startswith(">>") + row[4] for row in rows)
     exact = [text for _, (_, certainty, text) in found[0] if certainty == "exact"]

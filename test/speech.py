@@ -1,24 +1,14 @@
-#!/usr/bin/env python3
+#!/usr/bin/env -S python3 -B
 """Leaves out descriptions with the built program: in many files, and in 100 MB of them."""
 
-import os
 import subprocess
-import sys
 
-samples = os.path.join(os.path.dirname(os.path.abspath(__file__)), "..", "samples")
-sys.path.insert(0, samples)
-sys.dont_write_bytecode = True
+from harness import run, save
 from tape import NEW_LINE, Tape
 
 
-def run(arguments, cores=1, stream=b""):
-    result = subprocess.run(
-        [os.environ["PROGRAM"], *arguments],
-        input=stream,
-        capture_output=True,
-        env={**os.environ, "STET_CORES": str(cores)},
-        timeout=60,
-    )
+def outcome_of(arguments, cores=1, stream=b""):
+    result = run(arguments, cores, stream, stderr=subprocess.PIPE)
     return result.returncode, result.stdout, result.stderr
 
 
@@ -38,9 +28,8 @@ def descriptions_give_what_spaces_in_their_place_would():
 
     def run_on(stream, arguments, cores):
         for name, count in (("short", 50), ("long", 100_000)):
-            with open(name, "wb") as file:
-                file.write(stream * count)
-        return run(arguments + names, cores)
+            save(name, stream * count)
+        return outcome_of(arguments + names, cores)
 
     for search in ([], ["--find", "we will never give up", "--find", "music"]):
         expected = run_on(blanked, search, 1)
@@ -51,11 +40,11 @@ def descriptions_give_what_spaces_in_their_place_would():
 
 def a_long_stream_of_descriptions_leaves_only_its_marks():
     stream = stream_of("[]" * 16, "[" * 31 + "]") * 1_400_000
-    assert run(["--speech-only"], stream=stream) == (0, b"", b"")
+    assert outcome_of(["--speech-only"], stream=stream) == (0, b"", b"")
 
     # A zero byte fails its check.
     damaged = stream_of("[hum]").replace(b"h", b"\0")
-    code, transcript, message = run(["--speech-only"], stream=stream + damaged)
+    code, transcript, message = outcome_of(["--speech-only"], stream=stream + damaged)
     assert (code, message) == (1, b"captions: -: damaged bytes marked: 1\n")
     assert transcript.decode().split("\t")[1:] == ["50400000-50400002", "-", "damaged", "\ufffd\n"]
 

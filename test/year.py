@@ -1,23 +1,13 @@
-#!/usr/bin/env python3
+#!/usr/bin/env -S python3 -B
 """Pipes a year of broadcasts through the built program, and checks every word and its day."""
 
-import os
-import subprocess
-import sys
-
-samples = os.path.join(os.path.dirname(os.path.abspath(__file__)), "..", "samples")
-sys.path.insert(0, samples)
-sys.dont_write_bytecode = True
+from harness import start_on_broadcast
 import schedule
 
 DAYS = 365
 
 said = " ".join(schedule.day()[1]).encode()
-source = subprocess.Popen(
-    [sys.executable, "-B", schedule.__file__, str(DAYS)], stdout=subprocess.PIPE
-)
-program = subprocess.Popen([os.environ["PROGRAM"]], stdin=source.stdout, stdout=subprocess.PIPE)
-source.stdout.close()
+source, program = start_on_broadcast([], DAYS)
 
 today, texts = 0, []
 for paragraph in program.stdout:
