@@ -71,13 +71,13 @@ pub fn Decoder.stream_size(self) -> Size {
 
 // The paragraphs or results that have been written since the output was last cleared.
 pub fn Decoder.output(self) -> [u8] {
-  claim result == @report().output()
+  claim result == @report().output.bytes
 
-  @reader.screen.report.output()
+  @reader.screen.report.output.bytes
 }
 
 pub fn Decoder.clear_output(edit self) {
-  claim @report().cleared() == (old self).report().cleared() + (old self).report().output()
+  claim @report().output.cleared == (old self).report().output.all()
   claim @stream() == (old self).stream() and @report().has_setup_of((old self).report())
 
   @reader.screen.clear_output()
@@ -86,7 +86,7 @@ pub fn Decoder.clear_output(edit self) {
 pub fn Decoder.add(edit self, piece: [u8]) {
   claim terminates
   claim @stream() == (old self).stream() + piece
-  claim @report().cleared() == (old self).report().cleared()
+  claim @report().output.cleared == (old self).report().output.cleared
   claim @report().has_setup_of((old self).report())
 
   spec earlier = @reader.stream
@@ -130,20 +130,19 @@ pub fn Decoder.finish(take self) -> Report {
 
   // From first to last, the output is the model's transcript of the whole stream.
   claim if not @report().is_search() {
-    result.cleared() + result.output()
-      == printed(transcript_of(sent, is_speech_only), @report().label())
+    result.output.all() == printed(transcript_of(sent, is_speech_only), @report().output.label)
   }
 
   // Or it's the model's results for every line of the stream.
   claim if @report().is_search() {
-    result.cleared() + result.output() == results_for(
+    result.output.all() == results_for(
       wordings_of(@report().phrases()),
       lines_of(sent, is_speech_only),
-      @report().label(),
-    ) and result.has_result() == not (result.cleared() + result.output()).is_empty()
+      @report().output.label,
+    ) and result.has_result() == not result.output.all().is_empty()
   }
 
-  claim result.cleared() == @report().cleared()
+  claim result.output.cleared == @report().output.cleared
 
   // Either way, the count is of the transcript's marks. None is lost on the way, or made up.
   claim result.marks() == marks_of(transcript_of(sent, is_speech_only))

@@ -17,7 +17,7 @@ fn decode(
   var decoder = Decoder(Report(none, parsed, is_speech_only: speech_only))
   for piece in stream.chunks(piece_size) { decoder.add(piece) }
   report = decoder.finish()
-  report.output().utf8() else panic("a report is UTF-8")
+  report.output.bytes.utf8() else panic("a report is UTF-8")
 }
 
 // Its erase fills bytes 4 to 7 after the silence.

@@ -7,6 +7,7 @@ import ./model/lines {
   without_outer_spaces,
 }
 import ./model/descriptions { is_cut_off, is_described, spoken, spoken_codes }
+import ./model/page { squeezed, words_in }
 import ./model/viewer { after_last, wrap_column }
 import ./wire { Voice, damage_mark }
 

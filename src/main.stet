@@ -129,7 +129,7 @@ fn transcribe(
         result.marks == (if phrases.is_empty() { report.marks() } else { 0 })
           and result.is_unreliable
             == (not phrases.is_empty() and 4 * report.marks() > finished.stream().size)
-          and result.paragraphs == report.output()
+          and result.paragraphs == report.output.bytes
           and result.has_result == report.has_result()
       }
   }

@@ -3,11 +3,21 @@ import ./line { Line, plain_lines }
 import ./model/descriptions { reported }
 import ./model/lines { PlainLine }
 import ./model/page { Page }
+import ./output { Output }
 import ./phrase { Phrase }
 import ./search { Search }
 import ./transcript { Transcript }
 
-pub type Report { pub readonly writer: Writer, pub readonly is_speech_only: Bool }
+pub type Report {
+  pub readonly writer: Writer,
+  pub readonly output: Output,
+  pub readonly is_speech_only: Bool,
+}
+  // The output is just what the model prints.
+  claim match @writer {
+    :transcript(transcript) => transcript.has_written(@output)
+    :search(search) => search.has_written(@output)
+  }
 
 pub type Writer = transcript(Transcript) | search(Search)
 
@@ -20,16 +30,16 @@ pub fn Report.new(
   is_speech_only: Bool = false,
 ) -> Report {
   claim result.is_search() == not phrases.is_empty() and result.phrases() == phrases
-  claim result.label() == label and result.has_had([]) and result.cleared().is_empty()
+  claim result.output.label == label and result.has_had([]) and result.output.cleared.is_empty()
   claim result.is_speech_only == is_speech_only
 
   writer: Writer = if phrases.is_empty() {
-    :transcript(Transcript(label, buffer))
+    :transcript(Transcript())
   } else {
-    :search(Search(phrases, label, buffer))
+    :search(Search(phrases))
   }
 
-  Report { writer, is_speech_only }
+  Report { writer, output: Output(label, buffer), is_speech_only }
 }
 
 // It has been given these lines, and no others.
@@ -49,47 +59,29 @@ pub fn Report.add(edit self, lines: [Line]) {
     :search(now) => (old @writer) is :search(before) and now.history == before.history + added
   }
 
-  claim @has_setup_of(old self) and @cleared() == (old self).cleared()
+  claim @has_setup_of(old self) and @output.cleared == old @output.cleared
 
   if @is_speech_only {
-    @writer.add(lines.map(line => line.without_descriptions()))
+    @write(lines.map(line => line.without_descriptions()))
   } else {
-    @writer.add(lines)
+    @write(lines)
   }
 }
 
-inline fn Writer.add(edit self, lines: [Line]) {
-  match edit self {
-    :transcript(transcript) => transcript.add(lines)
-    :search(search) => search.add(lines)
+inline fn Report.write(edit self, lines: [Line]) {
+  match edit @writer {
+    :transcript(transcript) => transcript.add(lines, edit @output)
+    :search(search) => search.add(lines, edit @output)
   }
 }
 
 pub fn Report.finish(edit self) {
-  if edit @writer is :transcript(transcript) { transcript.end_paragraph() }
+  if edit @writer is :transcript(transcript) { transcript.end_paragraph(edit @output) }
 }
 
-// The rows that have been written since the output was last cleared.
-pub fn Report.output(self) -> [u8] {
-  match @writer {
-    :transcript(transcript) => transcript.output
-    :search(search) => search.output
-  }
-}
+pub fn Report.clear_output(edit self) { @output.clear() }
 
-pub fn Report.clear_output(edit self) {
-  match edit @writer {
-    :transcript(transcript) => transcript.clear_output()
-    :search(search) => search.clear_output()
-  }
-}
-
-pub fn Report.take_output(edit self) -> List<u8> {
-  match edit @writer {
-    :transcript(transcript) => transcript.take_output()
-    :search(search) => search.take_output()
-  }
-}
+pub fn Report.take_output(edit self) -> List<u8> { @output.take_bytes() }
 
 // How many marks the transcript has, or would have had.
 pub fn Report.marks(self) -> Size {
@@ -101,13 +93,6 @@ pub fn Report.marks(self) -> Size {
 
 pub fn Report.has_result(self) -> Bool { @writer is :search(search) and search.has_result }
 
-pub spec fn Report.label(self) -> Text? {
-  match @writer {
-    :transcript(transcript) => transcript.label
-    :search(search) => search.label
-  }
-}
-
 pub spec fn Report.phrases(self) -> [Phrase] {
   if @writer is :search(search) { search.phrases } else { [] }
 }
@@ -117,15 +102,7 @@ pub spec fn Report.is_search(self) -> Bool { @writer is :search(_) }
 // It's the same kind of report, with the same label, phrases and treatment of descriptions.
 pub spec fn Report.has_setup_of(self, other: Report) -> Bool {
   @is_search() == other.is_search()
-    and @label() == other.label()
+    and @output.label == other.output.label
     and @phrases() == other.phrases()
     and @is_speech_only == other.is_speech_only
-}
-
-// All the output before what it has now.
-pub spec fn Report.cleared(self) -> [u8] {
-  match @writer {
-    :transcript(transcript) => transcript.cleared
-    :search(search) => search.cleared
-  }
 }

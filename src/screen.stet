@@ -66,7 +66,8 @@ pub type Screen {
 
   // Each earlier line has gone to the report once, in order.
   claim @report.has_had(@history[..@history.size - @end])
-  claim @report.has_setup_of(@last_cleared) and @report.cleared() == @last_cleared.cleared()
+  claim @report.has_setup_of(@last_cleared)
+    and @report.output.cleared == @last_cleared.output.cleared
 
 spec fn agrees(line: Line, plain: PlainLine, is_on_screen: Bool) -> Bool {
   line.wording() == plain.wording
@@ -531,7 +532,7 @@ pub fn Screen.finish(take self, last_frame: Size) -> Report {
   }
 
   claim if result.writer is :search(search) { search.history == all }
-  claim result.has_setup_of(@report) and result.cleared() == @report.cleared()
+  claim result.has_setup_of(@report) and result.output.cleared == @report.output.cleared
 
   @obey(:show, last_frame)  // Its show may be in the next file.
   @obey(:clear, last_frame)

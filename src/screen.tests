@@ -24,7 +24,7 @@ fn paragraphs(steps: [Step]) -> List<Text> {
     frame += 1
   }
 
-  rows_in(screen.finish(frame - 1).output())
+  rows_in(screen.finish(frame - 1).output.bytes)
 }
 
 fn words(steps: [Step]) -> Text {

@@ -2,18 +2,16 @@
 // which a match ends.
 part proofs/search
 
-import ./buffers
-import ./digits
-import ./line { Line, plain_lines }
+import ./line { Line, plain_lines, tidy_columns_are_copied, trailing_spaces_become_one }
 import ./model/lines { PlainLine, marks_of_lines }
 import ./model/matches { begins_match, has_exact_match, is_exact_match, is_match }
-import ./model/page { as_text, squeezed, words_in, words_to_write }
+import ./model/page { squeezed, words_in, words_to_write }
 import ./model/results {
-  earliest_start, highest_frame, lines_for, lowest_frame, printed_result, result_for,
-  result_heading, results_for, speech_in, text_of, with_line, words_of_lines,
+  earliest_start, highest_frame, lines_for, lowest_frame, printed_result, result_for, results_for,
+  speech_in, text_of, with_line, words_of_lines,
 }
+import ./output { Heading, Output }
 import ./phrase { Finding, Phrase, covers, covers_all, is_sound, max_match_size, wordings_of }
-import ./transcript { max_heading_size, replacement_character, write_times }
 import ./wire { Voice, damage_mark, no_speaker }
 
 // Old lines are dropped once the text is this long.
@@ -51,8 +49,8 @@ inline fn Words.add_text(edit self, line: Line) {
     @codes[@size..@size + line.cells.size].copy_from(line.cells)
     @size += size
     proof {
-      transcript.trailing_spaces_become_one(line.codes(), size)
-      transcript.tidy_columns_are_copied(line.codes(), 0, size)
+      trailing_spaces_become_one(line.codes(), size)
+      tidy_columns_are_copied(line.codes(), 0, size)
     }
 
     if size > 0 { @push(' ') }
@@ -185,89 +183,58 @@ inline fn Speech.add(edit self, line: Line) -> Size {
 }
 
 // Writes the result for the last line.
-fn Speech.write_result(self, found: Finding, label: Text?, edit output: List<u8>) {
+fn Speech.write_result(self, found: Finding, edit output: Output) {
   spec covered = @said[@said.size - lines_for(@said, @words.size - found.start)..]
-  claim output == old output + printed_result(covered, found.is_exact, label)
+  claim output.bytes == old output.bytes + printed_result(covered, found.is_exact, output.label)
 
   (_, span) = @last_lines(@words.size - found.start)
-  if label is some(name) {
-    output.extend(name)
-    output.push('\t')
-  }
+  output.begin_row(Heading {
+    first_frame: span.first_frame,
+    last_frame: span.last_frame,
+    speaker: @speaker,
+    state: if found.is_exact { :exact } else { :possible },
+  })
 
-  span.write_heading(@speaker, edit output)
-  output.extend(if found.is_exact { "\texact\t" } else { "\tpossible\t" })
-  write_text(@words.codes[@words.size - span.size..@words.size - 1], edit output)
-  output.push('\n')
-}
-
-// Writes the time, the frames and the speaker.
-inline fn Span.write_heading(self, speaker: Voice, edit output: List<u8>) {
-  claim output == old output + result_heading(@first_frame, @last_frame, speaker)
-
-  start = output.size
-  output.extend([0; max_heading_size])
-  edit text = output[start..start + max_heading_size]
-
-  at = write_times(@first_frame, @last_frame, edit text)
-  text[at] = '\t'
-  text[at + 1] = if speaker == no_speaker { '-' } else { 'S' }
-  end = if speaker == no_speaker { at + 2 } else { digits.write(speaker, edit text, at + 2) }
-  output.truncate(start + end)
-}
-
-// Writes the codes in UTF-8.
-inline fn write_text(codes: [u8], edit output: List<u8>) {
-  claim output == old output + as_text(codes)
-
-  if not codes.has(damage_mark) { return output.extend(codes) }
-
-  for code in codes {
-    if code == damage_mark { output.extend(replacement_character) } else { output.push(code) }
-  }
+  output.add_codes(@words.codes[@words.size - span.size..@words.size - 1])
+  output.end_row()
 }
 
 pub type Search {
   pub readonly phrases: List<Phrase>,
-  pub readonly label: Text?,
   speech: Speech = Speech {},
-  pub readonly output: List<u8>,
   pub readonly has_result: Bool = false,
   pub readonly marks: Size = 0,  // How many a transcript of the same lines would have.
-  pub readonly cleared: ProofOnly<List<u8>> = proof_only([]),  // All the output before this.
   pub readonly history: ProofOnly<List<PlainLine>> = proof_only([]),  // Every line that it has had.
 }
-  // The output is just what the model prints.
-  claim @cleared + @output == results_for(wordings_of(@phrases), @history, @label)
-  claim @has_result == not (@cleared + @output).is_empty()
   claim @marks == marks_of_lines(@history)
   claim is_enough_of(@speech.said, speech_in(@history))
 
-// A label becomes the first column of every result. The buffer's memory is used for the output.
-pub fn Search.new(
-  take phrases: List<Phrase>,
-  take label: Text?,
-  take buffer: List<u8> = [],
-) -> Search {
-  claim result.phrases == phrases and result.label == label
-  claim result.history.is_empty() and result.cleared.is_empty()
-
-  buffer.clear()
-  Search { phrases, label, output: buffer }
+// The output is just what the model prints.
+pub spec fn Search.has_written(self, output: Output) -> Bool {
+  output.all() == results_for(wordings_of(@phrases), @history, output.label)
+    and @has_result == not output.all().is_empty()
 }
 
-pub simd fn Search.add(edit self, lines: [Line]) {
-  claim @history == old @history + plain_lines(lines)
+pub fn Search.new(take phrases: List<Phrase>) -> Search {
+  claim result.phrases == phrases and result.history.is_empty() and not result.has_result
 
-  for line in lines { @add_line(line) }
+  Search { phrases }
 }
 
-inline fn Search.add_line(edit self, line: Line) {
-  claim @history == old @history + [line.plain()]
+pub simd fn Search.add(edit self, lines: [Line], edit output: Output) {
+  proved require @has_written(output)
+  claim @history == old @history + plain_lines(lines) and @has_written(output)
+
+  for line in lines { @add_line(line, edit output) }
+}
+
+inline fn Search.add_line(edit self, line: Line, edit output: Output) {
+  proved require @has_written(output)
+  claim @history == old @history + [line.plain()] and @has_written(output)
 
   @history = proof_only(@history + [line.plain()])
   @marks += line.mark_count()
-  proof transcript.trailing_spaces_become_one(line.codes(), line.trimmed_size())
+  proof trailing_spaces_become_one(line.codes(), line.trimmed_size())
   if line.mended_marks == 0 and (line.origin is :stayed or line.trimmed_size() == 0) { return }
   if line.origin is :stayed and @speech.is_of_someone_other_than(line.speaker) { return }
 
@@ -280,20 +247,15 @@ inline fn Search.add_line(edit self, line: Line) {
       @speech.said,
       line.plain(),
     )
-    old_lines_change_no_result(wordings_of(@phrases), @speech.said, speech_in(@history), @label)
+    old_lines_change_no_result(
+      wordings_of(@phrases),
+      @speech.said,
+      speech_in(@history),
+      output.label,
+    )
     a_finding_is_the_models(found, wordings_of(@phrases), text_of(@speech.said), from)
   }
 
-  @speech.write_result(found else return, @label, edit @output)
+  @speech.write_result(found else return, edit output)
   @has_result = true
-}
-
-pub fn Search.clear_output(edit self) {
-  @cleared = proof_only(@cleared + @output)
-  buffers.empty(edit @output)
-}
-
-pub fn Search.take_output(edit self) -> List<u8> {
-  @cleared = proof_only(@cleared + @output)
-  @output.take()
 }

@@ -1,10 +1,11 @@
 import ./notation { line_of, rows_in }
 
 fn results(phrase: Str, lines: [Line], label: Text? = none) -> List<Text> {
-  var search = Search([Phrase.parse(phrase) else panic("it's a phrase")], label)
-  search.add(lines)
-  expect search.has_result == not search.output.is_empty()
-  rows_in(search.output)
+  var search = Search([Phrase.parse(phrase) else panic("it's a phrase")])
+  var output = Output(label)
+  search.add(lines, edit output)
+  expect search.has_result == not output.bytes.is_empty()
+  rows_in(output.bytes)
 }
 
 test "a result has the whole of its lines, with single spaces, however long the pause between" {

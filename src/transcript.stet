@@ -2,14 +2,15 @@
 part proofs/transcript
 
 import masks
-import ./buffers
-import ./digits
-import ./line { Line, Width, is_trimmed_size, is_untidy, plain_lines, rotated }
+import ./line {
+  Line, Width, is_trimmed_size, is_untidy, plain_lines, rotated, tidy_columns_are_copied,
+  trailing_spaces_become_one,
+}
 import ./model/lines { PlainLine, marks_in }
 import ./model/page {
-  Page, Passage, as_text, marks_of, printed, speaker_and_state, squeezed, time_of, words_in,
-  words_to_write,
+  Page, Passage, as_text, marks_of, printed, squeezed, words_in, words_to_write,
 }
+import ./output { Heading, Output, replacement_character }
 import ./wire { Voice, damage_mark, frames_per_second, no_speaker }
 
 pub const longest_pause = 3 * frames_per_second
@@ -17,8 +18,6 @@ pub const longest_pause = 3 * frames_per_second
 // A long speech is divided, so that a paragraph's time is near any word that a search finds in it.
 const divide_at_sentence_after = 30 * frames_per_second
 const divide_at_line_after = 60 * frames_per_second
-
-pub const replacement_character = "\u{fffd}"
 
 // A line can't add more than this to a paragraph, even with a row that's copied past its end.
 const max_line_bytes = 256
@@ -52,16 +51,11 @@ spec fn Paragraph.with_codes(self, codes: [u8]) -> Passage {
 }
 
 pub type Transcript {
-  pub readonly label: Text?,
   paragraph: Paragraph? = none,
   words: List<u8> = [],  // The open paragraph's text, with a space after each word, and then room.
-  pub readonly output: List<u8>,
   pub readonly marks: Size = 0,
-  pub readonly cleared: ProofOnly<List<u8>> = proof_only([]),  // All the output before this.
   ended: ProofOnly<List<Passage>> = proof_only([]),
 }
-  // The output is just what the model prints, and `marks` counts the marks in it.
-  claim @cleared + @output == printed(@ended, @label)
   claim @marks == marks_of(@ended)
   claim if @paragraph is some(open) { open.is_spelled_in(@words) }
 
@@ -69,12 +63,15 @@ pub spec fn Transcript.page(self) -> Page {
   Page { ended: @ended, open: if @paragraph is some(open) { open.plain() } else { none } }
 }
 
-// A label becomes the first column of every paragraph. The buffer's memory is used for the output.
-pub fn Transcript.new(take label: Text?, take buffer: List<u8> = []) -> Transcript {
-  claim result.page() == Page {} and result.label == label and result.cleared.is_empty()
+// The output is just what the model prints.
+pub spec fn Transcript.has_written(self, output: Output) -> Bool {
+  output.all() == printed(@ended, output.label)
+}
 
-  buffer.clear()
-  Transcript { label, output: buffer }
+pub fn Transcript.new() -> Transcript {
+  claim result.page() == Page {}
+
+  Transcript {}
 }
 
 inline fn Paragraph.ends_before(self, words: [u8], line: Line) -> Bool {
@@ -102,13 +99,15 @@ inline fn Paragraph.add_space(edit self, edit words: [u8]) {
   @codes = proof_only(@codes + [' '])
 }
 
-pub simd fn Transcript.add(edit self, lines: [Line]) {
-  claim @page() == (old self).page().add_all(plain_lines(lines))
+pub simd fn Transcript.add(edit self, lines: [Line], edit output: Output) {
+  proved require @has_written(output)
+  claim @page() == (old self).page().add_all(plain_lines(lines)) and @has_written(output)
 
   spec all = plain_lines(lines)
   var next: Size = 0
   loop {
     invariant next <= lines.size and @page() == (old self).page().add_all(all[..next])
+    invariant @has_written(output)
 
     count = @add_plain_lines(lines[next..])
     proof {
@@ -117,7 +116,7 @@ pub simd fn Transcript.add(edit self, lines: [Line]) {
     }
 
     next += count
-    @add_line(lines.get(next) else return)
+    @add_line(lines.get(next) else return, edit output)
     next += 1
   }
 }
@@ -167,14 +166,15 @@ inline fn Paragraph.add_tidy_line(edit self, edit words: [u8], line: Line, size:
   @cover(line)
 }
 
-inline fn Transcript.add_line(edit self, line: Line) {
-  claim @page() == (old self).page().add(line.plain())
+inline fn Transcript.add_line(edit self, line: Line, edit output: Output) {
+  proved require @has_written(output)
+  claim @page() == (old self).page().add(line.plain()) and @has_written(output)
 
   (is_blank, has_mended_marks) = (line.trimmed_size() == 0, line.mended_marks > 0)
   proof trailing_spaces_become_one(line.codes(), line.trimmed_size())
   if is_blank and not has_mended_marks { return }
   has_new_text = not is_blank and line.origin is not :stayed
-  if has_new_text or has_mended_marks { @make_room_for(line) }
+  if has_new_text or has_mended_marks { @make_room_for(line, edit output) }
 
   edit paragraph = @paragraph else panic("a line that stayed was written before")
   if paragraph.speaker != line.speaker { return }  // It stayed while someone else spoke.
@@ -185,13 +185,14 @@ inline fn Transcript.add_line(edit self, line: Line) {
 }
 
 // Leaves a paragraph open, ready for the line's words.
-inline fn Transcript.make_room_for(edit self, line: Line) {
-  claim @page() == (old self).page().open_for(line.plain())
+inline fn Transcript.make_room_for(edit self, line: Line, edit output: Output) {
+  proved require @has_written(output)
+  claim @page() == (old self).page().open_for(line.plain()) and @has_written(output)
 
   if @paragraph is some(open) and not open.ends_before(@words, line) { return }
 
   is_speaker_change = line.speaker != (@paragraph?.speaker else no_speaker)
-  @end_paragraph()
+  @end_paragraph(edit output)
   @paragraph = Paragraph {
     speaker: line.speaker,
     is_speaker_change,
@@ -262,119 +263,28 @@ inline fn Paragraph.spell_out(edit self, edit words: [u8], line: Line) {
   @add_space(edit words)
 }
 
-pub simd fn Transcript.end_paragraph(edit self) {
-  claim @page() == Page { ended: (old self).page().passages() }
+pub simd fn Transcript.end_paragraph(edit self, edit output: Output) {
+  proved require @has_written(output)
+  claim @page() == Page { ended: (old self).page().passages() } and @has_written(output)
 
   paragraph = @paragraph else return
-  if @label is some(label) {
-    @output.extend(label)
-    @output.push('\t')
-  }
-
-  paragraph.write_heading(edit @output)
-  @output.extend(@words[..paragraph.size - 1])
-  @output.push('\n')
+  output.begin_row(paragraph.heading())
+  output.add_text(@words[..paragraph.size - 1])
+  output.end_row()
   @marks += paragraph.marks
   @paragraph = none
   @ended = proof_only(@ended + [paragraph.plain()])
 }
 
-pub fn Transcript.clear_output(edit self) {
-  @cleared = proof_only(@cleared + @output)
-  buffers.empty(edit @output)
-}
-
-pub fn Transcript.take_output(edit self) -> List<u8> {
-  @cleared = proof_only(@cleared + @output)
-  @output.take()
-}
-
-// This has room for the largest frame numbers.
-pub const max_heading_size = 80
-
-inline fn Paragraph.write_heading(self, edit output: List<u8>) {
+inline fn Paragraph.heading(self) -> Heading {
   proved require @marks == marks_in(@codes)
-  claim output == old output + @plain().heading()
+  claim result.text() == @plain().heading()
 
-  start = output.size
-  output.extend([0; max_heading_size])
-  edit text = output[start..start + max_heading_size]
-
-  at = write_times(@first_frame, @last_frame, edit text)
-  spec times = text[..at]
-  columns = last_columns[@speaker][Int(@is_speaker_change)][Int(@marks > 0)]
-  text[at..at + columns.text.size].copy_from(columns.text)
-  prove columns.are(speaker_and_state(@speaker, @is_speaker_change, @marks > 0))
-  prove text[..at + columns.size] == times + columns.text[..columns.size]
-  output.truncate(start + at + columns.size)
-}
-
-// Writes the columns that a paragraph or a search's result begins with, and returns where they end.
-pub inline fn write_times(first_frame: Size, last_frame: Size, edit text: [u8]) -> Size {
-  claim result <= text.size
-  claim text[..result]
-    == time_of(first_frame) + "\t" + signed_decimal(first_frame) + "-" + signed_decimal(last_frame)
-
-  var at = write_time(first_frame, edit text)
-  at = digits.write(first_frame, edit text, at)
-  text[at] = '-'
-  digits.write(last_frame, edit text, at + 1)
-}
-
-// Returns where the column ends.
-inline fn write_time(frame: Size, edit text: [u8]) -> Size {
-  claim result <= text.size and text[..result] == time_of(frame) + "\t"
-
-  total_seconds = frame / frames_per_second
-  at = digits.write(total_seconds / 3600, edit text, 0, min_digits: 2)
-  (minutes, seconds) = (total_seconds / 60 % 60, total_seconds % 60)
-  word = ":00:00\t ".bytes.load_le64(0) | (digits.pair(minutes) << 8) | (digits.pair(seconds) << 32)
-  text.store_le64(at, word)
-  proof {
-    pairs_fill_the_time(
-      u64(minutes / 10),
-      u64(minutes % 10),
-      u64(seconds / 10),
-      u64(seconds % 10),
-      word,
-    )
-    two_digits(minutes)
-    two_digits(seconds)  // The seconds are spelled just as the minutes are.
+  Heading {
+    first_frame: @first_frame,
+    last_frame: @last_frame,
+    speaker: @speaker,
+    is_speaker_change: @is_speaker_change,
+    state: if @marks > 0 { :damaged } else { :ok },
   }
-
-  at + 7
-}
-
-type Columns { text: [u8; 16] = [0; 16], size: u8 = 0 }
-
-spec fn Columns.are(self, text: [u8]) -> Bool { @size <= 16 and @text[..@size] == text }
-
-// The end of a heading, by its speaker, whether that's a change, and whether it's damaged.
-const last_columns = list_last_columns()
-
-claim every speaker in 0..32 {
-  every change in 0..2 {
-    every damage in 0..2 {
-      last_columns[speaker][change][damage].are(
-        speaker_and_state(speaker, change == 1, damage == 1)
-      )
-    }
-  }
-}
-
-fn list_last_columns() -> [[[Columns; 2]; 2]; 32] {
-  var all = [[[Columns {}; 2]; 2]; 32]
-  for speaker in 0..32 {
-    for change, arrows in ["", ">> "] {
-      for damage, state in ["ok", "damaged"] {
-        name = if speaker == no_speaker { "-" } else { "{arrows}S{speaker}" }
-        text = "\t{name}\t{state}\t"
-        edit columns = all[speaker][change][damage]
-        columns.text[..text.size].copy_from(text)
-        columns.size = u8(text.size)
-      }
-    }
-  }
-
-  all
 }

@@ -2,10 +2,10 @@ import sim
 import ./notation { line_of, rows_in }
 
 fn paragraphs(lines: [Line], label: Text? = none) -> List<Text> {
-  var transcript = Transcript(label)
-  transcript.add(lines)
-  transcript.end_paragraph()
-  rows_in(transcript.output)
+  var transcript = Transcript(), output = Output(label)
+  transcript.add(lines, edit output)
+  transcript.end_paragraph(edit output)
+  rows_in(output.bytes)
 }
 
 test "words are joined by single spaces, and blank lines are left out" {
@@ -61,10 +61,11 @@ test "the longest heading fits" {
 }
 
 test "a long transcript that's printed early gives its memory back" {
-  var transcript = Transcript(none)
-  transcript.add(List.filled_by(10_000, number => line_of("a", 100 * number, 100 * number)))
-  size = transcript.output.size
-  transcript.clear_output()
-  var buffer = transcript.take_output()
+  var transcript = Transcript(), output = Output(none)
+  lines = List.filled_by(10_000, number => line_of("a", 100 * number, 100 * number))
+  transcript.add(lines, edit output)
+  size = output.bytes.size
+  output.clear()
+  var buffer = output.take_bytes()
   expect sim.bytes_allocated(() => buffer.grow_to(size, 0)) >= size
 }

@@ -21,3 +21,22 @@ proof fn an_open_bracket_is_closed(codes: [u8], column: Int, last_close: Int) {
   claim is_open_at(codes, column + 1)
     == ((is_open_at(codes, column) or opens_at(codes, column)) and codes[column] != ']')
 }
+
+pub proof fn tidy_columns_are_copied(codes: [u8], start: Int, end: Int) {
+  require 0 <= start <= end <= codes.size
+  require every column in start..end { not is_untidy(codes, column) }
+  decreases end - start
+  claim squeezed(codes, end) == squeezed(codes, start) + codes[start..end]
+
+  if start < end { tidy_columns_are_copied(codes, start, end - 1) }
+}
+
+pub proof fn trailing_spaces_become_one(codes: [u8], size: Int) {
+  require is_trimmed_size(codes, size)
+  claim words_in(codes) == if size == 0 { [] } else { squeezed(codes, size) + [' '] }
+
+  spec spaced = codes + [' ']
+  prove every end in size + 1..spaced.size + 1 {
+    squeezed(spaced, end) == squeezed(spaced, size + 1)
+  }
+}
