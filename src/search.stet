@@ -7,8 +7,8 @@ import ./model/lines { PlainLine, marks_of_lines }
 import ./model/matches { begins_match, has_exact_match, is_exact_match, is_match }
 import ./model/page { squeezed, words_in, words_to_write }
 import ./model/results {
-  earliest_start, highest_frame, lines_for, lowest_frame, printed_result, result_for, results_for,
-  speech_in, text_of, with_line, words_of_lines,
+  earliest_start, highest_frame, is_searched, lines_for, lowest_frame, printed_result, result_for,
+  results_for, speech_in, text_of, with_line, words_of_lines,
 }
 import ./output { Heading, Output }
 import ./phrase { Finding, Phrase, covers, covers_all, is_sound, max_match_size, wordings_of }
@@ -112,10 +112,17 @@ type Speech {
       and @said[k].wording.speaker == @speaker
   }
 
-inline fn Speech.is_of_someone_other_than(self, speaker: Voice) -> Bool {
-  claim result == (@said.last() is some(last) and last.wording.speaker != speaker)
+// Whether the line is left out of the text that's searched.
+inline fn Speech.passes_over(self, line: Line) -> Bool {
+  claim result == not is_searched(line.plain(), @said)
 
-  not @lines.is_empty() and @speaker != speaker
+  // A blank line or a later copy puts nothing in the transcript but its mended marks.
+  is_later_copy = line.origin is :stayed
+  adds_nothing = line.mended_marks == 0 and (is_later_copy or line.trimmed_size() == 0)
+  proof trailing_spaces_become_one(line.codes(), line.trimmed_size())
+
+  // Those of another speaker's later copy would end this speech, and hide a phrase that runs on.
+  adds_nothing or (is_later_copy and not @lines.is_empty() and line.speaker != @speaker)
 }
 
 // Returns how many lines, from the last one back, it takes to have this much text, and their span.
@@ -234,9 +241,7 @@ inline fn Search.add_line(edit self, line: Line, edit output: Output) {
 
   @history = proof_only(@history + [line.plain()])
   @marks += line.mark_count()
-  proof trailing_spaces_become_one(line.codes(), line.trimmed_size())
-  if line.mended_marks == 0 and (line.origin is :stayed or line.trimmed_size() == 0) { return }
-  if line.origin is :stayed and @speech.is_of_someone_other_than(line.speaker) { return }
+  if @speech.passes_over(line) { return }
 
   from = @speech.add(line)
   found = phrase.find(@phrases, @speech.words.codes, from, @speech.words.size)
