@@ -142,7 +142,7 @@ pub fn Decoder.finish(take self) -> Report {
     ) and result.has_result() == not result.output.all().is_empty()
   }
 
-  claim result.output.cleared == @report().output.cleared
+  claim result.has_setup_of(@report()) and result.output.cleared == @report().output.cleared
 
   // Either way, the count is of the transcript's marks. None is lost on the way, or made up.
   claim result.marks() == marks_of(transcript_of(sent, is_speech_only))

@@ -63,23 +63,25 @@ fn Options.phrases(self) -> List<Phrase> {
   )
 }
 
-fn print(paragraphs: [u8]) {
-  if paragraphs.is_empty() { return }
-  io.write_stdout(paragraphs) catch cause { fail OutputLost { cause } }
+fn print(rows: [u8]) {
+  if rows.is_empty() { return }
+  io.write_stdout(rows) catch cause { fail OutputLost { cause } }
 }
 
 fn flush(edit decoder: Decoder, number: Size) {
   claim before print(_) { turns.wait_for_turn(number) returned _ }
   claim if succeeds { print((old decoder).output()) returned _ }
+  claim decoder.report().has_setup_of((old decoder).report())
 
   turns.wait_for_turn(number)
   print(decoder.output())
   decoder.clear_output()
 }
 
-// A pipe or a device isn't read ahead of its turn, and its paragraphs are printed as they come.
+// A pipe or a device isn't read ahead of its turn, and its rows are printed as they come.
 fn feed_live(edit decoder: Decoder, take reader: io.Reader, number: Size) {
   claim before io.Reader.fill(_, _) { turns.wait_for_turn(number) returned _ }
+  claim decoder.report().has_setup_of((old decoder).report())
 
   turns.wait_for_turn(number)
   while reader.fill(1) > 0 {
@@ -99,6 +101,8 @@ fn read_short_file(file: io.File, size: Int, edit contents: List<u8>) -> Bool {
 }
 
 fn feed(edit decoder: Decoder, path: Path?, number: Size, edit scratch: List<u8>) {
+  claim decoder.report().has_setup_of((old decoder).report())
+
   named = path else return feed_live(edit decoder, io.stdin(), number)
 
   // Just opening a pipe or a device can disturb an earlier file that's read from the same one.
@@ -126,11 +130,13 @@ fn transcribe(
   claim if succeeds {
     result.number == number
       and any Decoder.finish(finished) returned report {
-        result.marks == (if phrases.is_empty() { report.marks() } else { 0 })
-          and result.is_unreliable
-            == (not phrases.is_empty() and 4 * report.marks() > finished.stream().size)
-          and result.paragraphs == report.output.bytes
-          and result.has_result == report.has_result()
+        result.output == report.output.bytes
+          and result.summary
+            == if phrases.is_empty() {
+              :transcribed(report.marks())
+            } else {
+              :searched(report.has_result(), 4 * report.marks() > finished.stream().size)
+            }
       }
   }
 
@@ -154,41 +160,35 @@ fn transcribe(
   var decoder = Decoder(Report(options.label(number), phrases, buffer, options.speech_only))
   var failure: io.Error? = none
   feed(edit decoder, options.path(number), number, edit scratch) catch io.Error(e) { failure = e }
-  (is_search, stream_size) = (not phrases.is_empty(), decoder.stream_size())
+  stream_size = decoder.stream_size()
   var report = decoder.finish()
-  Outcome {
-    number,
-    marks: if is_search { 0 } else { report.marks() },
-    is_unreliable: is_search and report.marks() > stream_size / 4,
-    has_result: report.has_result(),
-    paragraphs: report.take_output(),
-    failure,
-  }
+  Outcome { number, summary: report.summary(stream_size), output: report.take_output(), failure }
 }
 
 // Returns the file's exit code.
 fn print_outcome(outcome: Outcome, name: Str) -> u8 {
-  claim if succeeds { print(outcome.paragraphs) returned _ }
+  claim if succeeds { print(outcome.output) returned _ }
   claim if succeeds {
     result
-      == if outcome.failure is not none or outcome.is_unreliable {
+      == if outcome.failure is not none or outcome.summary is :searched(_, true) {
         2
-      } else if outcome.marks > 0 {
+      } else if outcome.summary is :transcribed(marks) and marks > 0 {
         1
       } else {
         0
       }
   }
 
-  print(outcome.paragraphs)
+  print(outcome.output)
   var exit_code = exit_clean
   if outcome.failure is some(e) { exit_code = io.report(exit_unreadable, "captions: {e}") }
-  if outcome.is_unreliable {
-    exit_code = io.report(exit_unreliable, "captions: {name}: too damaged to search reliably")
+  match outcome.summary {
+    :transcribed(marks) if marks > 0 =>
+      io.report(max(exit_code, exit_damaged), "captions: {name}: damaged bytes marked: {marks}")
+    :searched(_, is_unreliable) if is_unreliable =>
+      io.report(exit_unreliable, "captions: {name}: too damaged to search reliably")
+    else => exit_code
   }
-
-  if outcome.marks == 0 { return exit_code }
-  io.report(max(exit_code, exit_damaged), "captions: {name}: damaged bytes marked: {outcome.marks}")
 }
 
 // Each core does this.
@@ -228,7 +228,6 @@ fn main() -> u8 {
       return io.report(exit_output_lost, "captions: the transcript is incomplete: {lost.cause}")
     }
 
-    is_fruitless = not phrases.is_empty() and not Turns.has_result()
-    max(Turns.exit_code(), if is_fruitless { exit_not_found } else { exit_clean })
+    max(Turns.exit_code(), if Turns.is_fruitless() { exit_not_found } else { exit_clean })
   }
 }

@@ -122,7 +122,7 @@ test "a read that fails partway leaves the transcript of just the part that was 
     })
 
     expected = plain.decode(stream[..size]).lines().map(row => "long\t{row}\n").join("")
-    expect outcome.paragraphs == expected.bytes
+    expect outcome.output == expected.bytes
     expect (outcome.failure is not none) == Fs.failing_calls.is_empty()
     expect outcome.failure is not none or size == stream.size
     partial_reads += Int(0 < size < stream.size)
@@ -136,7 +136,7 @@ test "a short file is read again after a failure, and nothing in it is repeated"
   Fs.files["clean"] = greeting().bytes
   Disk.read_at_yielding.answer_next(:failed(:busy))
   outcome = outcome_for("clean")
-  expect outcome.paragraphs == "clean\t{clean}".bytes and outcome.failure is none
+  expect outcome.output == "clean\t{clean}".bytes and outcome.failure is none
   expect Disk.read_at_yielding.calls.size > 1
 }
 

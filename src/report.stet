@@ -21,6 +21,14 @@ pub type Report {
 
 pub type Writer = transcript(Transcript) | search(Search)
 
+// What there is to tell of a whole stream, besides its rows.
+pub type Summary = transcribed(marks: Size) | searched(has_result: Bool, is_unreliable: Bool)
+
+// A search is unreliable if a stream has more than one mark for this many bytes. A worn tape has
+// far fewer, but in a file of another kind, such as a gzipped one, about half the bytes fail their
+// check.
+const min_bytes_per_mark = 4
+
 // It's a search if there are any phrases. A label becomes the first column of every row, and the
 // buffer's memory is used for the output.
 pub fn Report.new(
@@ -83,15 +91,25 @@ pub fn Report.clear_output(edit self) { @output.clear() }
 
 pub fn Report.take_output(edit self) -> List<u8> { @output.take_bytes() }
 
+pub fn Report.summary(self, stream_size: Size) -> Summary {
+  match @writer {
+    :transcript(transcript) => :transcribed(transcript.marks)
+    :search(search) => :searched(search.has_result, search.marks > stream_size / min_bytes_per_mark)
+  }
+}
+
+// Whether it's of a search that found nothing.
+pub fn Summary.is_fruitless(self) -> Bool { self is :searched(false, _) }
+
 // How many marks the transcript has, or would have had.
-pub fn Report.marks(self) -> Size {
+pub spec fn Report.marks(self) -> Size {
   match @writer {
     :transcript(transcript) => transcript.marks
     :search(search) => search.marks
   }
 }
 
-pub fn Report.has_result(self) -> Bool { @writer is :search(search) and search.has_result }
+pub spec fn Report.has_result(self) -> Bool { @writer is :search(search) and search.has_result }
 
 pub spec fn Report.phrases(self) -> [Phrase] {
   if @writer is :search(search) { search.phrases } else { [] }

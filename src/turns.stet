@@ -6,19 +6,18 @@
 import io
 import tasks
 import ./buffers
+import ./report { Summary }
 
 // What's left to print once a file has been read.
 pub data Outcome {
   number: Size,
-  paragraphs: List<u8>,  // Or a search's results.
-  marks: Size,           // A search doesn't report these.
+  output: List<u8>,  // The rows that haven't been printed yet.
+  summary: Summary,
   failure: io.Error?,
-  has_result: Bool = false,     // A search found something, which may have been printed already.
-  is_unreliable: Bool = false,  // A search met too much damage.
 }
 
 // Even a short outcome ties up a buffer.
-fn Outcome.weight(self) -> Size { max(@paragraphs.size, buffers.max_reused_bytes) }
+fn Outcome.weight(self) -> Size { max(@output.size, buffers.max_reused_bytes) }
 
 pub port type Order {
   file_count: Size,
@@ -30,7 +29,7 @@ pub port type Order {
   waiting_bytes: Size = 0,
   spare_buffers: List<List<u8>> = [],  // If these were freed, each core's heap would keep its own.
   highest_exit_code: u8 = 0,
-  any_has_result: Bool = false,
+  all_are_fruitless: Bool = true,
   released: ProofOnly<List<Size>> = proof_only([]),  // The outcomes that were given out to print.
 }
   // Outcomes are released in the order of their files, with none left out or repeated, and each
@@ -51,7 +50,8 @@ pub fn Order.new(file_count: Size, max_waiting_bytes: Size) -> Order {
 
 pub fn Order.exit_code(self) -> u8 { @highest_exit_code }
 
-pub fn Order.has_result(self) -> Bool { @any_has_result }
+// Whether every file so far was searched, and had no result.
+pub fn Order.is_fruitless(self) -> Bool { @all_are_fruitless }
 
 internal fn Order.has_room(self) -> Bool { @waiting_bytes <= @max_waiting_bytes }
 
@@ -90,9 +90,9 @@ internal fn Order.hand_in(edit self, take outcome: Outcome) -> Outcome? {
     other == outcome.number or identical(@waiting.get(other), (old @waiting).get(other))
   }
 
-  claim @any_has_result == (old @any_has_result or outcome.has_result)
+  claim @all_are_fruitless == (old @all_are_fruitless and outcome.summary is :searched(false, _))
 
-  if outcome.has_result { @any_has_result = true }
+  if not outcome.summary.is_fruitless() { @all_are_fruitless = false }
   number = outcome.number
   if number == @turn {
     (@is_printing, @released) = (true, proof_only(@released + [number]))
@@ -133,7 +133,7 @@ fn wait_until(is_ready: nonblocking fn() -> Bool) {
   if tasks.is_canceled() or not turn_ended.wait_until(is_ready) { fail Canceled {} }
 }
 
-// Returns a file's number, and an empty buffer for its paragraphs.
+// Returns a file's number, and an empty buffer for its output.
 pub fn next_file() -> (Size, List<u8>)? {
   wait_until(() => Turns.has_room())
   Turns.deal()
@@ -151,6 +151,6 @@ pub fn finish_file<E>(take outcome: Outcome, print: fn(Outcome) -> u8 fails E) {
   var next = Turns.hand_in(outcome)
   while next.take() is some(ready) {
     exit_code = print(ready)
-    next = Turns.end_turn(exit_code, take ready.paragraphs)
+    next = Turns.end_turn(exit_code, take ready.output)
   }
 }

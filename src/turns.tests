@@ -10,6 +10,10 @@ pub fn Page.add(edit self, bytes: [u8]) { @bytes.extend(bytes) }
 
 pub fn Page.text(self) -> Text { @bytes.utf8_lossy() }
 
+fn outcome_of(number: Size, take output: List<u8>) -> Outcome {
+  Outcome { number, output, summary: :transcribed(0), failure: none }
+}
+
 // Every third file prints a part early, as a long one does.
 fn work(delays: [u8]) {
   while next_file() is some((number, buffer)) {
@@ -19,10 +23,9 @@ fn work(delays: [u8]) {
       Printed.add("+")
     }
 
-    paragraphs = concat([buffer, "{number} "])
-    finish_file(Outcome { number, paragraphs, marks: 0, failure: none }, outcome => {
+    finish_file(outcome_of(number, concat([buffer, "{number} "])), outcome => {
       _ = tasks.sleep(1ms)
-      Printed.add(outcome.paragraphs)
+      Printed.add(outcome.output)
       u8(Int(outcome.number == 3))
     })
   }
@@ -43,7 +46,7 @@ type Finished = List<u8> where it.size <= 12
 test "outcomes are released in order, in whatever order they're handed in" (keys: Finished) {
   var order = Order(keys.size, 0), printed = List<Int>()
   for number in List.filled_by(keys.size, number => number).sorted_by(number => keys[number]) {
-    var next = order.hand_in(Outcome { number, paragraphs: [], marks: 0, failure: none })
+    var next = order.hand_in(outcome_of(number, []))
     while next.take() is some(ready) {
       printed.push(ready.number)
       next = order.end_turn(0, [])
@@ -58,12 +61,12 @@ test "outcomes are released in order, in whatever order they're handed in" (keys
 fn Order.transcribe_next(edit self, size: Size) -> Outcome {
   var dealt = @deal() else panic("there are files left")
   dealt.1.grow_to(size, 0)
-  Outcome { number: dealt.0, paragraphs: take dealt.1, marks: 0, failure: none }
+  outcome_of(dealt.0, take dealt.1)
 }
 
 fn Order.finish(edit self, take outcome: Outcome) {
   var next = @hand_in(outcome)
-  while next.take() is some(ready) { next = @end_turn(0, take ready.paragraphs) }
+  while next.take() is some(ready) { next = @end_turn(0, take ready.output) }
 }
 
 // A list doesn't tell its capacity, so this fills each one until it has to grow.
@@ -96,7 +99,7 @@ test "the memory that's kept for reuse stays near the limit on waiting text" (se
 
       // A long file's text may have been printed as it was read.
       if order.is_turn_of(outcome.number) and rng.below(2) == 0 {
-        buffers.empty(edit outcome.paragraphs)
+        buffers.empty(edit outcome.output)
       }
 
       busy.push(outcome)
