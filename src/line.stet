@@ -3,7 +3,7 @@ part proofs/line
 
 import masks
 import ./model/lines {
-  PlainLine, Wording, agree, indent_of, marks_in, marks_of_line, match_as_they_stand,
+  ModelLine, Wording, agree, indent_of, marks_in, marks_of_line, match_as_they_stand,
   without_outer_spaces,
 }
 import ./model/descriptions { is_cut_off, is_described, spoken, spoken_codes }
@@ -58,15 +58,15 @@ pub spec fn Line.wording(self) -> Wording {
   }
 }
 
-pub spec fn Line.plain(self) -> PlainLine {
-  PlainLine { wording: @wording(), first_frame: @first_frame, last_frame: @last_frame }
+pub spec fn Line.modeled(self) -> ModelLine {
+  ModelLine { wording: @wording(), first_frame: @first_frame, last_frame: @last_frame }
 }
 
 pub spec fn wordings(lines: [Line]) -> [Wording] { lines.map(line => line.wording()) }
 
 pub spec fn room_in(lines: [Line]) -> [Bool] { lines.map(line => line.takes_room) }
 
-pub spec fn plain_lines(lines: [Line]) -> [PlainLine] { lines.map(line => line.plain()) }
+pub spec fn model_lines(lines: [Line]) -> [ModelLine] { lines.map(line => line.modeled()) }
 
 pub fn Line.room(self) -> Width { columns - @size }
 
@@ -293,7 +293,7 @@ inline fn Line.is_cut_off(self, open: Width) -> Bool {
 // Puts spaces in place of each description, from a `[` to its partner. Its marks stay, since damage
 // is never hidden.
 pub inline fn Line.without_descriptions(self) -> Line {
-  claim result.plain() == spoken(@plain())
+  claim result.modeled() == spoken(@modeled())
 
   var line = copy self, is_inside = false
   end = @mask_of(']').bit_width()

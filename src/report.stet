@@ -1,7 +1,7 @@
 // What's made of the lines that have left the screen.
-import ./line { Line, plain_lines }
+import ./line { Line, model_lines }
 import ./model/descriptions { reported }
-import ./model/lines { PlainLine }
+import ./model/lines { ModelLine }
 import ./model/page { Page }
 import ./output { Output }
 import ./phrase { Phrase }
@@ -51,7 +51,7 @@ pub fn Report.new(
 }
 
 // It has been given these lines, and no others.
-pub spec fn Report.has_had(self, lines: [PlainLine]) -> Bool {
+pub spec fn Report.has_had(self, lines: [ModelLine]) -> Bool {
   match @writer {
     :transcript(transcript) =>
       transcript.page() == Page {}.add_all(reported(lines, @is_speech_only))
@@ -60,7 +60,7 @@ pub spec fn Report.has_had(self, lines: [PlainLine]) -> Bool {
 }
 
 pub fn Report.add(edit self, lines: [Line]) {
-  spec added = reported(plain_lines(lines), old @is_speech_only)
+  spec added = reported(model_lines(lines), old @is_speech_only)
   claim match @writer {
     :transcript(now) =>
       (old @writer) is :transcript(before) and now.page() == before.page().add_all(added)

@@ -13,7 +13,7 @@ part proofs/window
 
 import ./model/descriptions { is_cut_off, is_described, is_description, spoken, spoken_codes }
 import ./model/lines {
-  Captions, PlainLine, Wording, earlier_copy, end_of, indent_of, marks_in, marks_of_line,
+  Captions, ModelLine, Wording, earlier_copy, end_of, indent_of, marks_in, marks_of_line,
   marks_of_lines, match_as_they_stand, room_of, without_outer_spaces,
 }
 import ./model/matches {
@@ -95,7 +95,7 @@ pub proof fn speech_has_the_same_lines(stream: [u8], at: Int) {
   spec (seen, left) = (watch_all(stream).lines[at], lines_of(stream, true)[at])
   claim lines_of(stream, false) == watch_all(stream).lines
   claim lines_of(stream, true).size == watch_all(stream).lines.size
-  claim left == PlainLine { ..seen, wording: Wording { ..seen.wording, codes: left.wording.codes } }
+  claim left == ModelLine { ..seen, wording: Wording { ..seen.wording, codes: left.wording.codes } }
   claim not has_unmarked_pair(left.wording.codes)
   claim has_bracket_pair(seen.wording.codes) or left == seen
 
@@ -282,7 +282,7 @@ pub proof fn lines_that_roll_have_stayed(viewer: Viewer, frame: Int, shift: Int,
 
 // Some line whose words are written has this speaker and this text, without damage. Only their
 // outer spaces may differ.
-spec fn is_written_in(all: [PlainLine], wording: Wording) -> Bool {
+spec fn is_written_in(all: [ModelLine], wording: Wording) -> Bool {
   any line in all {
     line.wording.origin is not :stayed and line.wording.repeats(wording)
   }
@@ -324,7 +324,7 @@ pub proof fn mended_copies_are_the_same(a: Wording, b: Wording) {
   }
 }
 
-spec fn is_timed_by_its_speaker(passage: Passage, all: [PlainLine]) -> Bool {
+spec fn is_timed_by_its_speaker(passage: Passage, all: [ModelLine]) -> Bool {
   (any line in all {
     line.wording.speaker == passage.speaker and line.first_frame == passage.first_frame
   })
@@ -496,9 +496,9 @@ pub proof fn exact_means_undamaged(phrase: [u8], text: [u8], start: Int, end: In
 // whatever its damage, and whatever comes after it.
 pub proof fn another_speakers_copy_hides_nothing(
   phrases: [List<u8>],
-  before: [PlainLine],
-  stayed: PlainLine,
-  after: [PlainLine],
+  before: [ModelLine],
+  stayed: ModelLine,
+  after: [ModelLine],
   label: Text?,
 ) {
   require stayed.wording.origin is :stayed

@@ -4,9 +4,9 @@ part proofs/screen
 
 must only panic explicitly
 
-import ./line { Line, Width, plain_lines, room_in, wordings }
+import ./line { Line, Width, model_lines, room_in, wordings }
 import ./model/descriptions { reported }
-import ./model/lines { Captions, PlainLine, earlier_copy, room_of }
+import ./model/lines { Captions, ModelLine, earlier_copy, room_of }
 import ./model/page { Page }
 import ./model/room { filling, fitting, taken }
 import ./model/viewer { Viewer, wrap_column }
@@ -41,7 +41,7 @@ pub type Screen {
   speaker: Voice = no_speaker,
   pub readonly report: Report,
   pub readonly last_cleared: ProofOnly<Report>,  // The report when it was new, or was last cleared.
-  history: ProofOnly<List<PlainLine>> = proof_only([]),  // The model's lines, up to `end`.
+  history: ProofOnly<List<ModelLine>> = proof_only([]),  // The model's lines, up to `end`.
 }
   // The places are in order, the screen and a caption hold eight rows at most, and the cursor is on
   // the last line that's being loaded, or else on a live one.
@@ -69,10 +69,10 @@ pub type Screen {
   claim @report.has_setup_of(@last_cleared)
     and @report.output.cleared == @last_cleared.output.cleared
 
-spec fn agrees(line: Line, plain: PlainLine, is_on_screen: Bool) -> Bool {
-  line.wording() == plain.wording
-    and line.first_frame == plain.first_frame
-    and ((is_on_screen and line.origin is not :live) or line.last_frame == plain.last_frame)
+spec fn agrees(line: Line, modeled: ModelLine, is_on_screen: Bool) -> Bool {
+  line.wording() == modeled.wording
+    and line.first_frame == modeled.first_frame
+    and ((is_on_screen and line.origin is not :live) or line.last_frame == modeled.last_frame)
 }
 
 // The state of the model that this screen stands for.
@@ -145,7 +145,7 @@ inline fn Screen.type_new_line(edit self, run: Run, count: Width) {
   (@cursor, @last_active, @end) = (place, last_frame, place + 1)
   if not line.takes_room { @noise_end = @end }
   if not @is_loading { @bottom = @end }
-  @history = proof_only(@history + [@lines[place].plain()])
+  @history = proof_only(@history + [@lines[place].modeled()])
 }
 
 inline fn Screen.type_at(edit self, place: Place, run: Run) -> Width {
@@ -253,8 +253,8 @@ inline fn Screen.add(edit self, wanted: Place, line: Line, frame: Size) -> Place
 
   spec at = old @history.size - old @end + wanted
 
-  proved require @viewer().add(at, line.plain(), frame).top <= at
-  claim @viewer() == (old self).viewer().add(at, line.plain(), frame)
+  proved require @viewer().add(at, line.modeled(), frame).top <= at
+  claim @viewer() == (old self).viewer().add(at, line.modeled(), frame)
   claim @cursor == result and @lines[result].wording() == line.wording()
 
   lower_lines = @end - wanted
@@ -273,7 +273,7 @@ inline fn Screen.insert(edit self, place: Place, line: Line) {
   }
 
   spec at = old @history.size - old @end + place
-  claim @viewer() == (old self).viewer().insert(at, line.plain())
+  claim @viewer() == (old self).viewer().insert(at, line.modeled())
   claim @cursor == place and @lines[place].wording() == line.wording()
 
   for from in reverse place..@end {
@@ -287,7 +287,7 @@ inline fn Screen.insert(edit self, place: Place, line: Line) {
   (@cursor, @end) = (place, @end + 1)
   if not line.takes_room or place < @noise_end { @noise_end = @end }
   if not @is_loading { @bottom = @end }
-  @history = proof_only(@history[..at] + [line.plain()] + @history[at..])
+  @history = proof_only(@history[..at] + [line.modeled()] + @history[at..])
 }
 
 inline fn Screen.roll_up_to(edit self, rows_left: Size, frame: Size) {
@@ -313,10 +313,10 @@ pub fn Screen.write_gone_lines(edit self) {
 
   gone = @top
   spec written = @history.size - @end
-  prove @history[..written + gone] == @history[..written] + plain_lines(@lines[..gone])
+  prove @history[..written + gone] == @history[..written] + model_lines(@lines[..gone])
   proof reported_lines_come_in_parts(
     @history[..written],
-    plain_lines(@lines[..gone]),
+    model_lines(@lines[..gone]),
     @report.is_speech_only,
   )
   @report.add(@lines[..gone])

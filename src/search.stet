@@ -2,8 +2,8 @@
 // which a match ends.
 part proofs/search
 
-import ./line { Line, plain_lines, tidy_columns_are_copied, trailing_spaces_become_one }
-import ./model/lines { PlainLine, marks_of_lines }
+import ./line { Line, model_lines, tidy_columns_are_copied, trailing_spaces_become_one }
+import ./model/lines { ModelLine, marks_of_lines }
 import ./model/matches { begins_match, has_exact_match, is_exact_match, is_match }
 import ./model/page { squeezed, words_in, words_to_write }
 import ./model/results {
@@ -70,7 +70,7 @@ inline fn Words.add_text(edit self, line: Line) {
 // Adds what the line adds to a transcript.
 inline fn Words.add(edit self, line: Line) {
   proved require @end_in_a_space()
-  claim @are((old self).text() + words_to_write(line.plain())) and @end_in_a_space()
+  claim @are((old self).text() + words_to_write(line.modeled())) and @end_in_a_space()
 
   if line.origin is not :stayed { @add_text(line) }
   if line.mended_marks == 0 { return }
@@ -91,7 +91,7 @@ type Span {
   last_frame: Size,
 }
 
-spec fn Span.is_of(self, lines: [PlainLine]) -> Bool {
+spec fn Span.is_of(self, lines: [ModelLine]) -> Bool {
   @size == words_of_lines(lines).size
     and @first_frame == lowest_frame(lines)
     and @last_frame == highest_frame(lines)
@@ -102,7 +102,7 @@ type Speech {
   speaker: Voice = no_speaker,
   lines: List<Span> = [],
   words: Words = Words {},
-  said: ProofOnly<List<PlainLine>> = proof_only([]),  // The model's lines.
+  said: ProofOnly<List<ModelLine>> = proof_only([]),  // The model's lines.
 }
   claim @words.are(text_of(@said)) and @words.end_in_a_space() and @lines.size == @said.size
   claim every k in 0..@lines.size {
@@ -114,7 +114,7 @@ type Speech {
 
 // Whether the line is left out of the text that's searched.
 inline fn Speech.passes_over(self, line: Line) -> Bool {
-  claim result == not is_searched(line.plain(), @said)
+  claim result == not is_searched(line.modeled(), @said)
 
   // A blank line or a later copy puts nothing in the transcript but its mended marks.
   is_later_copy = line.origin is :stayed
@@ -166,10 +166,11 @@ fn Speech.drop_old_lines(edit self) {
 
 // Returns where the line's words begin.
 inline fn Speech.add(edit self, line: Line) -> Size {
-  proved require not words_to_write(line.plain()).is_empty()
-  claim @said.last() == line.plain() and result == @words.size - words_to_write(line.plain()).size
+  proved require not words_to_write(line.modeled()).is_empty()
+  claim @said.last() == line.modeled()
+    and result == @words.size - words_to_write(line.modeled()).size
   claim result > 0 and @words.codes[result - 1] == ' '
-  claim has_enough_before_its_end(@said, with_line(old @said, line.plain()))
+  claim has_enough_before_its_end(@said, with_line(old @said, line.modeled()))
 
   if line.speaker != @speaker {
     @lines.clear()
@@ -185,7 +186,7 @@ inline fn Speech.add(edit self, line: Line) -> Size {
     last_frame: line.last_frame,
   })
 
-  @said = proof_only(@said + [line.plain()])
+  @said = proof_only(@said + [line.modeled()])
   start
 }
 
@@ -211,7 +212,7 @@ pub type Search {
   speech: Speech = Speech {},
   pub readonly has_result: Bool = false,
   pub readonly marks: Size = 0,  // How many a transcript of the same lines would have.
-  pub readonly history: ProofOnly<List<PlainLine>> = proof_only([]),  // Every line that it has had.
+  pub readonly history: ProofOnly<List<ModelLine>> = proof_only([]),  // Every line that it has had.
 }
   claim @marks == marks_of_lines(@history)
   claim is_enough_of(@speech.said, speech_in(@history))
@@ -230,16 +231,16 @@ pub fn Search.new(take phrases: List<Phrase>) -> Search {
 
 pub simd fn Search.add(edit self, lines: [Line], edit output: Output) {
   proved require @has_written(output)
-  claim @history == old @history + plain_lines(lines) and @has_written(output)
+  claim @history == old @history + model_lines(lines) and @has_written(output)
 
   for line in lines { @add_line(line, edit output) }
 }
 
 inline fn Search.add_line(edit self, line: Line, edit output: Output) {
   proved require @has_written(output)
-  claim @history == old @history + [line.plain()] and @has_written(output)
+  claim @history == old @history + [line.modeled()] and @has_written(output)
 
-  @history = proof_only(@history + [line.plain()])
+  @history = proof_only(@history + [line.modeled()])
   @marks += line.mark_count()
   if @speech.passes_over(line) { return }
 
@@ -250,7 +251,7 @@ inline fn Search.add_line(edit self, line: Line, edit output: Output) {
       (old self).speech.said,
       speech_in(old @history),
       @speech.said,
-      line.plain(),
+      line.modeled(),
     )
     old_lines_change_no_result(
       wordings_of(@phrases),

@@ -3,10 +3,10 @@ part proofs/transcript
 
 import masks
 import ./line {
-  Line, Width, is_trimmed_size, is_untidy, plain_lines, rotated, tidy_columns_are_copied,
+  Line, Width, is_trimmed_size, is_untidy, model_lines, rotated, tidy_columns_are_copied,
   trailing_spaces_become_one,
 }
-import ./model/lines { PlainLine, marks_in }
+import ./model/lines { ModelLine, marks_in }
 import ./model/page {
   Page, Passage, as_text, marks_of, printed, squeezed, words_in, words_to_write,
 }
@@ -32,7 +32,7 @@ type Paragraph {
   codes: ProofOnly<List<u8>> = proof_only([]),  // What those bytes spell.
 }
 
-spec fn Paragraph.plain(self) -> Passage {
+spec fn Paragraph.modeled(self) -> Passage {
   Passage {
     speaker: @speaker,
     is_speaker_change: @is_speaker_change,
@@ -47,7 +47,7 @@ spec fn Paragraph.is_spelled_in(self, words: [u8]) -> Bool {
 }
 
 spec fn Paragraph.with_codes(self, codes: [u8]) -> Passage {
-  Passage { ..@plain(), words: @codes + codes }
+  Passage { ..@modeled(), words: @codes + codes }
 }
 
 pub type Transcript {
@@ -60,7 +60,7 @@ pub type Transcript {
   claim if @paragraph is some(open) { open.is_spelled_in(@words) }
 
 pub spec fn Transcript.page(self) -> Page {
-  Page { ended: @ended, open: if @paragraph is some(open) { open.plain() } else { none } }
+  Page { ended: @ended, open: if @paragraph is some(open) { open.modeled() } else { none } }
 }
 
 // The output is just what the model prints.
@@ -76,7 +76,7 @@ pub fn Transcript.new() -> Transcript {
 
 inline fn Paragraph.ends_before(self, words: [u8], line: Line) -> Bool {
   proved require @is_spelled_in(words)
-  claim result == @plain().ends_before(line.plain())
+  claim result == @modeled().ends_before(line.modeled())
 
   age = line.first_frame - @first_frame
   line.speaker != @speaker
@@ -92,7 +92,7 @@ inline fn Paragraph.cover(edit self, line: Line) {
 
 inline fn Paragraph.add_space(edit self, edit words: [u8]) {
   proved require @is_spelled_in(words)
-  claim @is_spelled_in(words) and @plain() == (old self).with_codes([' '])
+  claim @is_spelled_in(words) and @modeled() == (old self).with_codes([' '])
 
   words[@size] = ' '
   @size += 1
@@ -101,18 +101,18 @@ inline fn Paragraph.add_space(edit self, edit words: [u8]) {
 
 pub simd fn Transcript.add(edit self, lines: [Line], edit output: Output) {
   proved require @has_written(output)
-  claim @page() == (old self).page().add_all(plain_lines(lines)) and @has_written(output)
+  claim @page() == (old self).page().add_all(model_lines(lines)) and @has_written(output)
 
-  spec all = plain_lines(lines)
+  spec all = model_lines(lines)
   var next: Size = 0
   loop {
     invariant next <= lines.size and @page() == (old self).page().add_all(all[..next])
     invariant @has_written(output)
 
-    count = @add_plain_lines(lines[next..])
+    count = @add_tidy_lines(lines[next..])
     proof {
-      prove all[..next + count] == all[..next] + plain_lines(lines[next..])[..count]
-      lines_can_come_in_parts((old self).page(), all[..next], plain_lines(lines[next..])[..count])
+      prove all[..next + count] == all[..next] + model_lines(lines[next..])[..count]
+      lines_can_come_in_parts((old self).page(), all[..next], model_lines(lines[next..])[..count])
     }
 
     next += count
@@ -123,15 +123,15 @@ pub simd fn Transcript.add(edit self, lines: [Line], edit output: Output) {
 
 // Most lines are tidy and go on with the same paragraph. This does what `add_line` would for those
 // at the start, and returns how many there were.
-inline fn Transcript.add_plain_lines(edit self, lines: [Line]) -> Size {
-  claim result <= lines.size and @page() == (old self).page().add_all(plain_lines(lines)[..result])
+inline fn Transcript.add_tidy_lines(edit self, lines: [Line]) -> Size {
+  claim result <= lines.size and @page() == (old self).page().add_all(model_lines(lines)[..result])
 
   edit paragraph = @paragraph else return 0
   edit words = @words[..]
-  spec (before, all) = ((old self).page(), plain_lines(lines))
+  spec (before, all) = ((old self).page(), model_lines(lines))
   var open = copy paragraph, count: Size = 0  // The copy can stay in registers.
   while count < lines.size {
-    invariant Page { ..before, open: open.plain() } == before.add_all(all[..count])
+    invariant Page { ..before, open: open.modeled() } == before.add_all(all[..count])
 
     line = lines[count]
     size = line.trimmed_size()
@@ -140,7 +140,7 @@ inline fn Transcript.add_plain_lines(edit self, lines: [Line]) -> Size {
 
     proof trailing_spaces_become_one(line.codes(), size)
     prove before.add_all(all[..count + 1])
-      == Page { ..before, open: open.plain().add(line.plain()) }
+      == Page { ..before, open: open.modeled().add(line.modeled()) }
     open.add_tidy_line(edit words, line, size)
     count += 1
   }
@@ -155,20 +155,20 @@ inline fn Transcript.add_plain_lines(edit self, lines: [Line]) -> Size {
 inline fn Paragraph.add_tidy_line(edit self, edit words: [u8], line: Line, size: Width) {
   proved require @is_spelled_in(words), is_trimmed_size(line.codes(), size), size > 0
   proved require line.mended_marks == 0, every k in 0..size { not is_untidy(line.codes(), k) }
-  claim @is_spelled_in(words) and @plain() == (old self).plain().add(line.plain())
+  claim @is_spelled_in(words) and @modeled() == (old self).modeled().add(line.modeled())
 
   edit room = words[@size..]
   room[..line.cells.size].copy_from(line.cells)
   room[size] = ' '
   @size += (size + 1) * Int(line.origin is not :stayed)
   proof a_tidy_line_is_its_own_text(line.codes(), size)
-  @codes = proof_only(@codes + words_to_write(line.plain()))
+  @codes = proof_only(@codes + words_to_write(line.modeled()))
   @cover(line)
 }
 
 inline fn Transcript.add_line(edit self, line: Line, edit output: Output) {
   proved require @has_written(output)
-  claim @page() == (old self).page().add(line.plain()) and @has_written(output)
+  claim @page() == (old self).page().add(line.modeled()) and @has_written(output)
 
   (is_blank, has_mended_marks) = (line.trimmed_size() == 0, line.mended_marks > 0)
   proof trailing_spaces_become_one(line.codes(), line.trimmed_size())
@@ -187,7 +187,7 @@ inline fn Transcript.add_line(edit self, line: Line, edit output: Output) {
 // Leaves a paragraph open, ready for the line's words.
 inline fn Transcript.make_room_for(edit self, line: Line, edit output: Output) {
   proved require @has_written(output)
-  claim @page() == (old self).page().open_for(line.plain()) and @has_written(output)
+  claim @page() == (old self).page().open_for(line.modeled()) and @has_written(output)
 
   if @paragraph is some(open) and not open.ends_before(@words, line) { return }
 
@@ -203,7 +203,7 @@ inline fn Transcript.make_room_for(edit self, line: Line, edit output: Output) {
 
 inline fn Paragraph.add_mark(edit self, edit words: [u8]) {
   proved require @is_spelled_in(words)
-  claim @is_spelled_in(words) and @plain() == (old self).with_codes([damage_mark])
+  claim @is_spelled_in(words) and @modeled() == (old self).with_codes([damage_mark])
 
   words[@size..@size + replacement_character.size].copy_from(replacement_character)
   @size += replacement_character.size
@@ -214,10 +214,10 @@ inline fn Paragraph.add_mark(edit self, edit words: [u8]) {
 inline fn Paragraph.add_word_of_marks(edit self, edit words: [u8], count: Int) {
   proved require @is_spelled_in(words), count >= 0
   claim @is_spelled_in(words)
-  claim @plain() == (old self).with_codes(repeated_byte(damage_mark, count) + [' '])
+  claim @modeled() == (old self).with_codes(repeated_byte(damage_mark, count) + [' '])
 
   for done in 0..count {
-    invariant @plain() == (old self).with_codes(repeated_byte(damage_mark, done))
+    invariant @modeled() == (old self).with_codes(repeated_byte(damage_mark, done))
 
     @add_mark(edit words)
   }
@@ -228,7 +228,7 @@ inline fn Paragraph.add_word_of_marks(edit self, edit words: [u8], count: Int) {
 inline fn Paragraph.add_columns(edit self, edit words: [u8], line: Line, start: Width, end: Width) {
   proved require @is_spelled_in(words), start <= end <= line.size
   proved require every column in start..end { line.cells[column] != damage_mark }
-  claim @is_spelled_in(words) and @plain() == (old self).with_codes(line.codes()[start..end])
+  claim @is_spelled_in(words) and @modeled() == (old self).with_codes(line.codes()[start..end])
 
   if start == end { return }
   words[@size..@size + line.cells.size].copy_from(rotated(line.cells, start))
@@ -240,14 +240,14 @@ inline fn Paragraph.add_columns(edit self, edit words: [u8], line: Line, start: 
 // Adds the line as UTF-8, with one space after each word.
 inline fn Paragraph.spell_out(edit self, edit words: [u8], line: Line) {
   proved require @is_spelled_in(words), not words_in(line.codes()).is_empty()
-  claim @is_spelled_in(words) and @plain() == (old self).with_codes(words_in(line.codes()))
+  claim @is_spelled_in(words) and @modeled() == (old self).with_codes(words_in(line.codes()))
 
   size = line.trimmed_size()
   proof trailing_spaces_become_one(line.codes(), size)
   var untidy = line.untidy_columns(), start: Width = 0
   loop {
     invariant start <= size and @is_spelled_in(words)
-    invariant @plain() == (old self).with_codes(squeezed(line.codes(), start))
+    invariant @modeled() == (old self).with_codes(squeezed(line.codes(), start))
     invariant every k in 0..64 {
       has_bit(untidy, k) == (k >= start and is_untidy(line.codes(), k))
     }
@@ -273,12 +273,12 @@ pub simd fn Transcript.end_paragraph(edit self, edit output: Output) {
   output.end_row()
   @marks += paragraph.marks
   @paragraph = none
-  @ended = proof_only(@ended + [paragraph.plain()])
+  @ended = proof_only(@ended + [paragraph.modeled()])
 }
 
 inline fn Paragraph.heading(self) -> Heading {
   proved require @marks == marks_in(@codes)
-  claim result.text() == @plain().heading()
+  claim result.text() == @modeled().heading()
 
   Heading {
     first_frame: @first_frame,

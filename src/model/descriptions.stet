@@ -1,6 +1,6 @@
 // What's left of the lines when sound descriptions are left out.
 import ../wire { damage_mark }
-import ./lines { PlainLine, Wording }
+import ./lines { ModelLine, Wording }
 
 // From this `[` on, a mark and then another `[` come before any `]`. The mark may be its lost
 // partner.
@@ -36,11 +36,11 @@ pub spec fn spoken_codes(codes: [u8]) -> [u8] {
   })
 }
 
-pub spec fn spoken(line: PlainLine) -> PlainLine {
-  PlainLine { ..line, wording: Wording { ..line.wording, codes: spoken_codes(line.wording.codes) } }
+pub spec fn spoken(line: ModelLine) -> ModelLine {
+  ModelLine { ..line, wording: Wording { ..line.wording, codes: spoken_codes(line.wording.codes) } }
 }
 
 // What goes into a transcript or a search, of the lines that viewers saw.
-pub spec fn reported(lines: [PlainLine], is_speech_only: Bool) -> [PlainLine] {
+pub spec fn reported(lines: [ModelLine], is_speech_only: Bool) -> [ModelLine] {
   if is_speech_only { lines.map(line => spoken(line)) } else { lines }
 }

@@ -13,7 +13,7 @@ pub spec data Wording {
   takes_room: Bool,  // It has had a good character, even if that's gone.
 }
 
-pub spec data PlainLine { wording: Wording, first_frame: Int, last_frame: Int }
+pub spec data ModelLine { wording: Wording, first_frame: Int, last_frame: Int }
 
 pub spec fn marks_in(codes: [u8]) -> Int { codes.count(code => code == damage_mark) }
 
@@ -21,7 +21,7 @@ pub spec fn marks_of_line(wording: Wording) -> Int {
   marks_in(wording.codes) + wording.mended_marks
 }
 
-pub spec fn marks_of_lines(lines: [PlainLine]) -> Int {
+pub spec fn marks_of_lines(lines: [ModelLine]) -> Int {
   lines.sum(line => marks_of_line(line.wording))
 }
 

@@ -1,6 +1,6 @@
 // How lines become paragraphs, and how those are printed.
 import ../wire { Voice, damage_mark }
-import ./lines { PlainLine, marks_in }
+import ./lines { ModelLine, marks_in }
 
 pub spec data Passage {
   speaker: Voice,
@@ -26,7 +26,7 @@ pub spec fn words_in(codes: [u8]) -> [u8] { squeezed(codes + [' '], codes.size +
 
 // The text of a line that stayed has been written already. Marks that matching took out of a line
 // are written together, as one word.
-pub spec fn words_to_write(line: PlainLine) -> [u8] {
+pub spec fn words_to_write(line: ModelLine) -> [u8] {
   text: [u8] = if line.wording.origin is :stayed { [] } else { words_in(line.wording.codes) }
   text
     + if line.wording.mended_marks > 0 {
@@ -41,7 +41,7 @@ pub spec fn as_text(codes: [u8]) -> [u8] {
   codes.flat_map(code => if code == damage_mark { [0xef, 0xbf, 0xbd] } else { [code] })
 }
 
-pub spec fn Passage.ends_before(self, line: PlainLine) -> Bool {
+pub spec fn Passage.ends_before(self, line: ModelLine) -> Bool {
   text = as_text(@words)
   ends_sentence = text.size >= 2 and text[text.size - 2] is '.' | '?' | '!'
   line.wording.speaker != @speaker
@@ -49,7 +49,7 @@ pub spec fn Passage.ends_before(self, line: PlainLine) -> Bool {
     or line.first_frame >= @first_frame + if ends_sentence { 900 } else { 1800 }
 }
 
-pub spec fn Passage.add(self, line: PlainLine) -> Passage {
+pub spec fn Passage.add(self, line: ModelLine) -> Passage {
   Passage {
     ..self,
     first_frame: min(@first_frame, line.first_frame),
@@ -62,7 +62,7 @@ pub spec fn Page.passages(self) -> [Passage] {
   if @open is some(open) { @ended + [open] } else { @ended }
 }
 
-pub spec fn Page.open_for(self, line: PlainLine) -> Page {
+pub spec fn Page.open_for(self, line: ModelLine) -> Page {
   if @open is some(open) and not open.ends_before(line) { return self }
   Page {
     ended: @passages(),
@@ -77,14 +77,14 @@ pub spec fn Page.open_for(self, line: PlainLine) -> Page {
 
 // A line that stayed, and has no marks, only makes the open paragraph last longer, if that's its
 // speaker's.
-pub spec fn Page.add(self, line: PlainLine) -> Page {
+pub spec fn Page.add(self, line: ModelLine) -> Page {
   if words_in(line.wording.codes).is_empty() and line.wording.mended_marks <= 0 { return self }
   page = if words_to_write(line).is_empty() { self } else { @open_for(line) }
   open = page.open else return page
   if open.speaker == line.wording.speaker { Page { ..page, open: open.add(line) } } else { page }
 }
 
-pub spec fn Page.add_all(self, lines: [PlainLine]) -> Page {
+pub spec fn Page.add_all(self, lines: [ModelLine]) -> Page {
   last = lines.last() else return self
   @add_all(lines[..lines.size - 1]).add(last)
 }

@@ -1,7 +1,7 @@
 // What each byte of a stream does, and the transcript that comes of them all.
 import ../wire { Command, Frame, Role, damage_mark, padding }
 import ./descriptions { reported }
-import ./lines { PlainLine }
+import ./lines { ModelLine }
 import ./page { Page, Passage }
 import ./viewer { Viewer }
 
@@ -61,7 +61,7 @@ pub spec fn watch_all(stream: [u8]) -> Viewer {
   watch(whole, whole.size).finish(max(whole.size / 2 - 1, 0))
 }
 
-pub spec fn lines_of(stream: [u8], is_speech_only: Bool) -> [PlainLine] {
+pub spec fn lines_of(stream: [u8], is_speech_only: Bool) -> [ModelLine] {
   reported(watch_all(stream).lines, is_speech_only)
 }
 

@@ -1,12 +1,12 @@
 // What viewers see, after each character and command.
 import ../wire { Command, Rows, Voice, damage_mark }
-import ./lines { Captions, PlainLine, Wording }
+import ./lines { Captions, ModelLine, Wording }
 import ./room { fitting, taken }
 
 // Every line so far, in the order that it's written. Those before `top` have left the screen, those
 // from there to `bottom` are on it, and the rest are being loaded.
 pub spec data Viewer {
-  lines: List<PlainLine> = [],
+  lines: List<ModelLine> = [],
   top: Int = 0,
   bottom: Int = 0,
   is_loading: Bool = false,
@@ -27,7 +27,7 @@ pub spec fn Viewer.roll_up_to(self, rows_left: Int, frame: Int) -> Viewer {
   top = max(@top, @bottom - rows_left)
   lines = range_list(0, @lines.size).map(at => {
     is_removed = @top <= at < top and @lines[at].wording.origin is not :live
-    if is_removed { PlainLine { ..@lines[at], last_frame: frame } } else { @lines[at] }
+    if is_removed { ModelLine { ..@lines[at], last_frame: frame } } else { @lines[at] }
   })
 
   Viewer { ..self, lines, top }
@@ -55,9 +55,9 @@ pub spec fn Viewer.show(self, frame: Int) -> Viewer {
     if at < @top {
       cleared[at]
     } else if at < @bottom {
-      PlainLine { ..cleared[at], wording: before[at - @top] }
+      ModelLine { ..cleared[at], wording: before[at - @top] }
     } else {
-      PlainLine { ..cleared[at], wording: after[at - @bottom], first_frame: frame }
+      ModelLine { ..cleared[at], wording: after[at - @bottom], first_frame: frame }
     }
   })
 
@@ -87,27 +87,27 @@ pub spec fn Viewer.make_room(self, takes_room: Bool, frame: Int) -> Viewer {
   if is_full { @show(frame) } else { @end_line() }
 }
 
-pub spec fn Viewer.insert(self, at: Int, line: PlainLine) -> Viewer {
+pub spec fn Viewer.insert(self, at: Int, line: ModelLine) -> Viewer {
   require 0 <= at <= @lines.size
 
   lines = @lines[..at] + [line] + @lines[at..]
   Viewer { ..self, lines, bottom: if @is_loading { @bottom } else { @bottom + 1 }, cursor: at }
 }
 
-pub spec fn Viewer.add(self, at: Int, line: PlainLine, frame: Int) -> Viewer {
+pub spec fn Viewer.add(self, at: Int, line: ModelLine, frame: Int) -> Viewer {
   require 0 <= at <= @lines.size
 
   @make_room(line.wording.takes_room, frame).insert(at, line)
 }
 
-pub spec fn opened(wording: Wording, frame: Int) -> PlainLine {
-  PlainLine { wording, first_frame: frame, last_frame: frame }
+pub spec fn opened(wording: Wording, frame: Int) -> ModelLine {
+  ModelLine { wording, first_frame: frame, last_frame: frame }
 }
 
 pub spec fn Viewer.with_codes(self, at: Int, codes: [u8]) -> Viewer {
   require 0 <= at < @lines.size
 
-  line = PlainLine { ..@lines[at], wording: Wording { ..@lines[at].wording, codes } }
+  line = ModelLine { ..@lines[at], wording: Wording { ..@lines[at].wording, codes } }
   Viewer { ..self, lines: @lines.with_item_at(at, line) }
 }
 
@@ -159,7 +159,7 @@ pub spec fn Viewer.without(self, at: Int) -> Viewer {
 pub spec fn Viewer.give_room(self, at: Int, frame: Int) -> Viewer {
   require 0 <= at < @lines.size
 
-  line = PlainLine { ..@lines[at], wording: Wording { ..@lines[at].wording, takes_room: true } }
+  line = ModelLine { ..@lines[at], wording: Wording { ..@lines[at].wording, takes_room: true } }
   @without(at).add(at, line, frame)
 }
 
@@ -178,7 +178,7 @@ pub spec fn Viewer.typed(self) -> [u8] {
 
 pub spec fn Viewer.retype(self, codes: [u8], frame: Int) -> Viewer {
   at = @cursor else return self
-  line = PlainLine {
+  line = ModelLine {
     ..@lines[at],
     wording: Wording { ..@lines[at].wording, codes },
     last_frame: frame,

@@ -1,6 +1,6 @@
 part of rules
 
-proof fn a_page_has_each_line(all: [PlainLine]) {
+proof fn a_page_has_each_line(all: [ModelLine]) {
   decreases all.size
   claim words_of(Page {}.add_all(all).passages()) == all.flat_map(line => words_to_write(line))
 
@@ -151,7 +151,7 @@ proof fn showing_keeps_first_copies(viewer: Viewer, frame: Int) {
   }
 }
 
-proof fn a_new_line_keeps_first_copies(viewer: Viewer, at: Int, line: PlainLine, frame: Int) {
+proof fn a_new_line_keeps_first_copies(viewer: Viewer, at: Int, line: ModelLine, frame: Int) {
   require is_sound(viewer), has_first_copies(viewer), line.wording.origin is not :stayed
 
   spec room = viewer.make_room(line.wording.takes_room, frame)

@@ -1,6 +1,6 @@
 part of rules
 
-proof fn adding_pushes_out_no_more(viewer: Viewer, at: Int, line: PlainLine, frame: Int) {
+proof fn adding_pushes_out_no_more(viewer: Viewer, at: Int, line: ModelLine, frame: Int) {
   require fits_window(viewer), is_in_reach(viewer, at)
   claim only_moves_if_it_must(viewer, viewer.add(at, line, frame))
   claim taken(viewer.add(at, line, frame).room())

@@ -1,6 +1,6 @@
 part of rules
 
-proof fn speech_keeps_its_marks(line: PlainLine) {
+proof fn speech_keeps_its_marks(line: ModelLine) {
   require is_sound_line(line.wording)
   claim is_sound_line(spoken(line).wording)
   claim marks_of_line(spoken(line).wording) == marks_of_line(line.wording)
@@ -21,7 +21,7 @@ proof fn reported_lines_have_every_mark(stream: [u8], is_speech_only: Bool) {
   }
 }
 
-proof fn a_page_keeps_speakers(all: [PlainLine]) {
+proof fn a_page_keeps_speakers(all: [ModelLine]) {
   decreases all.size
   claim Page {}.add_all(all).passages().flat_map(passage => said_by(passage.speaker, passage.words))
     == all.flat_map(line => said_by(line.wording.speaker, words_to_write(line)))

@@ -194,7 +194,7 @@ proof fn squeezing_keeps_marks(codes: [u8], end: Int) {
   if end > 0 { squeezing_keeps_marks(codes, end - 1) }
 }
 
-proof fn a_line_is_written_with_its_marks(line: PlainLine) {
+proof fn a_line_is_written_with_its_marks(line: ModelLine) {
   require is_sound_line(line.wording)
   claim are_words(words_to_write(line))
     and marks_in(words_to_write(line)) == marks_of_line(line.wording)
@@ -202,7 +202,7 @@ proof fn a_line_is_written_with_its_marks(line: PlainLine) {
   squeezing_keeps_marks(line.wording.codes + [' '], line.wording.codes.size + 1)
 }
 
-proof fn a_page_keeps_marks(all: [PlainLine]) {
+proof fn a_page_keeps_marks(all: [ModelLine]) {
   require every at in 0..all.size { is_sound_line(all[at].wording) }
   decreases all.size
   claim marks_of(Page {}.add_all(all).passages()) == marks_of_lines(all)
@@ -214,7 +214,7 @@ proof fn a_page_keeps_marks(all: [PlainLine]) {
   }
 }
 
-proof fn a_page_gains_a_line(before: Page, line: PlainLine) {
+proof fn a_page_gains_a_line(before: Page, line: ModelLine) {
   require is_sound_line(line.wording),
     every passage in before.passages() { are_words(passage.words) }
   claim marks_of(before.add(line).passages())

@@ -37,7 +37,7 @@ spec fn is_ready_for(viewer: Viewer, code: u8) -> Bool {
   }
 }
 
-proof fn adding_leaves_noise(viewer: Viewer, at: Int, line: PlainLine, code: u8, frame: Int) {
+proof fn adding_leaves_noise(viewer: Viewer, at: Int, line: ModelLine, code: u8, frame: Int) {
   require only_noise_lacks_room(viewer.wordings()), 0 <= at <= viewer.lines.size
   require line.wording.takes_room or is_noise(line.wording.codes + [code])
   claim is_ready_for(viewer.add(at, line, frame), code)

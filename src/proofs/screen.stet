@@ -37,8 +37,8 @@ proof fn the_next_level(sent: Captions, row: Int) {
 }
 
 proof fn reported_lines_come_in_parts(
-  first: [PlainLine],
-  second: [PlainLine],
+  first: [ModelLine],
+  second: [ModelLine],
   is_speech_only: Bool,
 ) {
   spec (earlier, later) = (reported(first, is_speech_only), reported(second, is_speech_only))

@@ -1,20 +1,20 @@
 part of search
 
 // These are the speech's last lines, and no match could reach past them from a later one.
-spec fn is_enough_of(kept: [PlainLine], speech: [PlainLine]) -> Bool {
+spec fn is_enough_of(kept: [ModelLine], speech: [ModelLine]) -> Bool {
   kept.size <= speech.size
     and kept == speech[speech.size - kept.size..]
     and (kept.size == speech.size or words_of_lines(kept).size >= max_match_size)
 }
 
-spec fn has_enough_before_its_end(kept: [PlainLine], speech: [PlainLine]) -> Bool {
+spec fn has_enough_before_its_end(kept: [ModelLine], speech: [ModelLine]) -> Bool {
   kept.size > 0
     and is_enough_of(kept, speech)
     and (kept.size == speech.size
       or words_of_lines(kept).size - words_to_write(kept[kept.size - 1]).size >= max_match_size)
 }
 
-proof fn a_line_goes_in_front(lines: [PlainLine], first: Int) {
+proof fn a_line_goes_in_front(lines: [ModelLine], first: Int) {
   require 0 <= first < lines.size
 
   spec line = lines[first]
@@ -35,7 +35,7 @@ proof fn a_line_goes_in_front(lines: [PlainLine], first: Int) {
     }
 }
 
-proof fn a_text_can_be_cut(lines: [PlainLine], first: Int) {
+proof fn a_text_can_be_cut(lines: [ModelLine], first: Int) {
   require 0 <= first <= lines.size
   claim text_of(lines) == text_of(lines[..first]) + words_of_lines(lines[first..])
 }
@@ -48,7 +48,7 @@ proof fn words_end_in_a_space(codes: [u8], end: Int) {
   if end > 1 and codes[end - 2] == ' ' { words_end_in_a_space(codes, end - 1) }
 }
 
-proof fn a_text_ends_in_a_space(lines: [PlainLine]) {
+proof fn a_text_ends_in_a_space(lines: [ModelLine]) {
   decreases lines.size
   claim text_of(lines).last() == ' '
 
@@ -115,7 +115,7 @@ proof fn the_earliest_moves_with_its_text(
   }
 }
 
-proof fn old_lines_are_not_needed(lines: [PlainLine], first: Int, size: Int) {
+proof fn old_lines_are_not_needed(lines: [ModelLine], first: Int, size: Int) {
   require 0 <= first < lines.size, 0 < size <= words_of_lines(lines[first..]).size
   decreases lines.size
   claim lines_for(lines[first..], size) == lines_for(lines, size)
@@ -128,8 +128,8 @@ proof fn old_lines_are_not_needed(lines: [PlainLine], first: Int, size: Int) {
 
 proof fn old_lines_change_no_result(
   phrases: [List<u8>],
-  kept: [PlainLine],
-  speech: [PlainLine],
+  kept: [ModelLine],
+  speech: [ModelLine],
   label: Text?,
 ) {
   require has_enough_before_its_end(kept, speech)
@@ -149,10 +149,10 @@ proof fn old_lines_change_no_result(
 }
 
 proof fn enough_is_still_kept(
-  before: [PlainLine],
-  speech: [PlainLine],
-  kept: [PlainLine],
-  line: PlainLine,
+  before: [ModelLine],
+  speech: [ModelLine],
+  kept: [ModelLine],
+  line: ModelLine,
 ) {
   require is_enough_of(before, speech), has_enough_before_its_end(kept, with_line(before, line))
   claim has_enough_before_its_end(kept, with_line(speech, line))

@@ -39,7 +39,7 @@ proof fn outer_spaces_change_no_speech(codes: [u8], start: Int, end: Int) {
   prove spoken_codes(codes)[start..end] == spoken_codes(codes[start..end])
 }
 
-proof fn copies_have_the_same_speech(a: PlainLine, b: PlainLine) {
+proof fn copies_have_the_same_speech(a: ModelLine, b: ModelLine) {
   require a.wording.repeats(b.wording)
   claim spoken(a).wording.repeats(spoken(b).wording)
 

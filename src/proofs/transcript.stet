@@ -15,7 +15,7 @@ proof fn a_tidy_line_is_its_own_text(codes: [u8], size: Int) {
   unmarked_codes_are_text(codes[..size] + [' '])
 }
 
-pub proof fn lines_can_come_in_parts(page: Page, first: [PlainLine], second: [PlainLine]) {
+pub proof fn lines_can_come_in_parts(page: Page, first: [ModelLine], second: [ModelLine]) {
   decreases second.size
   claim page.add_all(first + second) == page.add_all(first).add_all(second)
 

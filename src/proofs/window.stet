@@ -82,7 +82,7 @@ spec fn has_room_for(viewer: Viewer, takes_room: Bool) -> Bool {
   viewer.lines.size - top < 8 and taken(viewer.room()[top..]) + Int(takes_room) <= rows
 }
 
-proof fn inserting_fits(viewer: Viewer, at: Int, line: PlainLine) {
+proof fn inserting_fits(viewer: Viewer, at: Int, line: ModelLine) {
   require fits_window(viewer),
     is_in_reach(viewer, at),
     has_room_for(viewer, line.wording.takes_room)
@@ -95,7 +95,7 @@ proof fn inserting_fits(viewer: Viewer, at: Int, line: PlainLine) {
   prove now[top..] == was[top..at] + [line.wording.takes_room] + was[at..]
 }
 
-proof fn adding_fits(viewer: Viewer, at: Int, line: PlainLine, frame: Int) {
+proof fn adding_fits(viewer: Viewer, at: Int, line: ModelLine, frame: Int) {
   require fits_window(viewer), is_in_reach(viewer, at)
   claim fits_window(viewer.add(at, line, frame)) and viewer.add(at, line, frame).top <= at
 
