@@ -7,7 +7,7 @@ import ./model/stream {
   byte_at, event_at, frame_in, in_whole_frames, lines_of, role_at, transcript_of, watch,
 }
 import ./model/viewer { Viewer }
-import ./phrase { wordings_of }
+import ./phrase { words_of_phrases }
 import ./report { Report }
 import ./rules { marks_typed }
 import ./run { Run }
@@ -136,7 +136,7 @@ pub fn Decoder.finish(take self) -> Report {
   // Or it's the model's results for every line of the stream.
   claim if @report().is_search() {
     result.output.all() == results_for(
-      wordings_of(@report().phrases()),
+      words_of_phrases(@report().phrases()),
       lines_of(sent, is_speech_only),
       @report().output.label,
     ) and result.has_result() == not result.output.all().is_empty()

@@ -42,9 +42,9 @@ test "a mark that has moved to the next line no longer counts" {
   expect line.untidy_columns() == 0 and not line.is_damaged() and below.is_damaged()
 }
 
-fn speech_in(text: Str) -> Text { line_of(text).without_descriptions().text() }
+fn without_descriptions(text: Str) -> Text { line_of(text).without_descriptions().text() }
 
-test speech_in {
+test without_descriptions {
   "a[bang]bus"             => "a      bus"
   "[] a [b]"               => "   a    "
   "[a [b] d]"              => "       d]"
@@ -70,7 +70,8 @@ test "a description is found in any columns" {
   (open, size) = (each(0..columns - 1), each(2, 3, columns))
   inside = min(size, columns - open) - 2
   (start, end) = ("a".repeat(open), "c".repeat(columns - open - inside - 2))
-  expect speech_in("{start}[{"b".repeat(inside)}]{end}") == "{start}{" ".repeat(inside + 2)}{end}"
+  expect without_descriptions("{start}[{"b".repeat(inside)}]{end}")
+    == "{start}{" ".repeat(inside + 2)}{end}"
 }
 
 test "a bracket that was erased ends no description" {

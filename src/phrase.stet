@@ -4,7 +4,7 @@ part proofs/phrase
 import masks
 import ./model/matches {
   begins_match, can_be_read, has_exact_match, in_lower_case, is_exact_match, is_match, is_phrase,
-  is_word_character, letters_in, wording_of,
+  is_word_character, letters_in, phrase_words,
 }
 import ./wire { damage_mark }
 
@@ -38,7 +38,9 @@ spec fn has_single_gaps(codes: [u8], first: Int) -> Bool {
 
 pub spec fn Phrase.words(self) -> [u8] { @codes[@first..] }
 
-pub spec fn wordings_of(phrases: [Phrase]) -> [List<u8>] { phrases.map(phrase => phrase.words()) }
+pub spec fn words_of_phrases(phrases: [Phrase]) -> [List<u8>] {
+  phrases.map(phrase => phrase.words())
+}
 
 spec fn read_as(code: u8) -> u8 {
   if is_word_character(code) { in_lower_case(code) } else { gap }
@@ -64,13 +66,13 @@ inline fn folded(code: u8) -> u8 {
 // Returns none if the text is too long, isn't all printable ASCII, or has no words.
 pub fn Phrase.parse(text: [u8]) -> Phrase? {
   claim (result is not none) == is_phrase(text)
-  claim if result is some(phrase) { phrase.words() == wording_of(text) }
+  claim if result is some(phrase) { phrase.words() == phrase_words(text) }
 
   if text.size > max_phrase_size or text.any(code => code is not ' '..='~') { return none }
 
   var codes = [gap; max_phrase_size], first = max_phrase_size, letters = 0
   for at, code in reverse text {
-    invariant 0 <= first <= max_phrase_size and codes[first..] == wording_of(text[at..])
+    invariant 0 <= first <= max_phrase_size and codes[first..] == phrase_words(text[at..])
     invariant letters == letters_in(codes[first..]) and letters <= text.size - at
     invariant has_single_gaps(codes, first) and (letters == 0) == (first == max_phrase_size)
     invariant first == max_phrase_size or codes[first] != gap
@@ -266,7 +268,7 @@ inline fn Phrase.possible_ends(self, codes: [u8], at: Size, size: Size) -> u64 {
 pub inline fn find(phrases: [Phrase], codes: [u8], from: Size, size: Size) -> Finding? {
   proved require 0 < from < size <= codes.size, codes[from - 1] == ' '
   spec text = codes[..size]
-  spec wanted = wordings_of(phrases)
+  spec wanted = words_of_phrases(phrases)
   claim is_sound(result, wanted, text, from)
   claim every words in wanted { covers_all(result, words, text, from, size) }
 

@@ -207,20 +207,24 @@ fn watch(stream: [u8]) -> List<Row> {
 }
 
 // Reads from the left, and leaves a space for each description, or else its runs of marks.
-fn speech_in(text: [u8]) -> List<u8> {
+fn without_descriptions(text: [u8]) -> List<u8> {
   (before, some(rest)) = text.cut('[') else return text
   (description, some(after)) = rest.cut(']') else return text
   if description.cut(mark).1 is some(later) and later.has('[') {
-    return concat([before, "[", speech_in(rest)])
+    return concat([before, "[", without_descriptions(rest)])
   }
 
   runs = description.split_where(character => character != mark).filter(run => not run.is_empty())
-  concat([before, " ", runs.flat_map(run => concat([run, " "])), speech_in(after)])
+  concat([before, " ", runs.flat_map(run => concat([run, " "])), without_descriptions(after)])
 }
 
 fn rows_of(stream: [u8], speech_only: Bool) -> List<Row> {
   rows = watch(stream + List.filled(stream.size % 2, u8(0)))
-  if speech_only { rows.map(row => Row { ..row, text: speech_in(row.text) }) } else { rows }
+  if speech_only {
+    rows.map(row => Row { ..row, text: without_descriptions(row.text) })
+  } else {
+    rows
+  }
 }
 
 fn continues(paragraph: Row, row: Row) -> Bool {

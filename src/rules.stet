@@ -17,10 +17,10 @@ import ./model/lines {
   marks_of_lines, match_as_they_stand, room_of, without_outer_spaces,
 }
 import ./model/matches {
-  can_be_read, in_lower_case, is_exact_match, is_match, is_word_character, letters_in, wording_of,
+  can_be_read, in_lower_case, is_exact_match, is_match, is_word_character, letters_in, phrase_words,
 }
 import ./model/page { Page, Passage, as_text, marks_of, squeezed, words_to_write }
-import ./model/results { results_for, speech_in }
+import ./model/results { results_for, latest_speech }
 import ./model/room { filling, fitting, taken }
 import ./model/stream {
   event_at, frame_in, in_whole_frames, is_good_character, lines_of, transcript_of, watch, watch_all,
@@ -450,7 +450,7 @@ spec fn is_left_of(rest: [u8], whole: [u8], left_out: Int) -> Bool {
 // Rule 9. A match's good letters and digits are all the phrase's, in order. It lacks at most a
 // quarter of those, and has a mark for each that it lacks.
 pub proof fn no_match_contradicts_a_good_character(phrase: [u8], text: [u8], start: Int, end: Int) {
-  require is_match(wording_of(phrase), text, start, end)
+  require is_match(phrase_words(phrase), text, start, end)
 
   spec found = good_letters(text[start..end])
   spec wanted = good_letters(phrase)
@@ -458,12 +458,12 @@ pub proof fn no_match_contradicts_a_good_character(phrase: [u8], text: [u8], sta
   claim is_left_of(found, wanted, lacking)
   claim 4 * lacking <= wanted.size and lacking <= marks_in(text[start..end])
 
-  a_wording_is_tidy(phrase)
-  a_wording_keeps_its_letters(phrase)
+  phrase_words_are_well_formed(phrase)
+  phrase_words_keep_their_letters(phrase)
   a_reading_keeps_good_letters(
     text[start..end],
-    wording_of(phrase),
-    letters_in(wording_of(phrase)) / 4,
+    phrase_words(phrase),
+    letters_in(phrase_words(phrase)) / 4,
     false,
   )
 }
@@ -471,9 +471,9 @@ pub proof fn no_match_contradicts_a_good_character(phrase: [u8], text: [u8], sta
 // Rule 9. A match is exact just when it's whole words, with no mark in or beside them,
 // that differ from the phrase only in case, spaces and punctuation.
 pub proof fn exact_means_undamaged(phrase: [u8], text: [u8], start: Int, end: Int) {
-  require 0 < start < end < text.size, not wording_of(phrase).is_empty()
-  claim is_exact_match(wording_of(phrase), text, start, end)
-    == (wording_of(text[start..end]) == wording_of(phrase)
+  require 0 < start < end < text.size, not phrase_words(phrase).is_empty()
+  claim is_exact_match(phrase_words(phrase), text, start, end)
+    == (phrase_words(text[start..end]) == phrase_words(phrase)
       and end - start <= 128
       and is_word_character(text[start])
       and is_word_character(text[end - 1])
@@ -481,12 +481,12 @@ pub proof fn exact_means_undamaged(phrase: [u8], text: [u8], start: Int, end: In
       and not is_word_character(text[end])
       and every at in start - 1..end + 1 { text[at] != damage_mark })
 
-  a_wording_is_tidy(phrase)
+  phrase_words_are_well_formed(phrase)
   if every at in start - 1..end + 1 { text[at] != damage_mark } {
     good_text_has_one_reading(
       text[start..end],
-      wording_of(phrase),
-      letters_in(wording_of(phrase)) / 4,
+      phrase_words(phrase),
+      letters_in(phrase_words(phrase)) / 4,
       false,
     )
   }
@@ -502,9 +502,10 @@ pub proof fn another_speakers_copy_hides_nothing(
   label: Text?,
 ) {
   require stayed.wording.origin is :stayed
-  require speech_in(before).last() is some(last) and last.wording.speaker != stayed.wording.speaker
+  require latest_speech(before).last() is some(last)
+    and last.wording.speaker != stayed.wording.speaker
   decreases after.size
-  claim speech_in(before + [stayed] + after) == speech_in(before + after)
+  claim latest_speech(before + [stayed] + after) == latest_speech(before + after)
   claim results_for(phrases, before + [stayed] + after, label)
     == results_for(phrases, before + after, label)
 

@@ -8,10 +8,10 @@ import ./model/matches { begins_match, has_exact_match, is_exact_match, is_match
 import ./model/page { squeezed, words_in, words_to_write }
 import ./model/results {
   earliest_start, highest_frame, is_searched, lines_for, lowest_frame, printed_result, result_for,
-  results_for, speech_in, text_of, with_line, words_of_lines,
+  results_for, latest_speech, text_of, with_line, words_of_lines,
 }
 import ./output { Heading, Output }
-import ./phrase { Finding, Phrase, covers, covers_all, is_sound, max_match_size, wordings_of }
+import ./phrase { Finding, Phrase, covers, covers_all, is_sound, max_match_size, words_of_phrases }
 import ./wire { Voice, damage_mark, no_speaker }
 
 // Old lines are dropped once the text is this long.
@@ -215,11 +215,11 @@ pub type Search {
   pub readonly history: ProofOnly<List<ModelLine>> = proof_only([]),  // Every line that it has had.
 }
   claim @marks == marks_of_lines(@history)
-  claim is_enough_of(@speech.said, speech_in(@history))
+  claim is_enough_of(@speech.said, latest_speech(@history))
 
 // The output is just what the model prints.
 pub spec fn Search.has_written(self, output: Output) -> Bool {
-  output.all() == results_for(wordings_of(@phrases), @history, output.label)
+  output.all() == results_for(words_of_phrases(@phrases), @history, output.label)
     and @has_result == not output.all().is_empty()
 }
 
@@ -249,17 +249,17 @@ inline fn Search.add_line(edit self, line: Line, edit output: Output) {
   proof {
     enough_is_still_kept(
       (old self).speech.said,
-      speech_in(old @history),
+      latest_speech(old @history),
       @speech.said,
       line.modeled(),
     )
     old_lines_change_no_result(
-      wordings_of(@phrases),
+      words_of_phrases(@phrases),
       @speech.said,
-      speech_in(@history),
+      latest_speech(@history),
       output.label,
     )
-    a_finding_is_the_models(found, wordings_of(@phrases), text_of(@speech.said), from)
+    a_finding_is_the_models(found, words_of_phrases(@phrases), text_of(@speech.said), from)
   }
 
   @speech.write_result(found else return, edit output)

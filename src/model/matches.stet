@@ -14,11 +14,11 @@ pub spec fn is_phrase(text: [u8]) -> Bool {
 }
 
 // The runs of letters and digits, in lower case, with one space between each two.
-pub spec fn wording_of(text: [u8]) -> [u8] {
+pub spec fn phrase_words(text: [u8]) -> [u8] {
   claim result.is_empty() == every code in text { not is_word_character(code) }
 
   code = text.first() else return []
-  rest = wording_of(text[1..])
+  rest = phrase_words(text[1..])
   if not is_word_character(code) { return rest }
   is_joined = rest.is_empty() or is_word_character(text[1])
   if is_joined { [in_lower_case(code)] + rest } else { [in_lower_case(code), ' '] + rest }

@@ -23,9 +23,9 @@ pub spec fn is_searched(line: ModelLine, speech: [ModelLine]) -> Bool {
 }
 
 // The lines that have been searched since their speaker last changed.
-pub spec fn speech_in(lines: [ModelLine]) -> [ModelLine] {
+pub spec fn latest_speech(lines: [ModelLine]) -> [ModelLine] {
   last = lines.last() else return []
-  earlier = speech_in(lines[..lines.size - 1])
+  earlier = latest_speech(lines[..lines.size - 1])
   if is_searched(last, earlier) { with_line(earlier, last) } else { earlier }
 }
 
@@ -97,8 +97,8 @@ pub spec fn result_for(phrases: [List<u8>], speech: [ModelLine], label: Text?) -
 pub spec fn results_for(phrases: [List<u8>], lines: [ModelLine], label: Text?) -> [u8] {
   last = lines.last() else return []
   earlier = results_for(phrases, lines[..lines.size - 1], label)
-  if is_searched(last, speech_in(lines[..lines.size - 1])) {
-    earlier + result_for(phrases, speech_in(lines), label)
+  if is_searched(last, latest_speech(lines[..lines.size - 1])) {
+    earlier + result_for(phrases, latest_speech(lines), label)
   } else {
     earlier
   }

@@ -1,9 +1,9 @@
 part of rules
 
 // It has only lower-case letters, digits and spaces, and each space has a word after it.
-spec fn is_tidy(words: [u8]) -> Bool {
+spec fn are_phrase_words(words: [u8]) -> Bool {
   code = words.first() else return true
-  is_tidy(words[1..])
+  are_phrase_words(words[1..])
     and if code == ' ' {
       words.size > 1 and words[1] != ' '
     } else {
@@ -11,23 +11,23 @@ spec fn is_tidy(words: [u8]) -> Bool {
     }
 }
 
-proof fn a_wording_is_tidy(text: [u8]) {
+proof fn phrase_words_are_well_formed(text: [u8]) {
   decreases text.size
-  claim is_tidy(wording_of(text)) and wording_of(text).first() != ' '
+  claim are_phrase_words(phrase_words(text)) and phrase_words(text).first() != ' '
 
-  if text.size > 0 { a_wording_is_tidy(text[1..]) }
+  if text.size > 0 { phrase_words_are_well_formed(text[1..]) }
 }
 
-proof fn a_wording_keeps_its_letters(text: [u8]) {
+proof fn phrase_words_keep_their_letters(text: [u8]) {
   decreases text.size
-  claim good_letters(wording_of(text)) == good_letters(text)
-  claim letters_in(wording_of(text)) == good_letters(text).size
+  claim good_letters(phrase_words(text)) == good_letters(text)
+  claim letters_in(phrase_words(text)) == good_letters(text).size
 
-  if text.size > 0 { a_wording_keeps_its_letters(text[1..]) }
+  if text.size > 0 { phrase_words_keep_their_letters(text[1..]) }
 }
 
 proof fn a_reading_keeps_good_letters(stretch: [u8], words: [u8], spare: Int, is_vouched: Bool) {
-  require is_tidy(words), can_be_read(stretch, words, spare, is_vouched)
+  require are_phrase_words(words), can_be_read(stretch, words, spare, is_vouched)
   decreases stretch.size
 
   spec lacking = good_letters(words).size - good_letters(stretch).size
@@ -52,21 +52,21 @@ proof fn a_reading_keeps_good_letters(stretch: [u8], words: [u8], spare: Int, is
   }
 }
 
-// A stretch's wording, with a space for any gap that it begins with.
-spec fn spaced_wording(stretch: [u8]) -> [u8] {
+// A stretch's words, with a space for any gap that it begins with.
+spec fn spaced_words(stretch: [u8]) -> [u8] {
   if stretch.is_empty() or is_word_character(stretch[0]) {
-    wording_of(stretch)
+    phrase_words(stretch)
   } else {
-    [' '] + wording_of(stretch)
+    [' '] + phrase_words(stretch)
   }
 }
 
 proof fn good_text_has_one_reading(stretch: [u8], words: [u8], spare: Int, is_vouched: Bool) {
-  require is_tidy(words), spare >= 0, every code in stretch { code != damage_mark }
+  require are_phrase_words(words), spare >= 0, every code in stretch { code != damage_mark }
   require is_vouched or (words.size > 0 and words[0] != ' ')
   decreases stretch.size
   claim can_be_read(stretch, words, spare, is_vouched)
-    == (spaced_wording(stretch) == words and is_word_character(stretch.last() else 'a'))
+    == (spaced_words(stretch) == words and is_word_character(stretch.last() else 'a'))
 
   if stretch.size > 0 {
     spec rest = stretch[1..]
