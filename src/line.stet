@@ -5,7 +5,7 @@ part proofs/line
 
 import masks
 import ./model/lines {
-  ModelLine, Wording, agree, indent_of, marks_in, marks_of_line, match_as_they_stand,
+  ModelLine, Wording, agree, indent_of, marks_in, marks_of_line, match_as_they_stand, shift_between,
   without_outer_spaces,
 }
 import ./model/descriptions { is_cut_off, is_described, spoken, spoken_codes }

@@ -384,7 +384,8 @@ inline fn past_next_row(lines: [Line], top: Size) -> Size {
 // Returns the highest row from `top` down that the line repeats exactly, or else that it matches.
 // Both copies are left whole: the row to be written, and the line for later copies to match.
 fn match_with_copy(edit line: Line, edit rows: [Line], top: Size) -> Size? {
-  claim (result is none) == every row in top..rows.size { not (old line).matches((old rows)[row]) }
+  claim (result is none)
+    == every row in top..rows.size { not (old line).wording().matches((old rows)[row].wording()) }
   claim line.keeps_all_of(old line)
   claim every row in 0..rows.size { rows[row].keeps_all_of((old rows)[row]) }
 
@@ -407,11 +408,11 @@ fn match_with_copy(edit line: Line, edit rows: [Line], top: Size) -> Size? {
   }
 
   for row in top..rows.size {
-    if line.matches(rows[row]) {
+    if line.shift_to(rows[row]) is some(shift) {
       proof rules.mended_copies_are_the_same(rows[row].wording(), line.wording())
       sent = copy line
-      line.mend(rows[row])
-      rows[row].mend(sent)
+      line.mend(rows[row], shift)
+      rows[row].mend(sent, -shift)
       return row
     }
   }

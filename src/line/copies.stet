@@ -38,19 +38,22 @@ pub spec fn Line.keeps_all_of(self, sent: Line) -> Bool {
     }
 }
 
-// Whether these are copies of one line, allowing for a little damage.
-pub fn Line.matches(self, other: Line) -> Bool {
-  claim result == @wording().matches(other.wording())
+// Returns none unless these are copies of one line, allowing for a little damage. If they are, it
+// returns how many columns further right the other has the same characters.
+pub fn Line.shift_to(self, other: Line) -> Int? {
+  claim (result is not none) == @wording().matches(other.wording())
+  claim result is none or result == shift_between(@codes(), other.codes())
 
   // Without damage, copies match just when they differ in nothing but their outer spaces.
   claim if @marks() + other.marks() == 0 {
-    result
+    (result is not none)
       == (without_outer_spaces(@codes()) == without_outer_spaces(other.codes())
         and @speaker == other.speaker)
   }
 
-  @speaker == other.speaker
-    and (@matches_as_it_stands(other) or @trimmed().matches_as_it_stands(other.trimmed()))
+  if @speaker != other.speaker { return none }
+  if @matches_as_it_stands(other) { return 0 }
+  if @trimmed().matches_as_it_stands(other.trimmed()) { other.indent() - @indent() } else { none }
 }
 
 inline fn Line.matches_as_it_stands(self, other: Line) -> Bool {
@@ -73,13 +76,13 @@ inline fn Line.matches_as_it_stands(self, other: Line) -> Bool {
   marks <= @size / 4
 }
 
-// Replaces each mark with the character that a matching copy has in its place.
-pub fn Line.mend(edit self, other: Line) {
+// Replaces each mark with the character that a matching copy has `shift` columns further right.
+pub fn Line.mend(edit self, other: Line, shift: Int) {
   proved require @wording().matches(other.wording())
+  proved require shift == shift_between(@codes(), other.codes())
   claim @keeps_all_of(old self) and @marks() == 0
   claim @wording() == (old self).wording().mended_by(other.wording())
 
-  shift = if @matches_as_it_stands(other) { 0 } else { other.indent() - @indent() }
   for column in 0..@size {
     if @cells[column] == damage_mark {
       @cells[column] = other.cells[column + shift]
