@@ -88,8 +88,8 @@ pub simd fn Line.is_damaged(self) -> Bool {
   @mask_of(damage_mark) != 0
 }
 
-// How many marks the line adds to a transcript.
-pub inline fn Line.mark_count(self) -> Size {
+// How many marks the line adds to a transcript, whether or not they were mended.
+pub inline fn Line.marks_to_write(self) -> Size {
   claim result == marks_of_line(@wording())
 
   unmended = if @is_damaged() { @codes().count(code => code == damage_mark) } else { 0 }
@@ -158,13 +158,9 @@ pub inline fn rotated(row: Row, first: Width) -> Row {
   moved
 }
 
+// No damage mark is erased, and only a mark or the start of the line stops it short.
 pub inline fn Line.erase(edit self, count: u8) {
   claim @codes() == (old self).codes()[..@size]
-
-  // No damage mark is erased, and only a mark or the start of the line stops it short.
-  claim every column in @size..old @size { (old @cells)[column] != damage_mark }
-  claim @size >= old @size - count
-  claim @size == old @size - count or @size == 0 or @cells[@size - 1] == damage_mark
   claim @size == max(old @size - count, after_last((old self).codes(), damage_mark))
 
   @size = max(@size - Int(count), @mask_of(damage_mark).bit_width())

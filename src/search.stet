@@ -241,7 +241,7 @@ inline fn Search.add_line(edit self, line: Line, edit output: Output) {
   claim @history == old @history + [line.modeled()] and @has_written(output)
 
   @history = proof_only(@history + [line.modeled()])
-  @marks += line.mark_count()
+  @marks += line.marks_to_write()
   if @speech.passes_over(line) { return }
 
   from = @speech.add(line)

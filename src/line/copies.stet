@@ -27,12 +27,13 @@ pub inline fn Line.repeats(self, earlier: Line) -> Bool {
   masks.first_set_bit(unlike) >= a.size and a.size == b.size and @speaker == earlier.speaker
 }
 
-spec fn Line.marks(self) -> Int { marks_in(@codes()) }
+// How many marks are still in its cells.
+spec fn Line.unmended_marks(self) -> Int { marks_in(@codes()) }
 
 // Every good character is still in its column, and every mark is still there or has been counted.
 pub spec fn Line.keeps_all_of(self, sent: Line) -> Bool {
   @size == sent.size
-    and @marks() + @mended_marks == sent.marks() + sent.mended_marks
+    and @unmended_marks() + @mended_marks == sent.unmended_marks() + sent.mended_marks
     and every column in 0..@size {
       sent.cells[column] == damage_mark or @cells[column] == sent.cells[column]
     }
@@ -45,7 +46,7 @@ pub fn Line.shift_to(self, other: Line) -> Int? {
   claim result is none or result == shift_between(@codes(), other.codes())
 
   // Without damage, copies match just when they differ in nothing but their outer spaces.
-  claim if @marks() + other.marks() == 0 {
+  claim if @unmended_marks() + other.unmended_marks() == 0 {
     (result is not none)
       == (without_outer_spaces(@codes()) == without_outer_spaces(other.codes())
         and @speaker == other.speaker)
@@ -80,7 +81,7 @@ inline fn Line.matches_as_it_stands(self, other: Line) -> Bool {
 pub fn Line.mend(edit self, other: Line, shift: Int) {
   proved require @wording().matches(other.wording())
   proved require shift == shift_between(@codes(), other.codes())
-  claim @keeps_all_of(old self) and @marks() == 0
+  claim @keeps_all_of(old self) and @unmended_marks() == 0
   claim @wording() == (old self).wording().mended_by(other.wording())
 
   for column in 0..@size {
