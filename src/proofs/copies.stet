@@ -7,6 +7,14 @@ proof fn a_page_has_each_line(all: [ModelLine]) {
   if all.last() is some(line) { a_page_has_each_line(all[..all.size - 1]) }
 }
 
+proof fn a_page_keeps_speakers(all: [ModelLine]) {
+  decreases all.size
+  claim Page {}.add_all(all).passages().flat_map(passage => said_by(passage.speaker, passage.words))
+    == all.flat_map(line => said_by(line.wording.speaker, words_to_write(line)))
+
+  if all.last() is some(line) { a_page_keeps_speakers(all[..all.size - 1]) }
+}
+
 proof fn rolled_rows_are_matched(sent: Captions, shift: Int, count: Int, done: Int) {
   require has_rolled(sent, shift, count), sent.unmatched == 0, 0 <= done <= sent.after.size
   require only_noise_lacks_room(sent.before)

@@ -21,14 +21,6 @@ proof fn reported_lines_have_every_mark(stream: [u8], is_speech_only: Bool) {
   }
 }
 
-proof fn a_page_keeps_speakers(all: [ModelLine]) {
-  decreases all.size
-  claim Page {}.add_all(all).passages().flat_map(passage => said_by(passage.speaker, passage.words))
-    == all.flat_map(line => said_by(line.wording.speaker, words_to_write(line)))
-
-  if all.last() is some(line) { a_page_keeps_speakers(all[..all.size - 1]) }
-}
-
 proof fn no_pair_is_left(codes: [u8]) {
   claim not has_unmarked_pair(spoken_codes(codes))
   claim has_bracket_pair(codes) or spoken_codes(codes) == codes
