@@ -7,8 +7,8 @@ import ./model/lines { ModelLine, marks_of_lines }
 import ./model/matches { begins_match, has_exact_match, is_exact_match, is_match }
 import ./model/page { squeezed, words_in, words_to_write }
 import ./model/results {
-  earliest_start, highest_frame, is_searched, lines_for, lowest_frame, printed_result, result_for,
-  results_for, latest_speech, text_of, with_line, words_of_lines,
+  earliest_start, highest_frame, is_searched, latest_speech, lines_for, lowest_frame,
+  printed_result, result_for, results_for, text_of, with_line, words_of_lines,
 }
 import ./output { Heading, Output }
 import ./phrase { Finding, Phrase, covers, covers_all, is_sound, max_match_size, words_of_phrases }
