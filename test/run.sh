@@ -28,6 +28,12 @@ expect_text err 'damaged bytes marked: 1'
 head -c 400 news.cap | expect_exit 0 "$PROGRAM"
 expect_text out 'closed by bad weather.'
 
+# This is the example in README.md.
+expect_exit 0 "$PROGRAM" -H --find 'harbor bridge' --find 'ferries have stopped' news.cap
+printf 'news.cap\t%s\t%s\t%s\t%s\t%s\n' \
+  00:00:02 66-81 S1 exact 'Good evening. The harbor bridge' \
+  00:00:08 244-259 S2 possible 'knots, and fe�ries have stopped.' | diff - out
+
 expect_exit 0 "$PROGRAM" --find 'ferries have stopped' news.cap
 expect_text out possible
 expect_exit 1 "$PROGRAM" --find 'ferries have started' news.cap
