@@ -98,6 +98,7 @@ pub fn Decoder.add(edit self, piece: [u8]) {
   // Only a window that began in an earlier piece has to be copied.
   var start = -@filled
   while start + window_size <= piece.size {
+    // The screen has had every byte before the next batch.
     invariant @reader.screen.viewer() == watch(@reader.stream, @reader.batch_start)
     invariant @reader.batch_start % 2 == 0
       and @reader.batch_start - frame_size == earlier.size + start

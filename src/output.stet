@@ -144,7 +144,7 @@ inline fn write_time(frame: Size, edit text: [u8]) -> Size {
       u64(seconds % 10),
       word,
     )
-    two_digits(minutes)
+    two_digits(minutes)  // The model pads them to two digits.
     two_digits(seconds)  // The seconds are spelled just as the minutes are.
   }
 

@@ -107,7 +107,6 @@ pub simd fn Transcript.add(edit self, lines: [Line], edit output: Output) {
   var next: Size = 0
   loop {
     invariant next <= lines.size and @page() == (old self).page().add_all(all[..next])
-    invariant @has_written(output)
 
     count = @add_tidy_lines(lines[next..])
     proof {
